@@ -1,0 +1,58 @@
+// Recognizes an hour's folder by its path.
+import time
+
+// `source` is the path above the names that spell the hour, or "." if there's none.
+pub data Place { source: Text, start: Moment }
+
+// The ways to spell an hour, in UTC. Y, M, D and H stand for digits.
+const patterns: List<Text> = [
+  "YYYY/MM/DD/HH",
+  "YYYY-MM-DD/HH",
+  "YYYYMMDD/HH",
+  "YYYY-MM-DDTHH",
+  "YYYY-MM-DD-HH",
+  "YYYYMMDDHH",
+]
+
+// Only these keys are dropped from a name, so that region=05 isn't taken for five o'clock.
+const time_keys: List<Text> = ["year", "month", "day", "date", "dt", "ds", "hour", "hr"]
+
+// Returns none if `path`, which is relative to the top of the survey, doesn't end in an hour.
+pub fn place_of(path: Str) -> Place? {
+  names = path.split('/').list()
+  for pattern in patterns {
+    source_depth = names.size - pattern.split('/').count()
+    if source_depth < 0 { continue }
+    spelling = names[source_depth..].map(name => value_of(name)).join("/")
+    start = read_hour(spelling, pattern) else continue
+    source = if source_depth == 0 { "." } else { names[..source_depth].join("/") }
+    return Place { source, start }
+  }
+
+  none
+}
+
+// Turns a partition's name such as hour=5 into 05, and leaves other names alone.
+fn value_of(name: Str) -> Text {
+  (key, some(value)) = name.cut('=') else return name
+  if not time_keys.has(key) { return name }
+  if value.size == 1 { "0{value}" } else { value }
+}
+
+fn read_hour(spelling: Str, pattern: Str) -> Moment? {
+  if spelling.size != pattern.size { return none }
+  var year = 0, month = 0, day = 0, hour = 0
+  for at, expected in pattern.bytes {
+    found = spelling[at]
+    match expected {
+      'Y' => year = year * 10 + try found.to_digit(10)
+      'M' => month = month * 10 + try found.to_digit(10)
+      'D' => day = day * 10 + try found.to_digit(10)
+      'H' => hour = hour * 10 + try found.to_digit(10)
+      else => if found != expected { return none }
+    }
+  }
+
+  date = try time.Date.of(year, month, day)
+  date.at(try time.TimeOfDay.of(hour, 0, 0))
+}

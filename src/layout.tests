@@ -1,0 +1,43 @@
+import time
+
+fn place(source: Str, start: Str) -> Place {
+  Place { source, start: time.parse(start) else panic("that's a time") }
+}
+
+test "each spelling names the same hour" {
+  spelling = each(
+    "2027/01/08/05",
+    "2027-01-08/05",
+    "20270108/05",
+    "2027-01-08T05",
+    "2027-01-08-05",
+    "2027010805",
+    "dt=2027-01-08/hr=05",
+    "year=2027/month=1/day=8/hour=5",
+  )
+  expect place_of(spelling) == place(".", "2027-01-08T05:00:00Z")
+  expect place_of("tv/eu/{spelling}") == place("tv/eu", "2027-01-08T05:00:00Z")
+}
+
+test "other paths aren't hours" {
+  path = each(
+    "",
+    "tv",
+    "tv/2027/01/08",
+    "tv/2027-01-08",
+    "tv/2027-01-08T24",
+    "tv/2027-02-29T00",
+    "tv/2027-13-01T00",
+    "tv/2027-01-08T05.old",
+    "tv/2027-01-08T+5",
+    "tv/2027-01-08T05/parts",
+    "tv/dt=2027-01-08/region=05",
+    "tv/dt=2027-01-08/hour=",
+  )
+  expect place_of(path) == none
+}
+
+test "any hour reads back from its path" (date: time.Date, hour: time.Hour) {
+  expect place_of("web/{date}/{hour.zero_pad(2)}")
+    == Place { source: "web", start: date.start_of_day() + 1h * hour }
+}
