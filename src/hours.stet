@@ -1,0 +1,95 @@
+// One hour's folder, and how its files stand against its marker.
+
+// Seconds since 1970, in the years 0 to 9999.
+pub type Second = Int where -62_167_219_200 <= it <= 253_402_300_799
+pub type Nanos = Int where 0 <= it < 1_000_000_000
+pub type ByteCount = Int where it >= 0
+
+// A file's time. It keeps the nanoseconds, since rounding would make ties that never happened.
+pub data Stamp { second: Second, nanos: Nanos = 0 }
+Stamp is Ordered
+
+pub data File { size: ByteCount, arrived: Stamp }
+
+pub data Hour {
+  folder: Text,
+  start: Second,
+  marker: Stamp? = none,
+  files: List<File> = [],
+  is_fully_read: Bool = true,
+}
+
+pub type Timing = on_time | late | undetermined
+
+pub data Split { on_time: ByteCount = 0, late: ByteCount = 0, undetermined: ByteCount = 0 }
+
+pub table Verdict | needs_reprocessing: Bool {
+  whole           | false  // Every file came before the marker.
+  late            | true   // A file came after it.
+  tied            | true   // None came after it, but one has the marker's very time.
+  unmarked        | false  // There's no marker, so no report was made.
+  unknown         | false  // Part of the folder couldn't be read, and the rest shows no fault.
+}
+
+spec fn nanos_since_1970(stamp: Stamp) -> Int { stamp.second * 1_000_000_000 + stamp.nanos }
+
+spec fn is_before_marker(file: File, marker: Stamp?) -> Bool {
+  marker is some(marked) and nanos_since_1970(file.arrived) < nanos_since_1970(marked)
+}
+
+spec fn is_after_marker(file: File, marker: Stamp?) -> Bool {
+  marker is some(marked) and nanos_since_1970(file.arrived) > nanos_since_1970(marked)
+}
+
+pub fn File.timing(self, marker: Stamp?) -> Timing {
+  claim (result is :on_time) == is_before_marker(self, marker)
+  claim (result is :late) == is_after_marker(self, marker)
+  claim if marker == @arrived { result is :undetermined }
+
+  marked = marker else return :undetermined
+  if @arrived < marked { return :on_time }
+  if @arrived > marked { :late } else { :undetermined }
+}
+
+pub fn Hour.bytes(self) -> ByteCount { @files.sum(file => file.size) }
+
+pub fn Hour.split(self) -> Split {
+  // Every byte is in exactly one of the three parts.
+  claim result.on_time + result.late + result.undetermined == @files.sum(file => file.size)
+  claim result.on_time
+    == @files.sum(file => if is_before_marker(file, @marker) { file.size } else { 0 })
+  claim result.late
+    == @files.sum(file => if is_after_marker(file, @marker) { file.size } else { 0 })
+
+  var split = Split {}
+  for file in @files {
+    match file.timing(@marker) {
+      :on_time => split.on_time += file.size
+      :late => split.late += file.size
+      :undetermined => split.undetermined += file.size
+    }
+  }
+
+  split
+}
+
+pub fn Hour.count(self, timing: Timing) -> Int {
+  @files.count(file => file.timing(@marker) == timing)
+}
+
+// This goes by files and not by bytes, since a file that was emptied changes the input too.
+pub fn Hour.verdict(self) -> Verdict {
+  claim result.needs_reprocessing
+    == (@marker is not none and any file in @files { not is_before_marker(file, @marker) })
+
+  // Nobody is told that an hour was whole unless all of it was seen to come before the marker.
+  claim (result is :whole)
+    == (@is_fully_read
+      and @marker is not none
+      and every file in @files { is_before_marker(file, @marker) })
+
+  if @count(:late) > 0 { return :late }
+  if @marker is not none and @count(:undetermined) > 0 { return :tied }
+  if not @is_fully_read { return :unknown }
+  if @marker is none { :unmarked } else { :whole }
+}
