@@ -1,0 +1,136 @@
+// Reads a tree's hours from the file system. It lists folders and asks for metadata, but opens no
+// file and follows no link.
+import file_trees
+import io
+import system { FileTime }
+import unix { Metadata }
+import ./hours { ByteCount, File, Hour, Second, Stamp }
+import ./layout
+
+// Which of a file's times stands for its arrival.
+pub type TimeField = changed | modified
+
+pub data Convention { marker: Text, time: TimeField }
+
+// Why an entry is no part of any hour's input.
+pub table Omission | description: Str {
+  hidden           | "named with a leading . or _"
+  outside_hours    | "outside every hour's folder"
+  link             | "links that weren't followed"
+}
+
+pub data LeftOut { count: Int, example: Text }
+
+// Something that may be input, but couldn't be measured.
+pub data Problem { path: Text, reason: Text }
+
+pub data Tree {
+  sources: Map<Text, List<Hour>> = Map(),
+  left_out: Map<Omission, LeftOut> = Map(),
+  problems: List<Problem> = [],
+  // Sparse files can claim any size. Since this total fits in an Int, every other sum does.
+  bytes: ByteCount = 0,
+}
+
+type Unmeasurable { reason: Text }
+
+// Fails only if `root` itself can't be read. Each source's hours come back in order of time.
+pub fn read_tree(root: Path, convention: Convention) -> Tree {
+  top = io.Folder.open_to_read(root)
+  var tree = Tree {}
+  file_trees.walk_in(top, entry => {
+    path = system.decode_file_name(entry.relative_path)
+    match entry.event {
+      :found(_) if is_hidden(entry.name) => tree.leave_out(path, :hidden)
+      :found(kind) => match (kind, layout.place_of(path)) {
+        (:folder, none) => return :enter
+        (:folder, some(place)) => {
+          hour = tree.read_hour(top, path, place.start, convention)
+          tree.sources.get_or_insert(place.source, []).push(hour)
+        }
+        (:link, some(_)) => tree.add_problem(path, "it's a link, which isn't followed")
+        (:link, none) => tree.leave_out(path, :link)
+        else => tree.leave_out(path, :outside_hours)
+      }
+      :failed(reason) => tree.add_problem(path, describe(reason))
+      :leaving(_) => {}
+    }
+
+    :skip
+  })
+
+  for _, edit hours in tree.sources { hours.sort_by(hour => hour.start) }
+  tree
+}
+
+// Hadoop and Spark don't read these, such as ._SUCCESS.crc and _temporary.
+fn is_hidden(name: [u8]) -> Bool { name.starts_with(".") or name.starts_with("_") }
+
+fn describe(reason: system.FsError) -> Text { "{reason}" }
+
+fn Tree.leave_out(edit self, path: Str, omission: Omission) {
+  @left_out.get_or_insert(omission, LeftOut { count: 0, example: path }).count += 1
+}
+
+fn Tree.add_problem(edit self, path: Str, reason: Str) { @problems.push(Problem { path, reason }) }
+
+fn Tree.read_hour(
+  edit self,
+  top: io.Folder,
+  folder: Str,
+  start: Moment,
+  convention: Convention,
+) -> Hour {
+  earlier_problems = @problems.size
+  var hour = Hour { folder, start: start.seconds() }
+  file_trees.walk_in(top.subfolder(folder), entry => {
+    below = system.decode_file_name(entry.relative_path)
+    path = "{folder}/{below}"
+    {
+      match entry.event {
+        :found(_) if below == convention.marker => {
+          hour.marker = convention.time.of(metadata_of(entry))
+        }
+        :found(_) if is_hidden(entry.name) => @leave_out(path, :hidden)
+        :found(:folder) => return :enter
+        :found(_) => hour.files.push(@measure(metadata_of(entry), convention.time))
+        :failed(reason) => @add_problem(path, describe(reason))
+        :leaving(_) => {}
+      }
+    } catch e {
+      @add_problem(path, e.reason)
+    }
+
+    :skip
+  }) catch e {
+    @add_problem(folder, describe(e.reason))
+  }
+
+  hour.is_fully_read = @problems.size == earlier_problems
+  hour
+}
+
+fn Tree.measure(edit self, metadata: Metadata, time: TimeField) -> File {
+  if metadata.kind is not :file { fail Unmeasurable { reason: "it isn't a regular file" } }
+  arrived = time.of(metadata)
+  size = ByteCount.of(metadata.size) else fail Unmeasurable { reason: "its size is negative" }
+  @bytes = @bytes.checked_add(size)
+    else fail Unmeasurable { reason: "it takes the total past 8 EiB" }
+  File { size, arrived }
+}
+
+fn metadata_of(entry: file_trees.WalkEntry) -> Metadata {
+  found = file_trees.metadata_of(entry) catch e { fail Unmeasurable { reason: describe(e.reason) } }
+  found else fail Unmeasurable { reason: "it disappeared during the survey" }
+}
+
+fn TimeField.of(self, metadata: Metadata) -> Stamp {
+  time: FileTime = match self {
+    :changed => metadata.changed
+    :modified => metadata.modified
+  }
+
+  second = Second.of(time.seconds)
+    else fail Unmeasurable { reason: "its time is outside the years 0 to 9999" }
+  Stamp { second, nanos: time.subsecond_nanos }
+}

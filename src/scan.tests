@@ -1,0 +1,81 @@
+import file_details
+import system { FakeDisk }
+import unix { FileControl, FileInfo }
+
+with Fs, Disk, FileInfo, FileControl = FakeDisk.new()
+
+const usual = Convention { marker: "_SUCCESS", time: :changed }
+
+fn write_at(second: Int, path: Str, size: Size) {
+  Fs.time = second * 1_000_000_000 - 1  // The fake disk adds a nanosecond for each write.
+  Fs.write_file("data/{path}", List.filled(size, u8(0)))
+}
+
+fn only_hour(tree: Tree) -> Hour {
+  [[hour]] = tree.sources.values() else panic("there should be one hour")
+  hour
+}
+
+fn file(size: ByteCount, second: Second) -> File { File { size, arrived: Stamp { second } } }
+
+test "an hour has the files below it, and only the marker at its top" {
+  write_at(10, "tv/1970/01/01/02/a", 1)
+  write_at(20, "tv/1970/01/01/02/eu/b", 2)
+  write_at(30, "tv/1970/01/01/02/_SUCCESS", 9)
+  write_at(40, "tv/1970/01/01/02/eu/_SUCCESS", 9)
+  expect only_hour(read_tree("data", usual)) == Hour {
+    folder: "tv/1970/01/01/02",
+    start: 7200,
+    marker: Stamp { second: 30 },
+    files: [file(1, 10), file(2, 20)],
+  }
+}
+
+test "hours are grouped by source, in order of time" {
+  for folder in ["tv/dt=1970-01-01/hr=10", "tv/dt=1970-01-01/hr=9", "web/eu/1970010100"] {
+    write_at(10, "{folder}/a", 1)
+  }
+
+  expect read_tree("data", usual).sources
+      .map((name, hours) => "{name} {hours.map(hour => hour.start / 3600)}")
+    == ["tv [9, 10]", "web/eu [0]"]
+}
+
+test "the change time counts, unless the modification time is asked for" {
+  write_at(10, "1970010100/a", 1)
+  Fs.time = 50_000_000_000
+  file_details.set_times("data/1970010100/a", FileTime.from_seconds(5), FileTime.from_seconds(5))
+  expect only_hour(read_tree("data", usual)).files == [file(1, 50)]
+  expect only_hour(read_tree("data", Convention { ..usual, time: :modified })).files == [file(1, 5)]
+}
+
+test "what isn't input is counted as left out" {
+  for path in ["1970010100/.a.crc", "1970010100/_temporary/a", ".snapshot/1970010100/a", "README"] {
+    write_at(10, path, 1)
+  }
+
+  file_details.make_symlink("1970010100", "data/latest")
+  tree = read_tree("data", usual)
+  expect only_hour(tree).files.is_empty() and tree.problems.is_empty()
+  expect tree.left_out.get(:hidden) == LeftOut { count: 3, example: ".snapshot" }
+  expect tree.left_out.get(:outside_hours) == LeftOut { count: 1, example: "README" }
+  expect tree.left_out.get(:link) == LeftOut { count: 1, example: "latest" }
+}
+
+test "a link where input could be is a problem" {
+  write_at(10, "1970010100/a", 1)
+  file_details.make_symlink("a", "data/1970010100/b")
+  file_details.make_symlink("1970010100", "data/1970010101")
+  tree = read_tree("data", usual)
+  expect tree.problems.map(problem => problem.path) == ["1970010100/b", "1970010101"]
+  expect only_hour(tree).files == [file(1, 10)] and not only_hour(tree).is_fully_read
+}
+
+test "a folder that can't be read leaves its hour partly read" {
+  write_at(10, "1970010100/eu/a", 1)
+  denied = each("1970010100", "1970010100/eu")
+  file_details.set_metadata(io.Folder.open_to_edit("data"), denied, mode: 0)
+  tree = read_tree("data", usual)
+  expect tree.problems == [Problem { path: denied, reason: "access is denied" }]
+  expect not only_hour(tree).is_fully_read
+}
