@@ -83,6 +83,7 @@ fn Tree.read_hour(
 ) -> Hour {
   earlier_problems = @problems.size
   var hour = Hour { folder, start: start.seconds() }
+  var moves = Moves {}
   file_trees.walk_in(top.subfolder(folder), entry => {
     below = system.decode_file_name(entry.relative_path)
     path = "{folder}/{below}"
@@ -92,8 +93,14 @@ fn Tree.read_hour(
           hour.marker = convention.time.of(metadata_of(entry))
         }
         :found(_) if is_hidden(entry.name) => @leave_out(path, :hidden)
-        :found(:folder) => return :enter
-        :found(_) => hour.files.push(@measure(metadata_of(entry), convention.time))
+        :found(:folder) => {
+          if convention.time is :changed { moves.note(below, metadata_of(entry)) }
+          return :enter
+        }
+        :found(_) => {
+          file = @measure(metadata_of(entry), convention.time)
+          hour.files.push(File { ..file, arrived: moves.arrival(below, file.arrived) })
+        }
         :failed(reason) => @add_problem(path, describe(reason))
         :leaving(_) => {}
       }
@@ -108,6 +115,26 @@ fn Tree.read_hour(
 
   hour.is_fully_read = @problems.size == earlier_problems
   hour
+}
+
+// When an hour's subfolders were moved into place, by their paths below the hour. Renaming a folder
+// leaves its files' times alone, so a batch that's moved in after the marker would look on time.
+type Moves { times: Map<Text, Stamp> = Map() }
+
+// Adding or removing an entry sets both of a folder's times, but a rename sets only its change
+// time.
+fn Moves.note(edit self, folder: Str, metadata: Metadata) {
+  if metadata.changed != metadata.modified { @times[folder] = TimeField.changed.of(metadata) }
+}
+
+// Returns the latest of a file's own time and the moves of the folders above it.
+fn Moves.arrival(self, path: Str, own_time: Stamp) -> Stamp {
+  var latest = own_time
+  for at, byte in path.bytes {
+    if byte == '/' and @times.get(path[..at]) is some(moved) { latest = max(latest, moved) }
+  }
+
+  latest
 }
 
 fn Tree.measure(edit self, metadata: Metadata, time: TimeField) -> File {

@@ -49,6 +49,17 @@ test "the change time counts, unless the modification time is asked for" {
   expect only_hour(read_tree("data", Convention { ..usual, time: :modified })).files == [file(1, 5)]
 }
 
+test "files arrive no earlier than the folder that was moved in with them" {
+  write_at(10, "staging/batch/deep/a", 1)
+  write_at(20, "1970010100/eu/b", 2)
+  write_at(30, "1970010100/eu/c", 3)
+  Fs.time = 50_000_000_000
+  io.rename("data/staging/batch", "data/1970010100/batch")
+  write_at(60, "1970010100/batch/deep/d", 4)
+  expect only_hour(read_tree("data", usual)).files
+    == [file(1, 50), file(4, 60), file(2, 20), file(3, 30)]
+}
+
 test "what isn't input is counted as left out" {
   for path in ["1970010100/.a.crc", "1970010100/_temporary/a", ".snapshot/1970010100/a", "README"] {
     write_at(10, path, 1)

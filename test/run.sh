@@ -25,7 +25,8 @@ tick() { sleep 0.05; }
 survey() { "$PROGRAM" data; }
 
 hour=data/tv/2024/05/01/09
-mkdir -p $hour
+mkdir -p $hour batch
+printf 1234567 > batch/d
 printf 12345 > $hour/a
 tick
 printf ok > $hour/_SUCCESS
@@ -51,6 +52,13 @@ tick
 touch $hour/_SUCCESS
 expect_exit 0 survey
 expect_hour '01/09 whole 10 0 0'
+
+# Moving a folder in doesn't change the times of its files, but they're late all the same.
+tick
+mv batch $hour/
+expect_exit 1 survey
+expect_hour '01/09 late 10 7 0'
+rm -r $hour/batch
 
 # A named pipe is reported, and never opened.
 mkfifo $hour/pipe
