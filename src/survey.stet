@@ -1,0 +1,154 @@
+// Decides which of a source's hours count as evidence, and recommends a wait from them.
+import ./hours { ByteCount, Hour, Second }
+import ./reloads { Reload }
+import ./waits { Share, Wait }
+
+// `settle` is how long after its end an hour has all of its stragglers, if the user says so.
+pub data Rules { now: Second, share: Share, settle: Wait?, reload: reloads.Pattern }
+
+// Otherwise it's the longest wait that the source's own files needed, but at least this.
+const min_learned_settle = 86_400
+
+// Only `counted` hours shape the profile and the recommendation.
+pub type Standing = counted | recent | reloaded | partly_read
+
+// A reload wipes out the times at which an hour's files first came, and what it leaves isn't a fair
+// sample. So `reloaded` sets whole hours apart, by their folders.
+pub data Basis { now: Second, settle: Wait, reloads: List<Reload>, reloaded: Set<Text> }
+
+// A wait, and the bytes that it would have captured.
+pub data Step { wait: Wait, bytes: ByteCount }
+
+// `steps` end at the first wait that captures all of `bytes`.
+pub data Profile { bytes: ByteCount, recommended: Step, steps: List<Step> }
+
+// There's no profile if the counted hours hold no bytes.
+pub data Findings { basis: Basis, profile: Profile? }
+
+const usual_waits: List<Duration> = [0s, 1m, 5m, 15m, 1h, 3h, 6h, 12h, 24h, 72h, 168h, 720h]
+
+spec fn age_of(hour: Hour, now: Int) -> Int { now - (hour.start + 3600) }
+
+// An hour with a file from `now` or later is still filling, however old it is.
+fn has_settled(hour: Hour, now: Second, settle: Wait) -> Bool {
+  now - waits.end_of(hour) >= max(settle, waits.longest_wait(hour))
+}
+
+pub fn Basis.standing(self, hour: Hour) -> Standing {
+  if not hour.is_fully_read { return :partly_read }
+  if @reloaded.has(hour.folder) { return :reloaded }
+  if has_settled(hour, @now, @settle) { :counted } else { :recent }
+}
+
+pub fn Basis.counted(self, hours: [Hour]) -> List<Hour> {
+  hours.filter(hour => @standing(hour) is :counted)
+}
+
+fn Rules.min_settle(self) -> Wait { @settle else min_learned_settle }
+
+// Young hours are dropped before anything else, so that they can't even make a burst a reload.
+fn Rules.candidates(self, hours: [Hour]) -> List<Hour> {
+  hours.filter(hour => hour.is_fully_read and has_settled(hour, @now, @min_settle()))
+}
+
+// Takes one source's hours.
+pub fn examine(hours: [Hour], rules: Rules) -> Findings {
+  spec evidence = hours.filter(hour => result.basis.standing(hour) is :counted)
+
+  // The recommendation is the shortest wait that captures the share of the counted hours' bytes.
+  claim (result.profile is none) == (waits.all_bytes(evidence) == 0)
+  claim if result.profile is some(profile) {
+    waits.captures_share(evidence, profile.recommended.wait, rules.share)
+      and every shorter in 0..profile.recommended.wait {
+        not waits.captures_share(evidence, shorter, rules.share)
+      }
+  }
+
+  // No counted hour is too young, partly read or part of a reload that's reported.
+  claim every hour in evidence {
+    age_of(hour, rules.now) >= (rules.settle else 86_400) and hour.is_fully_read
+  }
+
+  claim every hour in evidence {
+    every reload in result.basis.reloads { not reload.folders.has(hour.folder) }
+  }
+
+  // Unless the user overrides it, each counted hour has had time to receive the slowest file of any
+  // other.
+  claim if rules.settle is none {
+    every hour in evidence {
+      every other in evidence {
+        every file in other.files { waits.is_captured(file, other, age_of(hour, rules.now)) }
+      }
+    }
+  }
+
+  basis = basis_of(rules.candidates(hours), rules)
+  Findings { basis, profile: profile_of(basis.counted(hours), rules.share) }
+}
+
+fn basis_of(candidates: [Hour], rules: Rules) -> Basis {
+  claim result.now == rules.now and result.settle >= rules.min_settle()
+  claim every reload in result.reloads {
+    every folder in reload.folders { result.reloaded.has(folder) }
+  }
+
+  claim if rules.settle is none {
+    every hour in candidates {
+      result.reloaded.has(hour.folder) or waits.longest_wait(hour) <= result.settle
+    }
+  }
+
+  found = reloads.find(candidates, rules.reload)
+  var reloaded = Set<Text>()
+  for reload in found { reloaded.extend(reload.folders) }
+
+  var settle = rules.min_settle()
+  if rules.settle is none {
+    for hour in candidates {
+      if not reloaded.has(hour.folder) { settle = max(settle, waits.longest_wait(hour)) }
+    }
+  }
+
+  Basis { now: rules.now, settle, reloads: found, reloaded }
+}
+
+fn profile_of(counted: [Hour], share: Share) -> Profile? {
+  claim (result is none) == (waits.all_bytes(counted) == 0)
+  claim if result is some(profile) {
+    profile.recommended.wait == waits.shortest_wait(counted, share)
+  }
+
+  recommended = try waits.shortest_wait(counted, share)
+  longest = try waits.shortest_wait(counted, 100)
+  shown = usual_waits.map(wait => wait.seconds()).filter(wait => wait < longest) + [longest]
+  Profile {
+    bytes: waits.total_bytes(counted),
+    recommended: step_at(counted, recommended),
+    steps: shown.map(wait => step_at(counted, wait)),
+  }
+}
+
+fn step_at(counted: [Hour], wait: Wait) -> Step {
+  Step { wait, bytes: waits.captured_bytes(counted, wait) }
+}
+
+// Adding a young hour changes nothing, whatever is in it.
+pub proof fn young_hours_are_ignored(hours: [Hour], at: Int, others: [Hour], rules: Rules) {
+  require 0 <= at < hours.size and identical(others, hours.without(at))
+  require age_of(hours[at], rules.now) < (rules.settle else 86_400)
+
+  claim if examine(hours, rules) returns one and examine(others, rules) returns other {
+    one.profile == other.profile
+  }
+
+  prove identical(hours, hours[..at] + [hours[at]] + hours[at + 1..])
+  prove identical(others, hours[..at] + hours[at + 1..])
+  prove identical(rules.candidates(hours), rules.candidates(others))
+
+  if examine(hours, rules) returns one and examine(others, rules) returns other {
+    prove identical(one.basis, other.basis)
+    prove identical(one.basis.counted(hours), other.basis.counted(others))
+    prove identical(one.profile, other.profile)
+  }
+}

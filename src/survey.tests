@@ -1,0 +1,76 @@
+import ./hours { File, Stamp }
+
+const day = 86_400
+
+const rules = Rules {
+  now: 10 * day,
+  share: 95,
+  settle: none,
+  reload: reloads.Pattern { after: day, gap: 1800, min_hours: 3 },
+}
+
+// An hour that ended `age` seconds ago. Each pair is a file's size, and its time after that end.
+fn hour(age: Int, files: [(Int, Int)]) -> Hour {
+  end = rules.now - age
+  Hour {
+    folder: "{age}",
+    start: end - 3600,
+    files: files.map(((size, delay)) => File { size, arrived: Stamp { second: end + delay } }),
+  }
+}
+
+fn standings(hours: [Hour], chosen: Rules) -> List<Standing> {
+  basis = examine(hours, chosen).basis
+  hours.map(each => basis.standing(each))
+}
+
+fn wait(hours: [Hour], chosen: Rules) -> Wait? { examine(hours, chosen).profile?.recommended.wait }
+
+test "the profile runs up to the wait that captures everything" {
+  expect examine([hour(day, [(90, -1), (6, 59), (4, 400)])], rules).profile == Profile {
+    bytes: 100,
+    recommended: Step { wait: 60, bytes: 96 },
+    steps: [
+      Step { wait: 0, bytes: 90 },
+      Step { wait: 60, bytes: 96 },
+      Step { wait: 300, bytes: 96 },
+      Step { wait: 401, bytes: 100 },
+    ],
+  }
+}
+
+test "an hour counts from a day after its end" {
+  hours: List<Hour> = [
+    hour(day, [(1, 99)]),
+    hour(day - 1, [(1000, -1)]),
+    hour(-day, [(1000, -2 * day)]),
+  ]
+  expect standings(hours, rules) == [:counted, :recent, :recent]
+  expect wait(hours, rules) == 100
+  expect wait(hours[1..], rules) == none
+}
+
+test "a source with slower stragglers takes longer to settle, unless the user says how long" {
+  hours: List<Hour> = [hour(5 * day, [(90, -1), (10, 3 * day)]), hour(3 * day, [(200, -1)])]
+  expect standings(hours, rules) == [:counted, :recent]
+  expect wait(hours, rules) == 3 * day + 1
+  expect standings(hours, Rules { ..rules, settle: day }) == [:counted, :counted]
+  expect wait(hours, Rules { ..rules, settle: day }) == 0
+}
+
+test "an hour with a file from the future, or that was partly read, doesn't hold the others back" {
+  hours: List<Hour> = [
+    hour(5 * day, [(1, 9000 * day)]),
+    Hour { ..hour(4 * day, [(1, 3 * day)]), is_fully_read: false },
+    hour(day, [(1, 9)]),
+  ]
+  expect standings(hours, rules) == [:recent, :partly_read, :counted]
+  expect wait(hours, rules) == 10
+}
+
+test "a reload neither lengthens the wait nor delays settling" {
+  hours = [0, 3600, 7200].map(n => hour(8 * day + n, [(500, 7 * day + n), (1, 700)]))
+    + [hour(day, [(1, 9)])]
+  expect standings(hours, rules) == [:reloaded, :reloaded, :reloaded, :counted]
+  expect wait(hours, rules) == 10
+}
