@@ -2,17 +2,39 @@
 import cli
 import io
 import system
+import ./hours { Second }
+import ./reloads
+import ./report { Report }
 import ./scan
+import ./survey
 import ./text_report
+import ./waits { Share, Wait }
 
-// Measures how late files arrive in hourly folders, and lists the hours to reprocess.
+// Measures how late files arrive in hourly folders, lists the hours to reprocess, and recommends
+// how long to wait.
 data Options {
   root: cli.File,
+  share: Share = 99,                // the percentage of bytes that the wait should capture
   marker: MarkerName = "_SUCCESS",  // the file that says an hour is finished
-  time: scan.TimeField = :changed,  // which time to go by; use modified on a copy of the tree
+  time: scan.TimeField = :changed,  // which of a file's times is its arrival
+  // how long an hour takes to get all its stragglers (default: learned, at least 24h)
+  settle: Span?,
+  reload_after: Span = 24h,     // how old the hours of a bulk reload are
+  reload_hours: HourCount = 3,  // how many such hours make one
+  reload_gap: Span = 30m,       // the longest pause within one
+  now: Moment?,                 // take this as the present, as for a snapshot
+  all_hours: Bool,              // list every hour, and not just those to reprocess
 }
 
-Options is cli.Cli { root as "ROOT", marker as "--marker NAME", time as "--time" }
+Options is cli.Cli {
+  root as "ROOT", share as "--share PERCENT", marker as "--marker NAME", time as "--time"
+}
+
+type Span = Duration
+  where Wait.of(it.seconds()) is not none and it == it.seconds() * 1s,
+    "has to be whole seconds, from 0 to 12,000 years"
+
+type HourCount = Int where it >= 1
 
 type MarkerName = Text
   where not it.is_empty() and not it.has('/') and it != "." and it != "..",
@@ -25,10 +47,23 @@ table Outcome   | exit_code: u8 {
   incomplete    | 3
 }
 
-fn outcome_of(tree: scan.Tree) -> Outcome {
-  if not tree.problems.is_empty() { return :incomplete }
-  is_stale = tree.sources.any((_, hours) => hours.any(hour => hour.verdict().needs_reprocessing))
+fn outcome_of(report: Report) -> Outcome {
+  if not report.problems.is_empty() { return :incomplete }
+  is_stale = report.sources.any(source => not source.to_reprocess().is_empty())
   if is_stale { :reprocess } else { :nothing_to_do }
+}
+
+fn Options.rules(self, now: Second) -> survey.Rules {
+  survey.Rules {
+    now,
+    share: @share,
+    settle: @settle.map(span => span.seconds()),
+    reload: reloads.Pattern {
+      after: @reload_after.seconds(),
+      gap: @reload_gap.seconds(),
+      min_hours: @reload_hours,
+    },
+  }
 }
 
 fn complain(message: Str) -> u8 {
@@ -39,6 +74,10 @@ fn main() -> u8 {
   claim never uses files except [files.read]
 
   options = cli.read<Options>("stragglers") catch e { return cli.report(e) }
+
+  // The clock is read first, so that no hour is taken to be older than it was when it was read.
+  now = Second.of((options.now else Clock.now()).seconds())
+    else return complain("the time is outside the years 0 to 9999")
   convention = scan.Convention { marker: options.marker, time: options.time }
   tree = scan.read_tree(options.root.path(), convention) catch e { return complain(e.unquoted()) }
   for problem in tree.problems { _ = complain("{problem.path}: {problem.reason}") }
@@ -46,7 +85,8 @@ fn main() -> u8 {
     return complain("{options.root.text()} has no hourly folders, such as SOURCE/2027/01/08/05")
   }
 
-  report = tree.sources.map((_, hours) => text_report.hours_table(hours)).join("\n")
-  io.with_stdout(add => add(report)) catch e { return complain("the report is incomplete: {e}") }
-  outcome_of(tree).exit_code
+  report = Report.of(tree, options.rules(now))
+  output = text_report.render(report, options.all_hours)
+  io.with_stdout(add => add(output)) catch e { return complain("the report is incomplete: {e}") }
+  outcome_of(report).exit_code
 }

@@ -1,5 +1,124 @@
 // These tests run the real main on a simulated machine.
-import server/scenarios { CommandResult, run_command }
+import time
+import server/scenarios { CommandResult, main_host, run_command }
+
+fn write_at(at: Str, path: Str, size: Size) {
+  moment = time.parse("2027-01-{at}Z") else panic("that's a time")
+  main_host().edit_disk(disk => {
+    disk.time = moment.micros() * 1000 - 1  // The fake disk adds a nanosecond for each write.
+    disk.write_file("data/{path}", List.filled(size, u8(0)))
+  })
+}
+
+// One source with a whole hour, a late one, a reload and a recent hour, and one that's just begun.
+fn with_sample(scene: fn()) {
+  scenarios.run(main, autostart: false, () => {
+    write_at("01T00:30:00", "tv/2027-01-01T00/a", 1000)
+    write_at("01T01:05:00", "tv/2027-01-01T00/_SUCCESS", 0)
+    write_at("01T01:30:00", "tv/2027-01-01T01/a", 900)
+    write_at("01T02:05:00", "tv/2027-01-01T01/_SUCCESS", 0)
+    write_at("01T02:10:00", "tv/2027-01-01T01/b", 90)
+    write_at("01T04:00:00", "tv/2027-01-01T01/c", 10)
+    for n in 2..=4 {
+      write_at("01T0{n + 1}:05:00", "tv/2027-01-01T0{n}/_SUCCESS", 0)
+      write_at("05T12:0{n}:00", "tv/2027-01-01T0{n}/a", 5000)
+    }
+
+    write_at("08T00:10:00", "tv/2027-01-08T00/a", 7000)
+    write_at("08T00:20:00", "web/2027/01/08/00/a", 5)
+    write_at("08T00:20:01", "web/2027/01/08/00/.a.crc", 1)
+    scene()
+  })
+}
+
+fn survey_with(options: Str) -> CommandResult {
+  run_command("data --now 2027-01-08T00:30:00Z {options}")
+}
+
+test "the report on a small tree" with scenarios {
+  expected = """
+    Source tv
+      Wait 10m1s after each hour ends to capture 99% of the bytes. That would have captured 99.5%.
+      Hours: 2 counted, 1 recent, 3 reloaded. An hour counts from 1d after its end.
+
+      Lateness in the counted hours:
+        wait  bytes missed   captured
+          0s           100   95.0000%  ############################
+          1m           100   95.0000%  ############################
+          5m           100   95.0000%  ############################
+         15m            10   99.5000%  #############################
+          1h            10   99.5000%  #############################
+        2h1s             0  100.0000%  ##############################
+
+      Bytes in all hours: 1,900 on time, 15,100 late, 7,000 undetermined.
+      No marker in 1 hour.
+
+      Bulk reloads, set apart:
+        ran from              to                    hours   bytes  oldest            newest
+        2027-01-05T12:02:00Z  2027-01-05T12:04:00Z      3  15,000  tv/2027-01-01T02  tv/2027-01-01T04
+
+      Reprocess 4 hours:
+        folder            standing  verdict  on time   late  undetermined
+        tv/2027-01-01T01  counted   late         900    100             0
+        tv/2027-01-01T02  reloaded  late           0  5,000             0
+        tv/2027-01-01T03  reloaded  late           0  5,000             0
+        tv/2027-01-01T04  reloaded  late           0  5,000             0
+
+    Source web
+      No wait is recommended, since no hour that counts has any bytes.
+      Hours: 1 recent. An hour counts from 1d after its end.
+
+      Bytes in all hours: 0 on time, 0 late, 5 undetermined.
+      No marker in 1 hour.
+
+      No hour was found to need reprocessing.
+
+    Left out as hidden by a leading . or _: 1, such as web/2027/01/08/00/.a.crc
+
+    """
+  with_sample(() => {
+    expect survey_with("") == CommandResult { exit_code: 1, stdout: expected }
+  })
+}
+
+test "each option has its effect" with scenarios {
+  with_sample(() => {
+    expect survey_with("--share 95").stdout.contains("Wait 0s ")
+    expect survey_with("--share 99.51").stdout.contains("Wait 2h1s ")
+    expect survey_with("--settle 30d").stdout.contains("Hours: 6 recent. An hour counts from 30d ")
+    expect survey_with("--settle 2h").stdout.contains("Warning: some files came later")
+    expect not survey_with("--settle 2h1s").stdout.contains("Warning")
+    for option in ["--reload-hours 4", "--reload-gap 59s", "--reload-after 5d"] {
+      expect survey_with(option).stdout.contains("Wait 4d9h2m1s ")
+    }
+
+    expect survey_with("--marker DONE").exit_code == 0
+    expect survey_with("--all-hours").stdout.contains("tv/2027-01-08T00  recent    unmarked")
+  })
+}
+
+test "a value out of range is refused" with scenarios {
+  with_sample(() => {
+    for option in [
+      "--share 0", "--share 100.1", "--settle=-1s", "--settle 1.5s", "--settle 20000y",
+      "--reload-hours 0", "--marker a/b",
+    ] {
+      result = survey_with(option)
+      expect result.exit_code == 2 and result.stdout == ""
+    }
+  })
+}
+
+test "what can't be read is named, and the rest is still reported" with scenarios {
+  with_sample(() => {
+    main_host().edit_disk(disk => disk.denied = ["data/tv/2027-01-01T01"])
+    result = survey_with("")
+    expect result.exit_code == 3
+    expect result.stderr == "stragglers: tv/2027-01-01T01: access is denied\n"
+    expect result.stdout.contains("Hours: 1 counted, 1 recent, 3 reloaded, 1 partly read.")
+    expect result.stdout.ends_with("The survey is incomplete: 1 entry couldn't be measured.\n")
+  })
+}
 
 test "a root that's missing or has no hours is refused" with scenarios {
   scenarios.run(main, autostart: false, files: [("data/README", "")], () => {

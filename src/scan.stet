@@ -14,9 +14,9 @@ pub data Convention { marker: Text, time: TimeField }
 
 // Why an entry is no part of any hour's input.
 pub table Omission | description: Str {
-  hidden           | "named with a leading . or _"
-  outside_hours    | "outside every hour's folder"
-  link             | "links that weren't followed"
+  hidden           | "as hidden by a leading . or _"
+  outside_hours    | "as outside every hour's folder"
+  link             | "as links"
 }
 
 pub data LeftOut { count: Int, example: Text }
@@ -48,11 +48,11 @@ pub fn read_tree(root: Path, convention: Convention) -> Tree {
           hour = tree.read_hour(top, path, place.start, convention)
           tree.sources.get_or_insert(place.source, []).push(hour)
         }
-        (:link, some(_)) => tree.add_problem(path, "it's a link, which isn't followed")
+        (:link, some(_)) => tree.add_unread_folder(path, "it's a link, which isn't followed")
         (:link, none) => tree.leave_out(path, :link)
         else => tree.leave_out(path, :outside_hours)
       }
-      :failed(reason) => tree.add_problem(path, describe(reason))
+      :failed(reason) => tree.add_unread_folder(path, describe(reason))
       :leaving(_) => {}
     }
 
@@ -73,6 +73,14 @@ fn Tree.leave_out(edit self, path: Str, omission: Omission) {
 }
 
 fn Tree.add_problem(edit self, path: Str, reason: Str) { @problems.push(Problem { path, reason }) }
+
+// If it's an hour's folder, the hour is still reported, with nothing known about it.
+fn Tree.add_unread_folder(edit self, folder: Str, reason: Str) {
+  @add_problem(folder, reason)
+  place = layout.place_of(folder) else return
+  hour = Hour { folder, start: place.start.seconds(), is_fully_read: false }
+  @sources.get_or_insert(place.source, []).push(hour)
+}
 
 fn Tree.read_hour(
   edit self,

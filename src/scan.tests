@@ -79,7 +79,10 @@ test "a link where input could be is a problem" {
   file_details.make_symlink("1970010100", "data/1970010101")
   tree = read_tree("data", usual)
   expect tree.problems.map(problem => problem.path) == ["1970010100/b", "1970010101"]
-  expect only_hour(tree).files == [file(1, 10)] and not only_hour(tree).is_fully_read
+  expect tree.sources.get(".") == [
+    Hour { folder: "1970010100", start: 0, files: [file(1, 10)], is_fully_read: false },
+    Hour { folder: "1970010101", start: 3600, is_fully_read: false },
+  ]
 }
 
 test "a folder that can't be read leaves its hour partly read" {

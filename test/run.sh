@@ -16,13 +16,13 @@ expect_exit() {
 
 # Checks an hour's verdict and its bytes on time, late and undetermined.
 expect_hour() {
-  tr -s ' ' < out | grep -qF -- "$1" || { echo "expected '$1', but got: $(cat out)"; exit 1; }
+  tr -s ' ' < out | grep -q -- "01/09 .* $1\$" || { echo "expected '$1', but got: $(cat out)"; exit 1; }
 }
 
 # Lets the clock that stamps files move on.
 tick() { sleep 0.05; }
 
-survey() { "$PROGRAM" data; }
+survey() { "$PROGRAM" data --all-hours; }
 
 hour=data/tv/2024/05/01/09
 mkdir -p $hour batch
@@ -31,19 +31,19 @@ printf 12345 > $hour/a
 tick
 printf ok > $hour/_SUCCESS
 expect_exit 0 survey
-expect_hour '01/09 whole 5 0 0'
+expect_hour 'whole 5 0 0'
 
 # A hard link shares the marker's inode, so their times tie exactly.
 ln $hour/_SUCCESS $hour/b
 expect_exit 1 survey
-expect_hour '01/09 tied 5 0 2'
+expect_hour 'tied 5 0 2'
 
 # A straggler can bring an old modification time with it, but not an old change time.
 tick
 printf 123 > $hour/c
 touch -d 2024-05-01T09:30:00Z $hour/c
 expect_exit 1 survey
-expect_hour '01/09 late 5 3 2'
+expect_hour 'late 5 3 2'
 
 # After reprocessing, a new marker takes the hour off the list.
 tick
@@ -51,16 +51,16 @@ rm $hour/_SUCCESS
 tick
 touch $hour/_SUCCESS
 expect_exit 0 survey
-expect_hour '01/09 whole 10 0 0'
+expect_hour 'whole 10 0 0'
 
 # Moving a folder in doesn't change the times of its files, but they're late all the same.
 tick
 mv batch $hour/
 expect_exit 1 survey
-expect_hour '01/09 late 10 7 0'
+expect_hour 'late 10 7 0'
 rm -r $hour/batch
 
 # A named pipe is reported, and never opened.
 mkfifo $hour/pipe
 expect_exit 3 survey
-expect_hour '01/09 unknown 10 0 0'
+expect_hour 'unknown 10 0 0'

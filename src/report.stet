@@ -1,0 +1,44 @@
+// All that a survey found, in the form that's printed.
+import ./hours { Hour, Split }
+import ./scan
+import ./survey { Findings, Rules }
+
+pub data Source { name: Text, hours: List<Hour>, findings: Findings }
+
+pub data Report {
+  rules: Rules,
+  sources: List<Source>,
+  left_out: Map<scan.Omission, scan.LeftOut>,
+  problems: List<scan.Problem>,
+}
+
+pub fn Report.of(take tree: scan.Tree, rules: Rules) -> Report {
+  var sources = List<Source>()
+  for name, hours in take tree.sources {
+    findings = survey.examine(hours, rules)
+    sources.push(Source { name, hours, findings })
+  }
+
+  Report { rules, sources, left_out: take tree.left_out, problems: take tree.problems }
+}
+
+// A recent or reloaded hour is listed like any other, since its report is just as stale.
+pub fn Source.to_reprocess(self) -> List<Hour> {
+  claim every hour in @hours { result.has(hour) == hour.verdict().needs_reprocessing }
+
+  @hours.filter(hour => hour.verdict().needs_reprocessing)
+}
+
+pub fn Source.split(self) -> Split {
+  splits = @hours.map(hour => hour.split())
+  Split {
+    on_time: splits.sum(split => split.on_time),
+    late: splits.sum(split => split.late),
+    undetermined: splits.sum(split => split.undetermined),
+  }
+}
+
+// Whether files were seen to come later than the user said that hours settle.
+pub fn Source.settles_too_soon(self) -> Bool {
+  @findings.profile?.steps.last() is some(slowest) and slowest.wait > @findings.basis.settle
+}
