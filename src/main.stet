@@ -3,6 +3,7 @@ import cli
 import io
 import system
 import ./hours { Second }
+import ./json_report
 import ./reloads
 import ./report { Report }
 import ./scan
@@ -24,6 +25,7 @@ data Options {
   reload_gap: Span = 30m,       // the longest pause within one
   now: Moment?,                 // take this as the present, as for a snapshot
   all_hours: Bool,              // list every hour, and not just those to reprocess
+  json: Bool,                   // print JSON, which always has every hour
 }
 
 Options is cli.Cli {
@@ -86,7 +88,12 @@ fn main() -> u8 {
   }
 
   report = Report.of(tree, options.rules(now))
-  output = text_report.render(report, options.all_hours)
+  output = if options.json {
+    json_report.render(report)
+  } else {
+    text_report.render(report, options.all_hours)
+  }
+
   io.with_stdout(add => add(output)) catch e { return complain("the report is incomplete: {e}") }
   outcome_of(report).exit_code
 }

@@ -1,4 +1,5 @@
 // These tests run the real main on a simulated machine.
+import json
 import time
 import server/scenarios { CommandResult, main_host, run_command }
 
@@ -78,6 +79,27 @@ test "the report on a small tree" with scenarios {
     """
   with_sample(() => {
     expect survey_with("") == CommandResult { exit_code: 1, stdout: expected }
+  })
+}
+
+test "the same report as JSON" with scenarios {
+  with_sample(() => {
+    result = survey_with("--json")
+    expect result.exit_code == 1
+    document = json.parse(result.stdout)
+    tv = document.at("sources").item(0)
+    expect tv.at("recommended").json() == `{"wait_seconds":601,"captured_bytes":1990}`
+    expect tv.at("counted_bytes").int() == 2000
+    expect tv.at("profile").item(5).json() == `{"wait_seconds":7201,"captured_bytes":2000}`
+    expect tv.at("reprocess").json() == json.encode([1, 2, 3, 4].map(n => "tv/2027-01-01T0{n}"))
+    expect tv.at("reloads").item(0).at("last").text() == "2027-01-05T12:04:00Z"
+    expect tv.at("hours").item(1).json()
+      == `{"folder":"tv/2027-01-01T01","start":"2027-01-01T01:00:00Z","marker":"2027-01-01T02:05:00Z",`
+        + `"standing":"counted","verdict":"late","bytes":{"on_time":900,"late":100,"undetermined":0},`
+        + `"files":{"on_time":1,"late":2,"undetermined":0}}`
+    expect document.at("sources").item(1).at("recommended").json() == "null"
+    expect document.at("left_out").json()
+      == `[{"reason":"hidden","count":1,"example":"web/2027/01/08/00/.a.crc"}]`
   })
 }
 

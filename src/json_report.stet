@@ -1,0 +1,111 @@
+// The report that programs read. It always has every hour.
+import json { Json }
+import time { Timestamp }
+import ./hours { Hour, Split, Stamp, Verdict }
+import ./report { Report, Source }
+import ./scan { Omission }
+import ./survey { Standing, Step }
+import ./waits { Percent }
+
+data Document is Json {
+  now: Timestamp,
+  share_percent: Percent,
+  sources: List<SourceEntry>,
+  left_out: List<LeftOutEntry>,
+  problems: List<scan.Problem>,
+}
+
+data SourceEntry {
+  name: Text,
+  recommended: StepEntry?,
+  counted_bytes: Int,
+  profile: List<StepEntry>,
+  settle_seconds: Int,
+  settles_too_soon: Bool,
+  bytes: Split,
+  reprocess: List<Text>,
+  reloads: List<ReloadEntry>,
+  hours: List<HourEntry>,
+}
+
+SourceEntry is Json { writes_null = true }
+
+data StepEntry { wait_seconds: Int, captured_bytes: Int }
+data ReloadEntry { first: Timestamp, last: Timestamp, bytes: Int, folders: List<Text> }
+data LeftOutEntry { reason: Omission, count: Int, example: Text }
+
+data HourEntry {
+  folder: Text,
+  start: Timestamp,
+  marker: Timestamp?,
+  standing: Standing,
+  verdict: Verdict,
+  bytes: Split,
+  files: FileCounts,
+}
+
+HourEntry is Json { writes_null = true }
+
+data FileCounts { on_time: Int, late: Int, undetermined: Int }
+
+pub fn render(report: Report) -> Text {
+  document = Document {
+    now: timestamp(Stamp { second: report.rules.now }),
+    share_percent: report.rules.share,
+    sources: report.sources.map(source => source_entry(source)),
+    left_out: report.left_out.map((reason, left_out) => LeftOutEntry {
+      reason,
+      count: left_out.count,
+      example: left_out.example,
+    }),
+    problems: report.problems,
+  }
+
+  json.encode(document) + "\n"
+}
+
+fn source_entry(source: Source) -> SourceEntry {
+  basis = source.findings.basis
+  profile = source.findings.profile
+  SourceEntry {
+    name: source.name,
+    recommended: profile.map(found => step_entry(found.recommended)),
+    counted_bytes: profile?.bytes else 0,
+    profile: profile.map(found => found.steps.map(step => step_entry(step))) else [],
+    settle_seconds: basis.settle,
+    settles_too_soon: source.settles_too_soon(),
+    bytes: source.split(),
+    reprocess: source.to_reprocess().map(hour => hour.folder),
+    reloads: basis.reloads.map(reload => ReloadEntry {
+      first: Timestamp.of(reload.first),
+      last: Timestamp.of(reload.last),
+      bytes: reload.bytes,
+      folders: reload.folders,
+    }),
+    hours: source.hours.map(hour => hour_entry(hour, basis.standing(hour))),
+  }
+}
+
+fn step_entry(step: Step) -> StepEntry {
+  StepEntry { wait_seconds: step.wait, captured_bytes: step.bytes }
+}
+
+fn hour_entry(hour: Hour, standing: Standing) -> HourEntry {
+  HourEntry {
+    folder: hour.folder,
+    start: timestamp(Stamp { second: hour.start }),
+    marker: hour.marker.map(marked => timestamp(marked)),
+    standing,
+    verdict: hour.verdict(),
+    bytes: hour.split(),
+    files: FileCounts {
+      on_time: hour.count(:on_time),
+      late: hour.count(:late),
+      undetermined: hour.count(:undetermined),
+    },
+  }
+}
+
+fn timestamp(stamp: Stamp) -> Timestamp {
+  Timestamp.from_stand_in((stamp.second, stamp.nanos)) else panic("a Stamp has a Timestamp's range")
+}
