@@ -2,13 +2,18 @@
 import json
 import time
 import server/scenarios { CommandResult, main_host, run_command }
+import ./model
+
+fn write_at_nanos(nanos: Int, path: Str, size: Size) {
+  main_host().edit_disk(disk => {
+    disk.time = nanos - 1  // The fake disk adds a nanosecond for each write.
+    disk.write_file("data/{path}", List.filled(size, u8(0)))
+  })
+}
 
 fn write_at(at: Str, path: Str, size: Size) {
   moment = time.parse("2027-01-{at}Z") else panic("that's a time")
-  main_host().edit_disk(disk => {
-    disk.time = moment.micros() * 1000 - 1  // The fake disk adds a nanosecond for each write.
-    disk.write_file("data/{path}", List.filled(size, u8(0)))
-  })
+  write_at_nanos(moment.micros() * 1000, path, size)
 }
 
 // One source with a whole hour, a late one, a reload and a recent hour, and one that's just begun.
@@ -150,5 +155,57 @@ test "a root that's missing or has no hours is refused" with scenarios {
       exit_code: 2,
       stderr: "stragglers: data has no hourly folders, such as SOURCE/2027/01/08/05\n",
     }
+  })
+}
+
+// Generated trees use few times, so that ties, bursts and exact limits are common. Most count from
+// their hour's end, and a reload's from 1970.
+table When         | seconds: Int | nanos: Int = 0 | is_relative: Bool = true {
+  reload           | 700_000      | 0              | false
+  during           | -1           | 999_999_999
+  reload_goes_on   | 701_800      | 5              | false
+  at_end           | 0
+  usual_marker     | 300
+  just_after       | 300          | 1
+  hour_late        | 3600
+  day_late         | 86_400
+  after_long_pause | 703_601      | 0              | false
+}
+
+fn When.nanos_for(self, end: Int) -> Int {
+  @seconds * 1_000_000_000 + @nanos + if @is_relative { end } else { 0 }
+}
+
+type SmallSize = Int where 0 <= it <= 40
+type WholePercent = Int where 1 <= it <= 100
+data DrawnHour { marker: When?, first: (SmallSize, When), others: [(SmallSize, When)?; 2] }
+
+// The survey runs at the start of hour 216, so hour 191 is exactly a day old.
+const hour_numbers = [0, 1, 2, 3, 4, 100, 180, 191, 192, 215]
+
+fn folder_of(number: Int, drawn: DrawnHour) -> model.Folder {
+  end = (number + 1) * 3_600_000_000_000
+  files = drawn.others.filter_map(other => other) + [drawn.first]
+  model.Folder {
+    name: "1970-01-{(number / 24 + 1).zero_pad(2)}T{(number % 24).zero_pad(2)}",
+    end,
+    marker: drawn.marker.map(when => when.nanos_for(end)),
+    files: files.map(((size, when)) => model.Item { size, time: when.nanos_for(end) }),
+  }
+}
+
+test "matches a plain model" (drawn: [DrawnHour; 10], share: WholePercent) with scenarios {
+  var folders = List<model.Folder>()
+  for at, number in hour_numbers { folders.push(folder_of(number, drawn[at])) }
+  expected = model.answer(folders, 216 * 3_600_000_000_000, share)
+  scenarios.run(main, autostart: false, () => {
+    for folder in folders {
+      if folder.marker is some(marked) { write_at_nanos(marked, "{folder.name}/_SUCCESS", 0) }
+      for at, item in folder.files { write_at_nanos(item.time, "{folder.name}/{at}", item.size) }
+    }
+
+    result = run_command("data --json --share {share} --now 1970-01-10T00:00:00Z")
+    expect json.decode<model.Answer>(result.stdout).sources == [expected]
+    expect result.exit_code == if expected.reprocess.is_empty() { 0 } else { 1 }
   })
 }
