@@ -1,0 +1,66 @@
+#!/usr/bin/env python3
+"""Surveys a real tree of sparse files, and checks the answers that were built into it.
+
+It goes by modification times, since change times can't be set. The argument is the number of days.
+"""
+import json
+import os
+import subprocess
+import sys
+import time
+
+DAYS = int(sys.argv[1]) if len(sys.argv) > 1 else 30
+HOUR = 3600
+NOW = 1_767_225_600  # 2026-01-01
+FIRST = NOW - DAYS * 24 * HOUR
+RELOADED = range(48, 96)
+GIB = 1 << 30
+# The last name isn't UTF-8, and would clear a terminal.
+SOURCES = [b"tv", b"web/eu", b"odd\xff\x1b[2J"]
+
+
+def write(path, size, second):
+    with open(path, "wb") as file:
+        file.truncate(size)
+    os.utime(path, (second, second))
+
+
+def build(source):
+    """Each hour has 25 files, of which one is 20 minutes late and one 3 hours."""
+    for number in range(DAYS * 24):
+        start = FIRST + number * HOUR
+        end = start + HOUR
+        folder = b"data/" + source + time.strftime("/%Y/%m/%d/%H", time.gmtime(start)).encode()
+        os.makedirs(folder)
+        write(folder + b"/_SUCCESS", 0, end + 300)
+        times = [start + 60 * minute for minute in range(23)] + [end + 1200, end + 3 * HOUR]
+        if number in RELOADED:
+            times = [NOW - 12 * HOUR + 60 * number] * 25
+        for index, second in enumerate(times):
+            if second < NOW:
+                write(folder + b"/part-%d" % index, GIB, second)
+
+
+def survey(*options):
+    command = [os.environ["PROGRAM"], "data", "--time", "modified", "--now", "2026-01-01T00:00:00Z"]
+    result = subprocess.run(command + list(options), capture_output=True, check=False)
+    assert (result.returncode, result.stderr) == (1, b""), (result.returncode, result.stderr)
+    return result.stdout.decode()
+
+
+for name in SOURCES:
+    build(name)
+
+report = json.loads(survey("--json", "--share", "96"))
+assert len(report["sources"]) == len(SOURCES)
+counted = DAYS * 24 - 24 - len(RELOADED)
+for found in report["sources"]:
+    assert found["recommended"] == {"wait_seconds": 1201, "captured_bytes": counted * 24 * GIB}
+    assert found["counted_bytes"] == counted * 25 * GIB
+    assert [len(reload["folders"]) for reload in found["reloads"]] == [len(RELOADED)]
+    assert len(found["reprocess"]) == DAYS * 24 - 1
+    assert found["bytes"]["on_time"] == (DAYS * 24 - len(RELOADED)) * 23 * GIB
+
+text = survey("--all-hours")
+assert text.count("Wait 3h1s after") == len(SOURCES)
+assert "\x1b" not in text
