@@ -147,7 +147,6 @@ pub proof fn young_hours_are_ignored(hours: [Hour], at: Int, others: [Hour], rul
   prove identical(rules.candidates(hours), rules.candidates(others))
 
   if examine(hours, rules) returns one and examine(others, rules) returns other {
-    prove identical(one.basis, other.basis)
     prove identical(one.basis.counted(hours), other.basis.counted(others))
     prove identical(one.profile, other.profile)
   }

@@ -87,6 +87,7 @@ pub fn shortest_wait(hours: [Hour], share: Share) -> Wait? {
 
   prove all_captured(hours, high) == all_bytes(hours)
   while low < high {
+    // `high` is long enough, and anything below `low` is too short.
     invariant low <= high and captures_share(hours, high, share)
     invariant low == 0 or not captures_share(hours, low - 1, share)
 
