@@ -8,6 +8,9 @@
 - **Which time zone names the folders?** UTC is assumed.
 - **What makes a reload deliberate?** A file system doesn't record intent, so it's a guess from the
   pattern of times. Catching up after a very long outage looks the same.
+- **Can change times be trusted on these trees?** A chmod, a chown or a new hard link also sets one.
+  On a data file that makes it look late. On a marker it looks like reprocessing, and hides the
+  stragglers before it. A file that's removed after the marker leaves nothing to see.
 
 ## Rules that must always hold
 1. Each hour's bytes divide exactly into on time, late and undetermined.
@@ -17,4 +20,27 @@
 4. Hours too recent to have received their stragglers never shape the recommendation.
 5. The recommended wait would have captured the chosen share of the bytes, and no shorter one would.
 6. Bulk reloads are shown apart, and their bytes never count toward the recommendation.
-7. The survey changes nothing that it looks at.
+7. The survey never writes to the tree that it looks at.
+
+## Other rules
+- Names that begin with `.` or `_` aren't input, as in Hadoop, apart from the marker. They, and
+  whatever is outside every hour's folder, are counted in the report as left out.
+- Files in an hour's subfolders belong to that hour. If the last change to a subfolder was a rename
+  or a chmod, its files count as arriving no earlier than that. This doesn't apply to the hour's own
+  folder, or with `--time modified`.
+- No link below ROOT is followed. A link or a special file inside an hour, or a link named as an
+  hour, makes that hour partly read. Other links are left out. The marker may be any kind of entry.
+- An entry also can't be measured if it disappears during the survey, its time is outside the years
+  0 to 9999, or it takes the tree's total past 8 EiB.
+- A late or tied file lists its hour for reprocessing even if it's empty, and even if the hour is
+  recent or reloaded.
+- An hour's verdict is `whole`, `late`, `tied`, `unmarked`, or `unknown` if it's partly read and
+  shows no fault. An hour with no marker isn't listed, but its bytes do count toward the wait.
+- An hour with a file dated at or after the survey's start, to the second, is recent at any age.
+- Reloads are only looked for among hours that are 24 hours old, or as old as `--settle`. With
+  `--reload-after` under an hour, that's also the delay at which an hour can join a burst.
+- If counted files came later than `--settle`, the report warns that the wait may be too short.
+- Two folders that spell the same hour are surveyed separately. An hour with no folder isn't reported.
+- The partition keys are year, month, day, date, dt, ds, hour and hr.
+- Paths are shown relative to ROOT, and percentages are rounded down. In JSON, a byte of a name that
+  isn't UTF-8 appears as the character U+10FE00 plus that byte.
