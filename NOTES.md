@@ -11,6 +11,11 @@
 - **Can change times be trusted on these trees?** A chmod, a chown or a new hard link also sets one.
   On a data file that makes it look late. On a marker it looks like reprocessing, and hides the
   stragglers before it. A file that's removed after the marker leaves nothing to see.
+- **Should an hour be listed when a subfolder only may have been late?** It is, as `doubtful`, since
+  rule 3 says always. A batch that's moved in late and then touched leaves the same times as one that
+  was there all along and then touched, if the hour's folder has changed since the marker too. So a
+  harmless `eu/_SUCCESS` can list such an hour. A change at the marker's very time is taken to be
+  the marker's own, or it would list nearly any hour. README.md says what that misses.
 
 ## Rules that must always hold
 1. Each hour's bytes divide exactly into on time, late and undetermined.
@@ -26,16 +31,16 @@
 - Names that begin with `.` or `_` aren't input, as in Hadoop, apart from the marker. They, and
   whatever is outside every hour's folder, are counted in the report as left out.
 - Files in an hour's subfolders belong to that hour. If the last change to a subfolder was a rename
-  or a chmod, its files count as arriving no earlier than that. This doesn't apply to the hour's own
-  folder, or with `--time modified`.
+  or a chmod, its files count as arriving no earlier than that. Neither this nor `doubtful`
+  applies to a move of the hour's own folder, or with `--time modified`.
 - No link below ROOT is followed. A link or a special file inside an hour, or a link named as an
   hour, makes that hour partly read. Other links are left out. The marker may be any kind of entry.
 - An entry also can't be measured if it disappears during the survey, its time is outside the years
   0 to 9999, or it takes the tree's total past 8 EiB.
 - A late or tied file lists its hour for reprocessing even if it's empty, and even if the hour is
   recent or reloaded.
-- An hour's verdict is `whole`, `late`, `tied`, `unmarked`, or `unknown` if it's partly read and
-  shows no fault. An hour with no marker isn't listed, but its bytes do count toward the wait.
+- An hour's verdict is `whole`, `late`, `tied`, `doubtful`, `unmarked`, or `unknown` if it's partly
+  read and shows no fault. An hour with no marker isn't listed, but its bytes count toward the wait.
 - An hour with a file dated at or after the survey's start, to the second, is recent at any age.
 - Reloads are only looked for among hours that are 24 hours old, or as old as `--settle`. With
   `--reload-after` under an hour, that's also the delay at which an hour can join a burst.

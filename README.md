@@ -62,6 +62,17 @@ and 3 if it made a report but couldn't measure some entries, which it names on s
 undetermined if their times tie to the nanosecond, or there's no marker. An hour with a late or tied
 file is listed for reprocessing.
 
+**Subfolders.** Moving a folder in leaves its files' times alone, so they're dated by the folder's
+change time. A later change in that folder, such as `touch batch/_SUCCESS`, wipes out that date. So
+if a subfolder and the folder that holds it have both changed since the marker, its earlier
+files are undetermined, and the hour is listed, as `doubtful` if nothing else is wrong.
+There are two limits:
+- The wait and the search for reloads go by the earliest time that a file can have come. Where the
+  date of a move was wiped out, the wait may be too short.
+- Creating the marker changes the hour's folder too, so a change at its very time raises no doubt.
+  A batch that's moved in at that same tick of the clock, and changed afterward, looks on time. In an
+  hour that's late or tied anyway, the same goes for the 10 ms after the marker.
+
 **The wait** is in whole seconds from the hour's end, and captures the files that came strictly
 before then. It and the lateness profile go by the *counted* hours, which are all but these:
 - *Recent* hours are younger than the longest wait that a file of that source needed, or than 24

@@ -9,7 +9,8 @@ pub type ByteCount = Int where it >= 0
 pub data Stamp { second: Second, nanos: Nanos = 0 }
 Stamp is Ordered
 
-pub data File { size: ByteCount, arrived: Stamp }
+// `may_be_late` says that its folder may have been moved in after `arrived`, and missed the marker.
+pub data File { size: ByteCount, arrived: Stamp, may_be_late: Bool = false }
 
 pub data Hour {
   folder: Text,
@@ -27,27 +28,30 @@ pub table Verdict | needs_reprocessing: Bool {
   whole           | false  // Every file came before the marker.
   late            | true   // A file came after it.
   tied            | true   // None came after it, but one has the marker's very time.
+  doubtful        | true   // No file is known to have missed it, but a subfolder may have.
   unmarked        | false  // There's no marker, so no report was made.
   unknown         | false  // Part of the folder couldn't be read, and the rest shows no fault.
 }
 
-spec fn nanos_since_1970(stamp: Stamp) -> Int { stamp.second * 1_000_000_000 + stamp.nanos }
+pub spec fn nanos_since_1970(stamp: Stamp) -> Int { stamp.second * 1_000_000_000 + stamp.nanos }
 
-spec fn is_before_marker(file: File, marker: Stamp?) -> Bool {
-  marker is some(marked) and nanos_since_1970(file.arrived) < nanos_since_1970(marked)
+pub spec fn is_on_time(file: File, marker: Stamp?) -> Bool {
+  marker is some(marked)
+    and nanos_since_1970(file.arrived) < nanos_since_1970(marked)
+    and not file.may_be_late
 }
 
-spec fn is_after_marker(file: File, marker: Stamp?) -> Bool {
+spec fn is_late(file: File, marker: Stamp?) -> Bool {
   marker is some(marked) and nanos_since_1970(file.arrived) > nanos_since_1970(marked)
 }
 
 pub fn File.timing(self, marker: Stamp?) -> Timing {
-  claim (result is :on_time) == is_before_marker(self, marker)
-  claim (result is :late) == is_after_marker(self, marker)
+  claim (result is :on_time) == is_on_time(self, marker)
+  claim (result is :late) == is_late(self, marker)
   claim if marker == @arrived { result is :undetermined }
 
   marked = marker else return :undetermined
-  if @arrived < marked { return :on_time }
+  if @arrived < marked and not @may_be_late { return :on_time }
   if @arrived > marked { :late } else { :undetermined }
 }
 
@@ -56,10 +60,8 @@ pub fn Hour.bytes(self) -> ByteCount { @files.sum(file => file.size) }
 pub fn Hour.split(self) -> Split {
   // Every byte is in exactly one of the three parts.
   claim result.on_time + result.late + result.undetermined == @files.sum(file => file.size)
-  claim result.on_time
-    == @files.sum(file => if is_before_marker(file, @marker) { file.size } else { 0 })
-  claim result.late
-    == @files.sum(file => if is_after_marker(file, @marker) { file.size } else { 0 })
+  claim result.on_time == @files.sum(file => if is_on_time(file, @marker) { file.size } else { 0 })
+  claim result.late == @files.sum(file => if is_late(file, @marker) { file.size } else { 0 })
 
   var split = Split {}
   for file in @files {
@@ -80,16 +82,17 @@ pub fn Hour.count(self, timing: Timing) -> Int {
 // This goes by files and not by bytes, since a file that was emptied changes the input too.
 pub fn Hour.verdict(self) -> Verdict {
   claim result.needs_reprocessing
-    == (@marker is not none and any file in @files { not is_before_marker(file, @marker) })
+    == (@marker is not none and any file in @files { not is_on_time(file, @marker) })
 
   // Nobody is told that an hour was whole unless all of it was seen to come before the marker.
   claim (result is :whole)
     == (@is_fully_read
       and @marker is not none
-      and every file in @files { is_before_marker(file, @marker) })
+      and every file in @files { is_on_time(file, @marker) })
 
   if @count(:late) > 0 { return :late }
-  if @marker is not none and @count(:undetermined) > 0 { return :tied }
+  if @files.any(file => @marker == file.arrived) { return :tied }
+  if @marker is not none and @count(:undetermined) > 0 { return :doubtful }
   if not @is_fully_read { return :unknown }
   if @marker is none { :unmarked } else { :whole }
 }

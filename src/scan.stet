@@ -6,6 +6,7 @@ import system { FileTime }
 import unix { Metadata }
 import ./hours { ByteCount, File, Hour, Second, Stamp }
 import ./layout
+import ./moves { Arrival, Subfolder }
 
 // Which of a file's times stands for its arrival.
 pub type TimeField = changed | modified
@@ -45,7 +46,7 @@ pub fn read_tree(root: Path, convention: Convention) -> Tree {
       :found(kind) => match (kind, layout.place_of(path)) {
         (:folder, none) => return :enter
         (:folder, some(place)) => {
-          hour = tree.read_hour(top, path, place.start, convention)
+          hour = tree.read_hour(top, entry, path, place.start, convention)
           tree.sources.get_or_insert(place.source, []).push(hour)
         }
         (:link, some(_)) => tree.add_unread_folder(path, "it's a link, which isn't followed")
@@ -85,16 +86,20 @@ fn Tree.add_unread_folder(edit self, folder: Str, reason: Str) {
 fn Tree.read_hour(
   edit self,
   top: io.Folder,
+  hour_entry: file_trees.WalkEntry,
   folder: Str,
   start: Moment,
   convention: Convention,
 ) -> Hour {
   earlier_problems = @problems.size
   var hour = Hour { folder, start: start.seconds() }
-  var moves = Moves {}
+  var arrivals = List<Arrival>(), above = List<Subfolder>()
   file_trees.walk_in(top.subfolder(folder), entry => {
     below = system.decode_file_name(entry.relative_path)
     path = "{folder}/{below}"
+
+    // The walk is depth first, so this leaves the entry's folders.
+    above.truncate(below.count("/"))
     {
       match entry.event {
         :found(_) if below == convention.marker => {
@@ -102,13 +107,15 @@ fn Tree.read_hour(
         }
         :found(_) if is_hidden(entry.name) => @leave_out(path, :hidden)
         :found(:folder) => {
-          if convention.time is :changed { moves.note(below, metadata_of(entry)) }
+          if convention.time is :changed {
+            parent_changed =
+              above.last()?.changed else TimeField.changed.of(metadata_of(hour_entry))
+            above.push(subfolder_of(metadata_of(entry), parent_changed))
+          }
+
           return :enter
         }
-        :found(_) => {
-          file = @measure(metadata_of(entry), convention.time)
-          hour.files.push(File { ..file, arrived: moves.arrival(below, file.arrived) })
-        }
+        :found(_) => arrivals.push(Arrival.of(@measure(metadata_of(entry), convention.time), above))
         :failed(reason) => @add_problem(path, describe(reason))
         :leaving(_) => {}
       }
@@ -121,28 +128,19 @@ fn Tree.read_hour(
     @add_problem(folder, describe(e.reason))
   }
 
+  hour.files = moves.files_of(arrivals, hour.marker)
   hour.is_fully_read = @problems.size == earlier_problems
   hour
 }
 
-// When an hour's subfolders were moved into place, by their paths below the hour. Renaming a folder
-// leaves its files' times alone, so a batch that's moved in after the marker would look on time.
-type Moves { times: Map<Text, Stamp> = Map() }
-
 // Adding or removing an entry sets both of a folder's times, but a rename sets only its change
 // time.
-fn Moves.note(edit self, folder: Str, metadata: Metadata) {
-  if metadata.changed != metadata.modified { @times[folder] = TimeField.changed.of(metadata) }
-}
-
-// Returns the latest of a file's own time and the moves of the folders above it.
-fn Moves.arrival(self, path: Str, own_time: Stamp) -> Stamp {
-  var latest = own_time
-  for at, byte in path.bytes {
-    if byte == '/' and @times.get(path[..at]) is some(moved) { latest = max(latest, moved) }
+fn subfolder_of(metadata: Metadata, parent_changed: Stamp) -> Subfolder {
+  Subfolder {
+    changed: TimeField.changed.of(metadata),
+    parent_changed,
+    was_just_moved: metadata.changed != metadata.modified,
   }
-
-  latest
 }
 
 fn Tree.measure(edit self, metadata: Metadata, time: TimeField) -> File {

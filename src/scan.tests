@@ -1,6 +1,7 @@
 import file_details
 import system { FakeDisk }
 import unix { FileControl, FileInfo }
+import ./hours { Split }
 
 with Fs, Disk, FileInfo, FileControl = FakeDisk.new()
 
@@ -58,6 +59,34 @@ test "files arrive no earlier than the folder that was moved in with them" {
   write_at(60, "1970010100/batch/deep/d", 4)
   expect only_hour(read_tree("data", usual)).files
     == [file(1, 50), file(4, 60), file(2, 20), file(3, 30)]
+}
+
+test "a batch that's moved in late isn't on time again once something in it changes" {
+  write_at(10, "staging/batch/a", 7)
+  write_at(20, "1970010100/eu/b", 5)
+  write_at(30, "1970010100/_SUCCESS", 0)
+  Fs.time = 50_000_000_000
+  io.rename("data/staging/batch", "data/1970010100/batch")
+  expect only_hour(read_tree("data", usual)).split() == Split { on_time: 5, late: 7 }
+
+  write_at(60, "1970010100/batch/_SUCCESS", 0)
+  touched = only_hour(read_tree("data", usual))
+  expect touched.split() == Split { on_time: 5, undetermined: 7 }
+  expect touched.verdict() == :doubtful
+
+  write_at(70, "1970010100/batch/c", 1)
+  expect only_hour(read_tree("data", usual)).split()
+    == Split { on_time: 5, late: 1, undetermined: 7 }
+
+  write_at(80, "1970010100/_SUCCESS", 0)
+  expect only_hour(read_tree("data", usual)).verdict() == :whole
+}
+
+test "a straggler in a subfolder leaves the files beside it on time" {
+  write_at(10, "1970010100/eu/a", 5)
+  write_at(30, "1970010100/_SUCCESS", 0)
+  write_at(40, "1970010100/eu/b", 2)
+  expect only_hour(read_tree("data", usual)).split() == Split { on_time: 5, late: 2 }
 }
 
 test "what isn't input is counted as left out" {

@@ -58,6 +58,21 @@ tick
 mv batch $hour/
 expect_exit 1 survey
 expect_hour 'late 10 7 0'
+
+# A later change in that folder hides when it was moved, but its files still aren't on time.
+tick
+touch $hour/batch/_SUCCESS
+expect_exit 1 survey
+expect_hour 'doubtful 10 0 7'
+
+# Creating a marker changes the hour's folder too, but a straggler doesn't make that look like a move.
+rm $hour/_SUCCESS
+tick
+touch $hour/_SUCCESS
+tick
+printf 1 > $hour/batch/e
+expect_exit 1 survey
+expect_hour 'late 17 1 0'
 rm -r $hour/batch
 
 # A named pipe is reported, and never opened.

@@ -1,0 +1,87 @@
+// Works out when an hour's files came, allowing for the subfolders that were moved in with them.
+// Renaming a folder leaves its files' times alone, so a late batch would otherwise look on time.
+import ./hours { ByteCount, File, Stamp, is_on_time, nanos_since_1970 }
+
+// The change times of a subfolder and of the folder that holds it. Moving it in sets both, and
+// later changes only advance them. So `was_just_moved`, which says that its last change was a
+// rename, dates the move exactly. Once another change has hidden that, the two times still bound
+// it.
+pub data Subfolder { changed: Stamp, parent_changed: Stamp, was_just_moved: Bool }
+
+// A file that came into its hour at some time from `earliest` to `latest`.
+pub data Arrival { size: ByteCount, earliest: Stamp, latest: Stamp }
+
+// The longest tick of Linux's clock for files. The kernel may stamp a folder this much later than
+// the new file that changed it.
+const tick_nanos = 10_000_000
+
+// `above` is the subfolders between the hour's folder and the file.
+pub fn Arrival.of(file: File, above: [Subfolder]) -> Arrival {
+  claim result.size == file.size and file.arrived <= result.earliest <= result.latest
+
+  // It covers every time at which one of those folders can have been moved in.
+  claim every folder in above {
+    (folder.changed <= result.latest or folder.parent_changed <= result.latest)
+      and (not folder.was_just_moved or folder.changed <= result.earliest)
+  }
+
+  // And it's no later than the evidence.
+  claim result.earliest == file.arrived
+    or any folder in above { folder.was_just_moved and folder.changed == result.earliest }
+  claim result.latest == result.earliest or any folder in above {
+    result.latest <= folder.changed and result.latest <= folder.parent_changed
+  }
+
+  var earliest = file.arrived, latest = file.arrived
+  for folder in above {
+    if folder.was_just_moved { earliest = max(earliest, folder.changed) }
+    latest = max(latest, min(folder.changed, folder.parent_changed))
+  }
+
+  Arrival { size: file.size, earliest, latest: max(earliest, latest) }
+}
+
+// Returns one hour's files, with those marked that may have missed the marker.
+pub fn files_of(arrivals: [Arrival], marker: Stamp?) -> List<File> {
+  claim result.size == arrivals.size
+  claim every at, arrival in arrivals {
+    result[at].size == arrival.size and result[at].arrived == arrival.earliest
+  }
+
+  // If anything may have come after the marker, some file isn't on time, so the hour is listed.
+  claim if marker is some(marked) and any arrival in arrivals { arrival.latest > marked } {
+    any file in result { not is_on_time(file, marker) }
+  }
+
+  // A file that may have missed it by over 10 ms is never on time.
+  claim every at, arrival in arrivals {
+    if marker is some(marked)
+        and nanos_since_1970(arrival.latest) > nanos_since_1970(marked) + 10_000_000 {
+      not is_on_time(result[at], marker)
+    }
+  }
+
+  // No file is doubted without cause.
+  claim every at, arrival in arrivals {
+    if result[at].may_be_late {
+      marker is some(marked) and arrival.earliest < marked < arrival.latest
+    }
+  }
+
+  // Creating the marker changes the hour's folder too, so a change at its very time is no sign of a
+  // move. Where the hour is listed anyway, nor is one within a tick, or a straggler could put the
+  // rest of its subfolder in doubt.
+  is_listed = marker is some(marked) and arrivals.any(arrival => arrival.earliest >= marked)
+  allowance = if is_listed { tick_nanos } else { 0 }
+  arrivals.map(arrival => File {
+    size: arrival.size,
+    arrived: arrival.earliest,
+    may_be_late: marker is some(marked)
+      and arrival.earliest < marked
+      and nanos_between(marked, arrival.latest) > allowance,
+  })
+}
+
+fn nanos_between(from: Stamp, to: Stamp) -> i128 {
+  i128(to.second - from.second) * 1_000_000_000 + (to.nanos - from.nanos)
+}
