@@ -12,6 +12,11 @@ fn write_at(second: Int, path: Str, size: Size) {
   Fs.write_file("data/{path}", List.filled(size, u8(0)))
 }
 
+fn path_of(text: Str) -> Path {
+  here: Path = "."
+  here.inside(text) else panic("it's inside")
+}
+
 fn only_hour(tree: Tree) -> Hour {
   [[hour]] = tree.sources.values() else panic("there should be one hour")
   hour
@@ -121,4 +126,146 @@ test "a folder that can't be read leaves its hour partly read" {
   tree = read_tree("data", usual)
   expect tree.problems == [Problem { path: denied, reason: "access is denied" }]
   expect not only_hour(tree).is_fully_read
+}
+
+test "whichever call fails, an hour that was read only in part says so" {
+  for path in ["tv/1970010100/a", "tv/1970010100/eu/deep/b", "tv/1970010101/a"] {
+    write_at(10, path, 1)
+  }
+
+  for number in 0..2 { write_at(20, "tv/197001010{number}/_SUCCESS", 0) }
+  complete = read_tree("data", usual).sources["tv"]
+
+  var faults_reported = 0
+  for calls_before_fault in 0..1000 {
+    Fs.failing_calls = [calls_before_fault]
+    tree = read_tree("data", usual) catch _ { continue }
+    if not Fs.failing_calls.is_empty() { break }  // The scan ended before it came to the fault.
+    found = tree.sources.get("tv") else []
+    expect found.all(hour => complete.has(hour) or not hour.is_fully_read)
+    expect tree.problems.is_empty() == (found == complete)
+    faults_reported += tree.problems.size
+  }
+
+  expect not Fs.failing_calls.is_empty() and faults_reported >= 10
+}
+
+test "a time outside the years 0 to 9999 leaves its hour partly read" {
+  for name in ["a", "_SUCCESS"] { write_at(10, "1970010100/{name}", 1) }
+  odd = each("1970010100/a", "1970010100/_SUCCESS")
+  time = FileTime.from_seconds(each(-62_167_219_201, 253_402_300_800))
+  file_details.set_times(path_of("data/{odd}"), time, time)
+  tree = read_tree("data", Convention { ..usual, time: :modified })
+  expect tree.problems == [Problem { path: odd, reason: "its time is outside the years 0 to 9999" }]
+  expect only_hour(tree).verdict() == :unknown
+}
+
+test "a file that disappears once it's listed isn't measured" {
+  write_at(10, "a", 1)
+  file_trees.walk_in(io.Folder.open_to_read("data"), entry => {
+    io.remove("data/a")
+    expect metadata_of(entry) fails Unmeasurable { reason: "it disappeared during the survey" }
+    :skip
+  })
+}
+
+test "a file that takes the total past 8 EiB isn't measured" {
+  write_at(10, "a", 2)
+  metadata = file_details.metadata("data/a", follow: false) else panic("it was just written")
+  var tree = Tree { bytes: Int.max_value() - 3 }
+  expect tree.measure(metadata, :changed) == file(2, 10)
+  expect tree.measure(metadata, :changed) fails Unmeasurable {
+    reason: "it takes the total past 8 EiB",
+  }
+}
+
+// Generated histories of one hour, checked against when each file really came into it.
+table Spot | folder: Str {
+  top      | "data/1970010100"
+  batch    | "data/1970010100/batch"
+  deep     | "data/1970010100/batch/deep"
+  other    | "data/1970010100/other"
+}
+
+type Event =
+  | mark
+  | write(Spot)
+  | write_hidden(Spot)
+  | move_file_in(Spot)
+  | move_folder_in(Spot)
+  | backdate_folder(Spot)
+
+type History = List<Event> where it.size <= 12
+
+// A file's size is its number, so that it can be told from the others.
+data Truth { size: Size, second: Second, is_at_top: Bool }
+
+// Returns the file that the event brought into the hour, if any.
+fn carry_out(event: Event, number: Size, second: Second) -> Truth? {
+  Fs.time = second * 1_000_000_000
+  match event {
+    :mark => Fs.write_file("{Spot.top.folder}/_SUCCESS", [])
+    :write_hidden(spot) => Fs.write_file("{spot.folder}/_{number}", [])
+    :backdate_folder(spot) => if Fs.is_folder(spot.folder) {
+      file_details.set_times(
+        path_of(spot.folder),
+        FileTime.from_seconds(1),
+        FileTime.from_seconds(1),
+      )
+    }
+    :write(spot) => {
+      Fs.write_file("{spot.folder}/{number}", List.filled(number, u8(0)))
+      return Truth { size: number, second, is_at_top: spot is :top }
+    }
+    :move_file_in(spot) => {
+      io.make_folders(path_of(spot.folder))
+      io.rename("staging/{number}/inner/a", path_of("{spot.folder}/{number}"))
+      return Truth { size: number, second, is_at_top: spot is :top }
+    }
+    :move_folder_in(spot) => {
+      // It takes the spot's own name if that's free, so that later events can change it.
+      target = if Fs.is_folder(spot.folder) { "{spot.folder}/{number}" } else { spot.folder }
+      io.make_folders(path_of(target.cut_last('/').0))
+      io.rename("staging/{number}", path_of(target))
+      return Truth { size: number, second, is_at_top: false }
+    }
+  }
+
+  none
+}
+
+test "a file that came after the marker is never on time, whatever happens next" (
+  before: History,
+  after: History,
+) {
+  events = before + [:mark] + after
+  Fs.time = 0
+  io.make_folders(path_of(Spot.top.folder))
+  for number in 0..events.size {
+    Fs.write_file("staging/{number}/inner/a", List.filled(number, u8(0)))
+  }
+
+  var truths = List<Truth>(), marked: Int? = none
+  for number, event in events {
+    second = 10 + number
+    if carry_out(event, number, second) is some(truth) { truths.push(truth) }
+    if event is :mark { marked = second }
+    hour = only_hour(read_tree("data", usual))
+    expect hour.files.map(file => file.size).sorted() == truths.map(truth => truth.size)
+    marker_second = marked else continue
+    for truth in truths {
+      found = hour.files.first_where(file => file.size == truth.size) else panic("it was found")
+      timing = found.timing(hour.marker)
+      if truth.second > marker_second {
+        expect timing != :on_time and hour.verdict().needs_reprocessing
+      }
+
+      if truth.is_at_top {
+        expect timing == if truth.second > marker_second { :late } else { :on_time }
+      }
+    }
+
+    // Nothing that came before the marker is held against the hour.
+    if event is :mark { expect hour.verdict() == :whole }
+  }
 }
