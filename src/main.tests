@@ -180,32 +180,139 @@ type SmallSize = Int where 0 <= it <= 40
 type WholePercent = Int where 1 <= it <= 100
 data DrawnHour { marker: When?, first: (SmallSize, When), others: [(SmallSize, When)?; 2] }
 
+// What else may be the matter with an hour.
+type Oddity = locked_file | locked_folder
+
+table Length  | seconds: Int {
+  zero        | 0
+  half_hour   | 1800
+  just_longer | 1801
+  hour        | 3600
+  three_days  | 259_200
+}
+
+type FewHours = Int where 1 <= it <= 4
+
+// An option that's none is left off the command line.
+data DrawnOptions {
+  share: WholePercent,
+  settle: Length? = none,
+  reload_after: Length? = none,
+  reload_gap: Length? = none,
+  reload_hours: FewHours? = none,
+}
+
 // The survey runs at the start of hour 216, so hour 191 is exactly a day old.
 const hour_numbers = [0, 1, 2, 3, 4, 100, 180, 191, 192, 215]
 
-fn folder_of(number: Int, drawn: DrawnHour) -> model.Folder {
-  end = (number + 1) * 3_600_000_000_000
+fn DrawnOptions.command_line(self) -> Text {
+  var line = "data --now 1970-01-10T00:00:00Z --share {@share}"
+  if @settle is some(length) { line.add(" --settle {length.seconds}s") }
+  if @reload_after is some(length) { line.add(" --reload-after {length.seconds}s") }
+  if @reload_gap is some(length) { line.add(" --reload-gap {length.seconds}s") }
+  if @reload_hours is some(count) { line.add(" --reload-hours {count}") }
+  line
+}
+
+fn DrawnOptions.settings(self) -> model.Settings {
+  var settings = model.Settings { now: 216 * model.hour, percent: @share }
+  if @settle is some(length) { settings.settle = length.seconds * model.second }
+  if @reload_after is some(length) { settings.reload_after = length.seconds * model.second }
+  if @reload_gap is some(length) { settings.reload_gap = length.seconds * model.second }
+  if @reload_hours is some(count) { settings.reload_hours = count }
+  settings
+}
+
+// Puts an hour on the disk, and returns what the model is told of it.
+fn write_hour(source: Str, number: Int, drawn: DrawnHour, oddity: Oddity?) -> model.Folder {
+  name = "{source}/1970-01-{(number / 24 + 1).zero_pad(2)}T{(number % 24).zero_pad(2)}"
+  end = (number + 1) * model.hour
   files = drawn.others.filter_map(other => other) + [drawn.first]
-  model.Folder {
-    name: "1970-01-{(number / 24 + 1).zero_pad(2)}T{(number % 24).zero_pad(2)}",
+  var folder = model.Folder {
+    name,
     end,
     marker: drawn.marker.map(when => when.nanos_for(end)),
     files: files.map(((size, when)) => model.Item { size, time: when.nanos_for(end) }),
+    is_partly_read: oddity is some(:locked_file | :locked_folder),
   }
+
+  if oddity is some(:locked_file) {
+    write_at_nanos(1, "{name}/locked", 1)
+    main_host().edit_disk(disk => disk.denied.push("data/{name}/locked"))
+  }
+
+  if folder.marker is some(marked) { write_at_nanos(marked, "{name}/_SUCCESS", 0) }
+  for at, item in folder.files { write_at_nanos(item.time, "{name}/{at}", item.size) }
+  if oddity is some(:locked_folder) {
+    main_host().edit_disk(disk => disk.denied.push("data/{name}"))
+    folder.marker = none
+    folder.files = []
+  }
+
+  folder
+}
+
+// The lines of the text report that someone acts on, with single spaces.
+fn advice_in(report: Str) -> List<Text> {
+  report.lines().filter_map(line => match line.words().list() {
+    ["Source", name] => "source {name}"
+    ["Wait", wait, ..] => "wait {time.parse_duration(wait)?.seconds() else -1}"
+    [folder, ..] if folder.contains("/1970-") => line.words().list().join(" ")
+    else => none
+  })
+}
+
+fn advice_of(source: model.SourceAnswer) -> List<Text> {
+  var lines: List<Text> = ["source {source.name}"]
+  if source.recommended is some(row) { lines.push("wait {row.wait_seconds}") }
+  for hour in source.hours.filter(hour => source.reprocess.has(hour.folder)) {
+    bytes = "{hour.bytes.on_time} {hour.bytes.late} {hour.bytes.undetermined}"
+    lines.push("{hour.folder} {hour.standing.replace("_", " ")} {hour.verdict} {bytes}")
+  }
+
+  lines
+}
+
+fn expect_report(options: DrawnOptions, expected: List<model.SourceAnswer>) {
+  is_incomplete = expected.any(source => source.hours.any(hour => hour.standing == "partly_read"))
+  is_stale = expected.any(source => not source.reprocess.is_empty())
+  exit_code = if is_incomplete { 3 } else if is_stale { 1 } else { 0 }
+
+  as_json = run_command("{options.command_line()} --json")
+  expect json.decode<model.Answer>(as_json.stdout).sources == expected
+  as_text = run_command(options.command_line())
+  expect advice_in(as_text.stdout) == expected.flat_map(source => advice_of(source))
+  expect as_json.exit_code == exit_code and as_text.exit_code == exit_code
 }
 
 test "matches a plain model" (drawn: [DrawnHour; 10], share: WholePercent) with scenarios {
-  var folders = List<model.Folder>()
-  for at, number in hour_numbers { folders.push(folder_of(number, drawn[at])) }
-  expected = model.answer(folders, 216 * 3_600_000_000_000, share)
+  options = DrawnOptions { share }
   scenarios.run(main, autostart: false, () => {
-    for folder in folders {
-      if folder.marker is some(marked) { write_at_nanos(marked, "{folder.name}/_SUCCESS", 0) }
-      for at, item in folder.files { write_at_nanos(item.time, "{folder.name}/{at}", item.size) }
+    var folders = List<model.Folder>()
+    for at, number in hour_numbers { folders.push(write_hour("tv", number, drawn[at], none)) }
+    expect_report(options, [model.answer("tv", folders, options.settings())])
+  })
+}
+
+type HourIndex = Int where 0 <= it < 10
+data DrawnSource { hours: [DrawnHour; 10], oddities: [(HourIndex, Oddity)?; 2] }
+
+test "matches it with two sources, odd hours and any options" (
+  drawn: [DrawnSource; 2],
+  options: DrawnOptions,
+) with scenarios {
+  scenarios.run(main, autostart: false, () => {
+    var expected = List<model.SourceAnswer>()
+    for index, name in ["tv", "web/eu"] {
+      oddities = Map.of_pairs(drawn[index].oddities.filter_map(each => each))
+      var folders = List<model.Folder>()
+      for at, number in hour_numbers {
+        folders.push(write_hour(name, number, drawn[index].hours[at], oddities.get(at)))
+      }
+
+      expected.push(model.answer(name, folders, options.settings()))
     }
 
-    result = run_command("data --json --share {share} --now 1970-01-10T00:00:00Z")
-    expect json.decode<model.Answer>(result.stdout).sources == [expected]
-    expect result.exit_code == if expected.reprocess.is_empty() { 0 } else { 1 }
+    expect_report(options, expected)
   })
 }

@@ -1,34 +1,59 @@
-// A slow, plain model of the survey with its default options, written from README.md. It calls
-// nothing of the program's. Times are nanoseconds since 1970.
+// A slow, plain model of the survey, written from README.md. It calls nothing of the program's.
+// Times and spans are in nanoseconds, and times count from 1970.
 import json { Json }
+import time { Timestamp }
 
-const second = 1_000_000_000
-const hour = 3600 * second
-const day = 24 * hour
+pub const second = 1_000_000_000
+pub const hour = 3600 * second
+pub const day = 24 * hour
 
-pub data Folder { name: Text, end: Int, marker: Int?, files: List<Item> }
+pub data Settings {
+  now: Int,
+  percent: Int,
+  settle: Int? = none,
+  reload_after: Int = day,
+  reload_gap: Int = hour / 2,
+  reload_hours: Int = 3,
+}
+
+// `files` are those that can be measured.
+pub data Folder { name: Text, end: Int, marker: Int?, files: List<Item>, is_partly_read: Bool }
 pub data Item { size: Int, time: Int }
 
 // The parts of the JSON report that the model works out.
 pub data Answer is Json { sources: List<SourceAnswer> }
 
 pub data SourceAnswer {
+  name: Text,
   recommended: WaitAnswer?,
+  counted_bytes: Int,
+  profile: List<WaitAnswer>,
   settle_seconds: Int,
+  settles_too_soon: Bool,
+  bytes: SplitAnswer,
   reprocess: List<Text>,
+  reloads: List<ReloadAnswer>,
   hours: List<HourAnswer>,
 }
 
 pub data WaitAnswer { wait_seconds: Int, captured_bytes: Int }
-pub data HourAnswer { standing: Text, bytes: BytesAnswer }
-pub data BytesAnswer { on_time: Int, late: Int, undetermined: Int }
+pub data ReloadAnswer { first: Timestamp, last: Timestamp, bytes: Int, folders: List<Text> }
+pub data SplitAnswer { on_time: Int, late: Int, undetermined: Int }
 
-fn bytes_where(folder: Folder, test: fn(Int) -> Bool) -> Int {
-  folder.files.filter(item => test(item.time)).sum(item => item.size)
+pub data HourAnswer {
+  folder: Text,
+  standing: Text,
+  verdict: Text,
+  bytes: SplitAnswer,
+  files: SplitAnswer,
 }
 
+fn all_bytes(folders: [Folder]) -> Int { folders.sum(folder => folder.files.sum(item => item.size)) }
+
 fn captured(folders: [Folder], wait: Int) -> Int {
-  folders.sum(folder => bytes_where(folder, time => time < folder.end + wait * second))
+  folders.sum(
+    folder => folder.files.filter(item => item.time < folder.end + wait * second).sum(item => item.size)
+  )
 }
 
 // No wait at all, and the first whole second after each file.
@@ -40,62 +65,122 @@ fn possible_waits(folders: [Folder]) -> List<Int> {
 }
 
 fn best_wait(folders: [Folder], percent: Int) -> Int? {
-  total = folders.sum(folder => bytes_where(folder, _ => true))
+  total = all_bytes(folders)
   if total == 0 { return none }
   possible_waits(folders).filter(wait => captured(folders, wait) * 100 >= total * percent).min()
 }
 
-// The time when three quarters of the bytes were in, if that was an hour or more after the end.
-fn bulk_time(folder: Folder) -> Int? {
-  wait = try best_wait([folder], 75)
-  if wait > 3600 { folder.end + (wait - 1) * second } else { none }
+fn row(folders: [Folder], wait: Int) -> WaitAnswer {
+  WaitAnswer { wait_seconds: wait, captured_bytes: captured(folders, wait) }
 }
 
-fn is_reloaded(folder: Folder, all: [Folder]) -> Bool {
-  var times: List<Int> = [bulk_time(folder) else return false]
+fn profile(folders: [Folder]) -> List<WaitAnswer> {
+  for_all = best_wait(folders, 100) else return []
+  minutes = [0, 1, 5, 15, 60, 180, 360, 720, 1440, 4320, 10_080, 43_200]
+  rows = minutes.map(count => row(folders, count * 60))
+  rows.filter(each => each.captured_bytes < all_bytes(folders)) + [row(folders, for_all)]
+}
+
+// The time when three quarters of the bytes were in, if that was an hour or more after the end.
+fn bulk_time(folder: Folder, settings: Settings) -> Int? {
+  delay = (try best_wait([folder], 75) - 1) * second
+  if delay >= hour or delay >= settings.reload_after { folder.end + delay } else { none }
+}
+
+fn reload_with(folder: Folder, all: [Folder], settings: Settings) -> ReloadAnswer? {
+  var times: List<Int> = [try bulk_time(folder, settings)]
   var burst = List<Folder>()
   for _ in all {
     burst = all.filter(
-      other => bulk_time(other) is some(time) and times.any(near => (time - near).abs() <= hour / 2)
+      other => bulk_time(other, settings) is some(time)
+        and times.any(near => (time - near).abs() <= settings.reload_gap)
     )
-    times = burst.filter_map(member => bulk_time(member))
+    times = burst.filter_map(member => bulk_time(member, settings))
   }
 
-  burst.count(member => bulk_time(member) is some(time) and time - member.end >= day) >= 3
-}
-
-fn divide(folder: Folder) -> BytesAnswer {
-  BytesAnswer {
-    on_time: bytes_where(folder, time => folder.marker is some(marked) and time < marked),
-    late: bytes_where(folder, time => folder.marker is some(marked) and time > marked),
-    undetermined: bytes_where(folder, time => folder.marker is none or folder.marker == time),
+  old_hours = burst.count(
+    member => bulk_time(member, settings) is some(time) and time - member.end >= settings.reload_after
+  )
+  if old_hours < settings.reload_hours { return none }
+  ReloadAnswer {
+    first: Timestamp.of(Moment.from_seconds(try times.min() / second)),
+    last: Timestamp.of(Moment.from_seconds(try times.max() / second)),
+    bytes: all_bytes(burst),
+    folders: burst.map(member => member.name),
   }
 }
 
-pub fn answer(folders: [Folder], now: Int, percent: Int) -> SourceAnswer {
-  aged =
-    folders.filter(folder => now - folder.end >= day and folder.files.all(item => item.time < now))
-  reloaded = aged.filter(folder => is_reloaded(folder, aged))
-  ordinary = aged.filter(folder => not reloaded.has(folder))
-  settle = (possible_waits(ordinary) + [day / second]).max() else panic("it isn't empty")
-  counted = ordinary.filter(folder => now - folder.end >= settle * second)
+fn is_on_time(item: Item, folder: Folder) -> Bool { folder.marker is some(marked) and item.time < marked }
+
+fn is_late(item: Item, folder: Folder) -> Bool { folder.marker is some(marked) and item.time > marked }
+
+// Adds up some measure of the files, by how they stand against their markers.
+fn divide(folders: [Folder], measure: fn(Item) -> Int) -> SplitAnswer {
+  var split = SplitAnswer { on_time: 0, late: 0, undetermined: 0 }
+  for folder in folders {
+    for item in folder.files {
+      if is_on_time(item, folder) {
+        split.on_time += measure(item)
+      } else if is_late(item, folder) {
+        split.late += measure(item)
+      } else {
+        split.undetermined += measure(item)
+      }
+    }
+  }
+
+  split
+}
+
+fn verdict(folder: Folder) -> Text {
+  if folder.files.any(item => is_late(item, folder)) { return "late" }
+  if folder.files.any(item => folder.marker == item.time) { return "tied" }
+  if folder.is_partly_read { return "unknown" }
+  if folder.marker is none { "unmarked" } else { "whole" }
+}
+
+// Takes one source's folders, in order of time.
+pub fn answer(name: Str, folders: [Folder], settings: Settings) -> SourceAnswer {
+  aged = folders.filter(
+    folder => not folder.is_partly_read
+      and settings.now - folder.end >= (settings.settle else day)
+      and folder.files.all(item => item.time < settings.now)
+  )
+  var reloads = aged.filter_map(folder => reload_with(folder, aged, settings))
+  reloads.sort_by(reload => reload.first)
+  reloads.dedup()
+  reloaded = reloads.flat_map(reload => reload.folders)
+  ordinary = aged.filter(folder => not reloaded.has(folder.name))
+  learned = (possible_waits(ordinary) + [day / second]).max() else panic("it isn't empty")
+  settle = settings.settle else (learned * second)
+  counted = ordinary.filter(folder => settings.now - folder.end >= settle)
   stale = folders.filter(
-    folder => folder.marker is some(marked) and folder.files.any(item => item.time >= marked)
+    folder => folder.marker is not none and folder.files.any(item => not is_on_time(item, folder))
   )
   SourceAnswer {
-    recommended: best_wait(counted, percent)
-      .map(wait => WaitAnswer { wait_seconds: wait, captured_bytes: captured(counted, wait) }),
-    settle_seconds: settle,
+    name,
+    recommended: best_wait(counted, settings.percent).map(wait => row(counted, wait)),
+    counted_bytes: all_bytes(counted),
+    profile: profile(counted),
+    settle_seconds: settle / second,
+    settles_too_soon: captured(counted, settle / second) < all_bytes(counted),
+    bytes: divide(folders, item => item.size),
     reprocess: stale.map(folder => folder.name),
+    reloads,
     hours: folders.map(folder => HourAnswer {
-      standing: if reloaded.has(folder) {
+      folder: folder.name,
+      standing: if folder.is_partly_read {
+        "partly_read"
+      } else if reloaded.has(folder.name) {
         "reloaded"
       } else if counted.has(folder) {
         "counted"
       } else {
         "recent"
       },
-      bytes: divide(folder),
+      verdict: verdict(folder),
+      bytes: divide([folder], item => item.size),
+      files: divide([folder], _ => 1),
     }),
   }
 }
