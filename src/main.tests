@@ -1,4 +1,5 @@
 // These tests run the real main on a simulated machine.
+import io
 import json
 import time
 import server/scenarios { CommandResult, main_host, run_command }
@@ -180,8 +181,8 @@ type SmallSize = Int where 0 <= it <= 40
 type WholePercent = Int where 1 <= it <= 100
 data DrawnHour { marker: When?, first: (SmallSize, When), others: [(SmallSize, When)?; 2] }
 
-// What else may be the matter with an hour.
-type Oddity = locked_file | locked_folder
+// What else may be the matter with an hour. A batch is a subfolder with all but one of its files.
+type Oddity = batch(moved: When?, touched: When?) | locked_file | locked_folder
 
 table Length  | seconds: Int {
   zero        | 0
@@ -200,6 +201,7 @@ data DrawnOptions {
   reload_after: Length? = none,
   reload_gap: Length? = none,
   reload_hours: FewHours? = none,
+  goes_by_modified: Bool = false,
 }
 
 // The survey runs at the start of hour 216, so hour 191 is exactly a day old.
@@ -211,6 +213,7 @@ fn DrawnOptions.command_line(self) -> Text {
   if @reload_after is some(length) { line.add(" --reload-after {length.seconds}s") }
   if @reload_gap is some(length) { line.add(" --reload-gap {length.seconds}s") }
   if @reload_hours is some(count) { line.add(" --reload-hours {count}") }
+  if @goes_by_modified { line.add(" --time modified") }
   line
 }
 
@@ -223,33 +226,90 @@ fn DrawnOptions.settings(self) -> model.Settings {
   settings
 }
 
+type Change = move(from: Text, to: Text) | write(path: Text, size: Size)
+
+// A folder's times depend on the order of its changes, so they're made in order of time.
+fn make_changes(changes: [(Int, Change)]) {
+  for (nanos, change) in changes.sorted_by(each => each.0) {
+    match change {
+      :write(path, size) => write_at_nanos(nanos, path, size)
+      :move(from, to) => {
+        // A sync would advance the simulated clock, which the fake disk adds to later files' times.
+        main_host().edit_disk(disk => disk.time = nanos)
+        main_host()
+          .run_function(() => io.Folder.open_to_edit("data").rename(from, to, durable: false))
+      }
+    }
+  }
+}
+
+// Files that are written before the move wait in a hidden folder.
+fn changes_for(batch: model.Batch, hour: Str) -> List<(Int, Change)> {
+  staging = "_staging"
+  var changes = List<(Int, Change)>()
+  if batch.moved is some(moved) {
+    changes.push((1, :write("{staging}/_begun", 0)))
+    changes.push((moved, :move(staging, "{hour}/batch")))
+  }
+
+  var files = List<(Text, model.Item)>()
+  for at, item in batch.files { files.push(("{at}", item)) }
+  if batch.touched is some(time) { files.push(("_SUCCESS", model.Item { size: 0, time })) }
+  for (name, item) in files {
+    folder = if batch.moved is some(moved) and item.time < moved { staging } else { "{hour}/batch" }
+    changes.push((item.time, :write("{folder}/{name}", item.size)))
+  }
+
+  changes
+}
+
 // Puts an hour on the disk, and returns what the model is told of it.
-fn write_hour(source: Str, number: Int, drawn: DrawnHour, oddity: Oddity?) -> model.Folder {
+fn write_hour(
+  source: Str,
+  number: Int,
+  drawn: DrawnHour,
+  oddity: Oddity?,
+  options: DrawnOptions,
+) -> model.Folder {
   name = "{source}/1970-01-{(number / 24 + 1).zero_pad(2)}T{(number % 24).zero_pad(2)}"
   end = (number + 1) * model.hour
-  files = drawn.others.filter_map(other => other) + [drawn.first]
-  var folder = model.Folder {
-    name,
-    end,
-    marker: drawn.marker.map(when => when.nanos_for(end)),
-    files: files.map(((size, when)) => model.Item { size, time: when.nanos_for(end) }),
-    is_partly_read: oddity is some(:locked_file | :locked_folder),
+  var items = (drawn.others.filter_map(other => other) + [drawn.first]).map(
+    ((size, when)) => model.Item { size, time: when.nanos_for(end) }
+  )
+  var batch = model.Batch { files: [], moved: none, touched: none }
+  if oddity is some(:batch(moved, touched)) {
+    batch = model.Batch {
+      files: items.split_off(1),
+      moved: moved.map(when => when.nanos_for(end)),
+      touched: touched.map(when => when.nanos_for(end)),
+    }
   }
 
-  if oddity is some(:locked_file) {
-    write_at_nanos(1, "{name}/locked", 1)
-    main_host().edit_disk(disk => disk.denied.push("data/{name}/locked"))
-  }
+  marker = drawn.marker.map(when => when.nanos_for(end))
+  var changes: List<(Int, Change)> = [(1, :write("{name}/_begun", 0))]
+  changes += changes_for(batch, name)
+  for at, item in items { changes.push((item.time, :write("{name}/{at}", item.size))) }
+  if marker is some(marked) { changes.push((marked, :write("{name}/_SUCCESS", 0))) }
+  if oddity is some(:locked_file) { changes.push((1, :write("{name}/locked", 1))) }
+  make_changes(changes)
 
-  if folder.marker is some(marked) { write_at_nanos(marked, "{name}/_SUCCESS", 0) }
-  for at, item in folder.files { write_at_nanos(item.time, "{name}/{at}", item.size) }
-  if oddity is some(:locked_folder) {
-    main_host().edit_disk(disk => disk.denied.push("data/{name}"))
-    folder.marker = none
-    folder.files = []
+  var folder = model.Folder { name, end, marker, files: items, is_partly_read: false }
+  if options.goes_by_modified { folder.files += batch.files } else { folder.add_batch(batch) }
+  match oddity {
+    some(:locked_file) => {
+      deny("{name}/locked")
+      model.Folder { ..folder, is_partly_read: true }
+    }
+    some(:locked_folder) => {
+      deny(name)
+      model.Folder { ..folder, marker: none, files: [], is_partly_read: true }
+    }
+    some(:batch(_, _)) | none => folder
   }
+}
 
-  folder
+fn deny(path: Str) {
+  main_host().edit_disk(disk => disk.denied.push("data/{path}"))
 }
 
 // The lines of the text report that someone acts on, with single spaces.
@@ -289,13 +349,16 @@ test "matches a plain model" (drawn: [DrawnHour; 10], share: WholePercent) with 
   options = DrawnOptions { share }
   scenarios.run(main, autostart: false, () => {
     var folders = List<model.Folder>()
-    for at, number in hour_numbers { folders.push(write_hour("tv", number, drawn[at], none)) }
+    for at, number in hour_numbers {
+      folders.push(write_hour("tv", number, drawn[at], none, options))
+    }
+
     expect_report(options, [model.answer("tv", folders, options.settings())])
   })
 }
 
 type HourIndex = Int where 0 <= it < 10
-data DrawnSource { hours: [DrawnHour; 10], oddities: [(HourIndex, Oddity)?; 2] }
+data DrawnSource { hours: [DrawnHour; 10], oddities: [(HourIndex, Oddity)?; 4] }
 
 test "matches it with two sources, odd hours and any options" (
   drawn: [DrawnSource; 2],
@@ -307,7 +370,7 @@ test "matches it with two sources, odd hours and any options" (
       oddities = Map.of_pairs(drawn[index].oddities.filter_map(each => each))
       var folders = List<model.Folder>()
       for at, number in hour_numbers {
-        folders.push(write_hour(name, number, drawn[index].hours[at], oddities.get(at)))
+        folders.push(write_hour(name, number, drawn[index].hours[at], oddities.get(at), options))
       }
 
       expected.push(model.answer(name, folders, options.settings()))

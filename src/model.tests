@@ -18,7 +18,11 @@ pub data Settings {
 
 // `files` are those that can be measured.
 pub data Folder { name: Text, end: Int, marker: Int?, files: List<Item>, is_partly_read: Bool }
-pub data Item { size: Int, time: Int }
+pub data Item { size: Int, time: Int, is_in_doubt: Bool = false }
+
+// A subfolder: when its files were written, when it was moved in, unless it was made in place, and
+// when a hidden file was added to it.
+pub data Batch { files: List<Item>, moved: Int?, touched: Int? }
 
 // The parts of the JSON report that the model works out.
 pub data Answer is Json { sources: List<SourceAnswer> }
@@ -48,11 +52,37 @@ pub data HourAnswer {
   files: SplitAnswer,
 }
 
-fn all_bytes(folders: [Folder]) -> Int { folders.sum(folder => folder.files.sum(item => item.size)) }
+// Adds a subfolder's files to an hour, as far as change times can date them.
+pub fn Folder.add_batch(edit self, batch: Batch) {
+  writes = batch.files.map(item => item.time) + [batch.touched].filter_map(time => time)
+  joined = batch.moved else writes.min() else return
+  batch_changed = latest(writes + [joined])
+  hour_changed = latest(@files.map(item => item.time) + [@marker else 0, joined])
+  is_move_visible = writes.all(time => time < joined)
+  dated =
+    batch.files.map(item => Item { ..item, time: if is_move_visible { joined } else { item.time } })
+
+  marked = @marker else Int.max_value() - second
+  is_listed = (@files + dated).any(item => item.time >= marked)
+  since = if is_listed { marked + second / 100 } else { marked }
+  have_both_changed = batch_changed > since and hour_changed > since
+  @files += dated.map(item => Item {
+    ..item,
+    is_in_doubt: have_both_changed and item.time < marked,
+  })
+}
+
+fn latest(times: [Int]) -> Int { times.max() else panic("it isn't empty") }
+
+fn all_bytes(folders: [Folder]) -> Int {
+  folders.sum(folder => folder.files.sum(item => item.size))
+}
 
 fn captured(folders: [Folder], wait: Int) -> Int {
   folders.sum(
-    folder => folder.files.filter(item => item.time < folder.end + wait * second).sum(item => item.size)
+    folder => folder.files
+      .filter(item => item.time < folder.end + wait * second)
+      .sum(item => item.size)
   )
 }
 
@@ -99,7 +129,8 @@ fn reload_with(folder: Folder, all: [Folder], settings: Settings) -> ReloadAnswe
   }
 
   old_hours = burst.count(
-    member => bulk_time(member, settings) is some(time) and time - member.end >= settings.reload_after
+    member => bulk_time(member, settings) is some(time)
+      and time - member.end >= settings.reload_after
   )
   if old_hours < settings.reload_hours { return none }
   ReloadAnswer {
@@ -110,9 +141,13 @@ fn reload_with(folder: Folder, all: [Folder], settings: Settings) -> ReloadAnswe
   }
 }
 
-fn is_on_time(item: Item, folder: Folder) -> Bool { folder.marker is some(marked) and item.time < marked }
+fn is_on_time(item: Item, folder: Folder) -> Bool {
+  folder.marker is some(marked) and item.time < marked and not item.is_in_doubt
+}
 
-fn is_late(item: Item, folder: Folder) -> Bool { folder.marker is some(marked) and item.time > marked }
+fn is_late(item: Item, folder: Folder) -> Bool {
+  folder.marker is some(marked) and item.time > marked
+}
 
 // Adds up some measure of the files, by how they stand against their markers.
 fn divide(folders: [Folder], measure: fn(Item) -> Int) -> SplitAnswer {
@@ -135,6 +170,7 @@ fn divide(folders: [Folder], measure: fn(Item) -> Int) -> SplitAnswer {
 fn verdict(folder: Folder) -> Text {
   if folder.files.any(item => is_late(item, folder)) { return "late" }
   if folder.files.any(item => folder.marker == item.time) { return "tied" }
+  if folder.files.any(item => item.is_in_doubt) { return "doubtful" }
   if folder.is_partly_read { return "unknown" }
   if folder.marker is none { "unmarked" } else { "whole" }
 }
@@ -151,7 +187,7 @@ pub fn answer(name: Str, folders: [Folder], settings: Settings) -> SourceAnswer 
   reloads.dedup()
   reloaded = reloads.flat_map(reload => reload.folders)
   ordinary = aged.filter(folder => not reloaded.has(folder.name))
-  learned = (possible_waits(ordinary) + [day / second]).max() else panic("it isn't empty")
+  learned = latest(possible_waits(ordinary) + [day / second])
   settle = settings.settle else (learned * second)
   counted = ordinary.filter(folder => settings.now - folder.end >= settle)
   stale = folders.filter(
