@@ -45,6 +45,18 @@ spec fn is_late(file: File, marker: Stamp?) -> Bool {
   marker is some(marked) and nanos_since_1970(file.arrived) > nanos_since_1970(marked)
 }
 
+pub spec fn is_stale(hour: Hour) -> Bool {
+  hour.marker is not none and any file in hour.files { not is_on_time(file, hour.marker) }
+}
+
+pub spec fn on_time_bytes(hour: Hour) -> Int {
+  hour.files.sum(file => if is_on_time(file, hour.marker) { file.size } else { 0 })
+}
+
+pub spec fn late_bytes(hour: Hour) -> Int {
+  hour.files.sum(file => if is_late(file, hour.marker) { file.size } else { 0 })
+}
+
 pub fn File.timing(self, marker: Stamp?) -> Timing {
   claim (result is :on_time) == is_on_time(self, marker)
   claim (result is :late) == is_late(self, marker)
@@ -60,8 +72,7 @@ pub fn Hour.bytes(self) -> ByteCount { @files.sum(file => file.size) }
 pub fn Hour.split(self) -> Split {
   // Every byte is in exactly one of the three parts.
   claim result.on_time + result.late + result.undetermined == @files.sum(file => file.size)
-  claim result.on_time == @files.sum(file => if is_on_time(file, @marker) { file.size } else { 0 })
-  claim result.late == @files.sum(file => if is_late(file, @marker) { file.size } else { 0 })
+  claim result.on_time == on_time_bytes(self) and result.late == late_bytes(self)
 
   var split = Split {}
   for file in @files {
@@ -81,8 +92,7 @@ pub fn Hour.count(self, timing: Timing) -> Int {
 
 // This goes by files and not by bytes, since a file that was emptied changes the input too.
 pub fn Hour.verdict(self) -> Verdict {
-  claim result.needs_reprocessing
-    == (@marker is not none and any file in @files { not is_on_time(file, @marker) })
+  claim result.needs_reprocessing == is_stale(self)
 
   // Nobody is told that an hour was whole unless all of it was seen to come before the marker.
   claim (result is :whole)

@@ -2,7 +2,7 @@
 import cli
 import io
 import system
-import ./hours { Second }
+import ./hours { Second, is_stale }
 import ./json_report
 import ./reloads
 import ./report { Report }
@@ -49,10 +49,21 @@ table Outcome   | exit_code: u8 {
   incomplete    | 3
 }
 
+spec fn exit_code_for(tree: scan.Tree) -> Int {
+  if tree.problems.size > 0 { return 3 }
+  if any _, hours in tree.sources {
+    any hour in hours { is_stale(hour) }
+  } {
+    1
+  } else {
+    0
+  }
+}
+
 fn outcome_of(report: Report) -> Outcome {
   if not report.problems.is_empty() { return :incomplete }
-  is_stale = report.sources.any(source => not source.to_reprocess().is_empty())
-  if is_stale { :reprocess } else { :nothing_to_do }
+  has_stale_hour = report.sources.any(source => not source.to_reprocess().is_empty())
+  if has_stale_hour { :reprocess } else { :nothing_to_do }
 }
 
 fn Options.rules(self, now: Second) -> survey.Rules {
@@ -74,6 +85,17 @@ fn complain(message: Str) -> u8 {
 
 fn main() -> u8 {
   claim never uses files except [files.read]
+
+  // The exit code says what was found in the tree if the report was written, and is 2 if not.
+  claim every scan.read_tree(_, _) returned tree {
+    result == if io.with_stdout returned _ { exit_code_for(tree) } else { 2 }
+  }
+
+  claim every scan.read_tree(_, _) returned tree {
+    (io.with_stdout called) == (tree.sources.size > 0)
+  }
+
+  claim if scan.read_tree failed _ { result == 2 }
 
   options = cli.read<Options>("stragglers") catch e { return cli.report(e) }
 

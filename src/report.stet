@@ -1,7 +1,8 @@
 // All that a survey found, in the form that's printed.
-import ./hours { Hour, Split }
+import ./hours { Hour, Split, is_stale, late_bytes, on_time_bytes }
 import ./scan
 import ./survey { Findings, Rules }
+import ./waits
 
 pub data Source { name: Text, hours: List<Hour>, findings: Findings }
 
@@ -13,6 +14,17 @@ pub data Report {
 }
 
 pub fn Report.of(take tree: scan.Tree, rules: Rules) -> Report {
+  // No source, hour or problem is lost, and each source is judged by its own hours alone.
+  claim result.rules == rules and result.problems == (old tree).problems
+  claim result.sources.size == (old tree).sources.size
+  claim every at, entry in (old tree).sources.entry_list() {
+    result.sources[at].name == entry.key and identical(result.sources[at].hours, entry.value)
+  }
+
+  claim every source in result.sources {
+    identical(source.findings, survey.examine(source.hours, rules))
+  }
+
   var sources = List<Source>()
   for name, hours in take tree.sources {
     findings = survey.examine(hours, rules)
@@ -24,12 +36,16 @@ pub fn Report.of(take tree: scan.Tree, rules: Rules) -> Report {
 
 // A recent or reloaded hour is listed like any other, since its report is just as stale.
 pub fn Source.to_reprocess(self) -> List<Hour> {
-  claim every hour in @hours { result.has(hour) == hour.verdict().needs_reprocessing }
+  claim result == @hours.filter(hour => is_stale(hour))
 
   @hours.filter(hour => hour.verdict().needs_reprocessing)
 }
 
 pub fn Source.split(self) -> Split {
+  claim result.on_time + result.late + result.undetermined == waits.all_bytes(@hours)
+  claim result.on_time == @hours.sum(hour => on_time_bytes(hour))
+  claim result.late == @hours.sum(hour => late_bytes(hour))
+
   splits = @hours.map(hour => hour.split())
   Split {
     on_time: splits.sum(split => split.on_time),
