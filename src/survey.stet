@@ -29,8 +29,32 @@ const usual_waits: List<Duration> = [0s, 1m, 5m, 15m, 1h, 3h, 6h, 12h, 24h, 72h,
 
 spec fn age_of(hour: Hour, now: Int) -> Int { now - (hour.start + 3600) }
 
+// It's at least `settle` old, and has no file dated `now` or later.
+spec fn is_old_enough(hour: Hour, now: Int, settle: Int) -> Bool {
+  age_of(hour, now) >= settle and every file in hour.files { file.arrived.second < now }
+}
+
+spec fn is_in_any(reloads: [Reload], folder: Str) -> Bool {
+  any reload in reloads { reload.folders.has(folder) }
+}
+
+// Each row has the bytes that its wait would have captured. The waits rise, and stop at the first
+// that captures everything.
+spec fn is_profile_of(profile: Profile, hours: [Hour]) -> Bool {
+  steps = profile.steps
+  last = steps.last() else return false
+  profile.bytes == waits.all_bytes(hours)
+    and profile.recommended.bytes == waits.all_captured(hours, profile.recommended.wait)
+    and every step in steps { step.bytes == waits.all_captured(hours, step.wait) }
+    and every at in 1..steps.size { steps[at - 1].wait < steps[at].wait }
+    and last.bytes == profile.bytes
+    and every shorter in 0..last.wait { waits.all_captured(hours, shorter) < profile.bytes }
+}
+
 // An hour with a file from `now` or later is still filling, however old it is.
 fn has_settled(hour: Hour, now: Second, settle: Wait) -> Bool {
+  claim result == is_old_enough(hour, now, settle)
+
   now - waits.end_of(hour) >= max(settle, waits.longest_wait(hour))
 }
 
@@ -64,6 +88,25 @@ pub fn examine(hours: [Hour], rules: Rules) -> Findings {
       }
   }
 
+  claim if result.profile is some(profile) { is_profile_of(profile, evidence) }
+
+  // Each hour that's left out has its reason, and every other hour counts.
+  claim every hour in hours {
+    match result.basis.standing(hour) {
+      :partly_read => not hour.is_fully_read
+      :reloaded => is_in_any(result.basis.reloads, hour.folder)
+      :recent => not is_old_enough(hour, rules.now, result.basis.settle)
+      :counted => is_old_enough(hour, rules.now, result.basis.settle)
+    }
+  }
+
+  // Hours don't take longer to settle than the user says, or else than a day, unless a file of a
+  // counted hour needed that long.
+  claim result.basis.settle == (rules.settle else 86_400)
+    or (rules.settle is none and any hour in evidence {
+      any file in hour.files { not waits.is_captured(file, hour, result.basis.settle - 1) }
+    })
+
   // No counted hour is too young, partly read or part of a reload that's reported.
   claim every hour in evidence {
     age_of(hour, rules.now) >= (rules.settle else 86_400) and hour.is_fully_read
@@ -89,9 +132,14 @@ pub fn examine(hours: [Hour], rules: Rules) -> Findings {
 
 fn basis_of(candidates: [Hour], rules: Rules) -> Basis {
   claim result.now == rules.now and result.settle >= rules.min_settle()
-  claim every reload in result.reloads {
-    every folder in reload.folders { result.reloaded.has(folder) }
+  claim every folder: Text {
+    result.reloaded.has(folder) == is_in_any(result.reloads, folder)
   }
+
+  claim result.settle == rules.min_settle()
+    or (rules.settle is none and any hour in candidates {
+      not result.reloaded.has(hour.folder) and waits.longest_wait(hour) == result.settle
+    })
 
   claim if rules.settle is none {
     every hour in candidates {
@@ -117,6 +165,7 @@ fn profile_of(counted: [Hour], share: Share) -> Profile? {
   claim (result is none) == (waits.all_bytes(counted) == 0)
   claim if result is some(profile) {
     profile.recommended.wait == waits.shortest_wait(counted, share)
+      and is_profile_of(profile, counted)
   }
 
   recommended = try waits.shortest_wait(counted, share)

@@ -20,6 +20,7 @@ pub fn wait_for(file: File, hour: Hour) -> Wait {
 
 pub fn longest_wait(hour: Hour) -> Wait {
   claim every file in hour.files { is_captured(file, hour, result) }
+  claim result == 0 or any file in hour.files { not is_captured(file, hour, result - 1) }
 
   var longest: Wait = 0
   for file in hour.files { longest = max(longest, wait_for(file, hour)) }
@@ -35,7 +36,7 @@ spec fn hour_captured(hour: Hour, wait: Int) -> Int {
   hour.files.sum(file => if is_captured(file, hour, wait) { file.size } else { 0 })
 }
 
-spec fn all_captured(hours: [Hour], wait: Int) -> Int {
+pub spec fn all_captured(hours: [Hour], wait: Int) -> Int {
   hours.sum(hour => hour_captured(hour, wait))
 }
 
