@@ -1,10 +1,12 @@
 // Tells deliberate bulk reloads from stragglers. Stragglers add a little to an hour, each in its
 // own time. A reload writes much of several old hours, one after another.
 import ./hours { Hour }
-import ./waits { Share }
+import ./waits { Share, Wait }
+
+part proofs/reloads
 
 // `after` and `gap` are in seconds.
-pub data Pattern { after: Int, gap: Int, min_hours: Int }
+pub data Pattern { after: Wait, gap: Wait, min_hours: Int }
 
 // `first` and `last` are when it wrote the bulk of its first and last hour. `folders` are in order
 // of their hours, and `bytes` is all that they hold.
@@ -17,6 +19,85 @@ const bulk: Share = 75
 // An hour whose bulk came sooner than this was being written as usual, even during a reload.
 const usual_delay = 3600
 
+// The shortest wait from `from` on that captures three quarters of an hour's bytes. With no bytes,
+// that's any wait.
+spec fn bulk_wait_from(hour: Hour, from: Int) -> Int {
+  decreases 400_000_000_000 - from
+  claim result >= from
+  claim result >= 400_000_000_000 or waits.captures_share([hour], result, 75)
+  claim every shorter in from..result { not waits.captures_share([hour], shorter, 75) }
+
+  if from >= 400_000_000_000 or waits.captures_share([hour], from, 75) { return from }
+  bulk_wait_from(hour, from + 1)
+}
+
+// The whole seconds from an hour's end until its bulk was in, or -1 if it was in by then.
+pub spec fn bulk_delay(hour: Hour) -> Int {
+  opaque
+  bulk_wait_from(hour, 0) - 1
+}
+
+pub spec fn bulk_time(hour: Hour) -> Int { hour.start + 3600 + bulk_delay(hour) }
+
+pub spec fn is_delayed(hour: Hour, pattern: Pattern) -> Bool {
+  bulk_delay(hour) >= min(3600, pattern.after)
+}
+
+// A stretch of time, in seconds since 1970, with both of its ends.
+pub spec data Span { first: Int, last: Int }
+
+pub spec fn span_of(reload: Reload) -> Span {
+  Span { first: reload.first.seconds(), last: reload.last.seconds() }
+}
+
+pub spec fn is_written_in(hour: Hour, span: Span, pattern: Pattern) -> Bool {
+  is_delayed(hour, pattern) and span.first <= bulk_time(hour) <= span.last
+}
+
+pub spec fn written_in(span: Span, hours: [Hour], pattern: Pattern) -> [Hour] {
+  hours.filter(hour => is_written_in(hour, span, pattern))
+}
+
+spec fn old_hours_in(span: Span, hours: [Hour], pattern: Pattern) -> Int {
+  hours.count(hour => is_written_in(hour, span, pattern) and bulk_delay(hour) >= pattern.after)
+}
+
+spec fn goes_on_after(second: Int, span: Span, hours: [Hour], pattern: Pattern) -> Bool {
+  any hour in hours {
+    is_written_in(hour, span, pattern) and second < bulk_time(hour) <= second + pattern.gap
+  }
+}
+
+spec fn never_pauses(span: Span, hours: [Hour], pattern: Pattern) -> Bool {
+  every second in span.first..span.last { goes_on_after(second, span, hours, pattern) }
+}
+
+// What a reload is: a span in which enough old hours were written, with no long pause.
+pub spec fn is_reload(span: Span, hours: [Hour], pattern: Pattern) -> Bool {
+  old_hours_in(span, hours, pattern) >= pattern.min_hours and never_pauses(span, hours, pattern)
+}
+
+pub spec fn is_reloaded(hour: Hour, hours: [Hour], pattern: Pattern) -> Bool {
+  any span: Span {
+    is_reload(span, hours, pattern) and is_written_in(hour, span, pattern)
+  }
+}
+
+pub spec fn names_reloaded(folder: Str, hours: [Hour], pattern: Pattern) -> Bool {
+  any hour in hours { hour.folder == folder and is_reloaded(hour, hours, pattern) }
+}
+
+spec fn sums_up(reload: Reload, written: [Hour]) -> Bool {
+  is_permutation(reload.folders, written.map(hour => hour.folder))
+    and reload.bytes == waits.all_bytes(written)
+}
+
+// It's a reload, and has the folders and bytes of just the hours that were written in it.
+pub spec fn is_true_of(reload: Reload, hours: [Hour], pattern: Pattern) -> Bool {
+  is_reload(span_of(reload), hours, pattern)
+    and sums_up(reload, written_in(span_of(reload), hours, pattern))
+}
+
 data Delayed { hour: read Hour, bulk_second: Int }
 
 fn Delayed.delay(self) -> Int { @bulk_second - waits.end_of(@hour) }
@@ -24,40 +105,110 @@ fn Delayed.delay(self) -> Int { @bulk_second - waits.end_of(@hour) }
 // Returns one source's reloads, in the order that they ran. Once a burst has enough old hours to be
 // a reload, the newer hours that it wrote are part of it too.
 pub fn find(hours: [Hour], pattern: Pattern) -> List<Reload> {
-  var delayed = List<Delayed>()
-  for at, hour in hours {
-    wait = waits.shortest_wait(hours[at..at + 1], bulk) else continue
-    if wait > min(usual_delay, pattern.after) {
-      delayed.push(Delayed { hour, bulk_second: waits.end_of(hour) + wait - 1 })
+  claim every reload in result { is_true_of(reload, hours, pattern) }
+
+  // None is missed or cut short.
+  claim every hour in hours {
+    if is_reloaded(hour, hours, pattern) {
+      any reload in result { is_written_in(hour, span_of(reload), pattern) }
     }
   }
 
-  delayed.sort_by(each => each.bulk_second)
+  claim every folder: Text {
+    (any reload in result { reload.folders.has(folder) }) == names_reloaded(folder, hours, pattern)
+  }
 
+  // Nor is one split in two.
+  claim every at in 1..result.size {
+    span_of(result[at]).first - span_of(result[at - 1]).last > pattern.gap
+  }
+
+  delayed = delayed_in_order(hours, pattern)
   var reloads = List<Reload>(), burst_start = 0
   for at, each in delayed {
+    invariant 0 <= burst_start <= at and (at < delayed.size or burst_start == at)
+    invariant is_cut(delayed, burst_start, pattern)
+    invariant every i in burst_start + 1..=at { not is_cut(delayed, i, pattern) }
+    invariant every reload in reloads { is_true_of(reload, hours, pattern) }
+    invariant every i in 0..burst_start {
+      if is_reloaded(delayed[i].hour, hours, pattern) {
+        any reload in reloads { is_written_in(delayed[i].hour, span_of(reload), pattern) }
+      }
+    }
+
+    invariant reloads.size == 0
+      or (burst_start > 0
+        and span_of(reloads[reloads.size - 1]).last <= delayed[burst_start - 1].bulk_second)
+    invariant every i in 1..reloads.size {
+      span_of(reloads[i]).first - span_of(reloads[i - 1]).last > pattern.gap
+    }
+
     if delayed.get(at + 1) is some(next) and next.bulk_second - each.bulk_second <= pattern.gap {
       continue
     }
 
     burst = delayed[burst_start..=at]
     if burst.count(member => member.delay() >= pattern.after) >= pattern.min_hours {
-      reloads.push(reload_of(burst))
+      reload = reload_of(burst)
+      proof full_burst_is_a_reload(delayed, burst_start, at + 1, reload, hours, pattern)
+      reloads.push(reload)
+    } else {
+      proof thin_burst_is_in_no_reload(delayed, burst_start, at + 1, hours, pattern)
     }
 
     burst_start = at + 1
   }
 
+  proof no_hour_is_lost(delayed, hours, pattern)
+  proof folders_are_the_reloaded(reloads, hours, pattern)
   reloads
+}
+
+fn delayed_in_order(hours: [Hour], pattern: Pattern) -> List<Delayed> {
+  claim are_the_delayed(result, hours, pattern) and is_in_order(result)
+
+  var delayed = List<Delayed>()
+  for at, hour in hours {
+    invariant identical(
+      delayed.map(each => each.hour),
+      hours[..at].filter(done => is_delayed(done, pattern)),
+    )
+    invariant every each in delayed {
+      is_delayed(each.hour, pattern) and each.bulk_second == bulk_time(each.hour)
+    }
+
+    delay = delay_of(hours[at..at + 1])
+    if delay >= min(usual_delay, pattern.after) {
+      delayed.push(Delayed { hour, bulk_second: waits.end_of(hour) + delay })
+    }
+  }
+
+  delayed.sort_by(each => each.bulk_second)
+  delayed
+}
+
+fn delay_of(one: [Hour]) -> Int {
+  require one.size == 1
+  claim result == bulk_delay(one[0])
+
+  prove identical(one, [one[0]])
+  (waits.shortest_wait(one, bulk) else 0) - 1
 }
 
 fn reload_of(burst: [Delayed]) -> Reload {
   require not burst.is_empty()
+  claim span_of(result).first == burst[0].bulk_second
+    and span_of(result).last == burst[burst.size - 1].bulk_second
+  claim sums_up(result, burst.map(each => each.hour))
 
+  bytes = burst.sum(each => each.hour.bytes())
+  prove bytes == burst.sum(each => each.hour.files.sum(file => file.size))
+  prove waits.all_bytes(burst.map(each => each.hour))
+    == burst.sum(each => each.hour.files.sum(file => file.size))
   Reload {
     first: Moment.from_seconds(burst[0].bulk_second),
     last: Moment.from_seconds(burst[burst.size - 1].bulk_second),
     folders: burst.sorted_by(each => each.hour.start).map(each => each.hour.folder),
-    bytes: burst.sum(each => each.hour.bytes()),
+    bytes,
   }
 }

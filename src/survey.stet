@@ -38,6 +38,13 @@ spec fn is_in_any(reloads: [Reload], folder: Str) -> Bool {
   any reload in reloads { reload.folders.has(folder) }
 }
 
+// The hours among which reloads are looked for.
+spec fn aged(hours: [Hour], rules: Rules) -> [Hour] {
+  hours.filter(
+    hour => hour.is_fully_read and is_old_enough(hour, rules.now, rules.settle else 86_400)
+  )
+}
+
 // Each row has the bytes that its wait would have captured. The waits rise, and stop at the first
 // that captures everything.
 spec fn is_profile_of(profile: Profile, hours: [Hour]) -> Bool {
@@ -72,6 +79,8 @@ fn Rules.min_settle(self) -> Wait { @settle else min_learned_settle }
 
 // Young hours are dropped before anything else, so that they can't even make a burst a reload.
 fn Rules.candidates(self, hours: [Hour]) -> List<Hour> {
+  claim identical(result, aged(hours, self))
+
   hours.filter(hour => hour.is_fully_read and has_settled(hour, @now, @min_settle()))
 }
 
@@ -116,6 +125,17 @@ pub fn examine(hours: [Hour], rules: Rules) -> Findings {
     every reload in result.basis.reloads { not reload.folders.has(hour.folder) }
   }
 
+  // What's shown as a reload is one, and no hour of a reload passes for anything else.
+  claim every reload in result.basis.reloads {
+    reloads.is_true_of(reload, aged(hours, rules), rules.reload)
+  }
+
+  claim every hour in aged(hours, rules) {
+    if reloads.is_reloaded(hour, aged(hours, rules), rules.reload) {
+      result.basis.standing(hour) is :reloaded
+    }
+  }
+
   // Unless the user overrides it, each counted hour has had time to receive the slowest file of any
   // other.
   claim if rules.settle is none {
@@ -134,6 +154,11 @@ fn basis_of(candidates: [Hour], rules: Rules) -> Basis {
   claim result.now == rules.now and result.settle >= rules.min_settle()
   claim every folder: Text {
     result.reloaded.has(folder) == is_in_any(result.reloads, folder)
+  }
+
+  claim every reload in result.reloads { reloads.is_true_of(reload, candidates, rules.reload) }
+  claim every folder: Text {
+    result.reloaded.has(folder) == reloads.names_reloaded(folder, candidates, rules.reload)
   }
 
   claim result.settle == rules.min_settle()
