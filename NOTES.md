@@ -1,6 +1,11 @@
 # Notes
 
 ## Open questions
+- **May a young hour complete a reload?** Rules 4 and 6 pull apart here. The settling time is learned
+  after reloads are set apart, so an hour that's over a day old, but younger than that time, can be
+  the third hour of one. It's then called `reloaded`, and takes the other two out of the
+  recommendation with it. Otherwise their rewritten bytes would pass for stragglers. `--settle`
+  rules this out.
 - **What is a source?** The spec doesn't say. Here it's the path above an hour's folder, so
   `tv/eu/2027/01/08/05` belongs to `tv/eu`. Sources that share one hour's folder aren't told apart.
 - **When was a report made?** The survey doesn't see downstream jobs, so it takes the marker's time

@@ -84,6 +84,7 @@ pub spec fn is_reloaded(hour: Hour, hours: [Hour], pattern: Pattern) -> Bool {
 }
 
 pub spec fn names_reloaded(folder: Str, hours: [Hour], pattern: Pattern) -> Bool {
+  opaque
   any hour in hours { hour.folder == folder and is_reloaded(hour, hours, pattern) }
 }
 

@@ -150,35 +150,58 @@ pub fn examine(hours: [Hour], rules: Rules) -> Findings {
   Findings { basis, profile: profile_of(basis.counted(hours), rules.share) }
 }
 
+spec fn is_all_in_after(hour: Hour, wait: Int) -> Bool {
+  every file in hour.files { waits.is_captured(file, hour, wait) }
+}
+
+// The reloaded hours are set apart, and unless the user says otherwise, the settling time is the
+// shortest from a day up that captures every file of the rest.
+spec fn is_basis_of(basis: Basis, candidates: [Hour], rules: Rules) -> Bool {
+  basis.now == rules.now
+    and (every folder: Text {
+      basis.reloaded.has(folder) == reloads.names_reloaded(folder, candidates, rules.reload)
+    })
+    and match rules.settle {
+      some(chosen) => basis.settle == chosen
+      none => basis.settle >= 86_400
+        and (every hour in candidates {
+          basis.reloaded.has(hour.folder) or is_all_in_after(hour, basis.settle)
+        })
+        and (basis.settle == 86_400 or any hour in candidates {
+          not basis.reloaded.has(hour.folder) and not is_all_in_after(hour, basis.settle - 1)
+        })
+    }
+}
+
 fn basis_of(candidates: [Hour], rules: Rules) -> Basis {
-  claim result.now == rules.now and result.settle >= rules.min_settle()
+  claim is_basis_of(result, candidates, rules)
   claim every folder: Text {
     result.reloaded.has(folder) == is_in_any(result.reloads, folder)
   }
 
   claim every reload in result.reloads { reloads.is_true_of(reload, candidates, rules.reload) }
-  claim every folder: Text {
-    result.reloaded.has(folder) == reloads.names_reloaded(folder, candidates, rules.reload)
-  }
-
-  claim result.settle == rules.min_settle()
-    or (rules.settle is none and any hour in candidates {
-      not result.reloaded.has(hour.folder) and waits.longest_wait(hour) == result.settle
-    })
-
-  claim if rules.settle is none {
-    every hour in candidates {
-      result.reloaded.has(hour.folder) or waits.longest_wait(hour) <= result.settle
-    }
-  }
 
   found = reloads.find(candidates, rules.reload)
   var reloaded = Set<Text>()
   for reload in found { reloaded.extend(reload.folders) }
 
+  prove every folder: Text { reloaded.has(folder) == is_in_any(found, folder) }
+  prove every folder: Text {
+    reloaded.has(folder) == reloads.names_reloaded(folder, candidates, rules.reload)
+  }
+
   var settle = rules.min_settle()
   if rules.settle is none {
-    for hour in candidates {
+    for at, hour in candidates {
+      invariant settle >= 86_400
+      invariant every done in candidates[..at] {
+        reloaded.has(done.folder) or is_all_in_after(done, settle)
+      }
+
+      invariant settle == 86_400 or any done in candidates {
+        not reloaded.has(done.folder) and not is_all_in_after(done, settle - 1)
+      }
+
       if not reloaded.has(hour.folder) { settle = max(settle, waits.longest_wait(hour)) }
     }
   }
@@ -207,13 +230,15 @@ fn step_at(counted: [Hour], wait: Wait) -> Step {
   Step { wait, bytes: waits.captured_bytes(counted, wait) }
 }
 
-// Adding a young hour changes nothing, whatever is in it.
+// Adding an hour changes nothing if it's too young whatever the source's files say, has a file from
+// the future or was partly read.
 pub proof fn young_hours_are_ignored(hours: [Hour], at: Int, others: [Hour], rules: Rules) {
   require 0 <= at < hours.size and identical(others, hours.without(at))
-  require age_of(hours[at], rules.now) < (rules.settle else 86_400)
+  require not (hours[at].is_fully_read
+    and is_old_enough(hours[at], rules.now, rules.settle else 86_400))
 
   claim if examine(hours, rules) returns one and examine(others, rules) returns other {
-    one.profile == other.profile
+    one.profile == other.profile and one.basis.settle == other.basis.settle
   }
 
   prove identical(hours, hours[..at] + [hours[at]] + hours[at + 1..])
@@ -224,4 +249,69 @@ pub proof fn young_hours_are_ignored(hours: [Hour], at: Int, others: [Hour], rul
     prove identical(one.basis.counted(hours), other.basis.counted(others))
     prove identical(one.profile, other.profile)
   }
+}
+
+// Nor does any other hour that the report calls recent. One that's only younger than the learned
+// settling time does take part in the search for reloads, and in the learning.
+pub proof fn recent_hours_are_ignored(hours: [Hour], at: Int, others: [Hour], rules: Rules) {
+  require 0 <= at < hours.size and identical(others, hours.without(at))
+
+  claim if examine(hours, rules) returns one
+      and examine(others, rules) returns other
+      and one.basis.standing(hours[at]) is :recent {
+    one.profile == other.profile
+      and one.basis.settle == other.basis.settle
+      and every hour in others { one.basis.standing(hour) == other.basis.standing(hour) }
+  }
+
+  if examine(hours, rules) returns one
+      and examine(others, rules) returns other
+      and one.basis.standing(hours[at]) is :recent {
+    prove identical(hours, hours[..at] + [hours[at]] + hours[at + 1..])
+    prove identical(others, hours[..at] + hours[at + 1..])
+    prove is_basis_of(one.basis, aged(hours, rules), rules)
+    prove is_basis_of(other.basis, aged(others, rules), rules)
+    earlier = aged(hours[..at], rules)
+    later = aged(hours[at + 1..], rules)
+    prove identical(aged(others, rules), earlier + later)
+    if is_old_enough(hours[at], rules.now, rules.settle else 86_400) {
+      prove identical(aged(hours, rules), earlier + [hours[at]] + later)
+      recent_hour_leaves_basis(earlier, hours[at], later, one.basis, other.basis, rules)
+    } else {
+      prove identical(aged(hours, rules), earlier + later)
+      prove identical(rules.candidates(hours), rules.candidates(others))
+    }
+
+    prove one.basis.settle == other.basis.settle
+    prove every hour in others { one.basis.standing(hour) == other.basis.standing(hour) }
+    prove identical(one.basis.counted(hours), one.basis.counted(others))
+    prove identical(one.basis.counted(hours), other.basis.counted(others))
+    prove identical(one.profile, other.profile)
+  }
+}
+
+proof fn recent_hour_leaves_basis(
+  earlier: [Hour],
+  recent: Hour,
+  later: [Hour],
+  one: Basis,
+  other: Basis,
+  rules: Rules,
+) {
+  require is_basis_of(one, earlier + [recent] + later, rules),
+    is_basis_of(other, earlier + later, rules)
+  require not one.reloaded.has(recent.folder)
+  require is_old_enough(recent, rules.now, 0), age_of(recent, rules.now) < one.settle
+
+  claim every folder: Text { one.reloaded.has(folder) == other.reloaded.has(folder) }
+  claim one.settle == other.settle
+
+  prove not reloads.names_reloaded(recent.folder, earlier + [recent] + later, rules.reload)
+  prove identical((earlier + [recent] + later)[earlier.size], recent)
+
+  reloads.bystander_is_ignored(earlier, recent, later, rules.reload)
+  prove every folder: Text { one.reloaded.has(folder) == other.reloaded.has(folder) }
+
+  // Its files all came within its age, so they aren't what set the settling time.
+  prove is_all_in_after(recent, one.settle - 1)
 }

@@ -74,3 +74,12 @@ test "a reload neither lengthens the wait nor delays settling" {
   expect standings(hours, rules) == [:reloaded, :reloaded, :reloaded, :counted]
   expect wait(hours, rules) == 10
 }
+
+// NOTES.md has this as an open question.
+test "an hour that's too young to count can still complete a reload" {
+  slow = hour(9 * day, [(90, -1), (10, 5 * day)])
+  rewritten = [8 * day, 7 * day, 2 * day].map(age => hour(age, [(500, age - 60)]))
+  expect standings([slow] + rewritten, rules) == [:counted, :reloaded, :reloaded, :reloaded]
+  expect wait([slow] + rewritten, rules) == 5 * day + 1
+  expect wait([slow] + rewritten[..2], rules) == 8 * day - 59
+}

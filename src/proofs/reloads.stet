@@ -310,3 +310,44 @@ proof fn folders_are_the_reloaded(found: [Reload], hours: [Hour], pattern: Patte
     folders_are_the_written(reload, hours, pattern)
   }
 }
+
+// Taking away an hour that's in no reload neither makes nor breaks one.
+pub proof fn bystander_is_ignored(
+  earlier: [Hour],
+  bystander: Hour,
+  later: [Hour],
+  pattern: Pattern,
+) {
+  spec all = earlier + [bystander] + later
+
+  require not is_reloaded(bystander, all, pattern)
+
+  claim every folder: Text {
+    names_reloaded(folder, all, pattern) == names_reloaded(folder, earlier + later, pattern)
+  }
+
+  prove every span: Span {
+    is_reload(span, all, pattern) == is_reload(span, earlier + later, pattern)
+  } by {
+    bystander_leaves_span(span, earlier, bystander, later, pattern)
+  }
+
+  prove every hour in all {
+    is_reloaded(hour, all, pattern) == is_reloaded(hour, earlier + later, pattern)
+  }
+}
+
+proof fn bystander_leaves_span(
+  span: Span,
+  earlier: [Hour],
+  bystander: Hour,
+  later: [Hour],
+  pattern: Pattern,
+) {
+  spec all = earlier + [bystander] + later
+
+  claim if is_reload(span, earlier + later, pattern) { is_reload(span, all, pattern) }
+  claim if is_reload(span, all, pattern) and not is_written_in(bystander, span, pattern) {
+    is_reload(span, earlier + later, pattern)
+  }
+}
