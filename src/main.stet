@@ -95,7 +95,9 @@ fn main() -> u8 {
     (io.with_stdout called) == (tree.sources.size > 0)
   }
 
-  claim if scan.read_tree failed _ { result == 2 }
+  claim after cli.read<Options>(_, _, _, _, _) returned _ {
+    result == 2 or scan.read_tree returned _
+  }
 
   options = cli.read<Options>("stragglers") catch e { return cli.report(e) }
 

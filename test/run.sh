@@ -33,6 +33,9 @@ printf ok > $hour/_SUCCESS
 expect_exit 0 survey
 expect_hour 'whole 5 0 0'
 
+# A report that can't be written isn't taken for an all-clear.
+expect_exit 2 sh -c '"$PROGRAM" data > /dev/full'
+
 # A hard link shares the marker's inode, so their times tie exactly.
 ln $hour/_SUCCESS $hour/b
 expect_exit 1 survey
