@@ -127,6 +127,7 @@ pub fn find(hours: [Hour], pattern: Pattern) -> List<Reload> {
   delayed = delayed_in_order(hours, pattern)
   var reloads = List<Reload>(), burst_start = 0
   for at, each in delayed {
+    // `burst_start..=at` is a burst so far, and `reloads` is right for all that came before it.
     invariant 0 <= burst_start <= at and (at < delayed.size or burst_start == at)
     invariant is_cut(delayed, burst_start, pattern)
     invariant every i in burst_start + 1..=at { not is_cut(delayed, i, pattern) }
@@ -188,11 +189,11 @@ fn delayed_in_order(hours: [Hour], pattern: Pattern) -> List<Delayed> {
   delayed
 }
 
+// Takes a slice of one hour, so that the hour needn't be copied.
 fn delay_of(one: [Hour]) -> Int {
   require one.size == 1
   claim result == bulk_delay(one[0])
 
-  prove identical(one, [one[0]])
   (waits.shortest_wait(one, bulk) else 0) - 1
 }
 
@@ -204,8 +205,6 @@ fn reload_of(burst: [Delayed]) -> Reload {
 
   bytes = burst.sum(each => each.hour.bytes())
   prove bytes == burst.sum(each => each.hour.files.sum(file => file.size))
-  prove waits.all_bytes(burst.map(each => each.hour))
-    == burst.sum(each => each.hour.files.sum(file => file.size))
   Reload {
     first: Moment.from_seconds(burst[0].bulk_second),
     last: Moment.from_seconds(burst[burst.size - 1].bulk_second),

@@ -186,9 +186,6 @@ fn basis_of(candidates: [Hour], rules: Rules) -> Basis {
   for reload in found { reloaded.extend(reload.folders) }
 
   prove every folder: Text { reloaded.has(folder) == is_in_any(found, folder) }
-  prove every folder: Text {
-    reloaded.has(folder) == reloads.names_reloaded(folder, candidates, rules.reload)
-  }
 
   var settle = rules.min_settle()
   if rules.settle is none {
@@ -306,11 +303,7 @@ proof fn recent_hour_leaves_basis(
   claim every folder: Text { one.reloaded.has(folder) == other.reloaded.has(folder) }
   claim one.settle == other.settle
 
-  prove not reloads.names_reloaded(recent.folder, earlier + [recent] + later, rules.reload)
-  prove identical((earlier + [recent] + later)[earlier.size], recent)
-
   reloads.bystander_is_ignored(earlier, recent, later, rules.reload)
-  prove every folder: Text { one.reloaded.has(folder) == other.reloaded.has(folder) }
 
   // Its files all came within its age, so they aren't what set the settling time.
   prove is_all_in_after(recent, one.settle - 1)

@@ -41,11 +41,6 @@ proof fn no_hour_is_lost(delayed: [Delayed], hours: [Hour], pattern: Pattern) {
       any each in delayed { identical(each.hour, hour) }
     }
   }
-
-  permutation_has_same_items(
-    delayed.map(each => each.hour),
-    hours.filter(hour => is_delayed(hour, pattern)),
-  )
 }
 
 // A burst has just the hours that were written in its span.
@@ -59,15 +54,14 @@ proof fn burst_fills_span(delayed: [Delayed], from: Int, to: Int, hours: [Hour],
   claim is_permutation(delayed[from..to].map(each => each.hour), written_in(span, hours, pattern))
 
   all = delayed.map(each => each.hour)
-  filter_none(all[..from], hour => is_written_in(hour, span, pattern))
-  filter_all(all[from..to], hour => is_written_in(hour, span, pattern))
-  filter_none(all[to..], hour => is_written_in(hour, span, pattern))
   prove identical(all, all[..from] + all[from..to] + all[to..])
+
+  // The cuts keep the hours on either side out of the span.
+  filter_none(all[..from], hour => is_written_in(hour, span, pattern))
+  filter_none(all[to..], hour => is_written_in(hour, span, pattern))
   prove identical(written_in(span, all, pattern), all[from..to])
-  prove identical(all[from..to], delayed[from..to].map(each => each.hour))
   order_is_ignored(span, all, hours.filter(hour => is_delayed(hour, pattern)), pattern)
   only_delayed_hours_are_written(span, hours, pattern)
-  prove is_permutation(written_in(span, all, pattern), written_in(span, hours, pattern))
   prove identical(written_in(span, all, pattern), delayed[from..to].map(each => each.hour))
   prove is_permutation(delayed[from..to].map(each => each.hour), written_in(span, all, pattern))
   permutation_transitive(
@@ -81,8 +75,6 @@ proof fn order_is_ignored(span: Span, hours: [Hour], others: [Hour], pattern: Pa
   require is_permutation(hours, others)
 
   claim is_permutation(written_in(span, hours, pattern), written_in(span, others, pattern))
-
-  permutation_filter(hours, others, hour => is_written_in(hour, span, pattern))
 }
 
 proof fn only_delayed_hours_are_written(span: Span, hours: [Hour], pattern: Pattern) {
@@ -93,7 +85,6 @@ proof fn only_delayed_hours_are_written(span: Span, hours: [Hour], pattern: Patt
 
   if hours.size > 0 {
     only_delayed_hours_are_written(span, hours[..hours.size - 1], pattern)
-    prove identical(hours, hours[..hours.size - 1] + [hours[hours.size - 1]])
   }
 }
 
@@ -122,8 +113,6 @@ proof fn burst_has_its_old_hours(
     written_in(span, hours, pattern),
     hour => bulk_delay(hour) >= pattern.after,
   )
-  prove burst.count(hour => bulk_delay(hour) >= pattern.after)
-    == delayed[from..to].count(each => bulk_delay(each.hour) >= pattern.after)
 }
 
 proof fn burst_never_pauses(
@@ -149,6 +138,7 @@ proof fn burst_never_pauses(
   }
 }
 
+// The position of the first hour of a burst that was written after `second`.
 spec fn first_after(delayed: [Delayed], from: Int, to: Int, second: Int) -> Int {
   require 0 <= from < to <= delayed.size
   require delayed[from].bulk_second <= second < delayed[to - 1].bulk_second
@@ -175,6 +165,7 @@ proof fn no_reload_crosses_a_cut(
 
   claim not (span.first <= delayed[at - 1].bulk_second < span.last)
 
+  // The list is in order, so no hour at all was written in the pause at a cut.
   no_hour_is_lost(delayed, hours, pattern)
   prove not goes_on_after(delayed[at - 1].bulk_second, span, hours, pattern)
 }
@@ -202,11 +193,7 @@ proof fn reload_stays_in_burst(
 
   if from > 0 { no_reload_crosses_a_cut(delayed, from, span, hours, pattern) }
   if to < delayed.size { no_reload_crosses_a_cut(delayed, to, span, hours, pattern) }
-  prove every each in delayed {
-    if is_written_in(each.hour, span, pattern) { is_written_in(each.hour, burst, pattern) }
-  }
 
-  no_hour_is_lost(delayed, hours, pattern)
   prove every hour in hours {
     if is_written_in(hour, span, pattern) { is_written_in(hour, burst, pattern) }
   }
@@ -282,11 +269,6 @@ proof fn folders_are_the_written(reload: Reload, hours: [Hour], pattern: Pattern
   claim every hour in hours {
     if is_written_in(hour, span_of(reload), pattern) { reload.folders.has(hour.folder) }
   }
-
-  written = written_in(span_of(reload), hours, pattern)
-  permutation_has_same_items(reload.folders, written.map(hour => hour.folder))
-  prove every hour in written { names_reloaded(hour.folder, hours, pattern) }
-  prove every hour in written { reload.folders.has(hour.folder) }
 }
 
 proof fn folders_are_the_reloaded(found: [Reload], hours: [Hour], pattern: Pattern) {
@@ -328,26 +310,9 @@ pub proof fn bystander_is_ignored(
 
   prove every span: Span {
     is_reload(span, all, pattern) == is_reload(span, earlier + later, pattern)
-  } by {
-    bystander_leaves_span(span, earlier, bystander, later, pattern)
   }
 
   prove every hour in all {
     is_reloaded(hour, all, pattern) == is_reloaded(hour, earlier + later, pattern)
-  }
-}
-
-proof fn bystander_leaves_span(
-  span: Span,
-  earlier: [Hour],
-  bystander: Hour,
-  later: [Hour],
-  pattern: Pattern,
-) {
-  spec all = earlier + [bystander] + later
-
-  claim if is_reload(span, earlier + later, pattern) { is_reload(span, all, pattern) }
-  claim if is_reload(span, all, pattern) and not is_written_in(bystander, span, pattern) {
-    is_reload(span, earlier + later, pattern)
   }
 }
