@@ -125,6 +125,15 @@ test "each option has its effect" with scenarios {
   })
 }
 
+test "without --now, an hour's age goes by the clock" with scenarios {
+  // A test's clock starts just after 09:00 on 2027-03-01.
+  scenarios.run(main, autostart: false, () => {
+    for folder in ["2027-02-28T08", "2027-02-28T09"] { write_at("01T00:00:00", "{folder}/a", 1) }
+    hours = json.decode<model.Answer>(run_command("data --json").stdout).sources[0].hours
+    expect hours.map(hour => hour.standing) == ["counted", "recent"]
+  })
+}
+
 test "a value out of range is refused" with scenarios {
   with_sample(() => {
     for option in [
@@ -145,6 +154,9 @@ test "what can't be read is named, and the rest is still reported" with scenario
     expect result.stderr == "stragglers: tv/2027-01-01T01: access is denied\n"
     expect result.stdout.contains("Hours: 1 counted, 1 recent, 3 reloaded, 1 partly read.")
     expect result.stdout.ends_with("The survey is incomplete: 1 entry couldn't be measured.\n")
+    expect not result.stdout.contains("No marker in 2 hours")  // Its marker just wasn't seen.
+    expect json.parse(survey_with("--json").stdout).at("problems").json()
+      == `[{"path":"tv/2027-01-01T01","reason":"access is denied"}]`
   })
 }
 

@@ -1,12 +1,6 @@
 const marked = Stamp { second: 100, nanos: 995_000_000 }
 const early = Stamp { second: 10 }
 
-const straggler = Arrival {
-  size: 1,
-  earliest: Stamp { second: 200 },
-  latest: Stamp { second: 200 },
-}
-
 fn timing_if_moved_by(latest: Stamp, others: List<Arrival>) -> hours.Timing {
   files_of([Arrival { size: 1, earliest: early, latest }] + others, marked)[0].timing(marked)
 }
@@ -16,7 +10,9 @@ test "a change after the marker raises doubt, but not the marker's own" {
   expect timing_if_moved_by(Stamp { second: 100, nanos: 995_000_001 }, []) == :undetermined
 }
 
-test "in an hour that's late anyway, the marker's own tick raises no doubt" {
+test "in an hour that's late or tied anyway, the marker's own tick raises no doubt" {
+  came = each(marked, Stamp { second: 200 })
+  straggler = Arrival { size: 1, earliest: came, latest: came }
   expect timing_if_moved_by(Stamp { second: 101, nanos: 5_000_000 }, [straggler]) == :on_time
   expect timing_if_moved_by(Stamp { second: 101, nanos: 5_000_001 }, [straggler]) == :undetermined
 }

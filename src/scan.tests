@@ -37,6 +37,13 @@ test "an hour has the files below it, and only the marker at its top" {
   }
 }
 
+test "a marker of another name isn't input" {
+  write_at(10, "1970010100/DONE", 9)
+  write_at(20, "1970010100/_SUCCESS", 9)
+  expect only_hour(read_tree("data", Convention { ..usual, marker: "DONE" }))
+    == Hour { folder: "1970010100", start: 0, marker: Stamp { second: 10 } }
+}
+
 test "hours are grouped by source, in order of time" {
   for folder in ["tv/dt=1970-01-01/hr=10", "tv/dt=1970-01-01/hr=9", "web/eu/1970010100"] {
     write_at(10, "{folder}/a", 1)
@@ -85,6 +92,16 @@ test "a batch that's moved in late isn't on time again once something in it chan
 
   write_at(80, "1970010100/_SUCCESS", 0)
   expect only_hour(read_tree("data", usual)).verdict() == :whole
+}
+
+test "the same goes for a batch that's moved in several folders down" {
+  write_at(10, "staging/batch/a", 7)
+  write_at(20, "1970010100/eu/de/b", 5)
+  write_at(30, "1970010100/_SUCCESS", 0)
+  Fs.time = 50_000_000_000
+  io.rename("data/staging/batch", "data/1970010100/eu/de/batch")
+  write_at(60, "1970010100/eu/de/batch/_SUCCESS", 0)
+  expect only_hour(read_tree("data", usual)).split() == Split { on_time: 5, undetermined: 7 }
 }
 
 test "a straggler in a subfolder leaves the files beside it on time" {
