@@ -36,8 +36,8 @@
 - Names that begin with `.` or `_` aren't input, as in Hadoop, apart from the marker. They, and
   whatever is outside every hour's folder, are counted in the report as left out.
 - Files in an hour's subfolders belong to that hour. If the last change to a subfolder was a rename
-  or a chmod, its files count as arriving no earlier than that. Neither this nor `doubtful`
-  applies to a move of the hour's own folder, or with `--time modified`.
+  or a chmod, its files count as arriving no earlier than that. This doesn't apply to the hour's own
+  folder. With `--time modified`, moves are ignored and no hour is `doubtful`.
 - No link below ROOT is followed. A link or a special file inside an hour, or a link named as an
   hour, makes that hour partly read. Other links are left out. The marker may be any kind of entry.
 - An entry also can't be measured if it disappears during the survey, its time is outside the years

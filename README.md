@@ -64,19 +64,21 @@ file is listed for reprocessing.
 
 **Subfolders.** Moving a folder in leaves its files' times alone, so they're dated by the folder's
 change time. A later change in that folder, such as `touch batch/_SUCCESS`, wipes out that date. So
-if a subfolder and the folder that holds it have both changed since the marker, its earlier
-files are undetermined, and the hour is listed, as `doubtful` if nothing else is wrong.
-There are two limits:
+if a subfolder and the folder that holds it have both changed since the marker, its earlier files
+are undetermined, and the hour is listed, as `doubtful` if no file is late or tied. There are two
+limits:
 - The wait and the search for reloads go by the earliest time that a file can have come. Where the
   date of a move was wiped out, the wait may be too short.
 - Creating the marker changes the hour's folder too, so a change at its very time raises no doubt.
-  A batch that's moved in at that same tick of the clock, and changed afterward, looks on time. In an
-  hour that's late or tied anyway, the same goes for the 10 ms after the marker.
+  A batch that's moved in at that same tick of the clock, and changed afterward, looks on time, and
+  its hour may be called whole. In an hour that's late or tied anyway, such a batch's bytes also
+  look on time if it came in the 10 ms after the marker.
 
 **The wait** is in whole seconds from the hour's end, and captures the files that came strictly
 before then. It and the lateness profile go by the *counted* hours, which are all but these:
 - *Recent* hours are younger than the longest wait that a file of that source needed, or than 24
-  hours. Reloaded hours don't add to that time, and `--settle` replaces it.
+  hours. Reloaded hours don't add to that time, and `--settle` replaces it. An hour with a file from
+  the future is recent too.
 - *Reloaded* hours were written in a bulk reload. Take the moment when three quarters of an hour's
   bytes were in, if that's an hour or more after its end. Such moments that are at most 30 minutes
   apart form a burst. A burst is a reload if at least 3 of its hours were a day old by then.
@@ -84,20 +86,41 @@ before then. It and the lateness profile go by the *counted* hours, which are al
 
 ## What's proved, and what's tested
 These are proved, for any files and times that the scan hands over:
-- Each hour's bytes divide exactly into on time, late and undetermined, as defined above. A tie is
-  never on time.
-- An hour is on the list to reprocess exactly when it has a marker, and a file that didn't come
-  before it. It's called whole only if it was read in full and every file came before the marker.
-- The recommended wait captures the share of the counted hours' bytes, and no shorter one does.
-  There's a recommendation whenever those hours hold any bytes.
-- Adding an hour that's younger than 24 hours, or than `--settle`, changes neither the profile nor
-  the recommendation, and such an hour is never counted. Without `--settle`, every counted hour is
-  old enough to have received the slowest file of any counted hour.
-- No hour that's partly read, or in a reload that was found, is counted.
+- **Bytes.** Each hour's bytes, and each source's, divide exactly into on time, late and
+  undetermined, as defined above. A tie is never on time.
+- **Reprocessing.** An hour is on the list exactly when it has a marker, and a file that isn't on
+  time. It's called whole only if it was read in full and every file is on time.
+- **Subfolders.** If their times allow that a file was moved in after the marker, some file of that
+  hour isn't on time, so the hour is listed. If that may have been over 10 ms after, the file itself
+  isn't on time. No file is put in doubt unless it may have come after the marker.
+- **The wait** captures the share of the counted hours' bytes, and no shorter one does. There's one
+  whenever those hours hold any bytes. The bytes given for it, and for each row of the profile, are
+  just those that would have been captured. The rows end at the first wait that captures them all.
+- **Which hours count.** An hour counts exactly when it isn't recent, reloaded or partly read. None
+  counts that's younger than 24 hours, or than `--settle`. Without `--settle`, every counted hour is
+  old enough to have received the slowest file of any counted hour, and hours take no longer to
+  settle than 24 hours or that file needed.
+- **Recent hours.** Taking away any hour that the report calls recent changes neither the wait, the
+  profile nor the settling time. The same goes for a partly read hour. It doesn't go for a young
+  hour that's called reloaded, which NOTES.md has as an open question.
+- **Reloads.** Each one that's reported meets the definition above, and has just its own hours and
+  their bytes. None is missed or split in two, among the hours that were read in full, are 24 hours
+  or `--settle` old, and have no file from the future. None of its hours is counted.
+- **The exit code.** The report has every source, hour and problem that the scan found. Once it's
+  written, the code is 3 if there's a problem, or else 1 if an hour needs reprocessing, or else 0.
+  If the tree couldn't be read or the report couldn't be written, it's 2.
 
-The compiler also checks that the program only reads the file system.
+The compiler also checks that the program only reads the file system. The proofs are about calls
+that return, so they don't rule out a panic. The ranges of options, sizes and times are checked at
+run time, as they're read.
 
-The rest is only tested: recognizing folders, reading their times, finding reloads, that every other
-hour does count, the profile's rows, and printing. The tests compare the whole command with a plain
-model on generated trees, and run the built program on real change times and a large tree. By hand,
-1.3 million files in 52,560 folders took 5 seconds and 77 MB with a warm cache.
+The rest is only tested:
+- **The scan:** recognizing folders, reading their times, telling which subfolders are above a file,
+  and noticing what can't be read. It's checked on generated histories of writes and moves, against
+  when each file really came, and with a fault at each call to the file system in turn.
+- **Options and printing,** including which waits get a row, the warning about `--settle`, and which
+  verdict an hour gets if it isn't whole. The whole command is compared with a plain model on
+  generated trees, with two sources, subfolders, partly read hours and drawn options.
+
+Scripts run the built program on real change times and a large tree. By hand, 1.3 million files in
+52,560 folders took 5 seconds and 70 MB with a warm cache.
