@@ -1,6 +1,7 @@
 // These tests run the real main on a simulated machine.
 import io
 import json
+import sim
 import time
 import server/scenarios { CommandResult, main_host, run_command }
 import ./model
@@ -157,6 +158,31 @@ test "what can't be read is named, and the rest is still reported" with scenario
     expect not result.stdout.contains("No marker in 2 hours")  // Its marker just wasn't seen.
     expect json.parse(survey_with("--json").stdout).at("problems").json()
       == `[{"path":"tv/2027-01-01T01","reason":"access is denied"}]`
+  })
+}
+
+// Surveys the tree, and renames one of its entries just before the survey's nth file operation.
+// Returns none if the survey ends sooner.
+fn survey_during_rename(from: Str, to: Str, operation: Int) -> CommandResult? {
+  (result, renamed) = sim.pause_at_file_operation(
+    operation,
+    1m,
+    () => survey_with("--json"),
+    _ => main_host().run_function(() => io.Folder.open_to_edit("data").rename(from, to)),
+  )
+
+  if renamed is none { none } else { result }
+}
+
+test "a late batch that's renamed during the survey doesn't leave its hour whole" with scenarios {
+  scenarios.run(main, autostart: false, () => {
+    write_at("01T01:05:00", "2027010100/_SUCCESS", 0)
+    write_at("01T01:10:00", "2027010100/batch.tmp/a", 7)
+    operation = each(1..=30)
+    result = survey_during_rename("2027010100/batch.tmp", "2027010100/batch", operation) else return
+    expect operation < 30  // So no operation was left out.
+    verdict = json.decode<model.Answer>(result.stdout).sources[0].hours[0].verdict
+    expect (verdict, result.exit_code) is ("late", 1) | ("unknown", 3)
   })
 }
 
