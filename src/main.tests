@@ -186,6 +186,34 @@ test "a late batch that's renamed during the survey doesn't leave its hour whole
   })
 }
 
+test "whatever is renamed during the survey, every byte is measured or the report says not"
+    with scenarios {
+  scenarios.run(main, autostart: false, () => {
+    write_at("01T00:30:00", "tv/20270101/00/a", 1)
+    write_at("01T00:30:00", "tv/20270101/00/eu/de/b", 2)
+    write_at("01T01:05:00", "tv/20270101/00/_SUCCESS", 0)
+    write_at("01T01:05:00", "web/2027010100/c", 3)
+    (from, to) = each(
+      ("tv", "video"),
+      ("tv/20270101", "tv/20270102"),
+      ("tv/20270101/00", "tv/20270101/01"),
+      ("tv/20270101/00/a", "tv/20270101/00/z"),
+      ("tv/20270101/00/eu", "tv/20270101/00/europe"),
+      ("tv/20270101/00/eu/de", "tv/20270101/00/eu/at"),
+      ("tv/20270101/00/eu/de/b", "tv/20270101/00/eu/de/a"),
+    )
+    operation = each(1..=70)
+    result = survey_during_rename(from, to, operation) else return
+    expect operation < 70
+
+    // Each hour has 3 bytes.
+    hours = json.decode<model.Answer>(result.stdout).sources.flat_map(source => source.hours)
+    measured = hours.filter(hour => hour.standing != "partly_read")
+    expect measured.all(hour => hour.bytes.on_time + hour.bytes.late + hour.bytes.undetermined == 3)
+    expect measured.size == 2 or result.exit_code == 3
+  })
+}
+
 test "a root that's missing or has no hours is refused" with scenarios {
   scenarios.run(main, autostart: false, files: [("data/README", "")], () => {
     expect run_command("nowhere")
