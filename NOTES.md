@@ -40,8 +40,10 @@
   folder. With `--time modified`, moves are ignored and no hour is `doubtful`.
 - No link below ROOT is followed. A link or a special file inside an hour, or a link named as an
   hour, makes that hour partly read. Other links are left out. The marker may be any kind of entry.
-- An entry also can't be measured if it disappears during the survey, its time is outside the years
-  0 to 9999, or it takes the tree's total past 8 EiB.
+- An entry also can't be measured if its time is outside the years 0 to 9999, or it takes the tree's
+  total past 8 EiB. Nor can a file or a folder that's renamed or removed between being listed and
+  being read, though that's no problem if it's hidden.
+- The survey isn't a snapshot. What's put in a folder after that was listed waits for the next run.
 - A late or tied file lists its hour for reprocessing even if it's empty, and even if the hour is
   recent or reloaded.
 - An hour's verdict is `whole`, `late`, `tied`, `doubtful`, `unmarked`, or `unknown` if it's partly

@@ -182,7 +182,17 @@ test "a late batch that's renamed during the survey doesn't leave its hour whole
     result = survey_during_rename("2027010100/batch.tmp", "2027010100/batch", operation) else return
     expect operation < 30  // So no operation was left out.
     verdict = json.decode<model.Answer>(result.stdout).sources[0].hours[0].verdict
-    expect (verdict, result.exit_code) is ("late", 1) | ("unknown", 3)
+    if result.exit_code != 3 {
+      expect verdict == "late" and result.exit_code == 1
+      return
+    }
+
+    // The folder is named, or its file if it had just been listed. It may have been found under its
+    // new name as well.
+    expect ["batch.tmp", "batch.tmp/a"].any(
+      gone => result.stderr == "stragglers: 2027010100/{gone}: it disappeared during the survey\n"
+    )
+    expect verdict is "unknown" | "late"
   })
 }
 
@@ -211,6 +221,16 @@ test "whatever is renamed during the survey, every byte is measured or the repor
     measured = hours.filter(hour => hour.standing != "partly_read")
     expect measured.all(hour => hour.bytes.on_time + hour.bytes.late + hour.bytes.undetermined == 3)
     expect measured.size == 2 or result.exit_code == 3
+  })
+}
+
+test "a hidden folder that goes away during the survey is no problem" with scenarios {
+  scenarios.run(main, autostart: false, () => {
+    for path in ["_temporary/a", "2027010100/_temporary/a"] { write_at("01T00:30:00", path, 1) }
+    hidden = each("_temporary", "2027010100/_temporary")
+    operation = each(1..=30)
+    result = survey_during_rename(hidden, "_done", operation) else return
+    expect operation < 30 and result.exit_code == 0
   })
 }
 

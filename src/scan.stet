@@ -7,6 +7,7 @@ import unix { Metadata }
 import ./hours { ByteCount, File, Hour, Second, Stamp }
 import ./layout
 import ./moves { Arrival, Subfolder }
+import ./walk { Miss }
 
 // Which of a file's times stands for its arrival.
 pub type TimeField = changed | modified
@@ -39,26 +40,25 @@ type Unmeasurable { reason: Text }
 pub fn read_tree(root: Path, convention: Convention) -> Tree {
   top = io.Folder.open_to_read(root)
   var tree = Tree {}
-  file_trees.walk_in(top, entry => {
-    path = system.decode_file_name(entry.relative_path)
-    match entry.event {
-      :found(_) if is_hidden(entry.name) => tree.leave_out(path, :hidden)
-      :found(kind) => match (kind, layout.place_of(path)) {
-        (:folder, none) => return :enter
-        (:folder, some(place)) => {
-          hour = tree.read_hour(top, entry, path, place.start, convention)
-          tree.sources.get_or_insert(place.source, []).push(hour)
-        }
-        (:link, some(_)) => tree.add_unread_folder(path, "it's a link, which isn't followed")
-        (:link, none) => tree.leave_out(path, :link)
-        else => tree.leave_out(path, :outside_hours)
+  misses = walk.below(top, (entry, kind, path) => {
+    match (kind, layout.place_of(path)) {
+      _ if is_hidden(entry.name) => tree.leave_out(path, :hidden)
+      (:folder, none) => return :enter
+      (:folder, some(place)) => {
+        hour = tree.read_hour(top, entry, path, place.start, convention)
+        tree.sources.get_or_insert(place.source, []).push(hour)
       }
-      :failed(reason) => tree.add_unread_folder(path, describe(reason))
-      :leaving(_) => {}
+      (:link, some(_)) => tree.add_unread_folder(path, "it's a link, which isn't followed")
+      (:link, none) => tree.leave_out(path, :link)
+      else => tree.leave_out(path, :outside_hours)
     }
 
     :skip
   })
+
+  for miss in misses {
+    if may_be_input(miss) { tree.add_unread_folder(miss.path, describe(miss.reason)) }
+  }
 
   for _, edit hours in tree.sources { hours.sort_by(hour => hour.start) }
   tree
@@ -67,7 +67,14 @@ pub fn read_tree(root: Path, convention: Convention) -> Tree {
 // Hadoop and Spark don't read these, such as ._SUCCESS.crc and _temporary.
 fn is_hidden(name: [u8]) -> Bool { name.starts_with(".") or name.starts_with("_") }
 
-fn describe(reason: system.FsError) -> Text { "{reason}" }
+// Writers rename and remove their hidden files all the time.
+fn may_be_input(miss: Miss) -> Bool {
+  miss.reason is not :missing or not is_hidden(miss.path.cut_last('/').1 else miss.path)
+}
+
+fn describe(reason: system.FsError) -> Text {
+  if reason is :missing { "it disappeared during the survey" } else { "{reason}" }
+}
 
 fn Tree.leave_out(edit self, path: Str, omission: Omission) {
   @left_out.get_or_insert(omission, LeftOut { count: 0, example: path }).count += 1
@@ -94,19 +101,16 @@ fn Tree.read_hour(
   earlier_problems = @problems.size
   var hour = Hour { folder, start: start.seconds() }
   var arrivals = List<Arrival>(), above = List<Subfolder>()
-  file_trees.walk_in(top.subfolder(folder), entry => {
-    below = system.decode_file_name(entry.relative_path)
+  misses = walk.below(top.subfolder(folder), (entry, kind, below) => {
     path = "{folder}/{below}"
 
     // The walk is depth first, so this leaves the entry's folders.
     above.truncate(below.count("/"))
     {
-      match entry.event {
-        :found(_) if below == convention.marker => {
-          hour.marker = convention.time.of(metadata_of(entry))
-        }
-        :found(_) if is_hidden(entry.name) => @leave_out(path, :hidden)
-        :found(:folder) => {
+      match kind {
+        _ if below == convention.marker => hour.marker = convention.time.of(metadata_of(entry))
+        _ if is_hidden(entry.name) => @leave_out(path, :hidden)
+        :folder => {
           if convention.time is :changed {
             parent_changed =
               above.last()?.changed else TimeField.changed.of(metadata_of(hour_entry))
@@ -115,9 +119,7 @@ fn Tree.read_hour(
 
           return :enter
         }
-        :found(_) => arrivals.push(Arrival.of(@measure(metadata_of(entry), convention.time), above))
-        :failed(reason) => @add_problem(path, describe(reason))
-        :leaving(_) => {}
+        else => arrivals.push(Arrival.of(@measure(metadata_of(entry), convention.time), above))
       }
     } catch e {
       @add_problem(path, e.reason)
@@ -126,6 +128,11 @@ fn Tree.read_hour(
     :skip
   }) catch e {
     @add_problem(folder, describe(e.reason))
+    []
+  }
+
+  for miss in misses {
+    if may_be_input(miss) { @add_problem("{folder}/{miss.path}", describe(miss.reason)) }
   }
 
   hour.files = moves.files_of(arrivals, hour.marker)
@@ -154,7 +161,7 @@ fn Tree.measure(edit self, metadata: Metadata, time: TimeField) -> File {
 
 fn metadata_of(entry: file_trees.WalkEntry) -> Metadata {
   found = file_trees.metadata_of(entry) catch e { fail Unmeasurable { reason: describe(e.reason) } }
-  found else fail Unmeasurable { reason: "it disappeared during the survey" }
+  found else fail Unmeasurable { reason: describe(:missing) }
 }
 
 fn TimeField.of(self, metadata: Metadata) -> Stamp {

@@ -1,0 +1,34 @@
+// Walks a tree that others may be changing, and accounts for all that it didn't get to see.
+import file_trees { WalkAction, WalkEntry }
+import io
+import system { FileKind, FsError }
+
+// An entry that couldn't be read, or with the reason :missing, that was gone by its turn.
+pub data Miss { path: Text, reason: FsError }
+
+// Calls `visit` with each entry, its kind and its path below `top`, depth first. Fails only if
+// `top` itself can't be read.
+pub fn below(top: io.Folder, visit: fn(WalkEntry, FileKind, Str) -> WalkAction) -> List<Miss> {
+  // The library's walk says nothing of a folder that's renamed or removed before its turn. So each
+  // folder is listed beforehand, and its entries are ticked off.
+  var awaited = Set.of(top.list_names()), misses = List<Miss>()
+  file_trees.walk_in(top, entry => {
+    path = system.decode_file_name(entry.relative_path)
+    _ = awaited.swap_remove(path)
+    if entry.event is :failed(reason) { misses.push(Miss { path, reason }) }
+    :found(kind) = entry.event else return :skip
+    action = visit(entry, kind, path)
+    if action is :enter {
+      names = top.list_names(path) catch e {
+        misses.push(Miss { path, reason: e.reason })
+        return :skip
+      }
+
+      for name in names { awaited.add("{path}/{name}") }
+    }
+
+    action
+  })
+
+  misses + awaited.keys().sorted().map(path => Miss { path, reason: :missing })
+}
