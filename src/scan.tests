@@ -54,6 +54,14 @@ test "hours are grouped by source, in order of time" {
     == ["tv [9, 10]", "web/eu [0]"]
 }
 
+test "a source whose name looks like an hour keeps its hours" {
+  write_at(10, "4821031507/1970/01/01/00/_SUCCESS", 0)
+  write_at(20, "4821031507/1970/01/01/00/a", 7)
+  tree = read_tree("data", usual)
+  expect tree.sources.keys() == ["4821031507"]
+  expect only_hour(tree).verdict() == :late
+}
+
 test "the change time counts, unless the modification time is asked for" {
   write_at(10, "1970010100/a", 1)
   Fs.time = 50_000_000_000
