@@ -62,6 +62,41 @@ test "a source whose name looks like an hour keeps its hours" {
   expect only_hour(tree).verdict() == :late
 }
 
+test "a source's name makes no difference to what's found in it" {
+  source = each(
+    "4821031507",
+    "2027-01-08T05/web",
+    "web/20270108/05",
+    "year=2027/month=1/day=8/hour=5",
+    "2027/01/08/05/4821031507",
+  )
+  marker = each("_SUCCESS", "DONE")
+  paths = [
+    "1970010100/a",
+    "1970010100/{marker}",
+    "1970010100/1970010102/b",
+    "1970010100/1970010102/{marker}",
+    "1970010101/1970010102/c",
+    "1970010101/eu/{marker}",
+    "README",
+  ]
+  folders = ["odd/{source}", "plain/tv"]
+  for folder in folders {
+    for at, path in paths { write_at(10 + at, "{folder}/{path}", at) }
+  }
+
+  for folder in folders {
+    file_details.make_symlink("c", path_of("data/{folder}/1970010101/link"))
+  }
+
+  convention = Convention { ..usual, marker }
+  plain = read_tree("data/plain", convention)
+  expect "{read_tree("data/odd", convention)}".replace(source, "tv") == "{plain}"
+
+  // These subfolders that are named like hours stay in their own.
+  expect plain.sources.map((name, hours) => "{name} {hours.size}") == ["tv 2"]
+}
+
 test "the change time counts, unless the modification time is asked for" {
   write_at(10, "1970010100/a", 1)
   Fs.time = 50_000_000_000
