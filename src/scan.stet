@@ -14,6 +14,12 @@ pub type TimeField = changed | modified
 
 pub data Convention { marker: Text, time: TimeField }
 
+fn Convention.marks_an_hour(self, path: Str) -> Bool {
+  path.cut_last('/') is (folder, some(name))
+    and name == @marker
+    and layout.place_of(folder) is not none
+}
+
 // Why an entry is no part of any hour's input.
 pub table Omission | description: Str {
   hidden           | "as hidden by a leading . or _"
@@ -45,7 +51,7 @@ pub fn read_tree(root: Path, convention: Convention) -> Tree {
       _ if is_hidden(entry.name) => tree.leave_out(path, :hidden)
       (:folder, none) => return :enter
       (:folder, some(place)) => {
-        hour = tree.read_hour(top, entry, path, place.start, convention)
+        hour = tree.read_hour(top, entry, path, place.start, convention) else return :enter
         tree.sources.get_or_insert(place.source, []).push(hour)
       }
       (:link, some(_)) => tree.add_unread_folder(path, "it's a link, which isn't followed")
@@ -90,6 +96,8 @@ fn Tree.add_unread_folder(edit self, folder: Str, reason: Str) {
   @sources.get_or_insert(place.source, []).push(hour)
 }
 
+// Returns none, and changes nothing, if the folder is only named like an hour, as a source's id can
+// be. That shows in its having no marker, while it holds an hour that has one.
 fn Tree.read_hour(
   edit self,
   top: io.Folder,
@@ -97,12 +105,17 @@ fn Tree.read_hour(
   folder: Str,
   start: Moment,
   convention: Convention,
-) -> Hour {
+) -> Hour? {
   earlier_problems = @problems.size
+  earlier_left_out = @left_out
+  earlier_bytes = @bytes
+  var has_marker = false, holds_marked_hour = false
   var hour = Hour { folder, start: start.seconds() }
   var arrivals = List<Arrival>(), above = List<Subfolder>()
   misses = walk.below(top.subfolder(folder), (entry, kind, below) => {
     path = "{folder}/{below}"
+    if below == convention.marker { has_marker = true }
+    if convention.marks_an_hour(below) { holds_marked_hour = true }
 
     // The walk is depth first, so this leaves the entry's folders.
     above.truncate(below.count("/"))
@@ -129,6 +142,13 @@ fn Tree.read_hour(
   }) catch e {
     @add_problem(folder, describe(e.reason))
     []
+  }
+
+  if holds_marked_hour and not has_marker {
+    @problems.truncate(earlier_problems)
+    @left_out = earlier_left_out
+    @bytes = earlier_bytes
+    return none
   }
 
   for miss in misses {
