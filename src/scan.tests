@@ -154,6 +154,26 @@ test "a straggler in a subfolder leaves the files beside it on time" {
   expect only_hour(read_tree("data", usual)).split() == Split { on_time: 5, late: 2 }
 }
 
+// As cp -a, rsync -a and tar do to each folder, once they've filled it.
+fn backdate_at(second: Int, folder: Str) {
+  Fs.time = second * 1_000_000_000
+  long_ago = FileTime.from_seconds(1)
+  file_details.set_times(path_of("data/{folder}"), long_ago, long_ago)
+}
+
+test "a straggler that's copied in with its folder's times doesn't make the files beside it late" {
+  write_at(10, "1970010100/eu/a", 5)
+  write_at(30, "1970010100/_SUCCESS", 0)
+  write_at(40, "1970010100/eu/b", 2)
+  backdate_at(41, "1970010100/eu")
+  expect only_hour(read_tree("data", usual)).files == [file(5, 10), file(2, 40)]
+
+  // Once the hour's folder has changed too, eu may have been moved in, but nothing shows that it
+  // was.
+  backdate_at(42, "1970010100")
+  expect only_hour(read_tree("data", usual)).split() == Split { late: 2, undetermined: 5 }
+}
+
 test "what isn't input is counted as left out" {
   for path in ["1970010100/.a.crc", "1970010100/_temporary/a", ".snapshot/1970010100/a", "README"] {
     write_at(10, path, 1)
