@@ -32,6 +32,11 @@ pub fn Arrival.of(file: File, above: [Subfolder]) -> Arrival {
     result.latest <= folder.changed and result.latest <= folder.parent_changed
   }
 
+  // A move changes the folder that it's into, so no file is dated long after that last changed.
+  claim result.earliest == file.arrived or any folder in above {
+    nanos_since_1970(result.earliest) <= nanos_since_1970(folder.parent_changed) + 10_000_000
+  }
+
   var earliest = file.arrived, latest = file.arrived
   for folder in above {
     if folder.was_just_moved { earliest = max(earliest, folder.changed) }

@@ -274,6 +274,7 @@ type Event =
   | move_file_in(Spot)
   | move_folder_in(Spot)
   | backdate_folder(Spot)
+  | chmod_folder(Spot)
 
 type History = List<Event> where it.size <= 12
 
@@ -292,6 +293,9 @@ fn carry_out(event: Event, number: Size, second: Second) -> Truth? {
         FileTime.from_seconds(1),
         FileTime.from_seconds(1),
       )
+    }
+    :chmod_folder(spot) => if Fs.is_folder(spot.folder) {
+      file_details.chmod(path_of(spot.folder), 0o750)
     }
     :write(spot) => {
       Fs.write_file("{spot.folder}/{number}", List.filled(number, u8(0)))
@@ -314,17 +318,21 @@ fn carry_out(event: Event, number: Size, second: Second) -> Truth? {
   none
 }
 
-test "a file that came after the marker is never on time, whatever happens next" (
-  before: History,
-  after: History,
-) {
-  events = before + [:mark] + after
+// Makes the empty hour, and something for each event to move into it.
+fn prepare_for(events: [Event]) {
   Fs.time = 0
   io.make_folders(path_of(Spot.top.folder))
   for number in 0..events.size {
     Fs.write_file("staging/{number}/inner/a", List.filled(number, u8(0)))
   }
+}
 
+test "a file that came after the marker is never on time, whatever happens next" (
+  before: History,
+  after: History,
+) {
+  events = before + [:mark] + after
+  prepare_for(events)
   var truths = List<Truth>(), marked: Int? = none
   for number, event in events {
     second = 10 + number
@@ -347,5 +355,19 @@ test "a file that came after the marker is never on time, whatever happens next"
 
     // Nothing that came before the marker is held against the hour.
     if event is :mark { expect hour.verdict() == :whole }
+  }
+}
+
+test "setting a folder's times or mode dates no file later than before" (events: History) {
+  prepare_for(events)
+  var earlier = List<File>()
+  for number, event in events {
+    _ = carry_out(event, number, 10 + number)
+    files = only_hour(read_tree("data", usual)).files
+    if event is :backdate_folder(_) | :chmod_folder(_) {
+      for at, file in files { expect file.arrived <= earlier[at].arrived }
+    }
+
+    earlier = files
   }
 }
