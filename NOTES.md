@@ -35,9 +35,10 @@
 ## Other rules
 - Names that begin with `.` or `_` aren't input, as in Hadoop, apart from the marker. They, and
   whatever is outside every hour's folder, are counted in the report as left out.
-- Files in an hour's subfolders belong to that hour. If the last change to a subfolder was a rename
-  or a chmod, its files count as arriving no earlier than that. This doesn't apply to the hour's own
-  folder. With `--time modified`, moves are ignored and no hour is `doubtful`.
+- Files in an hour's subfolders belong to that hour. A subfolder's last change is taken for a move if
+  it left the folder's two times apart, and neither of its parent's is over 10 ms earlier. Its
+  files then count as arriving no earlier than that. This doesn't apply to the hour's own folder.
+  With `--time modified`, moves are ignored and no hour is `doubtful`.
 - No link below ROOT is followed. A link or a special file inside an hour, or a link named as an
   hour, makes that hour partly read. Other links are left out. The marker may be any kind of entry.
 - An entry also can't be measured if its time is outside the years 0 to 9999, or it takes the tree's

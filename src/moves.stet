@@ -2,18 +2,36 @@
 // Renaming a folder leaves its files' times alone, so a late batch would otherwise look on time.
 import ./hours { ByteCount, File, Stamp, is_on_time, nanos_since_1970 }
 
-// The change times of a subfolder and of the folder that holds it. Moving it in sets both, and
-// later changes only advance them. So `was_just_moved`, which says that its last change was a
-// rename, dates the move exactly. Once another change has hidden that, the two times still bound
-// it.
-pub data Subfolder { changed: Stamp, parent_changed: Stamp, was_just_moved: Bool }
+// Adding or removing an entry sets both of a folder's times. Renaming the folder sets only
+// `changed`, as a chmod does, and setting its times leaves them apart too.
+pub data FolderTimes { changed: Stamp, modified: Stamp }
+
+// Moving a subfolder in sets its change time and its parent's, and later changes only advance them.
+// So once another change has hidden the date of the move, those two still bound it.
+pub data Subfolder { own: FolderTimes, parent: FolderTimes }
 
 // A file that came into its hour at some time from `earliest` to `latest`.
 pub data Arrival { size: ByteCount, earliest: Stamp, latest: Stamp }
 
-// The longest tick of Linux's clock for files. The kernel may stamp a folder this much later than
-// the new file that changed it.
+// The longest tick of Linux's clock for files. The kernel may stamp the files and folders that one
+// call changes this far apart.
 const tick_nanos = 10_000_000
+
+// Its last change wasn't to its entries, and its parent's entries changed then or later.
+spec fn shows_move(folder: Subfolder) -> Bool {
+  moved = nanos_since_1970(folder.own.changed)
+  folder.own.changed != folder.own.modified
+    and moved <= nanos_since_1970(folder.parent.modified) + 10_000_000
+    and moved <= nanos_since_1970(folder.parent.changed) + 10_000_000
+}
+
+// Whether its last change is taken for a move, which its change time then dates.
+fn Subfolder.was_just_moved(self) -> Bool {
+  claim result == shows_move(self)
+
+  entries_changed = min(@parent.modified, @parent.changed)
+  @own.changed != @own.modified and nanos_between(entries_changed, @own.changed) <= tick_nanos
+}
 
 // `above` is the subfolders between the hour's folder and the file.
 pub fn Arrival.of(file: File, above: [Subfolder]) -> Arrival {
@@ -21,26 +39,26 @@ pub fn Arrival.of(file: File, above: [Subfolder]) -> Arrival {
 
   // It covers every time at which one of those folders can have been moved in.
   claim every folder in above {
-    (folder.changed <= result.latest or folder.parent_changed <= result.latest)
-      and (not folder.was_just_moved or folder.changed <= result.earliest)
+    (folder.own.changed <= result.latest or folder.parent.changed <= result.latest)
+      and (not shows_move(folder) or folder.own.changed <= result.earliest)
   }
 
   // And it's no later than the evidence.
   claim result.earliest == file.arrived
-    or any folder in above { folder.was_just_moved and folder.changed == result.earliest }
+    or any folder in above { shows_move(folder) and folder.own.changed == result.earliest }
   claim result.latest == result.earliest or any folder in above {
-    result.latest <= folder.changed and result.latest <= folder.parent_changed
+    result.latest <= folder.own.changed and result.latest <= folder.parent.changed
   }
 
   // A move changes the folder that it's into, so no file is dated long after that last changed.
   claim result.earliest == file.arrived or any folder in above {
-    nanos_since_1970(result.earliest) <= nanos_since_1970(folder.parent_changed) + 10_000_000
+    nanos_since_1970(result.earliest) <= nanos_since_1970(folder.parent.changed) + 10_000_000
   }
 
   var earliest = file.arrived, latest = file.arrived
   for folder in above {
-    if folder.was_just_moved { earliest = max(earliest, folder.changed) }
-    latest = max(latest, min(folder.changed, folder.parent_changed))
+    if folder.was_just_moved() { earliest = max(earliest, folder.own.changed) }
+    latest = max(latest, min(folder.own.changed, folder.parent.changed))
   }
 
   Arrival { size: file.size, earliest, latest: max(earliest, latest) }

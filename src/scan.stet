@@ -6,7 +6,7 @@ import system { FileTime }
 import unix { Metadata }
 import ./hours { ByteCount, File, Hour, Second, Stamp }
 import ./layout
-import ./moves { Arrival, Subfolder }
+import ./moves { Arrival, FolderTimes, Subfolder }
 import ./walk { Miss }
 
 // Which of a file's times stands for its arrival.
@@ -125,9 +125,8 @@ fn Tree.read_hour(
         _ if is_hidden(entry.name) => @leave_out(path, :hidden)
         :folder => {
           if convention.time is :changed {
-            parent_changed =
-              above.last()?.changed else TimeField.changed.of(metadata_of(hour_entry))
-            above.push(subfolder_of(metadata_of(entry), parent_changed))
+            parent = above.last()?.own else times_of(hour_entry)
+            above.push(Subfolder { own: times_of(entry), parent })
           }
 
           return :enter
@@ -160,14 +159,9 @@ fn Tree.read_hour(
   hour
 }
 
-// Adding or removing an entry sets both of a folder's times, but a rename sets only its change
-// time.
-fn subfolder_of(metadata: Metadata, parent_changed: Stamp) -> Subfolder {
-  Subfolder {
-    changed: TimeField.changed.of(metadata),
-    parent_changed,
-    was_just_moved: metadata.changed != metadata.modified,
-  }
+fn times_of(folder: file_trees.WalkEntry) -> FolderTimes {
+  metadata = metadata_of(folder)
+  FolderTimes { changed: TimeField.changed.of(metadata), modified: TimeField.modified.of(metadata) }
 }
 
 fn Tree.measure(edit self, metadata: Metadata, time: TimeField) -> File {

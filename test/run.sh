@@ -76,6 +76,14 @@ tick
 printf 1 > $hour/batch/e
 expect_exit 1 survey
 expect_hour 'late 17 1 0'
+
+# Nor does one that's copied in along with its folder's times.
+mkdir batch
+printf 12 > batch/f
+tick
+cp -a batch $hour/
+expect_exit 1 survey
+expect_hour 'late 17 3 0'
 rm -r $hour/batch
 
 # A named pipe is reported, and never opened.
