@@ -75,6 +75,14 @@ test "a reload neither lengthens the wait nor delays settling" {
   expect wait(hours, rules) == 10
 }
 
+test "nor does an hour of it that has only an empty file" {
+  hours = [(500, 0), (0, 3600), (500, 7200), (500, 10_800)].map(((size, n)) => hour(8 * day + n, [
+    (size, 7 * day + n),
+  ])) + [hour(day, [(1, 9)])]
+  expect wait(hours, rules) == 10
+  expect standings(hours, rules) == [:reloaded, :reloaded, :reloaded, :reloaded, :counted]
+}
+
 // NOTES.md has this as an open question.
 test "an hour that's too young to count can still complete a reload" {
   slow = hour(9 * day, [(90, -1), (10, 5 * day)])
