@@ -83,6 +83,28 @@ test "nor does an hour of it that has only an empty file" {
   expect standings(hours, rules) == [:reloaded, :reloaded, :reloaded, :reloaded, :counted]
 }
 
+// One hour of a reload: the pause before it, and the sizes of the files that replace the old ones.
+type Pause = Int where 0 <= it <= 1800
+type Sizes = List<u8> where 1 <= it.size <= 3
+type Rewrites = List<(Pause, Sizes)> where 3 <= it.size <= 12
+
+test "a reload changes nothing that's learned from the other hours, whatever it writes" (
+  rewrites: Rewrites,
+) {
+  others: List<Hour> = [hour(3 * day, [(90, -1), (10, 600)]), hour(day, [(100, 5)])]
+  var reloaded = List<Hour>(), ago = day
+  for at, (pause, sizes) in rewrites {
+    ago -= pause
+    age = 9 * day - at * 3600
+    reloaded.push(hour(age, sizes.map(size => (Int(size), age - ago))))
+  }
+
+  found = examine(reloaded + others, rules)
+  without = examine(others, rules)
+  expect found.profile == without.profile and found.basis.settle == without.basis.settle
+  expect found.basis.reloads.map(reload => reload.folders) == [reloaded.map(each => each.folder)]
+}
+
 // NOTES.md has this as an open question.
 test "an hour that's too young to count can still complete a reload" {
   slow = hour(9 * day, [(90, -1), (10, 5 * day)])
