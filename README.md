@@ -81,8 +81,9 @@ before then. It and the lateness profile go by the *counted* hours, which are al
   hours. Reloaded hours don't add to that time, and `--settle` replaces it. An hour with a file from
   the future is recent too.
 - *Reloaded* hours were written in a bulk reload. Take the moment when three quarters of an hour's
-  bytes were in, if that's an hour or more after its end. Such moments that are at most 30 minutes
-  apart form a burst. A burst is a reload if at least 3 of its hours were a day old by then.
+  bytes were in, or its last file if all are empty. Such moments form a burst if they're an hour or
+  more after their hours' ends, and at most 30 minutes apart. A burst is a reload if at least 3 of
+  its hours were a day old by then.
 - *Partly read* hours have an entry that couldn't be measured.
 
 ## What's proved, and what's tested

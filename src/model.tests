@@ -111,9 +111,10 @@ fn profile(folders: [Folder]) -> List<WaitAnswer> {
   rows.filter(each => each.captured_bytes < all_bytes(folders)) + [row(folders, for_all)]
 }
 
-// The time when three quarters of the bytes were in, if that was an hour or more after the end.
+// The time when three quarters of the bytes were in, or with none the last file, if that was an
+// hour or more after the end.
 fn bulk_time(folder: Folder, settings: Settings) -> Int? {
-  delay = (try best_wait([folder], 75) - 1) * second
+  delay = ((best_wait([folder], 75) else latest(possible_waits([folder]))) - 1) * second
   if delay >= hour or delay >= settings.reload_after { folder.end + delay } else { none }
 }
 

@@ -19,15 +19,20 @@ const bulk: Share = 75
 // An hour whose bulk came sooner than this was being written as usual, even during a reload.
 const usual_delay = 3600
 
-// The shortest wait from `from` on that captures three quarters of an hour's bytes. With no bytes,
-// that's any wait.
+// The wait captures three quarters of the hour's bytes, or all its files if they're empty.
+spec fn captures_bulk(hour: Hour, wait: Int) -> Bool {
+  if waits.all_bytes([hour]) > 0 { return waits.captures_share([hour], wait, 75) }
+  every file in hour.files { waits.is_captured(file, hour, wait) }
+}
+
+// The shortest such wait from `from` on.
 spec fn bulk_wait_from(hour: Hour, from: Int) -> Int {
   decreases 400_000_000_000 - from
   claim result >= from
-  claim result >= 400_000_000_000 or waits.captures_share([hour], result, 75)
-  claim every shorter in from..result { not waits.captures_share([hour], shorter, 75) }
+  claim result >= 400_000_000_000 or captures_bulk(hour, result)
+  claim every shorter in from..result { not captures_bulk(hour, shorter) }
 
-  if from >= 400_000_000_000 or waits.captures_share([hour], from, 75) { return from }
+  if from >= 400_000_000_000 or captures_bulk(hour, from) { return from }
   bulk_wait_from(hour, from + 1)
 }
 
@@ -194,7 +199,8 @@ fn delay_of(one: [Hour]) -> Int {
   require one.size == 1
   claim result == bulk_delay(one[0])
 
-  (waits.shortest_wait(one, bulk) else 0) - 1
+  // An hour with no bytes goes by its last file, since a reload writes empty files too.
+  (waits.shortest_wait(one, bulk) else waits.longest_wait(one[0])) - 1
 }
 
 fn reload_of(burst: [Delayed]) -> Reload {
