@@ -1,13 +1,30 @@
 # Notes
 
 ## Open questions
+- **Should one very late file hold back a whole source?** It does, as rule 4 asks. One file that
+  comes 30 days late makes every younger hour recent, so the wait may rest on a single hour, and be
+  30 days. The report shows how many hours count, and `--settle` overrides it. The alternative is to
+  learn the settling time from a share of the bytes, and count hours that may still get a few.
+- **Is an hour reloaded if a reload rewrote a quarter of it or less?** It isn't, so that a device
+  that comes back online isn't a reload. But those bytes then pass for stragglers, against rule 6,
+  with the effect above. The alternative is to set apart any old hour with a file from a reload's
+  time.
+- **Are whole hours published by renaming their folders?** That rename is ignored, so the wait is
+  too short by the time that the files sat in staging. Dating it as for a subfolder would also take
+  a chmod of the hour, or a reorganized tree, for the arrival of all its files.
 - **May a young hour complete a reload?** Rules 4 and 6 pull apart here. The settling time is learned
   after reloads are set apart, so an hour that's over a day old, but younger than that time, can be
   the third hour of one. It's then called `reloaded`, and takes the other two out of the
   recommendation with it. Otherwise their rewritten bytes would pass for stragglers. `--settle`
-  rules this out.
+  decides it the other way: while only one or two of a reload's hours are that old, they count.
 - **What is a source?** The spec doesn't say. Here it's the path above an hour's folder, so
   `tv/eu/2027/01/08/05` belongs to `tv/eu`. Sources that share one hour's folder aren't told apart.
+  A source that's named like an hour is still taken for one if it has a marker of its own, or none
+  of its hours has. An unmarked hour with a marked batch that's named like an hour is taken for a
+  source.
+- **Should data outside every hour change the exit code?** It doesn't, and is only counted at the
+  report's end. So late files go unlisted in an hour spelled `2027/01/08/5`, or in a day that's a
+  link.
 - **When was a report made?** The survey doesn't see downstream jobs, so it takes the marker's time
   for the report's. Write the marker again after reprocessing, and the hour leaves the list.
 - **Which time zone names the folders?** UTC is assumed.
@@ -20,7 +37,8 @@
   rule 3 says always. A batch that's moved in late and then touched leaves the same times as one that
   was there all along and then touched, if the hour's folder has changed since the marker too. So a
   harmless `eu/_SUCCESS` can list such an hour. A change at the marker's very time is taken to be
-  the marker's own, or it would list nearly any hour. README.md says what that misses.
+  the marker's own, and README.md says what that misses. The alternative is to list every hour whose
+  subfolder changed at all after the marker, even by a chmod or a reader's `eu/_PROCESSED`.
 
 ## Rules that must always hold
 1. Each hour's bytes divide exactly into on time, late and undetermined.

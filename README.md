@@ -66,10 +66,12 @@ file is listed for reprocessing.
 **Subfolders.** Moving a folder in leaves its files' times alone, so they're dated by the folder's
 change time. A later change in that folder, such as `touch batch/_SUCCESS`, wipes out that date. So
 if a subfolder and the folder that holds it have both changed since the marker, its earlier files
-are undetermined, and the hour is listed, as `doubtful` if no file is late or tied. There are two
-limits:
+are undetermined, and the hour is listed, as `doubtful` if no file is late or tied. There are limits:
 - The wait and the search for reloads go by the earliest time that a file can have come. Where the
-  date of a move was wiped out, the wait may be too short.
+  date of a move was wiped out, the wait may be too short. The same goes for an hour whose own
+  folder was moved in, since that move is never dated.
+- A chmod of a subfolder, or setting its times as `rsync -a` does, passes for a move once an entry
+  is added to the folder above it. Its files then look later than they were.
 - Creating the marker changes the hour's folder too, so a change at its very time raises no doubt.
   A batch that's moved in at that same tick of the clock, and changed afterward, looks on time, and
   its hour may be called whole. In an hour that's late or tied anyway, such a batch's bytes also
@@ -94,7 +96,8 @@ These are proved, for any files and times that the scan hands over:
   time. It's called whole only if it was read in full and every file is on time.
 - **Subfolders.** If their times allow that a file was moved in after the marker, some file of that
   hour isn't on time, so the hour is listed. If that may have been over 10 ms after, the file itself
-  isn't on time. No file is put in doubt unless it may have come after the marker.
+  isn't on time. No file is put in doubt unless it may have come after the marker, or dated by a
+  move unless the times of its folder and the one above allow one.
 - **The wait** captures the share of the counted hours' bytes, and no shorter one does. There's one
   whenever those hours hold any bytes. The bytes given for it, and for each row of the profile, are
   just those that would have been captured. The rows end at the first wait that captures them all.
@@ -116,10 +119,13 @@ The compiler also checks that the program only reads the file system. The proofs
 that return, so they don't rule out a panic. The ranges of options, sizes and times are checked at
 run time, as they're read.
 
+NOTES.md's open questions say where these definitions can give a poor wait, as when a reload
+rewrites only a little of an hour.
+
 The rest is only tested:
 - **The scan:** recognizing folders, reading their times, telling which subfolders are above a file,
   and noticing what can't be read. It's checked on generated histories of writes and moves, against
-  when each file really came, and with a fault at each call to the file system in turn.
+  when each file really came, and with a fault or a rename at each call to the file system in turn.
 - **Options and printing,** including which waits get a row, the warning about `--settle`, and which
   verdict an hour gets if it isn't whole. The whole command is compared with a plain model on
   generated trees, with two sources, subfolders, partly read hours and drawn options.
