@@ -12,6 +12,9 @@ pub fn below(top: io.Folder, visit: fn(WalkEntry, FileKind, Str) -> WalkAction) 
   // The library's walk says nothing of a folder that's renamed or removed before its turn. So each
   // folder is listed beforehand, and its entries are ticked off.
   var awaited = Set.of(top.list_names()), misses = List<Miss>()
+
+  // These stay open, since finding each folder from the top is very slow past PATH_MAX.
+  var above = List<io.Folder>()
   file_trees.walk_in(top, entry => {
     path = system.decode_file_name(entry.relative_path)
     _ = awaited.swap_remove(path)
@@ -19,12 +22,21 @@ pub fn below(top: io.Folder, visit: fn(WalkEntry, FileKind, Str) -> WalkAction) 
     :found(kind) = entry.event else return :skip
     action = visit(entry, kind, path)
     if action is :enter {
-      names = top.list_names(path) catch e {
+      {
+        above.truncate(path.count("/"))
+        name = system.decode_file_name(entry.name)
+        folder = if above.last() is some(parent) {
+          parent.subfolder(name)
+        } else {
+          top.subfolder(name)
+        }
+
+        for child in folder.list_names() { awaited.add("{path}/{child}") }
+        above.push(folder)
+      } catch e {
         misses.push(Miss { path, reason: e.reason })
         return :skip
       }
-
-      for name in names { awaited.add("{path}/{name}") }
     }
 
     action

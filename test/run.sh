@@ -90,3 +90,10 @@ rm -r $hour/batch
 mkfifo $hour/pipe
 expect_exit 3 survey
 expect_hour 'unknown 10 0 0'
+rm $hour/pipe
+
+# A tree whose paths are far longer than PATH_MAX is read in full, and in seconds.
+mkdir -p $hour/deep/$(printf '%0100d/' $(seq 800))
+expect_exit 0 timeout 20 "$PROGRAM" data --all-hours
+expect_hour 'whole 10 0 0'
+rm -r $hour/deep
