@@ -113,3 +113,11 @@ test "an hour that's too young to count can still complete a reload" {
   expect wait([slow] + rewritten, rules) == 5 * day + 1
   expect wait([slow] + rewritten[..2], rules) == 8 * day - 59
 }
+
+test "one very late file doesn't make a month of hours recent" {
+  usual = [(950_000, -600), (50_000, 599)]
+  var hours: List<Hour> = [hour(30 * day, usual + [(20_000, 30 * day - 1800)])]
+  for age in reverse 1..720 { hours.push(hour(age * 3600, usual)) }
+  expect wait(hours, Rules { ..rules, share: 99 }) == 600
+  expect standings(hours, rules).count(standing => standing is :counted) == 697
+}
