@@ -403,14 +403,19 @@ fn advice_in(report: Str) -> List<Text> {
   report.lines().filter_map(line => match line.words().list() {
     ["Source", name] => "source {name}"
     ["Wait", wait, ..] => "wait {time.parse_duration(wait)?.seconds() else -1}"
+    ["Warning:", _, _, _, _, "than", limit, ..] => "later than {limit}"
     [folder, ..] if folder.contains("/1970-") => line.words().list().join(" ")
     else => none
   })
 }
 
-fn advice_of(source: model.SourceAnswer) -> List<Text> {
+fn advice_of(source: model.SourceAnswer, options: DrawnOptions) -> List<Text> {
   var lines: List<Text> = ["source {source.name}"]
   if source.recommended is some(row) { lines.push("wait {row.wait_seconds}") }
+  if source.settles_too_soon {
+    lines.push(if options.settle is none { "later than that," } else { "later than --settle," })
+  }
+
   for hour in source.hours.filter(hour => source.reprocess.has(hour.folder)) {
     bytes = "{hour.bytes.on_time} {hour.bytes.late} {hour.bytes.undetermined}"
     lines.push("{hour.folder} {hour.standing.replace("_", " ")} {hour.verdict} {bytes}")
@@ -427,7 +432,7 @@ fn expect_report(options: DrawnOptions, expected: List<model.SourceAnswer>) {
   as_json = run_command("{options.command_line()} --json")
   expect json.decode<model.Answer>(as_json.stdout).sources == expected
   as_text = run_command(options.command_line())
-  expect advice_in(as_text.stdout) == expected.flat_map(source => advice_of(source))
+  expect advice_in(as_text.stdout) == expected.flat_map(source => advice_of(source, options))
   expect as_json.exit_code == exit_code and as_text.exit_code == exit_code
 }
 

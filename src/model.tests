@@ -188,7 +188,8 @@ pub fn answer(name: Str, folders: [Folder], settings: Settings) -> SourceAnswer 
   reloads.dedup()
   reloaded = reloads.flat_map(reload => reload.folders)
   ordinary = aged.filter(folder => not reloaded.has(folder.name))
-  learned = latest(possible_waits(ordinary) + [day / second])
+  slowest_first = ordinary.map(folder => latest(possible_waits([folder]))).sorted().reversed()
+  learned = max(slowest_first.get(2) else 0, day / second)
   settle = settings.settle else (learned * second)
   counted = ordinary.filter(folder => settings.now - folder.end >= settle)
   stale = folders.filter(

@@ -34,6 +34,15 @@ spec fn is_old_enough(hour: Hour, now: Int, settle: Int) -> Bool {
   age_of(hour, now) >= settle and every file in hour.files { file.arrived.second < now }
 }
 
+spec fn is_all_in_after(hour: Hour, wait: Int) -> Bool {
+  every file in hour.files { waits.is_captured(file, hour, wait) }
+}
+
+// How many of the hours have a file that the wait would have missed.
+spec fn slower_than(wait: Int, hours: [Hour]) -> Int {
+  hours.count(hour => not is_all_in_after(hour, wait))
+}
+
 spec fn is_in_any(reloads: [Reload], folder: Str) -> Bool {
   any reload in reloads { reload.folders.has(folder) }
 }
@@ -109,12 +118,14 @@ pub fn examine(hours: [Hour], rules: Rules) -> Findings {
     }
   }
 
-  // Hours don't take longer to settle than the user says, or else than a day, unless a file of a
-  // counted hour needed that long.
-  claim result.basis.settle == (rules.settle else 86_400)
-    or (rules.settle is none and any hour in evidence {
-      any file in hour.files { not waits.is_captured(file, hour, result.basis.settle - 1) }
-    })
+  // Unless the user gives it, the settling time is the shortest from a day up that captures every
+  // file of all but two of the counted hours.
+  claim if rules.settle is some(chosen) { result.basis.settle == chosen }
+  claim if rules.settle is none {
+    result.basis.settle >= 86_400
+      and slower_than(result.basis.settle, evidence) <= 2
+      and every shorter in 86_400..result.basis.settle { slower_than(shorter, evidence) > 2 }
+  }
 
   // No counted hour is too young, partly read or part of a reload that's reported.
   claim every hour in evidence {
@@ -136,22 +147,14 @@ pub fn examine(hours: [Hour], rules: Rules) -> Findings {
     }
   }
 
-  // Unless the user overrides it, each counted hour has had time to receive the slowest file of any
-  // other.
+  // Unless the user overrides it, each counted hour has had time to receive the slowest file of all
+  // but two of the others.
   claim if rules.settle is none {
-    every hour in evidence {
-      every other in evidence {
-        every file in other.files { waits.is_captured(file, other, age_of(hour, rules.now)) }
-      }
-    }
+    every hour in evidence { slower_than(age_of(hour, rules.now), evidence) <= 2 }
   }
 
   basis = basis_of(rules.candidates(hours), rules)
   Findings { basis, profile: profile_of(basis.counted(hours), rules.share) }
-}
-
-spec fn is_all_in_after(hour: Hour, wait: Int) -> Bool {
-  every file in hour.files { waits.is_captured(file, hour, wait) }
 }
 
 // The reloaded hours are set apart, and unless the user says otherwise, the settling time is the

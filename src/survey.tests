@@ -121,3 +121,21 @@ test "one very late file doesn't make a month of hours recent" {
   expect wait(hours, Rules { ..rules, share: 99 }) == 600
   expect standings(hours, rules).count(standing => standing is :counted) == 697
 }
+
+// Files of any size that came to one of the hours, at any time up to now.
+type Age = Int where 0 <= it < 60
+type SecondsAgo = Int where 1 <= it <= 60 * day
+data Stragglers { age_in_days: Age, files: List<(u32, SecondsAgo)> }
+
+test "whatever comes late to two hours, every hour that's a day old still counts" (
+  slow: [Stragglers; 2],
+) {
+  var hours = List.filled_by(60, days => hour(days * day, [(95, -600), (5, -1)]))
+  for each in slow {
+    for (size, ago) in each.files {
+      hours[each.age_in_days].files.push(File { size, arrived: Stamp { second: rules.now - ago } })
+    }
+  }
+
+  expect standings(hours, rules) == [Standing.recent] + List.filled(59, Standing.counted)
+}
