@@ -1,14 +1,9 @@
 # Notes
 
 ## Open questions
-- **Should one very late file hold back a whole source?** It does, as rule 4 asks. One file that
-  comes 30 days late makes every younger hour recent, so the wait may rest on a single hour, and be
-  30 days. The report shows how many hours count, and `--settle` overrides it. The alternative is to
-  learn the settling time from a share of the bytes, and count hours that may still get a few.
 - **Is an hour reloaded if a reload rewrote a quarter of it or less?** It isn't, so that a device
-  that comes back online isn't a reload. But those bytes then pass for stragglers, against rule 6,
-  with the effect above. The alternative is to set apart any old hour with a file from a reload's
-  time.
+  that comes back online isn't a reload. But those bytes then pass for stragglers, against rule 6.
+  The alternative is to set apart any old hour with a file from a reload's time.
 - **Are whole hours published by renaming their folders?** That rename is ignored, so the wait is
   too short by the time that the files sat in staging. Dating it as for a subfolder would also take
   a chmod of the hour, or a reorganized tree, for the arrival of all its files.
@@ -45,10 +40,13 @@
 2. A file whose time ties with the marker is never taken to be on time.
 3. An hour with a file that came after its marker, or tied with it, is always listed for
    reprocessing. An hour that couldn't be read in full is never called whole.
-4. Hours too recent to have received their stragglers never shape the recommendation.
+4. Hours too recent to have received their stragglers never shape the recommendation. Taking away
+   any hour that the report calls recent changes neither the wait, the profile nor the settling time.
 5. The recommended wait would have captured the chosen share of the bytes, and no shorter one would.
 6. Bulk reloads are shown apart, and their bytes never count toward the recommendation.
 7. The survey never writes to the tree that it looks at.
+8. A learned settling time is the shortest, from 24 hours up, that captures every file of all but
+   two of the counted hours.
 
 ## Other rules
 - Names that begin with `.` or `_` aren't input, as in Hadoop, apart from the marker. They, and
@@ -70,7 +68,7 @@
 - An hour with a file dated at or after the survey's start, to the second, is recent at any age.
 - Reloads are only looked for among hours that are 24 hours old, or as old as `--settle`. With
   `--reload-after` under an hour, that's also the delay at which an hour can join a burst.
-- If counted files came later than `--settle`, the report warns that the wait may be too short.
+- An empty file can lengthen a learned settling time, but never raises the warning about it.
 - Two folders that spell the same hour are surveyed separately. An hour with no folder isn't reported.
 - The partition keys are year, month, day, date, dt, ds, hour and hr.
 - Paths are shown relative to ROOT, and percentages are rounded down. In JSON, a byte of a name that

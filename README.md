@@ -79,14 +79,20 @@ are undetermined, and the hour is listed, as `doubtful` if no file is late or ti
 
 **The wait** is in whole seconds from the hour's end, and captures the files that came strictly
 before then. It and the lateness profile go by the *counted* hours, which are all but these:
-- *Recent* hours are younger than the longest wait that a file of that source needed, or than 24
-  hours. Reloaded hours don't add to that time, and `--settle` replaces it. An hour with a file from
-  the future is recent too.
+- *Recent* hours are younger than the settling time, below. An hour with a file from the future is
+  recent too.
 - *Reloaded* hours were written in a bulk reload. Take the moment when three quarters of an hour's
   bytes were in, or its last file if all are empty. Such moments form a burst if they're an hour or
   more after their hours' ends, and at most 30 minutes apart. A burst is a reload if at least 3 of
   its hours were a day old by then.
 - *Partly read* hours have an entry that couldn't be measured.
+
+**The settling time** is learned for each source, unless `--settle` gives it. Take the longest wait
+that each hour's files needed, leaving out hours that are under a day old, reloaded or partly read,
+or have a file from the future. The settling time is the third longest of those waits, with equal
+ones counted separately, and is at least 24 hours. The one or two slower hours still count, with all
+their bytes. If counted bytes came later than the settling time, the report warns that the wait may
+be too short, and `settles_too_soon` is true in JSON.
 
 ## What's proved, and what's tested
 These are proved, for any files and times that the scan hands over:
@@ -102,9 +108,9 @@ These are proved, for any files and times that the scan hands over:
   whenever those hours hold any bytes. The bytes given for it, and for each row of the profile, are
   just those that would have been captured. The rows end at the first wait that captures them all.
 - **Which hours count.** An hour counts exactly when it isn't recent, reloaded or partly read. None
-  counts that's younger than 24 hours, or than `--settle`. Without `--settle`, every counted hour is
-  old enough to have received the slowest file of any counted hour, and hours take no longer to
-  settle than 24 hours or that file needed.
+  counts that's younger than 24 hours, or than `--settle`. A learned settling time is the shortest,
+  from 24 hours up, that captures every file of all but two of the counted hours, and no counted
+  hour is younger than that.
 - **Recent hours.** Taking away any hour that the report calls recent changes neither the wait, the
   profile nor the settling time. The same goes for a partly read hour. It doesn't go for a young
   hour that's called reloaded, which NOTES.md has as an open question.
@@ -126,9 +132,9 @@ The rest is only tested:
 - **The scan:** recognizing folders, reading their times, telling which subfolders are above a file,
   and noticing what can't be read. It's checked on generated histories of writes and moves, against
   when each file really came, and with a fault or a rename at each call to the file system in turn.
-- **Options and printing,** including which waits get a row, the warning about `--settle`, and which
-  verdict an hour gets if it isn't whole. The whole command is compared with a plain model on
-  generated trees, with two sources, subfolders, partly read hours and drawn options.
+- **Options and printing,** including which waits get a row, the warning about the settling time,
+  and which verdict an hour gets if it isn't whole. The whole command is compared with a plain model
+  on generated trees, with two sources, subfolders, partly read hours and drawn options.
 
 Scripts run the built program on real change times and a large tree. By hand, 1.3 million files in
 52,560 folders took 5 seconds and 70 MB with a warm cache.

@@ -54,7 +54,7 @@ pub fn Source.split(self) -> Split {
   }
 }
 
-// Whether files were seen to come later than the user said that hours settle.
+// Whether counted bytes came later than the settling time, be it the user's or a learned one.
 pub fn Source.settles_too_soon(self) -> Bool {
   @findings.profile?.steps.last() is some(slowest) and slowest.wait > @findings.basis.settle
 }

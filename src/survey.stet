@@ -6,7 +6,7 @@ import ./waits { Share, Wait }
 // `settle` is how long after its end an hour has all of its stragglers, if the user says so.
 pub data Rules { now: Second, share: Share, settle: Wait?, reload: reloads.Pattern }
 
-// Otherwise it's the longest wait that the source's own files needed, but at least this.
+// Otherwise it's learned from the waits that the source's own files needed, but is at least this.
 const min_learned_settle = 86_400
 
 // Only `counted` hours shape the profile and the recommendation.
@@ -154,11 +154,28 @@ pub fn examine(hours: [Hour], rules: Rules) -> Findings {
   }
 
   basis = basis_of(rules.candidates(hours), rules)
+  if rules.settle is none {
+    proof slow_hours_count(hours, basis, rules, basis.settle)
+    proof slow_hours_count(hours, basis, rules, basis.settle - 1)
+    proof longer_waits_miss_no_more(hours.filter(hour => basis.standing(hour) is :counted))
+  }
+
   Findings { basis, profile: profile_of(basis.counted(hours), rules.share) }
 }
 
-// The reloaded hours are set apart, and unless the user says otherwise, the settling time is the
-// shortest from a day up that captures every file of the rest.
+spec fn not_reloaded(hours: [Hour], reloaded: Set<Text>) -> [Hour] {
+  hours.filter(hour => not reloaded.has(hour.folder))
+}
+
+// It's the shortest wait from a day up that captures every file of all but two of the hours.
+spec fn is_learned_from(settle: Int, hours: [Hour]) -> Bool {
+  settle >= 86_400
+    and slower_than(settle, hours) <= 2
+    and (settle == 86_400 or slower_than(settle - 1, hours) > 2)
+}
+
+// The reloaded hours are set apart, and unless the user gives the settling time, it's learned from
+// the rest.
 spec fn is_basis_of(basis: Basis, candidates: [Hour], rules: Rules) -> Bool {
   basis.now == rules.now
     and (every folder: Text {
@@ -166,13 +183,7 @@ spec fn is_basis_of(basis: Basis, candidates: [Hour], rules: Rules) -> Bool {
     })
     and match rules.settle {
       some(chosen) => basis.settle == chosen
-      none => basis.settle >= 86_400
-        and (every hour in candidates {
-          basis.reloaded.has(hour.folder) or is_all_in_after(hour, basis.settle)
-        })
-        and (basis.settle == 86_400 or any hour in candidates {
-          not basis.reloaded.has(hour.folder) and not is_all_in_after(hour, basis.settle - 1)
-        })
+      none => is_learned_from(basis.settle, not_reloaded(candidates, basis.reloaded))
     }
 }
 
@@ -190,23 +201,33 @@ fn basis_of(candidates: [Hour], rules: Rules) -> Basis {
 
   prove every folder: Text { reloaded.has(folder) == is_in_any(found, folder) }
 
-  var settle = rules.min_settle()
-  if rules.settle is none {
-    for at, hour in candidates {
-      invariant settle >= 86_400
-      invariant every done in candidates[..at] {
-        reloaded.has(done.folder) or is_all_in_after(done, settle)
-      }
+  settle = rules.settle else learned_settle(candidates, reloaded)
+  Basis { now: rules.now, settle, reloads: found, reloaded }
+}
 
-      invariant settle == 86_400 or any done in candidates {
-        not reloaded.has(done.folder) and not is_all_in_after(done, settle - 1)
-      }
+// The third longest of the hours' longest waits, so that one or two freak hours don't make all the
+// others recent.
+fn learned_settle(candidates: [Hour], reloaded: Set<Text>) -> Wait {
+  claim is_learned_from(result, not_reloaded(candidates, reloaded))
 
-      if not reloaded.has(hour.folder) { settle = max(settle, waits.longest_wait(hour)) }
+  var first: Wait = min_learned_settle, second = first, third = first
+  for at, hour in candidates {
+    invariant first >= second >= third >= 86_400
+    invariant every wait: Wait {
+      if wait >= 86_400 {
+        min(slower_than(wait, not_reloaded(candidates[..at], reloaded)), 3)
+          == Int(wait < first) + Int(wait < second) + Int(wait < third)
+      }
     }
+
+    if reloaded.has(hour.folder) { continue }
+    longest = waits.longest_wait(hour)
+    third = max(third, min(second, longest))
+    second = max(second, min(first, longest))
+    first = max(first, longest)
   }
 
-  Basis { now: rules.now, settle, reloads: found, reloaded }
+  third
 }
 
 fn profile_of(counted: [Hour], share: Share) -> Profile? {
@@ -228,6 +249,28 @@ fn profile_of(counted: [Hour], share: Share) -> Profile? {
 
 fn step_at(counted: [Hour], wait: Wait) -> Step {
   Step { wait, bytes: waits.captured_bytes(counted, wait) }
+}
+
+// An hour is at least as old as the wait that its files needed. So the slow hours that the settling
+// time is learned from are all old enough to count.
+proof fn slow_hours_count(hours: [Hour], basis: Basis, rules: Rules, wait: Int) {
+  require basis.now == rules.now, rules.settle is none, basis.settle >= 86_400
+  require wait >= basis.settle - 1
+
+  claim slower_than(wait, hours.filter(hour => basis.standing(hour) is :counted))
+    == slower_than(wait, not_reloaded(aged(hours, rules), basis.reloaded))
+
+  if hours.size > 0 {
+    slow_hours_count(hours[..hours.size - 1], basis, rules, wait)
+  }
+}
+
+proof fn longer_waits_miss_no_more(hours: [Hour]) {
+  claim every wait: Int {
+    every longer: Int {
+      if wait <= longer { slower_than(longer, hours) <= slower_than(wait, hours) }
+    }
+  }
 }
 
 // Adding an hour changes nothing if it's too young whatever the source's files say, has a file from
@@ -310,4 +353,8 @@ proof fn recent_hour_leaves_basis(
 
   // Its files all came within its age, so they aren't what set the settling time.
   prove is_all_in_after(recent, one.settle - 1)
+  rest = not_reloaded(earlier + later, other.reloaded)
+  prove identical(not_reloaded(earlier + later, one.reloaded), rest)
+  prove if rules.settle is none { is_learned_from(one.settle, rest) }
+  longer_waits_miss_no_more(rest)
 }

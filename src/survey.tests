@@ -50,21 +50,29 @@ test "an hour counts from a day after its end" {
   expect wait(hours[1..], rules) == none
 }
 
-test "a source with slower stragglers takes longer to settle, unless the user says how long" {
-  hours: List<Hour> = [hour(5 * day, [(90, -1), (10, 3 * day)]), hour(3 * day, [(200, -1)])]
-  expect standings(hours, rules) == [:counted, :recent]
-  expect wait(hours, rules) == 3 * day + 1
-  expect standings(hours, Rules { ..rules, settle: day }) == [:counted, :counted]
-  expect wait(hours, Rules { ..rules, settle: day }) == 0
+// Three hours that end a day apart, and have the same files. It takes three to delay settling.
+fn three_hours(youngest: Int, files: [(Int, Int)]) -> List<Hour> {
+  List.filled_by(3, days => hour(youngest + days * day, files))
 }
 
-test "an hour with a file from the future, or that was partly read, doesn't hold the others back" {
-  hours: List<Hour> = [
-    hour(5 * day, [(1, 9000 * day)]),
-    Hour { ..hour(4 * day, [(1, 3 * day)]), is_fully_read: false },
-    hour(day, [(1, 9)]),
-  ]
-  expect standings(hours, rules) == [:recent, :partly_read, :counted]
+test "a source with slower stragglers takes longer to settle, unless the user says how long" {
+  hours = three_hours(5 * day, [(90, -1), (10, 3 * day)]) + [hour(3 * day, [(600, -1)])]
+  expect standings(hours, rules) == [:counted, :counted, :counted, :recent]
+  expect wait(hours, rules) == 3 * day + 1
+  expect standings(hours, Rules { ..rules, settle: day }).all(standing => standing is :counted)
+  expect wait(hours, Rules { ..rules, settle: day }) == 0
+
+  // Two such hours aren't enough.
+  expect examine(hours[1..], rules).basis.settle == day
+}
+
+test "hours with a file from the future, or that were partly read, don't hold the others back" {
+  hours = three_hours(5 * day, [(1, 9000 * day)])
+    + three_hours(4 * day, [(9, -1), (1, 3 * day)])
+      .map(each => Hour { ..each, is_fully_read: false })
+    + [hour(day, [(1, 9)])]
+  expect standings(hours, rules)
+    == [:recent, :recent, :recent, :partly_read, :partly_read, :partly_read, :counted]
   expect wait(hours, rules) == 10
 }
 
@@ -105,13 +113,14 @@ test "a reload changes nothing that's learned from the other hours, whatever it 
   expect found.basis.reloads.map(reload => reload.folders) == [reloaded.map(each => each.folder)]
 }
 
-// NOTES.md has this as an open question.
 test "an hour that's too young to count can still complete a reload" {
-  slow = hour(9 * day, [(90, -1), (10, 5 * day)])
+  slow = three_hours(9 * day, [(90, -1), (10, 5 * day)])
   rewritten = [8 * day, 7 * day, 2 * day].map(age => hour(age, [(500, age - 60)]))
-  expect standings([slow] + rewritten, rules) == [:counted, :reloaded, :reloaded, :reloaded]
-  expect wait([slow] + rewritten, rules) == 5 * day + 1
-  expect wait([slow] + rewritten[..2], rules) == 8 * day - 59
+  expect standings(slow + rewritten, rules)
+    == [:counted, :counted, :counted, :reloaded, :reloaded, :reloaded]
+  expect examine(slow + rewritten, rules).basis.settle == 5 * day + 1
+  expect wait(slow + rewritten, rules) == 5 * day + 1
+  expect wait(slow + rewritten[..2], rules) == 8 * day - 59
 }
 
 test "one very late file doesn't make a month of hours recent" {

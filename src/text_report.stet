@@ -4,13 +4,13 @@ import time
 import unicode
 import ./hours { Hour }
 import ./report { Report, Source }
-import ./survey { Profile, Standing }
-import ./waits { Percent, Share }
+import ./survey { Profile, Rules, Standing }
+import ./waits { Percent }
 
 pub fn render(report: Report, shows_every_hour: Bool) -> Text {
   var blocks = List<Text>()
   for source in report.sources {
-    var parts: List<Text> = [recommendation(source, report.rules.share)]
+    var parts: List<Text> = [recommendation(source, report.rules)]
     if source.findings.profile is some(profile) { parts.push(profile_table(profile)) }
     parts.push(against_markers(source))
     if not source.findings.basis.reloads.is_empty() { parts.push(reloads_table(source)) }
@@ -28,12 +28,12 @@ pub fn render(report: Report, shows_every_hour: Bool) -> Text {
   blocks.join("\n")
 }
 
-fn recommendation(source: Source, share: Share) -> Text {
+fn recommendation(source: Source, rules: Rules) -> Text {
   basis = source.findings.basis
   var text = match source.findings.profile {
     some(profile) => {
       captured = percent(profile.recommended.bytes, profile.bytes)
-      "Wait {span(profile.recommended.wait)} after each hour ends to capture {short(share)} of the bytes."
+      "Wait {span(profile.recommended.wait)} after each hour ends to capture {short(rules.share)} of the bytes."
         + " That would have captured {short(captured)}.\n"
     }
     none => "No wait is recommended, since no hour that counts has any bytes.\n"
@@ -45,7 +45,8 @@ fn recommendation(source: Source, share: Share) -> Text {
     .map(kind => "{standings.count(each => each == kind)} {label(kind)}")
   text.add("Hours: {tallies.join(", ")}. An hour counts from {span(basis.settle)} after its end.\n")
   if source.settles_too_soon() {
-    text.add("Warning: some files came later than --settle, so this wait may be too short.\n")
+    limit = if rules.settle is none { "that" } else { "--settle" }
+    text.add("Warning: some files came later than {limit}, so this wait may be too short.\n")
   }
 
   text
