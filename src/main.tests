@@ -234,6 +234,18 @@ test "a hidden folder that goes away during the survey is no problem" with scena
   })
 }
 
+test "a late file is listed in an hour whose folder has one digit" with scenarios {
+  scenarios.run(main, autostart: false, () => {
+    for hour in [5, 9, 10] { write_at("07T11:05:00", "tv/2027/01/07/{hour}/_SUCCESS", 0) }
+    write_at("07T12:00:00", "tv/2027/01/07/5/a", 7)
+    result = survey_with("--json")
+    expect result.exit_code == 1
+    [tv] = json.decode<model.Answer>(result.stdout).sources else panic("there's one source")
+    expect tv.reprocess == ["tv/2027/01/07/5"]
+    expect tv.hours.map(hour => hour.verdict) == ["late", "whole", "whole"]
+  })
+}
+
 test "a root that's missing or has no hours is refused" with scenarios {
   scenarios.run(main, autostart: false, files: [("data/README", "")], () => {
     expect run_command("nowhere")
