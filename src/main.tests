@@ -246,6 +246,45 @@ test "a late file is listed in an hour whose folder has one digit" with scenario
   })
 }
 
+// How a number that's a folder's whole name is written.
+data Style { is_padded: Bool, has_key: Bool }
+
+fn Style.name(self, key: Str, number: Int) -> Text {
+  digits = number.zero_pad(if @is_padded { 2 } else { 1 })
+  if @has_key { "{key}={digits}" } else { digits }
+}
+
+test "an hour with a late file is listed, however it's spelled" (
+  date: time.Date,
+  hour: time.Hour,
+  styles: [Style; 3],
+) with scenarios {
+  month_name = styles[0].name("month", date.month)
+  day_name = styles[1].name("day", date.day)
+  hour_name = styles[2].name("hour", hour)
+  compact = "{date}".replace("-", "")
+  folders: List<Text> = [
+    "a/{date.year.zero_pad(4)}/{month_name}/{day_name}/{hour_name}",
+    "b/{date}/{hour_name}",
+    "c/{compact}/{hour_name}",
+    "d/{date}T{hour.zero_pad(2)}",
+    "e/{date}-{hour.zero_pad(2)}",
+    "f/{compact}{hour.zero_pad(2)}",
+  ]
+  scenarios.run(main, autostart: false, () => {
+    for folder in folders {
+      write_at("07T11:05:00", "{folder}/_SUCCESS", 0)
+      write_at("07T12:00:00", "{folder}/a", 7)
+    }
+
+    result = survey_with("--json")
+    sources = json.decode<model.Answer>(result.stdout).sources
+    expect sources.flat_map(source => source.reprocess) == folders and result.exit_code == 1
+    start = time.Timestamp.of(date.start_of_day() + 1h * hour)
+    expect result.stdout.count("\"start\":\"{start}\"") == folders.size
+  })
+}
+
 test "a root that's missing or has no hours is refused" with scenarios {
   scenarios.run(main, autostart: false, files: [("data/README", "")], () => {
     expect run_command("nowhere")
