@@ -18,8 +18,7 @@
   of its hours has. An unmarked hour with a marked batch that's named like an hour is taken for a
   source.
 - **Should data outside every hour change the exit code?** It doesn't, and is only counted at the
-  report's end. So late files go unlisted in an hour spelled `2027/01/08/5`, or in a day that's a
-  link.
+  report's end. So late files go unlisted in a day that's a link.
 - **When was a report made?** The survey doesn't see downstream jobs, so it takes the marker's time
   for the report's. Write the marker again after reprocessing, and the hour leaves the list.
 - **Which time zone names the folders?** UTC is assumed.
@@ -39,7 +38,8 @@
 1. Each hour's bytes divide exactly into on time, late and undetermined.
 2. A file whose time ties with the marker is never taken to be on time.
 3. An hour with a file that came after its marker, or tied with it, is always listed for
-   reprocessing. An hour that couldn't be read in full is never called whole.
+   reprocessing, in every spelling that the survey knows. An hour that couldn't be read in full is
+   never called whole.
 4. Hours too recent to have received their stragglers never shape the recommendation. Taking away
    any hour that the report calls recent changes neither the wait, the profile nor the settling time.
 5. The recommended wait would have captured the chosen share of the bytes, and no shorter one would.

@@ -56,8 +56,10 @@ and 3 if it made a report but couldn't measure some entries, which it names on s
 ## How it decides
 **Hours and sources.** An hour's path ends in `2027/01/08/05`, `2027-01-08/05`, `20270108/05`,
 `2027-01-08T05`, `2027-01-08-05` or `2027010805`, in UTC. Partition names such as
-`dt=2027-01-08/hour=5` work too. The path above that is the source. A folder with such a name is
-part of a source's path if it has no marker, and holds an hour that has one.
+`dt=2027-01-08/hour=5` work too. A month, day or hour that's a folder's whole name may have one
+digit, as in `2027/1/8/5` or `2027-01-08/5`, but not `2027-1-8/05`. The path above that is the
+source. A folder with such a name is part of a source's path if it has no marker, and holds an hour
+that has one.
 
 **Bytes.** A file is on time if it came before the marker, and late if it came after. It's
 undetermined if their times tie to the nanosecond, or there's no marker. An hour with a late or tied

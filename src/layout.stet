@@ -32,10 +32,9 @@ pub fn place_of(path: Str) -> Place? {
   none
 }
 
-// Turns a partition's name such as hour=5 into 05, and leaves other names alone.
+// Turns 5, or a partition's name such as hour=5, into 05, and leaves other names alone.
 fn value_of(name: Str) -> Text {
-  (key, some(value)) = name.cut('=') else return name
-  if not time_keys.has(key) { return name }
+  value = if name.cut('=') is (key, some(keyed)) and time_keys.has(key) { keyed } else { name }
   if value.size == 1 { "0{value}" } else { value }
 }
 

@@ -12,11 +12,18 @@ test "each spelling names the same hour" {
     "2027-01-08T05",
     "2027-01-08-05",
     "2027010805",
+    "2027/1/8/5",
+    "2027-01-08/5",
+    "20270108/5",
     "dt=2027-01-08/hr=05",
     "year=2027/month=1/day=8/hour=5",
   )
   expect place_of(spelling) == place(".", "2027-01-08T05:00:00Z")
   expect place_of("tv/eu/{spelling}") == place("tv/eu", "2027-01-08T05:00:00Z")
+}
+
+test "a source's one-digit names are left as they are" {
+  expect place_of("1/2/2027/1/8/5") == place("1/2", "2027-01-08T05:00:00Z")
 }
 
 test "other paths aren't hours" {
@@ -30,6 +37,13 @@ test "other paths aren't hours" {
     "tv/2027-13-01T00",
     "tv/2027-01-08T05.old",
     "tv/2027-01-08T+5",
+    "tv/2027-01-08T5",
+    "tv/2027-01-08-5",
+    "tv/2027-1-7/05",
+    "tv/2027/01/07/005",
+    "tv/2027/01/07/x",
+    "tv/2027/0/7/5",
+    "tv/7/1/7/5",
     "tv/2027-01-08T05/parts",
     "tv/dt=2027-01-08/region=05",
     "tv/dt=2027-01-08/hour=",

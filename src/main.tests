@@ -285,6 +285,146 @@ test "an hour with a late file is listed, however it's spelled" (
   })
 }
 
+// Surveys a tree of these files and sizes, which were all written in 2027.
+fn expect_survey(files: [(Str, Int)], options: Str, expected: CommandResult) {
+  scenarios.run(main, autostart: false, () => {
+    for (path, size) in files { write_at("08T00:00:00", path, size) }
+    expect run_command("data {options}") == expected
+  })
+}
+
+test "one-digit hours are shown in order of time" with scenarios {
+  stdout = """
+    Source tv
+      No wait is recommended, since no hour that counts has any bytes.
+      Hours: 2 counted, 1 recent. An hour counts from 1d after its end.
+
+      Bytes in all hours: 0 on time, 0 late, 5 undetermined.
+      No marker in 1 hour.
+
+      No hour was found to need reprocessing.
+
+      Every hour:
+        folder            standing  verdict   on time  late  undetermined
+        tv/2020/01/07/5   counted   whole           0     0             0
+        tv/2020/01/07/9   recent    unmarked        0     0             5
+        tv/2020/01/07/10  counted   whole           0     0             0
+
+    """
+  files = [
+    ("tv/2020/01/07/5/_SUCCESS", 0),
+    ("tv/2020/01/07/9/a", 5),
+    ("tv/2020/01/07/10/_SUCCESS", 0),
+  ]
+  expect_survey(files, "--now 2020-02-01T00:00:00Z --all-hours", CommandResult {
+    exit_code: 0,
+    stdout,
+  })
+}
+
+test "one-digit months and days are shown in order of time" with scenarios {
+  stdout = """
+    Source tv
+      No wait is recommended, since no hour that counts has any bytes.
+      Hours: 2 counted, 1 recent. An hour counts from 1d after its end.
+
+      Bytes in all hours: 0 on time, 0 late, 0 undetermined.
+
+      No hour was found to need reprocessing.
+
+      Every hour:
+        folder            standing  verdict  on time  late  undetermined
+        tv/2019/12/31/23  counted   whole          0     0             0
+        tv/2020/1/1/0     counted   whole          0     0             0
+        tv/2020/1/31/5    recent    whole          0     0             0
+
+    """
+  files = [
+    ("tv/2019/12/31/23/_SUCCESS", 0),
+    ("tv/2020/1/1/0/_SUCCESS", 0),
+    ("tv/2020/1/31/5/_SUCCESS", 0),
+  ]
+  expect_survey(files, "--now 2020-02-01T00:00:00Z --all-hours", CommandResult {
+    exit_code: 0,
+    stdout,
+  })
+}
+
+test "a one-digit hour may follow either kind of date" with scenarios {
+  stdout = """
+    Source tv
+      No wait is recommended, since no hour that counts has any bytes.
+      Hours: 1 counted. An hour counts from 1d after its end.
+
+      Bytes in all hours: 0 on time, 0 late, 0 undetermined.
+
+      No hour was found to need reprocessing.
+
+    Source web
+      No wait is recommended, since no hour that counts has any bytes.
+      Hours: 1 recent. An hour counts from 1d after its end.
+
+      Bytes in all hours: 0 on time, 0 late, 3 undetermined.
+      No marker in 1 hour.
+
+      No hour was found to need reprocessing.
+
+    """
+  files = [("tv/2020-01-07/5/_SUCCESS", 0), ("web/20200107/5/a", 3)]
+  expect_survey(files, "--now 2020-02-01T00:00:00Z", CommandResult { exit_code: 0, stdout })
+}
+
+test "near misses aren't hours" with scenarios {
+  stderr = "stragglers: data has no hourly folders, such as SOURCE/2027/01/08/05\n"
+  files = [
+    ("tv/2020-1-7/05/a", 1),
+    ("tv/2020/01/07/005/a", 1),
+    ("tv/2020/0/7/5/a", 1),
+    ("tv/2020-01-07T5/a", 1),
+  ]
+  expect_survey(files, "--now 2020-02-01T00:00:00Z", CommandResult { exit_code: 2, stderr })
+}
+
+test "05 and 5 are surveyed separately" with scenarios {
+  stdout = """
+    Source tv
+      No wait is recommended, since no hour that counts has any bytes.
+      Hours: 2 counted. An hour counts from 1d after its end.
+
+      Bytes in all hours: 0 on time, 0 late, 0 undetermined.
+
+      No hour was found to need reprocessing.
+
+    """
+  files = [("tv/2020/01/07/05/_SUCCESS", 0), ("tv/2020/01/07/5/_SUCCESS", 0)]
+  expect_survey(files, "--now 2020-02-01T00:00:00Z", CommandResult { exit_code: 0, stdout })
+}
+
+test "with no slow hours, an hour counts from exactly a day after its end" with scenarios {
+  stdout = """
+    Source tv
+      Wait 0s after each hour ends to capture 99% of the bytes. That would have captured 100%.
+      Hours: 3 counted, 1 recent. An hour counts from 1d after its end.
+
+      Lateness in the counted hours:
+        wait  bytes missed   captured
+          0s             0  100.0000%  ##############################
+
+      Bytes in all hours: 0 on time, 0 late, 8 undetermined.
+      No marker in 4 hours.
+
+      No hour was found to need reprocessing.
+
+    """
+  files = [
+    ("tv/2020/01/07/05/empty", 0),
+    ("tv/2020/01/07/06/empty", 0),
+    ("tv/8000/01/01/23/a", 5),
+    ("tv/8000/01/02/00/a", 3),
+  ]
+  expect_survey(files, "--now 8000-01-03T00:00:00Z", CommandResult { exit_code: 0, stdout })
+}
+
 test "a root that's missing or has no hours is refused" with scenarios {
   scenarios.run(main, autostart: false, files: [("data/README", "")], () => {
     expect run_command("nowhere")

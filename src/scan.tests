@@ -67,6 +67,7 @@ test "a source's name makes no difference to what's found in it" {
     "4821031507",
     "2027-01-08T05/web",
     "web/20270108/05",
+    "web/20270108/5",
     "year=2027/month=1/day=8/hour=5",
     "2027/01/08/05/4821031507",
   )

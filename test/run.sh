@@ -97,3 +97,13 @@ mkdir -p $hour/deep/$(printf '%0100d/' $(seq 800))
 expect_exit 0 timeout 20 "$PROGRAM" data --all-hours
 expect_hour 'whole 10 0 0'
 rm -r $hour/deep
+
+# An hour's folder may have one digit.
+short=data/tv/2027/01/07/5
+mkdir -p $short
+touch $short/_SUCCESS
+tick
+printf 123 > $short/a
+expect_exit 1 survey
+tr -s ' ' < out | grep -q 'tv/2027/01/07/5 .* late 0 3 0$'
+rm -r $short
