@@ -1,4 +1,5 @@
 // These tests run the real main on a simulated machine.
+import file_details
 import io
 import json
 import sim
@@ -423,6 +424,34 @@ test "with no slow hours, an hour counts from exactly a day after its end" with 
     ("tv/8000/01/02/00/a", 3),
   ]
   expect_survey(files, "--now 8000-01-03T00:00:00Z", CommandResult { exit_code: 0, stdout })
+}
+
+// Makes a link to data's sibling, archive.
+fn link_to_archive(path: Str) {
+  main_host().run_function(() => {
+    here: Path = "."
+    folder = here.inside("data/{path}".cut_last('/').0) else panic("it's inside")
+    io.make_folders(folder, durable: false)
+    file_details.make_symlink("/here/archive", here.inside("data/{path}") else panic("it's inside"))
+  })
+}
+
+test "a day that's a link is a problem" with scenarios {
+  scenarios.run(main, autostart: false, files: [("archive/05/a", "unseen")], () => {
+    write_at("07T06:05:00", "tv/2027/01/07/05/_SUCCESS", 0)
+    for path in ["tv/2027/01/06", "web/dt=2027-01-06", "tv/latest"] { link_to_archive(path) }
+    result = survey_with("--json")
+    expect result.exit_code == 3
+    reason = "it's a link, which isn't followed"
+    days = ["tv/2027/01/06", "web/dt=2027-01-06"]
+    expect result.stderr == days.map(day => "stragglers: {day}: {reason}\n").join("")
+    document = json.parse(result.stdout)
+    expect document.at("problems").json()
+      == "[" + days.map(day => "\{\"path\":\"{day}\",\"reason\":\"{reason}\"}").join(",") + "]"
+    expect document.at("left_out").json() == `[{"reason":"link","count":1,"example":"tv/latest"}]`
+    [tv] = json.decode<model.Answer>(result.stdout).sources else panic("there's one source")
+    expect tv.name == "tv" and tv.hours.map(hour => hour.verdict) == ["whole"]
+  })
 }
 
 test "a root that's missing or has no hours is refused" with scenarios {
