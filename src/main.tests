@@ -454,6 +454,45 @@ test "a day that's a link is a problem" with scenarios {
   })
 }
 
+test "a link in place of an hour or its day is named, and one further up is left out"
+    with scenarios {
+  source = each("tv", "tv/eu")
+  spelling = each(
+    "2027/01/06/05",
+    "2027/1/6/5",
+    "2027-01-06/05",
+    "20270106/5",
+    "dt=2027-01-06/hr=05",
+    "year=2027/month=1/day=6/hour=5",
+    "2027-01-06T05",
+  )
+  names = "{source}/{spelling}".split('/').list()
+  depth = each(1..=names.size)
+  link = names[..depth].join("/")
+  is_hour = depth == names.size
+  is_day = depth == names.size - 1 and spelling.has('/')
+  has_other_hour = each(true, false)
+  scenarios.run(main, autostart: false, files: [("archive/05/a", "unseen")], () => {
+    if has_other_hour { write_at("07T06:05:00", "web/2027010705/_SUCCESS", 0) }
+    link_to_archive(link)
+    result = survey_with("--json")
+    if is_hour or is_day {
+      expect result.exit_code == 3
+      expect result.stderr == "stragglers: {link}: it's a link, which isn't followed\n"
+      document = json.parse(result.stdout)
+      expect document.at("problems").item(0).at("path").text() == link
+      expect document.at("left_out").json() == "[]"
+      expect json.decode<model.Answer>(result.stdout).sources.size
+        == Int(has_other_hour) + Int(is_hour)
+    } else if has_other_hour {
+      expect result.exit_code == 0 and result.stderr == ""
+      expect json.parse(result.stdout).at("left_out").item(0).at("example").text() == link
+    } else {
+      expect result.exit_code == 2 and result.stdout == ""
+    }
+  })
+}
+
 test "a root that's missing or has no hours is refused" with scenarios {
   scenarios.run(main, autostart: false, files: [("data/README", "")], () => {
     expect run_command("nowhere")
