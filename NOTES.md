@@ -18,7 +18,7 @@
   of its hours has. An unmarked hour with a marked batch that's named like an hour is taken for a
   source.
 - **Should data outside every hour change the exit code?** It doesn't, and is only counted at the
-  report's end. So late files go unlisted in a day that's a link.
+  report's end.
 - **When was a report made?** The survey doesn't see downstream jobs, so it takes the marker's time
   for the report's. Write the marker again after reprocessing, and the hour leaves the list.
 - **Which time zone names the folders?** UTC is assumed.
@@ -56,7 +56,9 @@
   files then count as arriving no earlier than that. This doesn't apply to the hour's own folder.
   With `--time modified`, moves are ignored and no hour is `doubtful`.
 - No link below ROOT is followed. A link or a special file inside an hour, or a link named as an
-  hour, makes that hour partly read. Other links are left out. The marker may be any kind of entry.
+  hour, makes that hour partly read. The marker may be any kind of entry.
+- A link named as a day is a problem whatever it points to. It adds no hour or source, and isn't
+  counted as left out.
 - An entry also can't be measured if its time is outside the years 0 to 9999, or it takes the tree's
   total past 8 EiB. Nor can a file or a folder that's renamed or removed between being listed and
   being read, though that's no problem if it's hidden.

@@ -52,6 +52,7 @@ Source tv
 
 It exits with 0 if no hour needs reprocessing, 1 if some do, 2 if it couldn't run or found no hours,
 and 3 if it made a report but couldn't measure some entries, which it names on standard error.
+A day that's a link gives a report and 3, even if no hour was found.
 
 ## How it decides
 **Hours and sources.** An hour's path ends in `2027/01/08/05`, `2027-01-08/05`, `20270108/05`,
@@ -60,6 +61,11 @@ and 3 if it made a report but couldn't measure some entries, which it names on s
 digit, as in `2027/1/8/5` or `2027-01-08/5`, but not `2027-1-8/05`. The path above that is the
 source. A folder with such a name is part of a source's path if it has no marker, and holds an hour
 that has one.
+
+**Links** below ROOT aren't followed. One that's inside an hour, or is named as an hour or as a day
+that an hour's folder could follow, is a problem, with exit 3. Any other, such as `tv/latest` or a
+month's, a year's or a source's, is only counted as left out. The hours behind it go unsurveyed, and
+don't change the exit code.
 
 **Bytes.** A file is on time if it came before the marker, and late if it came after. It's
 undetermined if their times tie to the nanosecond, or there's no marker. An hour with a late or tied

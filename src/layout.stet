@@ -32,6 +32,9 @@ pub fn place_of(path: Str) -> Place? {
   none
 }
 
+// Whether `path` ends in a day, in a form that an hour's folder could follow.
+pub fn is_day(path: Str) -> Bool { place_of("{path}/00") is not none }
+
 // Turns 5, or a partition's name such as hour=5, into 05, and leaves other names alone.
 fn value_of(name: Str) -> Text {
   value = if name.cut('=') is (key, some(keyed)) and time_keys.has(key) { keyed } else { name }

@@ -55,3 +55,19 @@ test "any hour reads back from its path" (date: time.Date, hour: time.Hour) {
   expect place_of("web/{date}/{hour.zero_pad(2)}")
     == Place { source: "web", start: date.start_of_day() + 1h * hour }
 }
+
+test is_day {
+  "2027/01/06"                 => true
+  "tv/2027/1/6"                => true
+  "tv/2027-01-06"              => true
+  "tv/20270106"                => true
+  "tv/dt=2027-01-06"           => true
+  "tv/year=2027/month=1/day=6" => true
+  "tv/2027/01"                 => false
+  "tv/2027/02/29"              => false
+  "tv/2027-1-6"                => false
+  "tv/2027-01-06.old"          => false
+  "tv/region=2027-01-06"       => false
+  "tv/2027-01-06T05"           => false
+  "tv/latest"                  => false
+}

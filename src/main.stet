@@ -92,7 +92,7 @@ fn main() -> u8 {
   }
 
   claim every scan.read_tree(_, _) returned tree {
-    (io.with_stdout called) == (tree.sources.size > 0)
+    (io.with_stdout called) == (tree.sources.size > 0 or tree.has_linked_day)
   }
 
   claim after cli.read<Options>(_, _, _, _, _) returned _ {
@@ -107,7 +107,7 @@ fn main() -> u8 {
   convention = scan.Convention { marker: options.marker, time: options.time }
   tree = scan.read_tree(options.root.path(), convention) catch e { return complain(e.unquoted()) }
   for problem in tree.problems { _ = complain("{problem.path}: {problem.reason}") }
-  if tree.sources.is_empty() {
+  if tree.sources.is_empty() and not tree.has_linked_day {
     return complain("{options.root.text()} has no hourly folders, such as SOURCE/2027/01/08/05")
   }
 

@@ -36,11 +36,15 @@ pub data Tree {
   sources: Map<Text, List<Hour>> = Map(),
   left_out: Map<Omission, LeftOut> = Map(),
   problems: List<Problem> = [],
+  // A day that's a link may hide hours, so there's a report to make even if none was found.
+  has_linked_day: Bool = false,
   // Sparse files can claim any size. Since this total fits in an Int, every other sum does.
   bytes: ByteCount = 0,
 }
 
 type Unmeasurable { reason: Text }
+
+const unfollowed = "it's a link, which isn't followed"
 
 // Fails only if `root` itself can't be read. Each source's hours come back in order of time.
 pub fn read_tree(root: Path, convention: Convention) -> Tree {
@@ -54,7 +58,11 @@ pub fn read_tree(root: Path, convention: Convention) -> Tree {
         hour = tree.read_hour(top, entry, path, place.start, convention) else return :enter
         tree.sources.get_or_insert(place.source, []).push(hour)
       }
-      (:link, some(_)) => tree.add_unread_folder(path, "it's a link, which isn't followed")
+      (:link, some(_)) => tree.add_unread_folder(path, unfollowed)
+      (:link, none) if layout.is_day(path) => {
+        tree.add_problem(path, unfollowed)
+        tree.has_linked_day = true
+      }
       (:link, none) => tree.leave_out(path, :link)
       else => tree.leave_out(path, :outside_hours)
     }

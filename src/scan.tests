@@ -200,6 +200,14 @@ test "a link where input could be is a problem" {
   ]
 }
 
+test "a day's link is named once, even in a source that's named like an hour" {
+  write_at(10, "4821031507/19700101/00/_SUCCESS", 0)
+  file_details.make_symlink("19700101", "data/4821031507/19700102")
+  tree = read_tree("data", usual)
+  expect tree.problems == [Problem { path: "4821031507/19700102", reason: unfollowed }]
+  expect only_hour(tree).verdict() == :whole and tree.left_out.is_empty()
+}
+
 test "a folder that can't be read leaves its hour partly read" {
   write_at(10, "1970010100/eu/a", 1)
   denied = each("1970010100", "1970010100/eu")

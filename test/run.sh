@@ -107,3 +107,10 @@ printf 123 > $short/a
 expect_exit 1 survey
 tr -s ' ' < out | grep -q 'tv/2027/01/07/5 .* late 0 3 0$'
 rm -r $short
+
+# A day that's a link is named, and isn't followed.
+mkdir -p archive/05
+ln -s "$PWD/archive" data/tv/2027/01/06
+expect_exit 3 survey
+[ "$(cat err)" = "stragglers: tv/2027/01/06: it's a link, which isn't followed" ]
+[ "$(grep -c 2027/01/06 out)" = 0 ]
