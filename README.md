@@ -59,8 +59,11 @@ A day that's a link gives a report and 3, even if no hour was found.
 `2027-01-08T05`, `2027-01-08-05` or `2027010805`, in UTC. Partition names such as
 `dt=2027-01-08/hour=5` work too. A month, day or hour that's a folder's whole name may have one
 digit, as in `2027/1/8/5` or `2027-01-08/5`, but not `2027-1-8/05`. The path above that is the
-source. A folder with such a name is part of a source's path if it has no marker, and holds an hour
-that has one.
+source, so `tv/eu/2027/01/08/05` belongs to `tv/eu`. A folder with such a name is part of a source's
+path if it has no marker, and holds an hour that has one. There are limits:
+- Sources that share one hour's folder aren't told apart.
+- A source that's named like an hour is taken for one if it has a marker of its own, or none of its
+  hours has. An unmarked hour with a marked batch that's named like an hour is taken for a source.
 
 **Links** below ROOT aren't followed. One that's inside an hour, or is named as an hour or as a day
 that an hour's folder could follow, is a problem, with exit 3. Any other, such as `tv/latest` or a
@@ -69,12 +72,16 @@ don't change the exit code.
 
 **Bytes.** A file is on time if it came before the marker, and late if it came after. It's
 undetermined if their times tie to the nanosecond, or there's no marker. An hour with a late or tied
-file is listed for reprocessing.
+file is listed for reprocessing. There are limits:
+- A chmod, a chown or a new hard link also sets a change time. That makes a data file look late. On
+  a marker it looks like reprocessing, and hides the stragglers before it.
+- A file that's removed after the marker leaves nothing to see.
 
 **Subfolders.** Moving a folder in leaves its files' times alone, so they're dated by the folder's
 change time. A later change in that folder, such as `touch batch/_SUCCESS`, wipes out that date. So
 if a subfolder and the folder that holds it have both changed since the marker, its earlier files
 are undetermined, and the hour is listed, as `doubtful` if no file is late or tied. There are limits:
+- A harmless `eu/_SUCCESS` can make an hour `doubtful`, as it leaves the same times as a late move.
 - The wait and the search for reloads go by the earliest time that a file can have come. Where the
   date of a move was wiped out, the wait may be too short. The same goes for an hour whose own
   folder was moved in, since that move is never dated.
@@ -100,7 +107,11 @@ that each hour's files needed, leaving out hours that are under a day old, reloa
 or have a file from the future. The settling time is the third longest of those waits, with equal
 ones counted separately, and is at least 24 hours. The one or two slower hours still count, with all
 their bytes. If counted bytes came later than the settling time, the report warns that the wait may
-be too short, and `settles_too_soon` is true in JSON.
+be too short, and `settles_too_soon` is true in JSON. There are limits:
+- A reload is a guess from the pattern of times. Catching up after a very long outage looks the same.
+- A rewrite of a quarter of an hour's bytes or less passes for stragglers. Three such hours lengthen
+  the settling time, as any three slow hours do.
+- One or two slow hours still lengthen the wait if the share can't be met without their late bytes.
 
 ## What's proved, and what's tested
 These are proved, for any files and times that the scan hands over:
@@ -121,7 +132,7 @@ These are proved, for any files and times that the scan hands over:
   hour is younger than that.
 - **Recent hours.** Taking away any hour that the report calls recent changes neither the wait, the
   profile nor the settling time. The same goes for a partly read hour. It doesn't go for a young
-  hour that's called reloaded, which NOTES.md has as an open question.
+  hour that's called reloaded, which may be the one that completes its reload.
 - **Reloads.** Each one that's reported meets the definition above, and has just its own hours and
   their bytes. None is missed or split in two, among the hours that were read in full, are 24 hours
   or `--settle` old, and have no file from the future. None of its hours is counted.
@@ -133,16 +144,17 @@ The compiler also checks that the program only reads the file system. The proofs
 that return, so they don't rule out a panic. The ranges of options, sizes and times are checked at
 run time, as they're read.
 
-NOTES.md's open questions say where these definitions can give a poor wait, as when a reload
-rewrites only a little of an hour.
+The limits above say where these definitions can give a poor wait, as when a reload rewrites only a
+little of several hours.
 
 The rest is only tested:
-- **The scan:** recognizing folders, reading their times, telling which subfolders are above a file,
-  and noticing what can't be read. It's checked on generated histories of writes and moves, against
-  when each file really came, and with a fault or a rename at each call to the file system in turn.
+- **The scan:** recognizing hours and days in each spelling, reading their times, telling which
+  subfolders are above a file, and noticing links and what can't be read. It's checked on generated
+  spellings, on generated histories of writes and moves, against when each file really came, and
+  with a fault or a rename at each call to the file system in turn.
 - **Options and printing,** including which waits get a row, the warning about the settling time,
   and which verdict an hour gets if it isn't whole. The whole command is compared with a plain model
   on generated trees, with two sources, subfolders, partly read hours and drawn options.
 
-Scripts run the built program on real change times and a large tree. By hand, 1.3 million files in
-52,560 folders took 5 seconds and 70 MB with a warm cache.
+Scripts run the built program on real change times, a month with very late files and a large tree.
+By hand, 1.3 million files in 52,560 folders took 5 seconds and 70 MB with a warm cache.
