@@ -1,7 +1,11 @@
 # Notes
 
 ## Open questions
-None.
+1. Should the move of an hour's own folder count against a report? As for the hour itself, it isn't
+   dated. So if an hour is written elsewhere before a job begins, and is moved in after it, the
+   report is called `whole` though it missed that hour. The ticket only puts subfolders in doubt.
+2. Is a link or a special file inside a report's folder a problem? Links "work as under ROOT", but
+   "only its marker is measured". Today it's only one if it's a link that's named as an hour or a day.
 
 ## Rules that must always hold
 1. Each hour's bytes divide exactly into on time, late and undetermined.
@@ -14,16 +18,21 @@ None.
 5. The recommended wait would have captured the chosen share of the bytes, and no shorter one would.
 6. Bulk reloads are shown apart, and their hours' bytes never count toward the recommendation. An
    hour is only in one if over a quarter of its bytes were rewritten, or all its files are empty.
-7. The survey never writes to the tree that it looks at.
+7. The survey never writes to the trees that it looks at.
 8. A learned settling time is the shortest, from 24 hours up, that captures every file of all but
    two of the counted hours.
+9. A report is `whole` only if every hour it covers, in every source it reads, is there, marked and
+   fully read, and every file came before its job began.
+10. A report's input bytes divide exactly into on time, late and undetermined, and one with a file
+    that isn't on time is always listed.
+11. `--reports` changes nothing that's said about a source.
 
 ## Other rules
 - Names that begin with `.` or `_` aren't input, as in Hadoop, apart from the marker. They, and
   whatever is outside every hour's folder, are counted in the report as left out.
 - What's left out, such as data outside every hour, doesn't change the exit code.
-- The marker's time stands for the report's, since the survey doesn't see downstream jobs. Write the
-  marker again after reprocessing, and the hour leaves the list.
+- An hour is judged by its own marker, even with `--reports`, and a report by the report's. Write a
+  marker again after reprocessing, and that hour or report leaves its list.
 - Files in an hour's subfolders belong to that hour. A subfolder's last change is taken for a move if
   it left the folder's two times apart, and neither of its parent's is over 10 ms earlier. Its
   files then count as arriving no earlier than that. This doesn't apply to the hour's own folder.
@@ -47,7 +56,16 @@ None.
   reload's older hours count while too few of them are that old.
 - With `--reload-after` under an hour, that's also the delay at which an hour can join a burst.
 - An empty file can lengthen a learned settling time, but never raises the warning about it.
-- Two folders that spell the same hour are surveyed separately. An hour with no folder isn't reported.
+- Two folders that spell the same hour are surveyed separately. An hour with no folder is only
+  reported as a report's gap.
 - The partition keys are year, month, day, date, dt, ds, hour and hr.
-- Paths are shown relative to ROOT, and percentages are rounded down. In JSON, a byte of a name that
-  isn't UTF-8 appears as the character U+10FE00 plus that byte.
+- Paths under ROOT are shown relative to it, and percentages are rounded down. In JSON, a byte of a
+  name that isn't UTF-8 appears as the character U+10FE00 plus that byte.
+- A report's folder may hold other reports, so a subfolder of it that can't be read is a problem.
+- A folder whose marker can't be measured is a problem, and isn't counted as a report. If DIR has
+  only problems, the block reads "Reports: none."
+- An hour is one gap however many unmarked folders spell it, and even if a marked one does too. A
+  partly read folder makes no gap, but the hours behind a day that's a link or can't be read do.
+- `--reads` takes names exactly as they're shown, so `tv` doesn't stand for `tv/eu`.
+- DIR's problems follow ROOT's, on standard error and in JSON, and the closing remark counts both.
+- DIR is read before ROOT, so a report that's made during the survey waits for the next run.
