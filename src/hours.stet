@@ -9,8 +9,14 @@ pub type ByteCount = Int where it >= 0
 pub data Stamp { second: Second, nanos: Nanos = 0 }
 Stamp is Ordered
 
-// `may_be_late` says that its folder may have been moved in after `arrived`, and missed the marker.
-pub data File { size: ByteCount, arrived: Stamp, may_be_late: Bool = false }
+// If its folder may have been moved in after `arrived`, `moved_by` is the latest time for that, and
+// `may_be_late` says whether it may have missed the hour's marker.
+pub data File {
+  size: ByteCount,
+  arrived: Stamp,
+  moved_by: Stamp? = none,
+  may_be_late: Bool = false,
+}
 
 pub data Hour {
   folder: Text,

@@ -71,6 +71,11 @@ pub fn files_of(arrivals: [Arrival], marker: Stamp?) -> List<File> {
     result[at].size == arrival.size and result[at].arrived == arrival.earliest
   }
 
+  // A report has a marker of its own, so the latest time is kept whatever the hour's marker says.
+  claim every at, arrival in arrivals {
+    (result[at].moved_by else result[at].arrived) == max(arrival.earliest, arrival.latest)
+  }
+
   // If anything may have come after the marker, some file isn't on time, so the hour is listed.
   claim if marker is some(marked) and any arrival in arrivals { arrival.latest > marked } {
     any file in result { not is_on_time(file, marker) }
@@ -99,6 +104,7 @@ pub fn files_of(arrivals: [Arrival], marker: Stamp?) -> List<File> {
   arrivals.map(arrival => File {
     size: arrival.size,
     arrived: arrival.earliest,
+    moved_by: if arrival.latest > arrival.earliest { arrival.latest } else { none },
     may_be_late: marker is some(marked)
       and arrival.earliest < marked
       and nanos_between(marked, arrival.latest) > allowance,

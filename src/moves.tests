@@ -16,3 +16,10 @@ test "in an hour that's late or tied anyway, the marker's own tick raises no dou
   expect timing_if_moved_by(Stamp { second: 101, nanos: 5_000_000 }, [straggler]) == :on_time
   expect timing_if_moved_by(Stamp { second: 101, nanos: 5_000_001 }, [straggler]) == :undetermined
 }
+
+test "a file keeps the latest time that it can have come, with or without a marker" {
+  later = Stamp { second: 50 }
+  arrivals = [early, later].map(latest => Arrival { size: 1, earliest: early, latest })
+  marker: Stamp? = each(none, marked)
+  expect files_of(arrivals, marker).map(file => file.moved_by) == [none, later]
+}

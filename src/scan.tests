@@ -24,6 +24,11 @@ fn only_hour(tree: Tree) -> Hour {
 
 fn file(size: ByteCount, second: Second) -> File { File { size, arrived: Stamp { second } } }
 
+// A file whose subfolder, and the folder that holds it, were both still changing at second `by`.
+fn movable(size: ByteCount, second: Second, by: Second) -> File {
+  File { ..file(size, second), moved_by: Stamp { second: by } }
+}
+
 test "an hour has the files below it, and only the marker at its top" {
   write_at(10, "tv/1970/01/01/02/a", 1)
   write_at(20, "tv/1970/01/01/02/eu/b", 2)
@@ -33,7 +38,7 @@ test "an hour has the files below it, and only the marker at its top" {
     folder: "tv/1970/01/01/02",
     start: 7200,
     marker: Stamp { second: 30 },
-    files: [file(1, 10), file(2, 20)],
+    files: [file(1, 10), movable(2, 20, by: 30)],
   }
 }
 
@@ -114,7 +119,7 @@ test "files arrive no earlier than the folder that was moved in with them" {
   io.rename("data/staging/batch", "data/1970010100/batch")
   write_at(60, "1970010100/batch/deep/d", 4)
   expect only_hour(read_tree("data", usual)).files
-    == [file(1, 50), file(4, 60), file(2, 20), file(3, 30)]
+    == [file(1, 50), file(4, 60), movable(2, 20, by: 30), file(3, 30)]
 }
 
 test "a batch that's moved in late isn't on time again once something in it changes" {
@@ -167,7 +172,7 @@ test "a straggler that's copied in with its folder's times doesn't make the file
   write_at(30, "1970010100/_SUCCESS", 0)
   write_at(40, "1970010100/eu/b", 2)
   backdate_at(41, "1970010100/eu")
-  expect only_hour(read_tree("data", usual)).files == [file(5, 10), file(2, 40)]
+  expect only_hour(read_tree("data", usual)).files == [movable(5, 10, by: 30), file(2, 40)]
 
   // Once the hour's folder has changed too, eu may have been moved in, but nothing shows that it
   // was.
