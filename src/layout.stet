@@ -32,8 +32,10 @@ pub fn place_of(path: Str) -> Place? {
   none
 }
 
-// Whether `path` ends in a day, in a form that an hour's folder could follow.
-pub fn is_day(path: Str) -> Bool { place_of("{path}/00") is not none }
+// Returns the day's first hour, if `path` ends in a day that an hour's folder could follow.
+pub fn day_of(path: Str) -> Place? { place_of("{path}/00") }
+
+pub fn is_day(path: Str) -> Bool { day_of(path) is not none }
 
 // Turns 5, or a partition's name such as hour=5, into 05, and leaves other names alone.
 fn value_of(name: Str) -> Text {

@@ -1,10 +1,11 @@
-// Reads a tree's hours from the file system. It lists folders and asks for metadata, but opens no
-// file and follows no link.
+// Reads a tree's hours, or its reports, from the file system. It lists folders and asks for
+// metadata, but opens no file and follows no link.
 import file_trees
 import io
 import system { FileTime }
 import unix { Metadata }
 import ./hours { ByteCount, File, Hour, Second, Stamp }
+import ./jobs { HoursCovered, Job }
 import ./layout
 import ./moves { Arrival, FolderTimes, Subfolder }
 import ./walk { Miss }
@@ -42,6 +43,9 @@ pub data Tree {
   bytes: ByteCount = 0,
 }
 
+// What's below the folder that --reports names.
+pub data JobTree { jobs: List<Job> = [], problems: List<Problem> = [] }
+
 type Unmeasurable { reason: Text }
 
 const unfollowed = "it's a link, which isn't followed"
@@ -76,6 +80,57 @@ pub fn read_tree(root: Path, convention: Convention) -> Tree {
 
   for _, edit hours in tree.sources { hours.sort_by(hour => hour.start) }
   tree
+}
+
+// Fails only if `dir` itself can't be read. The jobs come back by name, start and folder. Problems
+// are named with `dir_name` in front, to tell them from ROOT's.
+pub fn read_jobs(dir: Path, dir_name: Str, convention: Convention) -> JobTree {
+  prefix = dir_name.trim_suffix("/")
+  var tree = JobTree {}
+  misses = walk.below(io.Folder.open_to_read(dir), (entry, kind, path) => {
+    match kind {
+      _
+          if path.cut_last('/') is (folder, some(name))
+            and name == convention.marker
+            and period_of(folder) is some((place, hours)) => {
+        marker = convention.time.of(metadata_of(entry)) catch e {
+          tree.problems.push(Problem { path: "{prefix}/{path}", reason: e.reason })
+          return :skip
+        }
+
+        tree.jobs.push(Job {
+          folder,
+          name: place.source,
+          start: place.start.seconds(),
+          hours,
+          marker,
+        })
+      }
+      _ if is_hidden(entry.name) => {}
+      :folder => return :enter  // Even a report's own folder may hold others.
+      :link if period_of(path) is not none => {
+        tree.problems.push(Problem { path: "{prefix}/{path}", reason: unfollowed })
+      }
+      else => {}
+    }
+
+    :skip
+  })
+
+  for miss in misses {
+    if may_be_input(miss) {
+      tree.problems.push(Problem { path: "{prefix}/{miss.path}", reason: describe(miss.reason) })
+    }
+  }
+
+  tree.jobs.sort_by(job => (job.name[..], job.start, job.folder[..]))
+  tree
+}
+
+// The first hour that a report in this folder would cover, and how many it would.
+fn period_of(folder: Str) -> (layout.Place, HoursCovered)? {
+  if layout.place_of(folder) is some(hour) { return (hour, 1) }
+  (try layout.day_of(folder), 24)
 }
 
 // Hadoop and Spark don't read these, such as ._SUCCESS.crc and _temporary.
