@@ -1,6 +1,49 @@
 // The reports that --reports checks. The code calls them jobs, since a Report is the survey's own.
-import ./hours { Second, Stamp }
+import ./hours { File, Second, Split, Stamp, Timing, nanos_since_1970 }
+import ./waits { Wait }
 
 pub type HoursCovered = Int where it == 1 or it == 24
 
 pub data Job { folder: Text, name: Text, start: Second, hours: HoursCovered, marker: Stamp }
+
+// However its subfolders were moved, the file was in its hour before the job began.
+pub spec fn is_on_time(file: File, job: Job, takes: Int) -> Bool {
+  began = nanos_since_1970(job.marker) - takes * 1_000_000_000
+  nanos_since_1970(file.arrived) < began
+    and if file.moved_by is some(moved) { nanos_since_1970(moved) < began } else { true }
+}
+
+pub spec fn is_late(file: File, job: Job) -> Bool {
+  nanos_since_1970(file.arrived) > nanos_since_1970(job.marker)
+}
+
+// The job began `takes` seconds before its marker.
+pub fn Job.timing(self, file: File, takes: Wait) -> Timing {
+  claim (result is :on_time) == is_on_time(file, self, takes)
+  claim (result is :late) == is_late(file, self)
+
+  if file.arrived > @marker { return :late }
+  latest = max(file.arrived, file.moved_by else file.arrived)
+
+  // This isn't a Stamp, since a long job may have begun before the year 0.
+  began = (@marker.second - takes, @marker.nanos)
+  if (Int(latest.second), latest.nanos) < began { :on_time } else { :undetermined }
+}
+
+pub fn Job.split(self, files: [File], takes: Wait) -> Split {
+  claim result.on_time + result.late + result.undetermined == files.sum(file => file.size)
+  claim result.on_time
+    == files.sum(file => if is_on_time(file, self, takes) { file.size } else { 0 })
+  claim result.late == files.sum(file => if is_late(file, self) { file.size } else { 0 })
+
+  var split = Split {}
+  for file in files {
+    match @timing(file, takes) {
+      :on_time => split.on_time += file.size
+      :late => split.late += file.size
+      :undetermined => split.undetermined += file.size
+    }
+  }
+
+  split
+}
