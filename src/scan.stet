@@ -39,6 +39,8 @@ pub data Tree {
   problems: List<Problem> = [],
   // A day that's a link may hide hours, so there's a report to make even if none was found.
   has_linked_day: Bool = false,
+  // Such a problem may hide any source's hours.
+  has_problem_outside_hours: Bool = false,
   // Sparse files can claim any size. Since this total fits in an Int, every other sum does.
   bytes: ByteCount = 0,
 }
@@ -64,7 +66,7 @@ pub fn read_tree(root: Path, convention: Convention) -> Tree {
       }
       (:link, some(_)) => tree.add_unread_folder(path, unfollowed)
       (:link, none) if layout.is_day(path) => {
-        tree.add_problem(path, unfollowed)
+        tree.add_unread_folder(path, unfollowed)
         tree.has_linked_day = true
       }
       (:link, none) => tree.leave_out(path, :link)
@@ -154,7 +156,11 @@ fn Tree.add_problem(edit self, path: Str, reason: Str) { @problems.push(Problem 
 // If it's an hour's folder, the hour is still reported, with nothing known about it.
 fn Tree.add_unread_folder(edit self, folder: Str, reason: Str) {
   @add_problem(folder, reason)
-  place = layout.place_of(folder) else return
+  place = layout.place_of(folder) else {
+    @has_problem_outside_hours = true
+    return
+  }
+
   hour = Hour { folder, start: place.start.seconds(), is_fully_read: false }
   @sources.get_or_insert(place.source, []).push(hour)
 }

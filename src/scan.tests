@@ -211,6 +211,7 @@ test "a day's link is named once, even in a source that's named like an hour" {
   tree = read_tree("data", usual)
   expect tree.problems == [Problem { path: "4821031507/19700102", reason: unfollowed }]
   expect only_hour(tree).verdict() == :whole and tree.left_out.is_empty()
+  expect tree.has_problem_outside_hours
 }
 
 test "a folder that can't be read leaves its hour partly read" {
@@ -219,7 +220,7 @@ test "a folder that can't be read leaves its hour partly read" {
   file_details.set_metadata(io.Folder.open_to_edit("data"), denied, mode: 0)
   tree = read_tree("data", usual)
   expect tree.problems == [Problem { path: denied, reason: "access is denied" }]
-  expect not only_hour(tree).is_fully_read
+  expect not only_hour(tree).is_fully_read and not tree.has_problem_outside_hours
 }
 
 test "whichever call fails, an hour that was read only in part says so" {
@@ -238,6 +239,7 @@ test "whichever call fails, an hour that was read only in part says so" {
     found = tree.sources.get("tv") else []
     expect found.all(hour => complete.has(hour) or not hour.is_fully_read)
     expect tree.problems.is_empty() == (found == complete)
+    expect found.size == complete.size or tree.has_problem_outside_hours
     faults_reported += tree.problems.size
   }
 
