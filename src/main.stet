@@ -2,6 +2,7 @@
 import cli
 import io
 import system
+import ./checks
 import ./hours { Second, is_stale }
 import ./json_report
 import ./reloads
@@ -24,12 +25,18 @@ data Options {
   reload_hours: HourCount = 3,  // how many such hours make one
   reload_gap: Span = 30m,       // the longest pause within one
   now: Moment?,                 // take this as the present, as for a snapshot
-  all_hours: Bool,              // list every hour, and not just those to reprocess
+  reports: cli.File?,           // check the reports below this folder against their input
+  report_takes: Span?,          // how long before its report's marker a job began (default: 0s)
+  all_hours: Bool,              // list every hour and report, and not just those to reprocess
   json: Bool,                   // print JSON, which always has every hour
-}
+} where reports is not none or report_takes is none, "--report-takes needs --reports"
 
 Options is cli.Cli {
-  root as "ROOT", share as "--share PERCENT", marker as "--marker NAME", time as "--time"
+  root as "ROOT",
+  share as "--share PERCENT",
+  marker as "--marker NAME",
+  time as "--time",
+  reports as "--reports DIR"
 }
 
 type Span = Duration
@@ -62,8 +69,12 @@ spec fn exit_code_for(tree: scan.Tree) -> Int {
 
 fn outcome_of(report: Report) -> Outcome {
   if not report.problems.is_empty() { return :incomplete }
-  has_stale_hour = report.sources.any(source => not source.to_reprocess().is_empty())
-  if has_stale_hour { :reprocess } else { :nothing_to_do }
+  has_work = match report.checks {
+    some(checked) => checked.any(check => check.verdict.is_listed)
+    none => report.sources.any(source => not source.to_reprocess().is_empty())
+  }
+
+  if has_work { :reprocess } else { :nothing_to_do }
 }
 
 fn Options.rules(self, now: Second) -> survey.Rules {
@@ -77,6 +88,37 @@ fn Options.rules(self, now: Second) -> survey.Rules {
       min_hours: @reload_hours,
     },
   }
+}
+
+fn Options.plan(self) -> checks.Plan { checks.Plan { takes: (@report_takes else 0s).seconds() } }
+
+type Refusal { message: Text }
+
+// Returns none without --reports.
+fn Options.read_jobs(self, convention: scan.Convention) -> scan.JobTree? {
+  dir = try @reports
+  found = {
+    if overlap(dir.path(), @root.path()) {
+      fail Refusal {
+        message: "{dir.text()} and {@root.text()} are one folder, or one is inside the other",
+      }
+    }
+
+    scan.read_jobs(dir.path(), dir.text(), convention)
+  } catch io.Error(e) {
+    fail Refusal { message: e.unquoted() }
+  }
+
+  if found.jobs.is_empty() and found.problems.is_empty() {
+    fail Refusal { message: "{dir.text()} has no reports, such as NAME/2027-01-08/{@marker}" }
+  }
+
+  found
+}
+
+// Only is_same_file sees through a folder that's mounted in two places.
+fn overlap(one: Path, other: Path) -> Bool {
+  io.is_same_file(one, other) or io.is_within(one, other) or io.is_within(other, one)
 }
 
 fn complain(message: Str) -> u8 {
@@ -105,13 +147,19 @@ fn main() -> u8 {
   now = Second.of((options.now else Clock.now()).seconds())
     else return complain("the time is outside the years 0 to 9999")
   convention = scan.Convention { marker: options.marker, time: options.time }
+
+  // The jobs are read first, so that the survey sees all that came before their markers.
+  job_tree = options.read_jobs(convention) catch e { return complain(e.message) }
   tree = scan.read_tree(options.root.path(), convention) catch e { return complain(e.unquoted()) }
-  for problem in tree.problems { _ = complain("{problem.path}: {problem.reason}") }
+  for problem in tree.problems + (job_tree?.problems else []) {
+    _ = complain("{problem.path}: {problem.reason}")
+  }
+
   if tree.sources.is_empty() and not tree.has_linked_day {
     return complain("{options.root.text()} has no hourly folders, such as SOURCE/2027/01/08/05")
   }
 
-  report = Report.of(tree, options.rules(now))
+  report = Report.of(tree, options.rules(now), job_tree, options.plan())
   output = if options.json {
     json_report.render(report)
   } else {

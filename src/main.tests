@@ -729,3 +729,161 @@ test "matches it with two sources, odd hours and any options" (
     expect_report(options, expected)
   })
 }
+
+// The tests from here on are of --reports. Their paths begin above both trees, data and out.
+fn put(at: Str, path: Str, size: Size = 0, nanos: Int = 0) {
+  moment = time.parse("2027-01-{at}Z") else panic("that's a time")
+  main_host().edit_disk(disk => {
+    disk.time = moment.micros() * 1000 + nanos - 1
+    disk.write_file(path, List.filled(size, u8(0)))
+  })
+}
+
+fn put_link(path: Str, target: Path) {
+  here: Path = "."
+  link = here.inside(path) else panic("it's inside")
+  main_host().run_function(() => file_details.make_symlink(target, link))
+}
+
+// Checks the reports in a tree of these files and sizes, which were written in this order.
+fn expect_checks(files: [(Text, Int)], options: Str, expected: CommandResult) {
+  scenarios.run(main, autostart: false, () => {
+    for at, (path, size) in files { put("08T00:00:00", path, size, nanos: at) }
+    expect run_command("data --now 2020-02-01T00:00:00Z {options}") == expected
+  })
+}
+
+fn markers_in(folders: [Text]) -> List<(Text, Int)> {
+  folders.map(folder => ("{folder}/_SUCCESS", 0))
+}
+
+fn day_of_tv() -> List<Text> {
+  List.filled_by(24, hour => "data/tv/2020/01/07/{hour.zero_pad(2)}")
+}
+
+test "hidden and unmarked folders aren't reports, and one of purged hours is unknown"
+    with scenarios {
+  stdout = """
+    Source tv
+      No wait is recommended, since no hour that counts has any bytes.
+      Hours: 24 counted. An hour counts from 1d after its end.
+
+      Bytes in all hours: 0 on time, 0 late, 0 undetermined.
+
+      No hour was found to need reprocessing.
+
+    Reports: 1 unknown, 2 whole.
+
+    """
+  reports: List<Text> = [
+    "out/daily/2020-01-07",
+    "out/daily/2020-01-06",
+    "out/hourly/2020/01/07/5",
+    "out/daily/_temporary/2020-01-08",
+  ]
+  files = markers_in(day_of_tv() + reports) + [("out/daily/2020-01-08/part-0", 1)]
+  expect_checks(files, "--reports out", CommandResult { exit_code: 0, stdout })
+}
+
+test "--all-hours lists every report, with a day's beside its hours'" with scenarios {
+  stdout = """
+    Source tv
+      No wait is recommended, since no hour that counts has any bytes.
+      Hours: 3 counted, 1 recent. An hour counts from 1d after its end.
+
+      Bytes in all hours: 0 on time, 0 late, 0 undetermined.
+      No marker in 1 hour.
+
+      No hour was found to need reprocessing.
+
+      Every hour:
+        folder            standing  verdict   on time  late  undetermined
+        tv/2020/01/07/05  counted   whole           0     0             0
+        tv/2020/01/07/06  counted   whole           0     0             0
+        tv/2020/01/07/6   recent    unmarked        0     0             0
+        tv/2020/01/07/07  counted   whole           0     0             0
+
+    Reports: 2 doubtful, 1 partial, 1 unknown, 1 whole.
+      folder         verdict   on time  late  undetermined  gaps  first gap
+      2020-01-07     doubtful        0     0             0    17  tv 2020-01-07T06:00:00Z
+      2020-01-07/04  unknown         0     0             0     0  -
+      2020-01-07/05  whole           0     0             0     0  -
+      2020-01-07/06  doubtful        0     0             0     1  tv 2020-01-07T06:00:00Z
+      2020-01-07/08  partial         0     0             0     1  tv 2020-01-07T08:00:00Z
+
+    Left out as outside every hour's folder: 1, such as notes.txt
+
+    """
+  files = markers_in(["data/tv/2020/01/07/05", "data/tv/2020/01/07/06", "data/tv/2020/01/07/07"])
+    + [("data/tv/2020/01/07/6/empty", 0), ("data/notes.txt", 1)]
+    + markers_in(["", "/04", "/05", "/06", "/08"].map(hour => "out/2020-01-07{hour}"))
+  options = "--reports out --report-takes 1h --all-hours"
+  expect_checks(files, options, CommandResult { exit_code: 1, stdout })
+}
+
+test "--marker names the reports' markers too" with scenarios {
+  stdout = """
+    Source tv
+      No wait is recommended, since no hour that counts has any bytes.
+      Hours: 1 counted, 1 recent. An hour counts from 1d after its end.
+
+      Bytes in all hours: 0 on time, 0 late, 5 undetermined.
+      No marker in 1 hour.
+
+      No hour was found to need reprocessing.
+
+    Source web
+      No wait is recommended, since no hour that counts has any bytes.
+      Hours: 1 counted, 1 recent. An hour counts from 1d after its end.
+
+      Bytes in all hours: 0 on time, 0 late, 3 undetermined.
+      No marker in 1 hour.
+
+      No hour was found to need reprocessing.
+
+    Reports: 1 doubtful, 1 whole.
+      folder                verdict   on time  late  undetermined  gaps  first gap
+      hourly/2020-01-07T05  doubtful        0     0             8     2  tv 2020-01-07T05:00:00Z
+
+    """
+  files: List<(Text, Int)> = [
+    ("data/tv/2020/01/07/05/a", 5),
+    ("data/tv/2020/01/07/06/DONE", 0),
+    ("data/web/2020010705/a", 3),
+    ("data/web/2020010706/DONE", 0),
+    ("out/hourly/2020-01-07T05/DONE", 0),
+    ("out/hourly/2020-01-07T06/DONE", 0),
+    ("out/hourly/2020-01-07T07/_SUCCESS", 0),
+  ]
+  options = "--reports out --report-takes 1h --marker DONE"
+  expect_checks(files, options, CommandResult { exit_code: 1, stdout })
+}
+
+fn expect_refusal(options: Str, reason: Str) {
+  scenarios.run(main, autostart: false, () => {
+    put("07T00:00:00", "data/tv/2020/01/07/05/_SUCCESS")
+    put("08T00:00:00", "out/hourly/2020/01/07/05/_SUCCESS")
+    put("08T00:00:00", "other/monthly/2020-01/_SUCCESS")
+    put("08T00:00:00", "other/daily/2020-01-07/part-0", 1)
+    put_link("alias", "data/tv")
+    result = run_command("data --now 2020-02-01T00:00:00Z {options}")
+    expect result.exit_code == 2 and result.stdout == ""
+    expect result.stderr.contains(reason)
+  })
+}
+
+test "a DIR that's missing or has no reports is refused" with scenarios {
+  expect_refusal("--reports nowhere", "nowhere: no such file or folder")
+  expect_refusal("--reports other", "other has no reports")
+}
+
+test "a DIR that overlaps ROOT is refused, however it's spelled" with scenarios {
+  dir = each("data", "./data/", "out/../data/tv", "alias", ".", "out/..")
+  expect_refusal("--reports {dir}", "{dir} and data are one folder, or one is inside the other")
+}
+
+test "--report-takes needs --reports, and whole seconds" with scenarios {
+  for span in ["30m", "0s"] { expect_refusal("--report-takes {span}", "needs --reports") }
+  expect_refusal("--reports out --report-takes 1.5s", "has to be whole seconds")
+  expect_refusal("--reports out --report-takes=-1s", "has to be a length of time")
+}

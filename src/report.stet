@@ -1,4 +1,5 @@
 // All that a survey found, in the form that's printed.
+import ./checks { Check, Plan }
 import ./hours { Hour, Split, is_stale, late_bytes, on_time_bytes }
 import ./scan
 import ./survey { Findings, Rules }
@@ -9,13 +10,21 @@ pub data Source { name: Text, hours: List<Hour>, findings: Findings }
 pub data Report {
   rules: Rules,
   sources: List<Source>,
+  checks: List<Check>?,  // It's none without --reports.
   left_out: Map<scan.Omission, scan.LeftOut>,
   problems: List<scan.Problem>,
 }
 
-pub fn Report.of(take tree: scan.Tree, rules: Rules) -> Report {
-  // No source, hour or problem is lost, and each source is judged by its own hours alone.
-  claim result.rules == rules and result.problems == (old tree).problems
+pub fn Report.of(
+  take tree: scan.Tree,
+  rules: Rules,
+  job_tree: scan.JobTree?,
+  plan: Plan,
+) -> Report {
+  // No source, hour or problem is lost, and each source is judged by its own hours alone, whatever
+  // the jobs are.
+  claim result.rules == rules
+  claim result.problems == (old tree).problems + (job_tree?.problems else [])
   claim result.sources.size == (old tree).sources.size
   claim every at, entry in (old tree).sources.entry_list() {
     result.sources[at].name == entry.key and identical(result.sources[at].hours, entry.value)
@@ -25,13 +34,15 @@ pub fn Report.of(take tree: scan.Tree, rules: Rules) -> Report {
     identical(source.findings, survey.examine(source.hours, rules))
   }
 
+  checked = job_tree.map(found => checks.check_all(found.jobs, tree, plan))
   var sources = List<Source>()
   for name, hours in take tree.sources {
     findings = survey.examine(hours, rules)
     sources.push(Source { name, hours, findings })
   }
 
-  Report { rules, sources, left_out: take tree.left_out, problems: take tree.problems }
+  problems = tree.problems + (job_tree?.problems else [])
+  Report { rules, sources, checks: checked, left_out: take tree.left_out, problems }
 }
 
 // A recent or reloaded hour is listed like any other, since its report is just as stale.

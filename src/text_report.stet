@@ -2,6 +2,7 @@
 import printf
 import time
 import unicode
+import ./checks { Check }
 import ./hours { Hour }
 import ./report { Report, Source }
 import ./survey { Profile, Rules, Standing }
@@ -23,6 +24,7 @@ pub fn render(report: Report, shows_every_hour: Bool) -> Text {
     blocks.push("Source {name}\n" + indented(parts.join("\n")))
   }
 
+  if report.checks is some(checked) { blocks.push(reports_block(checked, shows_every_hour)) }
   remarks = remarks_on(report)
   if not remarks.is_empty() { blocks.push(remarks) }
   blocks.join("\n")
@@ -123,6 +125,39 @@ fn hours_table(source: Source, hours: [Hour]) -> Text {
   }
 
   indented(unicode.format_table(rows, [:left, :left, :left, :right, :right, :right]))
+}
+
+fn reports_block(checked: [Check], shows_every_report: Bool) -> Text {
+  if checked.is_empty() { return "Reports: none.\n" }
+  verdicts = checked.map(check => check.verdict)
+  tallies = checks.Verdict.all
+    .filter(kind => verdicts.has(kind))
+    .map(kind => "{verdicts.count(each => each == kind)} {kind.name}")
+  heading = "Reports: {tallies.join(", ")}.\n"
+  listed = checked.filter(check => shows_every_report or check.verdict.is_listed)
+  if listed.is_empty() { heading } else { heading + reports_table(listed) }
+}
+
+fn reports_table(listed: [Check]) -> Text {
+  var rows: List<List<Text>> = [
+    ["folder", "verdict", "on time", "late", "undetermined", "gaps", "first gap"],
+  ]
+  for check in listed {
+    rows.push([
+      check.job.folder,
+      check.verdict.name,
+      check.bytes.on_time.with_commas(),
+      check.bytes.late.with_commas(),
+      check.bytes.undetermined.with_commas(),
+      "{check.gaps.size}",
+      match check.gaps.first() {
+        some(gap) => "{gap.source} {time.Timestamp.of(Moment.from_seconds(gap.start))}"
+        none => "-"
+      },
+    ])
+  }
+
+  indented(unicode.format_table(rows, [:left, :left, :right, :right, :right, :right]))
 }
 
 fn remarks_on(report: Report) -> Text {
