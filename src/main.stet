@@ -26,17 +26,21 @@ data Options {
   reload_gap: Span = 30m,       // the longest pause within one
   now: Moment?,                 // take this as the present, as for a snapshot
   reports: cli.File?,           // check the reports below this folder against their input
+  reads: List<Reading>,         // the reports with this name read this source (default: all)
   report_takes: Span?,          // how long before its report's marker a job began (default: 0s)
   all_hours: Bool,              // list every hour and report, and not just those to reprocess
   json: Bool,                   // print JSON, which always has every hour
-} where reports is not none or report_takes is none, "--report-takes needs --reports"
+}
+  where reports is not none or (reads.is_empty() and report_takes is none),
+    "--reads and --report-takes need --reports"
 
 Options is cli.Cli {
   root as "ROOT",
   share as "--share PERCENT",
   marker as "--marker NAME",
   time as "--time",
-  reports as "--reports DIR"
+  reports as "--reports DIR",
+  reads as "--reads NAME:SOURCE"
 }
 
 type Span = Duration
@@ -44,6 +48,8 @@ type Span = Duration
     "has to be whole seconds, from 0 to 12,000 years"
 
 type HourCount = Int where it >= 1
+
+type Reading = Text where it.has(':'), "has to be NAME:SOURCE"
 
 type MarkerName = Text
   where not it.is_empty() and not it.has('/') and it != "." and it != "..",
@@ -90,9 +96,26 @@ fn Options.rules(self, now: Second) -> survey.Rules {
   }
 }
 
-fn Options.plan(self) -> checks.Plan { checks.Plan { takes: (@report_takes else 0s).seconds() } }
-
 type Refusal { message: Text }
+
+// A misspelled name would otherwise leave a report checked against the wrong input.
+fn Options.plan(self, job_tree: scan.JobTree?, tree: scan.Tree) -> checks.Plan {
+  var plan = checks.Plan { takes: (@report_takes else 0s).seconds() }
+  for reading in @reads {
+    (name, some(source)) = reading.cut(':') else panic("a Reading has a colon")
+    if not (job_tree is some(found) and found.jobs.any(job => job.name == name)) {
+      fail Refusal { message: "--reads {reading}: no report named {name} was found" }
+    }
+
+    if not tree.sources.has(source) {
+      fail Refusal { message: "--reads {reading}: no source named {source} was found" }
+    }
+
+    plan.reads.get_or_insert(name, Set()).add(source)
+  }
+
+  plan
+}
 
 // Returns none without --reports.
 fn Options.read_jobs(self, convention: scan.Convention) -> scan.JobTree? {
@@ -159,7 +182,8 @@ fn main() -> u8 {
     return complain("{options.root.text()} has no hourly folders, such as SOURCE/2027/01/08/05")
   }
 
-  report = Report.of(tree, options.rules(now), job_tree, options.plan())
+  plan = options.plan(job_tree, tree) catch e { return complain(e.message) }
+  report = Report.of(tree, options.rules(now), job_tree, plan)
   output = if options.json {
     json_report.render(report)
   } else {

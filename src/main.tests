@@ -883,7 +883,65 @@ test "a DIR that overlaps ROOT is refused, however it's spelled" with scenarios 
 }
 
 test "--report-takes needs --reports, and whole seconds" with scenarios {
-  for span in ["30m", "0s"] { expect_refusal("--report-takes {span}", "needs --reports") }
+  for span in ["30m", "0s"] { expect_refusal("--report-takes {span}", "need --reports") }
   expect_refusal("--reports out --report-takes 1.5s", "has to be whole seconds")
   expect_refusal("--reports out --report-takes=-1s", "has to be a length of time")
+}
+
+test "--reads chooses a name's sources, and other names read them all" with scenarios {
+  stdout = """
+    Source tv
+      No wait is recommended, since no hour that counts has any bytes.
+      Hours: 24 counted. An hour counts from 1d after its end.
+
+      Bytes in all hours: 0 on time, 0 late, 0 undetermined.
+
+      No hour was found to need reprocessing.
+
+    Source web
+      No wait is recommended, since no hour that counts has any bytes.
+      Hours: 22 counted. An hour counts from 1d after its end.
+
+      Bytes in all hours: 0 on time, 0 late, 0 undetermined.
+
+      No hour was found to need reprocessing.
+
+    Reports: 2 partial, 1 whole.
+      folder               verdict  on time  late  undetermined  gaps  first gap
+      all/2020/01/07       partial        0     0             0     2  web 2020-01-07T07:00:00Z
+      team=ads/2020-01-07  partial        0     0             0     2  web 2020-01-07T07:00:00Z
+
+    """
+  var folders = day_of_tv()
+  for hour in 0..24 {
+    if hour != 7 and hour != 9 { folders.push("data/web/dt=2020-01-07/hour={hour}") }
+  }
+
+  folders += ["out/all/2020/01/07", "out/billing/20200107", "out/team=ads/2020-01-07"]
+  reads = "--reads billing:tv --reads team=ads:web --reads team=ads:web --reads team=ads:tv"
+  expect_checks(markers_in(folders), "--reports out {reads}", CommandResult {
+    exit_code: 1,
+    stdout,
+  })
+}
+
+test "--reads is split at its first colon, and a duplicate adds no bytes" with scenarios {
+  scenarios.run(main, autostart: false, () => {
+    for (source, size) in [("tv:eu", 1), (".", 20), ("web", 300)] {
+      hour = "data/{source}/2027010705".replace("/./", "/")
+      put("07T05:50:00", "{hour}/a", size)
+      put("07T06:05:00", "{hour}/_SUCCESS")
+    }
+
+    put("07T07:00:00", "out/2027010705/_SUCCESS")
+    result = survey_with("--reports out --all-hours --reads .:tv:eu --reads .:. --reads .:tv:eu")
+    expect result.stdout.words().list().join(" ").ends_with("2027010705 whole 21 0 0 0 -")
+  })
+}
+
+test "--reads needs --reports, a colon, and names that were found" with scenarios {
+  expect_refusal("--reads hourly:tv", "need --reports")
+  expect_refusal("--reports out --reads hourly", "has to be NAME:SOURCE")
+  expect_refusal("--reports out --reads hourly:radio", "no source named radio")
+  expect_refusal("--reports out --reads hourly:tv --reads daily:tv", "no report named daily")
 }
