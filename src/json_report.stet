@@ -1,6 +1,7 @@
-// The report that programs read. It always has every hour.
+// The report that programs read. It always has every hour, and with --reports, every job.
 import json { Json }
 import time { Timestamp }
+import ./checks { Check }
 import ./hours { Hour, Split, Stamp, Verdict }
 import ./report { Report, Source }
 import ./scan { Omission }
@@ -11,6 +12,7 @@ data Document is Json {
   now: Timestamp,
   share_percent: Percent,
   sources: List<SourceEntry>,
+  reports: List<CheckEntry>?,
   left_out: List<LeftOutEntry>,
   problems: List<scan.Problem>,
 }
@@ -48,11 +50,25 @@ HourEntry is Json { writes_null = true }
 
 data FileCounts { on_time: Int, late: Int, undetermined: Int }
 
+data CheckEntry {
+  folder: Text,
+  name: Text,
+  start: Timestamp,
+  hours: Int,
+  marker: Timestamp,
+  verdict: checks.Verdict,
+  bytes: Split,
+  gaps: List<GapEntry>,
+}
+
+data GapEntry { source: Text, start: Timestamp }
+
 pub fn render(report: Report) -> Text {
   document = Document {
     now: timestamp(Stamp { second: report.rules.now }),
     share_percent: report.rules.share,
     sources: report.sources.map(source => source_entry(source)),
+    reports: report.checks.map(checked => checked.map(check => check_entry(check))),
     left_out: report.left_out.map((reason, left_out) => LeftOutEntry {
       reason,
       count: left_out.count,
@@ -103,6 +119,22 @@ fn hour_entry(hour: Hour, standing: Standing) -> HourEntry {
       late: hour.count(:late),
       undetermined: hour.count(:undetermined),
     },
+  }
+}
+
+fn check_entry(check: Check) -> CheckEntry {
+  CheckEntry {
+    folder: check.job.folder,
+    name: check.job.name,
+    start: timestamp(Stamp { second: check.job.start }),
+    hours: check.job.hours,
+    marker: timestamp(check.job.marker),
+    verdict: check.verdict,
+    bytes: check.bytes,
+    gaps: check.gaps.map(gap => GapEntry {
+      source: gap.source,
+      start: timestamp(Stamp { second: gap.start }),
+    }),
   }
 }
 

@@ -945,3 +945,38 @@ test "--reads needs --reports, a colon, and names that were found" with scenario
   expect_refusal("--reports out --reads hourly:radio", "no source named radio")
   expect_refusal("--reports out --reads hourly:tv --reads daily:tv", "no report named daily")
 }
+
+// A punctual day of tv, and its daily report.
+fn with_daily_report(without_hour: Int? = none, scene: fn()) {
+  scenarios.run(main, autostart: false, () => {
+    for hour in 0..24 {
+      if hour == without_hour { continue }
+      folder = "data/tv/2027/01/07/{hour.zero_pad(2)}"
+      put("07T{hour.zero_pad(2)}:50:00", "{folder}/a", 1000)
+      marked = if hour == 23 { "08T00" } else { "07T{(hour + 1).zero_pad(2)}" }
+      put("{marked}:05:00", "{folder}/_SUCCESS")
+    }
+
+    put("08T02:00:00", "out/daily/2027-01-07/_SUCCESS")
+    scene()
+  })
+}
+
+fn survey_day(options: Str) -> CommandResult {
+  run_command("data --time modified --now 2027-01-10T00:00:00Z {options}")
+}
+
+test "JSON has the reports, but only with --reports" with scenarios {
+  with_daily_report(without_hour: 7, () => {
+    put("07T07:00:00", "out/2027010705/_SUCCESS", nanos: 5)
+    expect json.parse(survey_day("--reports out --json").stdout).at("reports").json()
+      == `[{"folder":"2027010705","name":".","start":"2027-01-07T05:00:00Z","hours":1,`
+        + `"marker":"2027-01-07T07:00:00.000000005Z","verdict":"whole",`
+        + `"bytes":{"on_time":1000,"late":0,"undetermined":0},"gaps":[]},`
+        + `{"folder":"daily/2027-01-07","name":"daily","start":"2027-01-07T00:00:00Z","hours":24,`
+        + `"marker":"2027-01-08T02:00:00Z","verdict":"partial",`
+        + `"bytes":{"on_time":23000,"late":0,"undetermined":0},`
+        + `"gaps":[{"source":"tv","start":"2027-01-07T07:00:00Z"}]}]`
+    expect not survey_day("--json").stdout.contains("reports")
+  })
+}
