@@ -980,3 +980,104 @@ test "JSON has the reports, but only with --reports" with scenarios {
     expect not survey_day("--json").stdout.contains("reports")
   })
 }
+
+const hour_five = "data/tv/2027/01/07/05"
+
+// `row` is the daily report's verdict, its three counts of bytes, its gaps and its first gap.
+fn expect_daily(row: Str, exit_code: u8, options: Str = "") {
+  result = survey_day("--reports out --all-hours {options}")
+  rows = result.stdout.lines().map(line => line.words().list().join(" "))
+  expect rows.has("daily/2027-01-07 {row}") and result.exit_code == exit_code
+}
+
+test "a straggler that came before the report lists its hour, but not the report" with scenarios {
+  with_daily_report(scene: () => {
+    put("07T09:00:00", "{hour_five}/b", 50)
+    expect_daily("whole 24,050 0 0 0 -", exit_code: 0)
+    plain = survey_day("")
+    expect plain.exit_code == 1 and plain.stdout.contains("tv/2027/01/07/05  counted   late")
+    expect survey_day("--reports out").stdout == plain.stdout + "\nReports: 1 whole.\n"
+  })
+}
+
+test "a report stays late when its hour is marked again, until it's made again" with scenarios {
+  with_daily_report(scene: () => {
+    put("08T03:00:00", "{hour_five}/b", 50)
+    put("08T04:00:00", "{hour_five}/_SUCCESS")
+    expect survey_day("").exit_code == 0
+    expect_daily("late 24,000 50 0 0 -", exit_code: 1)
+    put("08T05:00:00", "out/daily/2027-01-07/_SUCCESS")
+    expect_daily("whole 24,050 0 0 0 -", exit_code: 0)
+  })
+}
+
+test "a file that ties with the report's marker makes it doubtful" with scenarios {
+  with_daily_report(scene: () => {
+    put("08T02:00:00", "{hour_five}/b", 50)
+    expect_daily("doubtful 24,000 0 50 0 -", exit_code: 1)
+  })
+}
+
+test "a file that came while the job ran is undetermined" with scenarios {
+  with_daily_report(scene: () => {
+    put("08T01:30:00", "{hour_five}/b", 1, nanos: -1)
+    put("08T01:30:00", "{hour_five}/c", 20)
+    put("08T02:00:00", "{hour_five}/d", 300)
+    put("08T02:00:00", "{hour_five}/e", 4000, nanos: 1)
+    expect_daily("late 24,001 4,000 320 0 -", exit_code: 1, options: "--report-takes 30m")
+  })
+}
+
+test "a missing hour makes a report partial" with scenarios {
+  block = """
+
+    Reports: 1 partial.
+      folder            verdict  on time  late  undetermined  gaps  first gap
+      daily/2027-01-07  partial   23,000     0             0     1  tv 2027-01-07T07:00:00Z
+
+    """
+  with_daily_report(without_hour: 7, () => {
+    expect survey_day("--reports out")
+      == CommandResult { exit_code: 1, stdout: survey_day("").stdout + block }
+  })
+}
+
+test "one that's before its source's earliest makes it unknown" with scenarios {
+  with_daily_report(without_hour: 0, () => expect_daily("unknown 23,000 0 0 0 -", exit_code: 0))
+}
+
+test "a link under ROOT makes a report unknown, unless it's in an hour that isn't covered"
+    with scenarios {
+  (link, verdict) = each(
+    ("{hour_five}/link", "unknown"),
+    ("data/tv/2027/01/09", "unknown"),
+    ("data/tv/2027010800", "whole"),
+  )
+  with_daily_report(scene: () => {
+    put_link(link, "a")
+    expect_daily("{verdict} 24,000 0 0 0 -", exit_code: 3)
+  })
+}
+
+test "a link under DIR is a problem, and leaves the other reports as they were" with scenarios {
+  with_daily_report(scene: () => {
+    for name in ["2027-01-06", "latest"] { put_link("out/daily/{name}", "2027-01-07") }
+    expect survey_day("--reports out") == CommandResult {
+      exit_code: 3,
+      stdout: survey_day("").stdout
+        + "\nReports: 1 whole.\n\nThe survey is incomplete: 1 entry couldn't be measured.\n",
+      stderr: "stragglers: out/daily/2027-01-06: it's a link, which isn't followed\n",
+    }
+  })
+}
+
+test "a DIR that has only a problem isn't refused" with scenarios {
+  with_daily_report(scene: () => {
+    main_host().edit_disk(disk => disk.denied = ["out/daily"])
+    as_text = survey_day("--reports out")
+    expect as_text.exit_code == 3 and as_text.stdout.contains("\nReports: none.\n")
+    document = json.parse(survey_day("--reports out --json").stdout)
+    expect document.at("reports").json() == "[]"
+    expect document.at("problems").json() == `[{"path":"out/daily","reason":"access is denied"}]`
+  })
+}

@@ -114,3 +114,42 @@ ln -s "$PWD/archive" data/tv/2027/01/06
 expect_exit 3 survey
 [ "$(cat err)" = "stragglers: tv/2027/01/06: it's a link, which isn't followed" ]
 [ "$(grep -c 2027/01/06 out)" = 0 ]
+
+# From here on, reports are checked against a tree of their own.
+check_reports() { "$PROGRAM" input --all-hours --reports "${1:-made}"; }
+expect_row() { tr -s ' ' < out | grep -q -- "$1\$" || { echo "expected '$1', but got: $(cat out)"; exit 1; }; }
+
+# A batch is moved in after the report's marker, and a later change hides when.
+hour=input/tv/2027/01/07/05
+report=made/hourly/2027/01/07/05
+mkdir -p $hour $report staging/batch
+printf 1234567 > staging/batch/a
+for step in "touch $hour/_SUCCESS" "touch $report/_SUCCESS" "mv staging/batch $hour/"; do
+  tick
+  $step
+done
+expect_exit 1 check_reports
+expect_row 'hourly/2027/01/07/05 late 0 7 0 0 -'
+tick
+touch $hour/batch/_SUCCESS
+expect_exit 1 check_reports
+expect_row 'hourly/2027/01/07/05 doubtful 0 0 7 0 -'
+
+# A report that's made after all that is whole, though its hour is still in doubt.
+tick
+touch $report/_SUCCESS
+expect_exit 0 check_reports
+expect_row 'hourly/2027/01/07/05 whole 7 0 0 0 -'
+expect_row 'tv/2027/01/07/05 .* doubtful 0 0 7'
+
+# DIR may be reached by a link, but no spelling lets it overlap ROOT.
+ln -s made to_made
+expect_exit 0 check_reports to_made
+expect_exit 0 check_reports input/../made
+ln -s input/tv to_tv
+ln -s . here
+for dir in input "$PWD/input/" made/../input/tv to_tv to_tv/2027 to_tv/.. here here/input /; do
+  expect_exit 2 check_reports "$dir"
+  [ ! -s out ]
+  grep -q 'one is inside the other' err
+done
