@@ -1081,3 +1081,114 @@ test "a DIR that has only a problem isn't refused" with scenarios {
     expect document.at("problems").json() == `[{"path":"out/daily","reason":"access is denied"}]`
   })
 }
+
+// Generated reports cover the second day of 1970, or an hour at one of its ends. Each source begins
+// about then, and its hours are punctual but for a few of those.
+table Edge | number: Int {
+  before   | 23
+  first    | 24
+  second   | 25
+  last     | 47
+  after    | 48
+}
+
+type OddHour = missing | drawn(DrawnHour, Oddity?)
+data DrawnInput { earliest: Edge, odd_hours: [(Edge, OddHour)?; 3] }
+
+// Two names of reports each have the day's, and one for each edge.
+data DrawnName { day_marker: When, hour_markers: [When; 5], reads: [Bool; 2] }
+
+fn write_input(source: Str, drawn: DrawnInput, options: DrawnOptions) -> List<model.Folder> {
+  punctual = DrawnHour { marker: :usual_marker, first: (1, :during), others: [none, none] }
+  odd_hours =
+    Map.of_pairs(drawn.odd_hours.filter_map(each => each).map(((edge, odd)) => (edge.number, odd)))
+  var folders = List<model.Folder>()
+  for number in drawn.earliest.number..=49 {
+    chosen = odd_hours.get(number) else OddHour.drawn(punctual, none)
+    :drawn(hour, oddity) = chosen else continue
+    folders.push(write_hour(source, number, hour, oddity, options))
+  }
+
+  folders
+}
+
+// Returns them in order of start and folder.
+fn write_reports(name: Str, drawn: DrawnName, reads: [Text]) -> List<model.Report> {
+  var periods: List<(Text, Int, Int, When)> = [("19700102", 24, 24, drawn.day_marker)]
+  for at, edge in Edge.all {
+    folder = "1970010{edge.number / 24 + 1}/{edge.number % 24}"
+    periods.push((folder, edge.number, 1, drawn.hour_markers[at]))
+  }
+
+  var reports = List<model.Report>()
+  for (folder, first, hours, when) in periods.sorted_by(period => period.1) {
+    marker = when.nanos_for((first + hours) * model.hour)
+    main_host().edit_disk(disk => {
+      disk.time = marker - 1
+      disk.write_file("out/{name}/{folder}/_SUCCESS", [])
+    })
+
+    reports.push(model.Report {
+      folder: "{name}/{folder}",
+      start: first * model.hour,
+      hours,
+      marker,
+      reads,
+    })
+  }
+
+  reports
+}
+
+test "reports match a plain model, and change nothing that's said of a source" (
+  inputs: [DrawnInput; 2],
+  names: [DrawnName; 2],
+  takes: Length,
+  goes_by_modified: Bool,
+) with scenarios {
+  options = DrawnOptions { share: 99, goes_by_modified }
+  source_names: List<Text> = ["tv", "web/eu"]
+  scenarios.run(main, autostart: false, () => {
+    var sources = List<(Text, List<model.Folder>)>()
+    for at, source in source_names {
+      sources.push((source, write_input(source, inputs[at], options)))
+    }
+
+    var line = "{options.command_line()} --reports out --report-takes {takes.seconds}s"
+    var reports = List<model.Report>()
+    for at, name in ["ads", "billing"] {
+      var reads = List<Text>()
+      for index, source in source_names {
+        if names[at].reads[index] { reads.push(source) }
+      }
+
+      for source in reads { line.add(" --reads {name}:{source}") }
+      reports += write_reports(name, names[at], if reads.is_empty() { source_names } else { reads })
+    }
+
+    expected =
+      reports.map(report => model.report_answer(report, takes.seconds * model.second, sources))
+    listed = expected.filter(report => report.verdict is "late" | "doubtful" | "partial")
+    is_incomplete = sources.any(((_, folders)) => folders.any(folder => folder.is_partly_read))
+    exit_code = if is_incomplete { 3 } else if listed.is_empty() { 0 } else { 1 }
+
+    as_json = run_command("{line} --json")
+    expect json.decode<model.ReportsAnswer>(as_json.stdout).reports == expected
+    expect json.parse(as_json.stdout).at("sources").json()
+      == json.parse(run_command("{options.command_line()} --json").stdout).at("sources").json()
+
+    as_text = run_command(line)
+    (about_sources, some(block)) =
+      as_text.stdout.cut_text("\nReports: ") else panic("it has the block")
+    expect run_command(options.command_line()).stdout.starts_with(about_sources + "\nLeft out")
+    expect block.lines()
+        .filter(row => row.contains("/1970010"))
+        .map(row => row.words().list()[..6].join(" "))
+      == listed.map(report => {
+        bytes = "{report.bytes.on_time} {report.bytes.late} {report.bytes.undetermined}"
+        "{report.folder} {report.verdict} {bytes} {report.gaps.size}"
+      })
+
+    expect as_json.exit_code == exit_code and as_text.exit_code == exit_code
+  })
+}

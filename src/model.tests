@@ -18,7 +18,14 @@ pub data Settings {
 
 // `files` are those that can be measured.
 pub data Folder { name: Text, end: Int, marker: Int?, files: List<Item>, is_partly_read: Bool }
-pub data Item { size: Int, time: Int, is_in_doubt: Bool = false }
+
+// `folders_changed` is when its subfolder and its hour's folder last changed, if that matters.
+pub data Item {
+  size: Int,
+  time: Int,
+  is_in_doubt: Bool = false,
+  folders_changed: (Int, Int)? = none,
+}
 
 // A subfolder: when its files were written, when it was moved in, unless it was made in place, and
 // when a hidden file was added to it.
@@ -69,6 +76,7 @@ pub fn Folder.add_batch(edit self, batch: Batch) {
   @files += dated.map(item => Item {
     ..item,
     is_in_doubt: have_both_changed and item.time < marked,
+    folders_changed: (batch_changed, hour_changed),
   })
 }
 
@@ -220,5 +228,61 @@ pub fn answer(name: Str, folders: [Folder], settings: Settings) -> SourceAnswer 
       bytes: divide([folder], item => item.size),
       files: divide([folder], _ => 1),
     }),
+  }
+}
+
+// A marked folder below --reports, with the sources that it reads.
+pub data Report { folder: Text, start: Int, hours: Int, marker: Int, reads: List<Text> }
+
+pub data ReportsAnswer is Json { reports: List<ReportAnswer> }
+pub data ReportAnswer { folder: Text, verdict: Text, bytes: SplitAnswer, gaps: List<GapAnswer> }
+pub data GapAnswer { source: Text, start: Timestamp }
+
+// Takes the sources in order of name.
+pub fn report_answer(report: Report, takes: Int, sources: [(Text, List<Folder>)]) -> ReportAnswer {
+  var input = List<Folder>(), gaps = List<GapAnswer>(), is_any_purged = false
+  for number in 0..report.hours {
+    start = report.start + number * hour
+    for (source, folders) in sources {
+      if not report.reads.has(source) { continue }
+      found = folders.filter(folder => folder.end == start + hour)
+      input += found
+      if folders.all(folder => folder.end > start + hour) {
+        is_any_purged = true
+      } else if found.is_empty() or found.any(folder => verdict(folder) == "unmarked") {
+        gaps.push(GapAnswer { source, start: Timestamp.of(Moment.from_seconds(start / second)) })
+      }
+    }
+  }
+
+  began = report.marker - takes
+  var late = List<Int>(), on_time = List<Int>(), undetermined = List<Int>()
+  for item in input.flat_map(folder => folder.files) {
+    may_have_moved =
+      item.folders_changed is some((own, parent)) and own >= began and parent >= began
+    if item.time > report.marker {
+      late.push(item.size)
+    } else if item.time < began and not may_have_moved {
+      on_time.push(item.size)
+    } else {
+      undetermined.push(item.size)
+    }
+  }
+
+  fitting = [
+    ("late", late.size > 0),
+    ("doubtful", undetermined.size > 0),
+    ("partial", gaps.size > 0),
+    ("unknown", is_any_purged or input.any(folder => folder.is_partly_read)),
+  ]
+  ReportAnswer {
+    folder: report.folder,
+    verdict: fitting.first_where(each => each.1)?.0 else "whole",
+    bytes: SplitAnswer {
+      on_time: on_time.sum(),
+      late: late.sum(),
+      undetermined: undetermined.sum(),
+    },
+    gaps,
   }
 }
