@@ -1,7 +1,7 @@
 // Checks each job against the hours that it read.
-import ./hours { File, Hour, Second, Split }
+import ./hours { File, Hour, Second, Split, is_in_order }
 import ./jobs { Job }
-import ./scan { Tree }
+import ./scan { Tree, is_sorted }
 import ./waits { Wait }
 
 // What the user says of the jobs: the sources that some of their names read, and how long they
@@ -21,32 +21,116 @@ pub data Gap { source: Text, start: Second }
 // `gaps` are in order of start and source.
 pub data Check { job: Job, verdict: Verdict, bytes: Split, gaps: List<Gap> }
 
+spec fn reads(job: Job, source: Text, plan: Plan) -> Bool {
+  not plan.reads.has(job.name) or plan.reads[job.name].has(source)
+}
+
+spec fn covers(job: Job, hour: Hour) -> Bool {
+  job.start <= hour.start < job.start + job.hours * 3600
+}
+
+// Every file of the hours that it covers, in the sources that it reads.
+spec fn input_of(job: Job, sources: [MapEntry<Text, List<Hour>>], plan: Plan) -> [File] {
+  sources.flat_map(source => if reads(job, source.key, plan) {
+    source.value.filter(hour => covers(job, hour)).flat_map(hour => hour.files)
+  } else {
+    []
+  })
+}
+
+spec fn is_before_all(start: Int, hours: [Hour]) -> Bool {
+  every hour in hours { start < hour.start }
+}
+
+spec fn is_gap(start: Int, hours: [Hour]) -> Bool {
+  (not is_before_all(start, hours) and every hour in hours { hour.start != start })
+    or any hour in hours {
+      hour.start == start and hour.is_fully_read and hour.marker is none
+    }
+}
+
+// Whether one of the `count` hours from `first` on begins at `start`.
+spec fn is_among(start: Int, first: Int, count: Int) -> Bool {
+  first <= start < first + count * 3600 and (start - first) % 3600 == 0
+}
+
+spec fn is_gap_of(job: Job, gap: Gap, tree: Tree, plan: Plan) -> Bool {
+  tree.sources.get(gap.source) is some(hours)
+    and reads(job, gap.source, plan)
+    and is_among(gap.start, job.start, job.hours)
+    and is_gap(gap.start, hours)
+}
+
+spec fn has_gap(job: Job, tree: Tree, plan: Plan) -> Bool {
+  any source, hours in tree.sources {
+    reads(job, source, plan)
+      and any number in 0..job.hours { is_gap(job.start + number * 3600, hours) }
+  }
+}
+
+spec fn is_partly_unseen(job: Job, tree: Tree, plan: Plan) -> Bool {
+  tree.has_problem_outside_hours or any source, hours in tree.sources {
+    reads(job, source, plan)
+      and (is_before_all(job.start, hours)
+        or any hour in hours { covers(job, hour) and not hour.is_fully_read })
+  }
+}
+
+pub spec fn verdict_for(job: Job, tree: Tree, plan: Plan) -> Verdict {
+  input = input_of(job, tree.sources.entry_list(), plan)
+  if any file in input { jobs.is_late(file, job) } { return :late }
+  if any file in input { not jobs.is_on_time(file, job, plan.takes) } { return :doubtful }
+  if has_gap(job, tree, plan) { return :partial }
+  if is_partly_unseen(job, tree, plan) { :unknown } else { :whole }
+}
+
 fn Plan.is_read(self, job: Job, source: Str) -> Bool {
   chosen = @reads.get(job.name) else return true
   chosen.has(source)
 }
 
-pub fn check_all(jobs: [Job], tree: Tree, plan: Plan) -> List<Check> {
-  jobs.map(job => check(job, tree, plan))
-}
+pub fn check(job: Job, tree: Tree, plan: Plan) -> Check {
+  proved require is_sorted(tree)
+  spec input = input_of(job, tree.sources.entry_list(), plan)
 
-fn check(job: Job, tree: Tree, plan: Plan) -> Check {
-  var files = List<File>(), gaps = List<Gap>(), has_unseen_input = tree.has_problem_outside_hours
-  for source, hours in tree.sources {
-    if not plan.is_read(job, source) { continue }
-    input = between(hours, job.start, job.start + job.hours * 3600)
-    for hour in input { files.extend(hour.files) }
-    for number in 0..job.hours {
-      start = job.start + number * 3600
-      if has_gap_at(hours, start) { gaps.push(Gap { source, start }) }
-    }
+  claim result.job == job and result.verdict == verdict_for(job, tree, plan)
 
-    if is_purged(hours, job.start) or input.any(hour => not hour.is_fully_read) {
-      has_unseen_input = true
+  claim every gap: Gap { result.gaps.has(gap) == is_gap_of(job, gap, tree, plan) }
+
+  // Every byte of the input is in exactly one of the three parts.
+  claim result.bytes.on_time + result.bytes.late + result.bytes.undetermined
+    == input.sum(file => file.size)
+  claim result.bytes.on_time
+    == input.sum(file => if jobs.is_on_time(file, job, plan.takes) { file.size } else { 0 })
+  claim result.bytes.late == input.sum(file => if jobs.is_late(file, job) { file.size } else { 0 })
+
+  // A report that may have missed a file is never passed over.
+  claim every source, hours in tree.sources {
+    every hour in hours {
+      every file in hour.files {
+        if reads(job, source, plan)
+            and covers(job, hour)
+            and not jobs.is_on_time(file, job, plan.takes) {
+          result.verdict.is_listed
+        }
+      }
     }
   }
 
-  gaps.sort_by(gap => (gap.start, gap.source[..]))
+  // Nobody is told that a report is whole while one of its hours is missing, unmarked or unread.
+  claim every source, hours in tree.sources {
+    every number in 0..job.hours {
+      start = job.start + number * 3600
+      if result.verdict is :whole and reads(job, source, plan) {
+        (any hour in hours { hour.start == start }) and every hour in hours {
+          if hour.start == start { hour.marker is not none and hour.is_fully_read }
+        }
+      }
+    }
+  }
+
+  files = input_files(job, tree, plan)
+  gaps = gaps_in(job, tree, plan)
 
   // This goes by files and not by bytes, since empty files count.
   verdict: Verdict = if files.any(file => job.timing(file, plan.takes) is :late) {
@@ -55,7 +139,7 @@ fn check(job: Job, tree: Tree, plan: Plan) -> Check {
     :doubtful
   } else if not gaps.is_empty() {
     :partial
-  } else if has_unseen_input {
+  } else if has_unseen_input(job, tree, plan) {
     :unknown
   } else {
     :whole
@@ -64,20 +148,105 @@ fn check(job: Job, tree: Tree, plan: Plan) -> Check {
   Check { job, verdict, bytes: job.split(files, plan.takes), gaps }
 }
 
-// These three take one source's hours, in order of time.
+fn input_files(job: Job, tree: Tree, plan: Plan) -> List<File> {
+  proved require is_sorted(tree)
+  claim identical(result, input_of(job, tree.sources.entry_list(), plan))
+
+  var files = List<File>()
+  for source, hours in tree.sources {
+    if plan.is_read(job, source) { files += covered_by(job, hours).flat_map(hour => hour.files) }
+  }
+
+  files
+}
+
+fn gaps_in(job: Job, tree: Tree, plan: Plan) -> List<Gap> {
+  proved require is_sorted(tree)
+  claim result.is_empty() == not has_gap(job, tree, plan)
+  claim every gap: Gap { result.has(gap) == is_gap_of(job, gap, tree, plan) }
+
+  var gaps = List<Gap>()
+  for source, hours in tree.sources {
+    invariant every gap: Gap {
+      gaps.has(gap) == (not _rest.has(gap.source) and is_gap_of(job, gap, tree, plan))
+    }
+
+    if plan.is_read(job, source) { gaps += source_gaps(job, source, hours) }
+  }
+
+  gaps.sort_by(gap => (gap.start, gap.source[..]))
+  gaps
+}
+
+fn has_unseen_input(job: Job, tree: Tree, plan: Plan) -> Bool {
+  proved require is_sorted(tree)
+  claim result == is_partly_unseen(job, tree, plan)
+
+  tree.has_problem_outside_hours
+    or tree.sources.any(
+      (source, hours) => plan.is_read(job, source)
+        and (is_purged(hours, job.start)
+          or covered_by(job, hours).any(hour => not hour.is_fully_read))
+    )
+}
+
+// The rest take one source's hours, in order of time.
+fn covered_by(job: Job, hours: [Hour]) -> [Hour] {
+  proved require is_in_order(hours)
+  claim identical(result, hours.filter(hour => covers(job, hour)))
+
+  between(hours, job.start, job.start + job.hours * 3600)
+}
+
+fn source_gaps(job: Job, source: Text, hours: [Hour]) -> List<Gap> {
+  proved require is_in_order(hours)
+  claim result.is_empty()
+    == every number in 0..job.hours { not is_gap(job.start + number * 3600, hours) }
+  claim every gap: Gap {
+    result.has(gap)
+      == (gap.source == source
+        and is_among(gap.start, job.start, job.hours)
+        and is_gap(gap.start, hours))
+  }
+
+  var gaps = List<Gap>()
+  for number in 0..job.hours {
+    invariant every gap: Gap {
+      gaps.has(gap)
+        == (gap.source == source
+          and is_among(gap.start, job.start, number)
+          and is_gap(gap.start, hours))
+    }
+
+    start = job.start + number * 3600
+    if has_gap_at(hours, start) { gaps.push(Gap { source, start }) }
+  }
+
+  gaps
+}
+
 fn has_gap_at(hours: [Hour], start: Int) -> Bool {
+  proved require is_in_order(hours)
+  claim result == is_gap(start, hours)
+
   folders = between(hours, start, start + 1)
   if folders.is_empty() { return not is_purged(hours, start) }
   folders.any(hour => hour.verdict() is :unmarked)
 }
 
 fn is_purged(hours: [Hour], start: Int) -> Bool {
+  proved require is_in_order(hours)
+  claim result == is_before_all(start, hours)
+
   earliest = hours.first() else return true
   start < earliest.start
 }
 
 // Searches by halves, since there can be a job for each hour of several years.
 fn between(hours: [Hour], from: Int, until: Int) -> [Hour] {
+  proved require is_in_order(hours)
+  claim identical(result, hours.filter(hour => from <= hour.start < until))
+
   rest = hours[hours.partition_point(hour => hour.start < from)..]
   rest[..rest.partition_point(hour => hour.start < until)]
 }

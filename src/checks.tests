@@ -33,7 +33,7 @@ test "a job's input is the hours that it covers, in the sources that it reads" {
   tree = tree_of([("tv", hours_from(-1)), ("web", hours_from(-1)), ("radio", hours_from(-1))])
   hourly = Job { ..daily, name: "hourly", start: 3600, hours: 1 }
   plan = Plan { reads: Map.of_pairs([("daily", Set<Text>.of(["tv", "radio"]))]) }
-  expect check_all([daily, hourly], tree, plan) == [
+  expect [daily, hourly].map(job => check(job, tree, plan)) == [
     Check { job: daily, verdict: :whole, bytes: Split { on_time: 48 }, gaps: [] },
     Check { job: hourly, verdict: :whole, bytes: Split { on_time: 3 }, gaps: [] },
   ]

@@ -55,6 +55,12 @@ pub spec fn is_stale(hour: Hour) -> Bool {
   hour.marker is not none and any file in hour.files { not is_on_time(file, hour.marker) }
 }
 
+pub spec fn is_in_order(hours: [Hour]) -> Bool {
+  every later in 0..hours.size {
+    every at in 0..later { hours[at].start <= hours[later].start }
+  }
+}
+
 pub spec fn on_time_bytes(hour: Hour) -> Int {
   hour.files.sum(file => if is_on_time(file, hour.marker) { file.size } else { 0 })
 }

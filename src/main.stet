@@ -62,8 +62,15 @@ table Outcome   | exit_code: u8 {
   incomplete    | 3
 }
 
-spec fn exit_code_for(tree: scan.Tree) -> Int {
+spec fn exit_code_for(tree: scan.Tree, job_tree: scan.JobTree?, plan: checks.Plan) -> Int {
   if tree.problems.size > 0 { return 3 }
+  if job_tree is some(found) {
+    if found.problems.size > 0 { return 3 }
+    return Int(any job in found.jobs {
+      checks.verdict_for(job, tree, plan) is :late | :doubtful | :partial
+    })
+  }
+
   if any _, hours in tree.sources {
     any hour in hours { is_stale(hour) }
   } {
@@ -100,6 +107,8 @@ type Refusal { message: Text }
 
 // A misspelled name would otherwise leave a report checked against the wrong input.
 fn Options.plan(self, job_tree: scan.JobTree?, tree: scan.Tree) -> checks.Plan {
+  claim if @reads.is_empty() { succeeds }
+
   var plan = checks.Plan { takes: (@report_takes else 0s).seconds() }
   for reading in @reads {
     (name, some(source)) = reading.cut(':') else panic("a Reading has a colon")
@@ -119,6 +128,8 @@ fn Options.plan(self, job_tree: scan.JobTree?, tree: scan.Tree) -> checks.Plan {
 
 // Returns none without --reports.
 fn Options.read_jobs(self, convention: scan.Convention) -> scan.JobTree? {
+  claim (succeeds and result is none) == (@reports is none)
+
   dir = try @reports
   found = {
     if overlap(dir.path(), @root.path()) {
@@ -151,18 +162,28 @@ fn complain(message: Str) -> u8 {
 fn main() -> u8 {
   claim never uses files except [files.read]
 
-  // The exit code says what was found in the tree if the report was written, and is 2 if not.
-  claim every scan.read_tree(_, _) returned tree {
-    result == if io.with_stdout returned _ { exit_code_for(tree) } else { 2 }
+  // The exit code says what was found in the trees if the report was written, and is 2 if not.
+  claim every Options.read_jobs(_, _) returned job_tree {
+    every scan.read_tree(_, _) returned tree {
+      every Options.plan(_, _, _) returned plan {
+        result == if io.with_stdout returned _ { exit_code_for(tree, job_tree, plan) } else { 2 }
+      }
+    }
   }
 
+  // Once ROOT has been read, only a lack of hours or a wrong --reads holds the report back.
   claim every scan.read_tree(_, _) returned tree {
-    (io.with_stdout called) == (tree.sources.size > 0 or tree.has_linked_day)
+    (Options.plan called) == (tree.sources.size > 0 or tree.has_linked_day)
   }
+
+  claim (io.with_stdout called) == (Options.plan returned _)
 
   claim after cli.read<Options>(_, _, _, _, _) returned _ {
-    result == 2 or scan.read_tree returned _
+    result == 2 or (scan.read_tree returned _ and Options.plan returned _)
   }
+
+  // The jobs are read first, so that the survey sees all that came before their markers.
+  claim before scan.read_tree(_, _) { Options.read_jobs returned _ }
 
   options = cli.read<Options>("stragglers") catch e { return cli.report(e) }
 
@@ -170,8 +191,6 @@ fn main() -> u8 {
   now = Second.of((options.now else Clock.now()).seconds())
     else return complain("the time is outside the years 0 to 9999")
   convention = scan.Convention { marker: options.marker, time: options.time }
-
-  // The jobs are read first, so that the survey sees all that came before their markers.
   job_tree = options.read_jobs(convention) catch e { return complain(e.message) }
   tree = scan.read_tree(options.root.path(), convention) catch e { return complain(e.unquoted()) }
   for problem in tree.problems + (job_tree?.problems else []) {

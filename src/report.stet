@@ -21,6 +21,8 @@ pub fn Report.of(
   job_tree: scan.JobTree?,
   plan: Plan,
 ) -> Report {
+  proved require scan.is_sorted(tree)
+
   // No source, hour or problem is lost, and each source is judged by its own hours alone, whatever
   // the jobs are.
   claim result.rules == rules
@@ -34,7 +36,18 @@ pub fn Report.of(
     identical(source.findings, survey.examine(source.hours, rules))
   }
 
-  checked = job_tree.map(found => checks.check_all(found.jobs, tree, plan))
+  claim (result.checks is none) == (job_tree is none)
+  claim if result.checks is some(checked) and job_tree is some(found) {
+    checked.size == found.jobs.size
+      and every at, job in found.jobs { identical(checked[at], checks.check(job, old tree, plan)) }
+  }
+
+  claim if result.checks is some(checked) and job_tree is some(found) {
+    (any check in checked { check.verdict.is_listed })
+      == any job in found.jobs { checks.verdict_for(job, old tree, plan).is_listed }
+  }
+
+  checked = job_tree.map(found => found.jobs.map(job => checks.check(job, tree, plan)))
   var sources = List<Source>()
   for name, hours in take tree.sources {
     findings = survey.examine(hours, rules)

@@ -4,7 +4,7 @@ import file_trees
 import io
 import system { FileTime }
 import unix { Metadata }
-import ./hours { ByteCount, File, Hour, Second, Stamp }
+import ./hours { ByteCount, File, Hour, Second, Stamp, is_in_order }
 import ./jobs { HoursCovered, Job }
 import ./layout
 import ./moves { Arrival, FolderTimes, Subfolder }
@@ -45,6 +45,10 @@ pub data Tree {
   bytes: ByteCount = 0,
 }
 
+pub spec fn is_sorted(tree: Tree) -> Bool {
+  every _, hours in tree.sources { is_in_order(hours) }
+}
+
 // What's below the folder that --reports names.
 pub data JobTree { jobs: List<Job> = [], problems: List<Problem> = [] }
 
@@ -54,6 +58,8 @@ const unfollowed = "it's a link, which isn't followed"
 
 // Fails only if `root` itself can't be read. Each source's hours come back in order of time.
 pub fn read_tree(root: Path, convention: Convention) -> Tree {
+  claim if succeeds { is_sorted(result) }
+
   top = io.Folder.open_to_read(root)
   var tree = Tree {}
   misses = walk.below(top, (entry, kind, path) => {
