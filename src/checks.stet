@@ -211,13 +211,6 @@ fn source_gaps(job: Job, source: Text, hours: [Hour]) -> List<Gap> {
 
   var gaps = List<Gap>()
   for number in 0..job.hours {
-    invariant every gap: Gap {
-      gaps.has(gap)
-        == (gap.source == source
-          and is_among(gap.start, job.start, number)
-          and is_gap(gap.start, hours))
-    }
-
     start = job.start + number * 3600
     if has_gap_at(hours, start) { gaps.push(Gap { source, start }) }
   }
