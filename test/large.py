@@ -64,3 +64,23 @@ for found in report["sources"]:
 text = survey("--all-hours")
 assert text.count("Wait 3h1s after") == len(SOURCES)
 assert "\x1b" not in text
+
+# Each hour has a report that missed its last file, and each day but the last has one that didn't.
+ODD = SOURCES[-1]
+for number in range(DAYS * 24):
+    start = FIRST + number * HOUR
+    markers = {b"hourly" + time.strftime("/%Y/%m/%d/%H", time.gmtime(start)).encode(): start + 2 * HOUR}
+    if number % 24 == 0 and number < (DAYS - 1) * 24:
+        markers[ODD + time.strftime("/%Y-%m-%d", time.gmtime(start)).encode()] = start + 28 * HOUR
+    for folder, second in markers.items():
+        os.makedirs(b"out/" + folder)
+        write(b"out/" + folder + b"/_SUCCESS", 0, second)
+
+checked = json.loads(survey("--json", "--share", "96", "--reports", "out", "--reads", ODD + b":" + ODD))
+hourly, daily = checked["reports"][:DAYS * 24], checked["reports"][DAYS * 24:]
+assert checked["sources"] == report["sources"]
+assert hourly[0]["bytes"] == {"on_time": 3 * 24 * GIB, "late": 3 * GIB, "undetermined": 0}
+assert [found["verdict"] for found in hourly] == ["late"] * (DAYS * 24 - 4) + ["whole"] * 4
+assert daily[0]["bytes"] == {"on_time": 24 * 25 * GIB, "late": 0, "undetermined": 0}
+assert [found["verdict"] for found in daily] == ["whole"] * 2 + ["late"] * 2 + ["whole"] * (DAYS - 5)
+assert "\x1b" not in survey("--all-hours", "--reports", "out")
