@@ -2,7 +2,8 @@
 
 Surveys a tree of hourly data folders on Linux. For each source it shows how late files arrive,
 lists the hours that were marked finished too early, and recommends the shortest wait that would
-have captured a share of the bytes. It reads only names, sizes and times.
+have captured a share of the bytes. With `--reports`, it also says which of the reports that were
+made from those hours missed data. It reads only names, sizes and times.
 
 Build it with `stet release -o out/stragglers`, and run `out/stragglers ROOT`.
 
@@ -38,21 +39,46 @@ Source tv
     tv/2025/03/01/09  counted   late       9,500   500             0
 ```
 
+To check three reports that were made from that hour:
+
+```sh
+mkdir -p made/daily/2025-03-01 made/hourly/2025-03-01T09 made/billing/2025-03-01T09
+touch -d 2025-03-02T02:00Z made/daily/2025-03-01/_SUCCESS
+touch -d 2025-03-01T10:30Z made/hourly/2025-03-01T09/_SUCCESS
+touch -d 2025-03-01T12:00Z made/billing/2025-03-01T09/_SUCCESS
+out/stragglers demo --time modified --reports made --reads billing:tv --report-takes 20m
+```
+It prints the same about `tv`, and then:
+```
+Reports: 1 late, 1 partial, 1 whole.
+  folder                verdict  on time  late  undetermined  gaps  first gap
+  daily/2025-03-01      partial   10,000     0             0    14  tv 2025-03-01T10:00:00Z
+  hourly/2025-03-01T09  late       9,500    50           450     0  -
+```
+
 ## Options
 | Option | Default | Meaning |
 |-|-|-|
 | `--share PERCENT` | 99 | The share of the bytes that the wait should capture |
-| `--marker NAME` | `_SUCCESS` | The file at the top of an hour's folder that says it's finished |
+| `--marker NAME` | `_SUCCESS` | The file at the top of an hour's folder, or a report's, that says it's finished |
 | `--time changed\|modified` | `changed` | Which time is a file's arrival. Use `modified` on a copy of a tree |
 | `--settle TIME` | learned | How long an hour takes to get all its stragglers, such as `3d` |
 | `--reload-after TIME`, `--reload-hours N`, `--reload-gap TIME` | `24h`, 3, `30m` | What makes a bulk reload |
 | `--now TIME` | the clock | The present, such as `2027-01-08T00:00:00Z`, for a snapshot |
-| `--all-hours` | | List every hour, and not just those to reprocess |
-| `--json` | | Print JSON, with every hour. Each source's `reprocess` lists its stale folders |
+| `--reports DIR` | | Check the reports below DIR against their input |
+| `--reads NAME:SOURCE` | every source | The reports with that name read that source. It's split at the first colon, and may be repeated |
+| `--report-takes TIME` | `0s` | How long before its report's marker a job began |
+| `--all-hours` | | List every hour and report, and not just those to reprocess |
+| `--json` | | Print JSON, with every hour, and with `--reports` every report. Each source's `reprocess` lists its stale folders |
 
 It exits with 0 if no hour needs reprocessing, 1 if some do, 2 if it couldn't run or found no hours,
 and 3 if it made a report but couldn't measure some entries, which it names on standard error.
 A day that's a link gives a report and 3, even if no hour was found.
+
+With `--reports`, 1 means that a report is `late`, `doubtful` or `partial`, and hours to reprocess
+don't cause it. A problem in either tree gives 3. It refuses with 2 if DIR can't be read, has neither
+a report nor a problem, or is ROOT, inside it or around it, or if `--reads` names a report or a source
+that wasn't found. `--reads` and `--report-takes` are refused without `--reports`.
 
 ## How it decides
 **Hours and sources.** An hour's path ends in `2027/01/08/05`, `2027-01-08/05`, `20270108/05`,
@@ -113,6 +139,37 @@ be too short, and `settles_too_soon` is true in JSON. There are limits:
   the settling time, as any three slow hours do.
 - One or two slow hours still lengthen the wait if the share can't be met without their late bytes.
 
+**A report** is any folder below DIR that has a marker, and whose path ends in an hour, or in a day
+that an hour's folder could follow. It covers that hour or the day's 24, and its name is the path
+above, or `.`. Only its marker is measured. Hidden names are passed over, and nothing there is
+counted as left out. A link that's named as an hour or a day is a problem, and DIR's problems are
+named with DIR in front.
+
+Its input is every folder of the hours that it covers, in the sources that it reads, whatever their
+standing. A file is late if it came after the report's marker, and on time if it came strictly before
+the job began. Otherwise it's undetermined. So is an earlier file whose subfolder, and the folder
+holding that, both changed when or after the job began, except with `--time modified`. A *gap* is a
+covered hour that has no folder in one of those sources, or has an `unmarked` one. An hour before a
+source's earliest is taken to have been purged, and isn't a gap. The verdict is the first that fits,
+and empty files count:
+- `late`: a file is late.
+- `doubtful`: a file is undetermined.
+- `partial`: there's a gap.
+- `unknown`: an input hour is partly read, a covered hour is before the earliest of a source that's
+  read, or a problem under ROOT lies outside every hour.
+- `whole`.
+
+The table lists the first three kinds, by name, start and folder. JSON's `reports` has each report's
+`folder`, `name`, `start`, `hours`, `marker`, `verdict`, `bytes` and `gaps`. There are limits:
+- Days are UTC, so a report of a local day is checked against the wrong hours.
+- The user supplies a job's length, and it's the same for every report. If it's too short, a file
+  that came while the job ran passes for on time.
+- The limits on change times and subfolders apply here too. As the move of an hour's own folder is
+  never dated, a report that ran before a finished hour was moved in may be called whole.
+- A source that has ended is a gap in every later report that reads it, and one that's new makes the
+  earlier ones `unknown`. `--reads` narrows that. A source behind a link isn't read at all.
+- A folder that's mounted in two places is only known for one if it's all of both DIR and ROOT.
+
 ## What's proved, and what's tested
 These are proved, for any files and times that the scan hands over:
 - **Bytes.** Each hour's bytes, and each source's, divide exactly into on time, late and
@@ -136,9 +193,15 @@ These are proved, for any files and times that the scan hands over:
 - **Reloads.** Each one that's reported meets the definition above, and has just its own hours and
   their bytes. None is missed or split in two, among the hours that were read in full, are 24 hours
   or `--settle` old, and have no file from the future. None of its hours is counted.
-- **The exit code.** The report has every source, hour and problem that the scan found. Once it's
-  written, the code is 3 if there's a problem, or else 1 if an hour needs reprocessing, or else 0.
-  If the tree couldn't be read or the report couldn't be written, it's 2.
+- **Reports.** Each has the verdict and the gaps that are defined above, and its input bytes divide
+  exactly into on time, late and undetermined. It's whole only if every hour that it covers, in every
+  source that it reads, is there, marked and fully read, and every file came before its job began.
+  One with a file that isn't on time has a verdict that's listed. Each source's hours and findings
+  are the same with or without `--reports`.
+- **The exit code.** The output is made from every source, hour, report and problem that the scan
+  found. Once it's written, the code is 3 if there's a problem, or else 1 if an hour needs
+  reprocessing, or with `--reports` if a report is late, doubtful or partial, or else 0. If a tree
+  couldn't be read or the output couldn't be written, it's 2.
 
 The compiler also checks that the program only reads the file system. The proofs are about calls
 that return, so they don't rule out a panic. The ranges of options, sizes and times are checked at
@@ -152,9 +215,13 @@ The rest is only tested:
   subfolders are above a file, and noticing links and what can't be read. It's checked on generated
   spellings, on generated histories of writes and moves, against when each file really came, and
   with a fault or a rename at each call to the file system in turn.
+- **Finding the reports** and the problems under DIR, on examples and with a fault at each call. So
+  are telling whether a problem lies outside every hour, what `--reads` and `--report-takes` are
+  taken to mean, the refusals, the order of reports and gaps, and that no gap is given twice.
 - **Options and printing,** including which waits get a row, the warning about the settling time,
   and which verdict an hour gets if it isn't whole. The whole command is compared with a plain model
-  on generated trees, with two sources, subfolders, partly read hours and drawn options.
+  on generated trees, with two sources, subfolders, partly read hours, reports and drawn options.
 
 Scripts run the built program on real change times, a month with very late files and a large tree.
-By hand, 1.3 million files in 52,560 folders took 5 seconds and 70 MB with a warm cache.
+By hand, 1.3 million files in 52,560 folders took 2.7 seconds and 114 MB with a warm cache, and
+2.9 seconds and 124 MB with 18,249 reports.
