@@ -1,31 +1,35 @@
 # Notes
 
 ## Open questions
-1. Should the move of an hour's own folder count against a report? As for the hour itself, it isn't
-   dated. So if an hour is written elsewhere before a job begins, and is moved in after it, the
-   report is called `whole` though it missed that hour. The ticket only puts subfolders in doubt.
-2. Is a link or a special file inside a report's folder a problem? Links "work as under ROOT", but
-   "only its marker is measured". Today it's only one if it's a link that's named as an hour or a day.
+1. Should `--since` hide that a reload is one? The wait goes by "the hours that remain", but a reload
+   that straddles TIME may have only one or two of them, and rule 6 says that its bytes never count.
+   Today reloads are still looked for among all hours, so those one or two stay `reloaded`.
+2. Should a day's report that straddles TIME be checked against its earlier hours too? Today it is,
+   by rule 9, so an earlier hour can make it `late` and cause exit 1. A TIME at midnight avoids that.
 
 ## Rules that must always hold
 1. Each hour's bytes divide exactly into on time, late and undetermined.
 2. A file whose time ties with the marker is never taken to be on time.
 3. An hour with a file that came after its marker, or tied with it, is always listed for
-   reprocessing, in every spelling that the survey knows. An hour that couldn't be read in full is
-   never called whole.
+   reprocessing, in every spelling that the survey knows, unless it starts before `--since`. An hour
+   that couldn't be read in full is never called whole.
 4. Hours too recent to have received their stragglers never shape the recommendation. Taking away
    any hour that the report calls recent changes neither the wait, the profile nor the settling time.
 5. The recommended wait would have captured the chosen share of the bytes, and no shorter one would.
 6. Bulk reloads are shown apart, and their hours' bytes never count toward the recommendation. An
    hour is only in one if over a quarter of its bytes were rewritten, or all its files are empty.
+   A reload whose hours all start before `--since` isn't shown.
 7. The survey never writes to the trees that it looks at.
 8. A learned settling time is the shortest, from 24 hours up, that captures every file of all but
    two of the counted hours.
 9. A report is `whole` only if every hour it covers, in every source it reads, is there, marked and
    fully read, and every file came before its job began.
 10. A report's input bytes divide exactly into on time, late and undetermined, and one with a file
-    that isn't on time is always listed.
+    that isn't on time is always listed, unless all the hours that it covers start before `--since`.
 11. `--reports` changes nothing that's said about a source.
+12. No hour that starts before `--since` has its bytes count toward its source's wait or totals.
+13. If `--since` is at or before the start of every hour and report, only the text's opening lines
+    and JSON's `since` differ.
 
 ## Other rules
 - Names that begin with `.` or `_` aren't input, as in Hadoop, apart from the marker. They, and
@@ -62,6 +66,8 @@
 - Paths under ROOT are shown relative to it, and percentages are rounded down. In JSON, a byte of a
   name that isn't UTF-8 appears as the character U+10FE00 plus that byte.
 - A report's folder may hold other reports, so a subfolder of it that can't be read is a problem.
+- A link or a special file inside a report's folder is no problem, unless it's a link that's named as
+  an hour or a day.
 - A folder whose marker can't be measured is a problem, and isn't counted as a report. If DIR has
   only problems, the block reads "Reports: none."
 - An hour is one gap however many unmarked folders spell it, and even if a marked one does too. A
@@ -69,3 +75,6 @@
 - `--reads` takes names exactly as they're shown, so `tv` doesn't stand for `tv/eu`.
 - DIR's problems follow ROOT's, on standard error and in JSON, and the closing remark counts both.
 - DIR is read before ROOT, so a report that's made during the survey waits for the next run.
+- A reload that straddles `--since` is shown with the times, folders and bytes of its remaining hours.
+- A source that `--since` hides is still read by the reports that remain, and can be their gap.
+- If `--since` leaves no hour, the refusal is the one for a ROOT with none, and also names TIME.
