@@ -69,6 +69,17 @@ pub spec fn late_bytes(hour: Hour) -> Int {
   hour.files.sum(file => if is_late(file, hour.marker) { file.size } else { 0 })
 }
 
+// Whether --since leaves in the hour that begins at `start`.
+pub spec fn remains(start: Int, since: Second?) -> Bool {
+  if since is some(time) { time <= start } else { true }
+}
+
+pub fn is_earlier(start: Int, since: Second?) -> Bool {
+  claim result == not remains(start, since)
+
+  since is some(time) and start < time
+}
+
 pub fn File.timing(self, marker: Stamp?) -> Timing {
   claim (result is :on_time) == is_on_time(self, marker)
   claim (result is :late) == is_late(self, marker)

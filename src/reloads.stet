@@ -1,6 +1,6 @@
 // Tells deliberate bulk reloads from stragglers. Stragglers add a little to an hour, each in its
 // own time. A reload writes much of several old hours, one after another.
-import ./hours { Hour }
+import ./hours { Hour, Second, is_earlier }
 import ./waits { Share, Wait }
 
 part proofs/reloads
@@ -109,8 +109,9 @@ data Delayed { hour: read Hour, bulk_second: Int }
 fn Delayed.delay(self) -> Int { @bulk_second - waits.end_of(@hour) }
 
 // Returns one source's reloads, in the order that they ran. Once a burst has enough old hours to be
-// a reload, the newer hours that it wrote are part of it too.
-pub fn find(hours: [Hour], pattern: Pattern) -> List<Reload> {
+// a reload, the newer hours that it wrote are part of it too. Hours from before `since` help
+// to make a reload one, but are left out of what's returned.
+pub fn find(hours: [Hour], pattern: Pattern, since: Second? = none) -> List<Reload> {
   claim every reload in result { is_true_of(reload, hours, pattern) }
 
   // None is missed or cut short.
@@ -156,9 +157,12 @@ pub fn find(hours: [Hour], pattern: Pattern) -> List<Reload> {
 
     burst = delayed[burst_start..=at]
     if burst.count(member => member.delay() >= pattern.after) >= pattern.min_hours {
-      reload = reload_of(burst)
-      proof full_burst_is_a_reload(delayed, burst_start, at + 1, reload, hours, pattern)
-      reloads.push(reload)
+      remaining = burst.filter(member => not is_earlier(member.hour.start, since))
+      if not remaining.is_empty() {
+        reload = reload_of(remaining)
+        proof full_burst_is_a_reload(delayed, burst_start, at + 1, reload, hours, pattern)
+        reloads.push(reload)
+      }
     } else {
       proof thin_burst_is_in_no_reload(delayed, burst_start, at + 1, hours, pattern)
     }

@@ -57,3 +57,22 @@ test "a reload takes in the newer hours that it wrote, but not the one that was 
 test "two reloads are kept apart" {
   expect found([0, 1, 2, 3, 4, 5].map(n => rewritten(n, week * (2 - n % 2)))) == ["1 3 5", "0 2 4"]
 }
+
+test "earlier hours make a reload one, but only the rest are given" {
+  hours = [0, 1, 2, 3].map(n => rewritten(n, week + n * 1800))
+  expect find(hours, pattern, since: 3601) == [
+    Reload {
+      first: Moment.from_seconds(week + 3600),
+      last: Moment.from_seconds(week + 5400),
+      folders: ["2", "3"],
+      bytes: 200,
+    },
+  ]
+  expect find(hours, pattern, since: 0) == find(hours, pattern)
+  expect find(hours, pattern, since: 3 * 3600 + 1) == []
+}
+
+test "a reload isn't split by the time that it spent on earlier hours" {
+  hours = [rewritten(0, week + 1800), rewritten(1, week), rewritten(2, week + 3600)]
+  expect find(hours, pattern, since: 3600).map(reload => reload.folders) == [["1", "2"]]
+}

@@ -1,20 +1,34 @@
 // Decides which of a source's hours count as evidence, and recommends a wait from them.
-import ./hours { ByteCount, Hour, Second }
+import ./hours { ByteCount, Hour, Second, is_earlier }
 import ./reloads { Reload }
 import ./waits { Share, Wait }
 
-// `settle` is how long after its end an hour has all of its stragglers, if the user says so.
-pub data Rules { now: Second, share: Share, settle: Wait?, reload: reloads.Pattern }
+// `settle` is how long after its end an hour has all of its stragglers, if the user says so. Hours
+// that start before `since` are left out.
+pub data Rules {
+  now: Second,
+  share: Share,
+  settle: Wait?,
+  reload: reloads.Pattern,
+  since: Second? = none,
+}
 
-// Otherwise it's learned from the waits that the source's own files needed, but is at least this.
+// Unless it's given, the settling time is learned from the waits that the source's own files
+// needed, but is at least this.
 const min_learned_settle = 86_400
 
-// Only `counted` hours shape the profile and the recommendation.
-pub type Standing = counted | recent | reloaded | partly_read
+// Only `counted` hours shape the profile and the recommendation. `earlier` ones aren't even shown.
+pub type Standing = counted | recent | reloaded | partly_read | earlier
 
 // A reload wipes out the times at which an hour's files first came, and what it leaves isn't a fair
 // sample. So `reloaded` sets whole hours apart, by their folders.
-pub data Basis { now: Second, settle: Wait, reloads: List<Reload>, reloaded: Set<Text> }
+pub data Basis {
+  now: Second,
+  since: Second?,
+  settle: Wait,
+  reloads: List<Reload>,
+  reloaded: Set<Text>,
+}
 
 // A wait, and the bytes that it would have captured.
 pub data Step { wait: Wait, bytes: ByteCount }
@@ -75,6 +89,7 @@ fn has_settled(hour: Hour, now: Second, settle: Wait) -> Bool {
 }
 
 pub fn Basis.standing(self, hour: Hour) -> Standing {
+  if is_earlier(hour.start, @since) { return :earlier }
   if not hour.is_fully_read { return :partly_read }
   if @reloaded.has(hour.folder) { return :reloaded }
   if has_settled(hour, @now, @settle) { :counted } else { :recent }
@@ -87,6 +102,7 @@ pub fn Basis.counted(self, hours: [Hour]) -> List<Hour> {
 fn Rules.min_settle(self) -> Wait { @settle else min_learned_settle }
 
 // Young hours are dropped before anything else, so that they can't even make a burst a reload.
+// Earlier ones stay, or the last hours of a reload would pass for very late ones.
 fn Rules.candidates(self, hours: [Hour]) -> List<Hour> {
   claim identical(result, aged(hours, self))
 
@@ -111,6 +127,7 @@ pub fn examine(hours: [Hour], rules: Rules) -> Findings {
   // Each hour that's left out has its reason, and every other hour counts.
   claim every hour in hours {
     match result.basis.standing(hour) {
+      :earlier => is_earlier(hour.start, rules.since)
       :partly_read => not hour.is_fully_read
       :reloaded => is_in_any(result.basis.reloads, hour.folder)
       :recent => not is_old_enough(hour, rules.now, result.basis.settle)
@@ -195,19 +212,19 @@ fn basis_of(candidates: [Hour], rules: Rules) -> Basis {
 
   claim every reload in result.reloads { reloads.is_true_of(reload, candidates, rules.reload) }
 
-  found = reloads.find(candidates, rules.reload)
+  found = reloads.find(candidates, rules.reload, rules.since)
   var reloaded = Set<Text>()
   for reload in found { reloaded.extend(reload.folders) }
 
   prove every folder: Text { reloaded.has(folder) == is_in_any(found, folder) }
 
-  settle = rules.settle else learned_settle(candidates, reloaded)
-  Basis { now: rules.now, settle, reloads: found, reloaded }
+  settle = rules.settle else learned_settle(candidates, reloaded, rules.since)
+  Basis { now: rules.now, since: rules.since, settle, reloads: found, reloaded }
 }
 
 // The third longest of the hours' longest waits, so that one or two freak hours don't make all the
 // others recent.
-fn learned_settle(candidates: [Hour], reloaded: Set<Text>) -> Wait {
+fn learned_settle(candidates: [Hour], reloaded: Set<Text>, since: Second?) -> Wait {
   claim is_learned_from(result, not_reloaded(candidates, reloaded))
 
   var first: Wait = min_learned_settle, second = first, third = first
@@ -220,7 +237,7 @@ fn learned_settle(candidates: [Hour], reloaded: Set<Text>) -> Wait {
       }
     }
 
-    if reloaded.has(hour.folder) { continue }
+    if is_earlier(hour.start, since) or reloaded.has(hour.folder) { continue }
     longest = waits.longest_wait(hour)
     third = max(third, min(second, longest))
     second = max(second, min(first, longest))

@@ -148,3 +148,20 @@ test "whatever comes late to two hours, every hour that's a day old still counts
 
   expect standings(hours, rules) == [Standing.recent] + List.filled(59, Standing.counted)
 }
+
+test "earlier hours shape neither the wait nor the settling time" {
+  hours = three_hours(5 * day, [(90, -1), (10, 3 * day)]) + [hour(2 * day, [(1, 9)])]
+  chosen = Rules { ..rules, since: hours[3].start }
+  expect standings(hours, rules) == [:counted, :counted, :counted, :recent]
+  expect standings(hours, chosen) == [:earlier, :earlier, :earlier, :counted]
+  expect wait(hours, chosen) == 10
+  expect wait(hours, Rules { ..rules, since: hours[3].start + 1 }) == none
+}
+
+test "the last hour of a reload doesn't count when the others are earlier" {
+  hours =
+    [8 * day, 7 * day, 6 * day].map(age => hour(age, [(500, age - 60)])) + [hour(day, [(1, 9)])]
+  chosen = Rules { ..rules, since: hours[2].start }
+  expect standings(hours, chosen) == [:earlier, :earlier, :reloaded, :counted]
+  expect wait(hours, chosen) == 10
+}
