@@ -1,4 +1,5 @@
-// The report that programs read. It always has every hour, and with --reports, every job.
+// The report that programs read. It has every hour that --since leaves, and with --reports, every
+// such job.
 import json { Json }
 import time { Timestamp }
 import ./checks { Check }
@@ -10,6 +11,7 @@ import ./waits { Percent }
 
 data Document is Json {
   now: Timestamp,
+  since: Timestamp?,
   share_percent: Percent,
   sources: List<SourceEntry>,
   reports: List<CheckEntry>?,
@@ -66,6 +68,7 @@ data GapEntry { source: Text, start: Timestamp }
 pub fn render(report: Report) -> Text {
   document = Document {
     now: timestamp(Stamp { second: report.rules.now }),
+    since: report.rules.since.map(second => timestamp(Stamp { second })),
     share_percent: report.rules.share,
     sources: report.sources.map(source => source_entry(source)),
     reports: report.checks.map(checked => checked.map(check => check_entry(check))),

@@ -2,8 +2,9 @@
 import cli
 import io
 import system
+import time
 import ./checks
-import ./hours { Second, is_stale }
+import ./hours { Second, is_earlier, is_stale }
 import ./json_report
 import ./reloads
 import ./report { Report }
@@ -25,6 +26,7 @@ data Options {
   reload_hours: HourCount = 3,  // how many such hours make one
   reload_gap: Span = 30m,       // the longest pause within one
   now: Moment?,                 // take this as the present, as for a snapshot
+  since: Since?,                // leave out the hours that start before this time
   reports: cli.File?,           // check the reports below this folder against their input
   reads: List<Reading>,         // the reports with this name read this source (default: all)
   report_takes: Span?,          // how long before its report's marker a job began (default: 0s)
@@ -46,6 +48,8 @@ Options is cli.Cli {
 type Span = Duration
   where Wait.of(it.seconds()) is not none and it == it.seconds() * 1s,
     "has to be whole seconds, from 0 to 12,000 years"
+
+type Since = Moment where Second.of(it.seconds()) is not none, "has to be in the years 0 to 9999"
 
 type HourCount = Int where it >= 1
 
@@ -93,6 +97,7 @@ fn outcome_of(report: Report) -> Outcome {
 fn Options.rules(self, now: Second) -> survey.Rules {
   survey.Rules {
     now,
+    since: @since.map(moment => moment.seconds()),
     share: @share,
     settle: @settle.map(span => span.seconds()),
     reload: reloads.Pattern {
@@ -190,6 +195,7 @@ fn main() -> u8 {
   // The clock is read first, so that no hour is taken to be older than it was when it was read.
   now = Second.of((options.now else Clock.now()).seconds())
     else return complain("the time is outside the years 0 to 9999")
+  rules = options.rules(now)
   convention = scan.Convention { marker: options.marker, time: options.time }
   job_tree = options.read_jobs(convention) catch e { return complain(e.message) }
   tree = scan.read_tree(options.root.path(), convention) catch e { return complain(e.unquoted()) }
@@ -197,12 +203,19 @@ fn main() -> u8 {
     _ = complain("{problem.path}: {problem.reason}")
   }
 
-  if tree.sources.is_empty() and not tree.has_linked_day {
-    return complain("{options.root.text()} has no hourly folders, such as SOURCE/2027/01/08/05")
+  has_hour =
+    tree.sources.any((_, hours) => hours.any(hour => not is_earlier(hour.start, rules.since)))
+  if not has_hour and not tree.has_linked_day {
+    var message = "{options.root.text()} has no hourly folders, such as SOURCE/2027/01/08/05"
+    if rules.since is some(since) and not tree.sources.is_empty() {
+      message.add(", since {time.Timestamp.of(Moment.from_seconds(since))}")
+    }
+
+    return complain(message)
   }
 
   plan = options.plan(job_tree, tree) catch e { return complain(e.message) }
-  report = Report.of(tree, options.rules(now), job_tree, plan)
+  report = Report.of(tree, rules, job_tree, plan)
   output = if options.json {
     json_report.render(report)
   } else {

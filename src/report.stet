@@ -1,10 +1,11 @@
 // All that a survey found, in the form that's printed.
 import ./checks { Check, Plan }
-import ./hours { Hour, Split, is_stale, late_bytes, on_time_bytes }
+import ./hours { Hour, Split, is_earlier, is_stale, late_bytes, on_time_bytes }
 import ./scan
 import ./survey { Findings, Rules }
 import ./waits
 
+// `hours` are those that --since leaves, and there's at least one.
 pub data Source { name: Text, hours: List<Hour>, findings: Findings }
 
 pub data Report {
@@ -51,7 +52,9 @@ pub fn Report.of(
   var sources = List<Source>()
   for name, hours in take tree.sources {
     findings = survey.examine(hours, rules)
-    sources.push(Source { name, hours, findings })
+    var remaining = hours
+    remaining.retain(hour => not is_earlier(hour.start, rules.since))
+    if not remaining.is_empty() { sources.push(Source { name, hours: remaining, findings }) }
   }
 
   problems = tree.problems + (job_tree?.problems else [])

@@ -10,6 +10,10 @@ import ./waits { Percent }
 
 pub fn render(report: Report, shows_every_hour: Bool) -> Text {
   var blocks = List<Text>()
+  if report.rules.since is some(since) {
+    blocks.push("Since {time.Timestamp.of(Moment.from_seconds(since))}.\n")
+  }
+
   for source in report.sources {
     var parts: List<Text> = [recommendation(source, report.rules)]
     if source.findings.profile is some(profile) { parts.push(profile_table(profile)) }
