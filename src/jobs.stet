@@ -1,5 +1,5 @@
 // The reports that --reports checks. The code calls them jobs, since a Report is the survey's own.
-import ./hours { File, Second, Split, Stamp, Timing, nanos_since_1970 }
+import ./hours { File, Second, Split, Stamp, Timing, is_earlier, nanos_since_1970 }
 import ./waits { Wait }
 
 pub type HoursCovered = Int where it == 1 or it == 24
@@ -15,6 +15,10 @@ pub spec fn is_on_time(file: File, job: Job, takes: Int) -> Bool {
 
 pub spec fn is_late(file: File, job: Job) -> Bool {
   nanos_since_1970(file.arrived) > nanos_since_1970(job.marker)
+}
+
+pub fn Job.covers_only_earlier(self, since: Second?) -> Bool {
+  is_earlier(@start + (@hours - 1) * 3600, since)
 }
 
 // The job began `takes` seconds before its marker.

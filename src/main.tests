@@ -1400,3 +1400,126 @@ test "a problem in an earlier hour is still a problem" with scenarios {
     expect result.stdout.contains("Hours: 216 counted, 24 recent.")
   })
 }
+
+test "a report of only earlier hours is left out" with scenarios {
+  stdout = """
+    Since 2020-01-07T06:00:00Z.
+
+    Source tv
+      No wait is recommended, since no hour that counts has any bytes.
+      Hours: 2 counted. An hour counts from 1d after its end.
+
+      Bytes in all hours: 0 on time, 0 late, 0 undetermined.
+
+      No hour was found to need reprocessing.
+
+      Every hour:
+        folder            standing  verdict  on time  late  undetermined
+        tv/2020/01/07/06  counted   whole          0     0             0
+        tv/2020/01/07/07  counted   whole          0     0             0
+
+    Reports: 2 whole.
+      folder                verdict  on time  late  undetermined  gaps  first gap
+      hourly/2020-01-07T06  whole          0     0             0     0  -
+      hourly/2020-01-07T07  whole          0     0             0     0  -
+
+    """
+  files: List<(Text, Int)> = [
+    ("data/tv/2020/01/07/04/_SUCCESS", 0),
+    ("out/hourly/2020-01-07T05/_SUCCESS", 0),
+    ("out/daily/2020-01-06/_SUCCESS", 0),
+    ("data/tv/2020/01/07/06/_SUCCESS", 0),
+    ("data/tv/2020/01/07/07/_SUCCESS", 0),
+    ("out/hourly/2020-01-07T06/_SUCCESS", 0),
+    ("out/hourly/2020-01-07T07/_SUCCESS", 0),
+  ]
+  options = "--since 2020-01-07T06:00:00Z --reports out --all-hours"
+  expect_checks(files, options, CommandResult { exit_code: 0, stdout })
+}
+
+test "--reads still takes the name of reports that are left out" with scenarios {
+  stdout = """
+    Since 2020-01-07T06:00:00Z.
+
+    Source tv
+      No wait is recommended, since no hour that counts has any bytes.
+      Hours: 2 counted. An hour counts from 1d after its end.
+
+      Bytes in all hours: 0 on time, 0 late, 0 undetermined.
+
+      No hour was found to need reprocessing.
+
+    Reports: 1 partial, 1 whole.
+      folder                verdict  on time  late  undetermined  gaps  first gap
+      hourly/2020-01-07T07  partial        0     0             0     1  tv 2020-01-07T07:00:00Z
+
+    """
+  files: List<(Text, Int)> = [
+    ("data/tv/2020/01/07/05/_SUCCESS", 0),
+    ("out/old/2020-01-07T05/_SUCCESS", 0),
+    ("data/tv/2020/01/07/06/_SUCCESS", 0),
+    ("data/tv/2020/01/07/08/_SUCCESS", 0),
+    ("out/hourly/2020-01-07T06/_SUCCESS", 0),
+    ("out/hourly/2020-01-07T07/_SUCCESS", 0),
+  ]
+  options = "--since 2020-01-07T06:00:00Z --reports out --reads old:tv"
+  expect_checks(files, options, CommandResult { exit_code: 1, stdout })
+}
+
+test "--since may leave no report" with scenarios {
+  stdout = """
+    Since 2020-01-07T06:00:00Z.
+
+    Source tv
+      No wait is recommended, since no hour that counts has any bytes.
+      Hours: 1 counted. An hour counts from 1d after its end.
+
+      Bytes in all hours: 0 on time, 0 late, 0 undetermined.
+
+      No hour was found to need reprocessing.
+
+    Reports: none.
+
+    """
+  files: List<(Text, Int)> = [
+    ("data/tv/2020/01/07/04/_SUCCESS", 0),
+    ("out/hourly/2020-01-07T05/_SUCCESS", 0),
+    ("data/tv/2020/01/07/06/_SUCCESS", 0),
+  ]
+  options = "--since 2020-01-07T06:00:00Z --reports out"
+  expect_checks(files, options, CommandResult { exit_code: 0, stdout })
+}
+
+test "an earlier report that's late doesn't cause exit 1" with scenarios {
+  with_month(() => {
+    for day in [20, 21] {
+      put("{day + 1}T00:10:00", "out/daily/2027-01-{day}/_SUCCESS")
+    }
+
+    all = survey_month("--reports out")
+    expect all.exit_code == 1 and all.stdout.contains("\nReports: 1 late, 1 whole.\n")
+    rest = survey_month("--reports out {since_day_21}")
+    expect rest.exit_code == 0 and rest.stdout.ends_with("\nReports: 1 whole.\n")
+  })
+}
+
+test "a day's report is checked against all its hours, for as long as one remains" with scenarios {
+  with_daily_report(scene: () => {
+    put("08T01:05:00", "data/tv/2027/01/08/00/_SUCCESS")
+    expect_daily("whole 24,000 0 0 0 -", exit_code: 0, options: "--since 2027-01-07T23:00:00Z")
+    put("08T03:00:00", "{hour_five}/b", 50)
+    expect_daily("late 24,000 50 0 0 -", exit_code: 1, options: "--since 2027-01-07T23:00:00Z")
+    result = survey_day("--reports out --json --since 2027-01-07T23:00:01Z")
+    expect result.exit_code == 0 and json.parse(result.stdout).at("reports").json() == "[]"
+  })
+}
+
+test "a source that isn't shown is still read, and --reads takes its name" with scenarios {
+  reads = each("", "--reads daily:radio")
+  with_daily_report(scene: () => {
+    put("07T00:05:00", "data/radio/2027010623/_SUCCESS")
+    result = survey_day("--reports out --since 2027-01-07T00:00:00Z {reads}")
+    expect result.exit_code == 1 and not result.stdout.contains("Source radio")
+    expect result.stdout.ends_with(" 24  radio 2027-01-07T00:00:00Z\n")
+  })
+}

@@ -48,7 +48,12 @@ pub fn Report.of(
       == any job in found.jobs { checks.verdict_for(job, old tree, plan).is_listed }
   }
 
-  checked = job_tree.map(found => found.jobs.map(job => checks.check(job, tree, plan)))
+  // A job that remains is checked against all of its input, earlier hours included.
+  checked = job_tree.map(
+    found => found.jobs
+      .filter(job => not job.covers_only_earlier(rules.since))
+      .map(job => checks.check(job, tree, plan))
+  )
   var sources = List<Source>()
   for name, hours in take tree.sources {
     findings = survey.examine(hours, rules)
