@@ -552,18 +552,27 @@ data DrawnOptions {
 // The survey runs at the start of hour 216, so hour 191 is exactly a day old.
 const hour_numbers = [0, 1, 2, 3, 4, 100, 180, 191, 192, 215]
 
-fn DrawnOptions.command_line(self) -> Text {
+fn DrawnOptions.command_line(self, since: Int? = none) -> Text {
   var line = "data --now 1970-01-10T00:00:00Z --share {@share}"
   if @settle is some(length) { line.add(" --settle {length.seconds}s") }
   if @reload_after is some(length) { line.add(" --reload-after {length.seconds}s") }
   if @reload_gap is some(length) { line.add(" --reload-gap {length.seconds}s") }
   if @reload_hours is some(count) { line.add(" --reload-hours {count}") }
   if @goes_by_modified { line.add(" --time modified") }
+  if since is some(second) {
+    line.add(" --since {time.Timestamp.of(Moment.from_seconds(second))}")
+  }
+
   line
 }
 
-fn DrawnOptions.settings(self) -> model.Settings {
-  var settings = model.Settings { now: 216 * model.hour, percent: @share }
+fn DrawnOptions.settings(self, since: Int? = none) -> model.Settings {
+  var settings = model.Settings {
+    now: 216 * model.hour,
+    percent: @share,
+    since: since.map(second => second * model.second),
+  }
+
   if @settle is some(length) { settings.settle = length.seconds * model.second }
   if @reload_after is some(length) { settings.reload_after = length.seconds * model.second }
   if @reload_gap is some(length) { settings.reload_gap = length.seconds * model.second }
@@ -683,14 +692,22 @@ fn advice_of(source: model.SourceAnswer, options: DrawnOptions) -> List<Text> {
   lines
 }
 
-fn expect_report(options: DrawnOptions, expected: List<model.SourceAnswer>) {
-  is_incomplete = expected.any(source => source.hours.any(hour => hour.standing == "partly_read"))
+fn expect_report(options: DrawnOptions, sources: [(Text, List<model.Folder>)], since: Int? = none) {
+  expected =
+    sources.filter_map(((name, folders)) => model.answer(name, folders, options.settings(since)))
+  is_incomplete = sources.any(((_, folders)) => folders.any(folder => folder.is_partly_read))
+  if expected.is_empty() {
+    refused = run_command(options.command_line(since))
+    expect refused.exit_code == 2 and refused.stdout == ""
+    return
+  }
+
   is_stale = expected.any(source => not source.reprocess.is_empty())
   exit_code = if is_incomplete { 3 } else if is_stale { 1 } else { 0 }
 
-  as_json = run_command("{options.command_line()} --json")
+  as_json = run_command("{options.command_line(since)} --json")
   expect json.decode<model.Answer>(as_json.stdout).sources == expected
-  as_text = run_command(options.command_line())
+  as_text = run_command(options.command_line(since))
   expect advice_in(as_text.stdout) == expected.flat_map(source => advice_of(source, options))
   expect as_json.exit_code == exit_code and as_text.exit_code == exit_code
 }
@@ -703,7 +720,10 @@ test "matches a plain model" (drawn: [DrawnHour; 10], share: WholePercent) with 
       folders.push(write_hour("tv", number, drawn[at], none, options))
     }
 
-    expect_report(options, [model.answer("tv", folders, options.settings())])
+    expect_report(options, [("tv", folders)])
+    for number in hour_numbers {
+      expect_report(options, [("tv", folders)], since: number * 3600)
+    }
   })
 }
 
@@ -713,9 +733,10 @@ data DrawnSource { hours: [DrawnHour; 10], oddities: [(HourIndex, Oddity)?; 4] }
 test "matches it with two sources, odd hours and any options" (
   drawn: [DrawnSource; 2],
   options: DrawnOptions,
+  last_earlier: HourIndex,
 ) with scenarios {
   scenarios.run(main, autostart: false, () => {
-    var expected = List<model.SourceAnswer>()
+    var sources = List<(Text, List<model.Folder>)>()
     for index, name in ["tv", "web/eu"] {
       oddities = Map.of_pairs(drawn[index].oddities.filter_map(each => each))
       var folders = List<model.Folder>()
@@ -723,10 +744,11 @@ test "matches it with two sources, odd hours and any options" (
         folders.push(write_hour(name, number, drawn[index].hours[at], oddities.get(at), options))
       }
 
-      expected.push(model.answer(name, folders, options.settings()))
+      sources.push((name, folders))
     }
 
-    expect_report(options, expected)
+    expect_report(options, sources)
+    expect_report(options, sources, since: hour_numbers[last_earlier] * 3600 + 1)
   })
 }
 
@@ -1145,6 +1167,7 @@ test "reports match a plain model, and change nothing that's said of a source" (
   names: [DrawnName; 2],
   takes: Length,
   goes_by_modified: Bool,
+  first_remaining: Edge,
 ) with scenarios {
   options = DrawnOptions { share: 99, goes_by_modified }
   source_names: List<Text> = ["tv", "web/eu"]
@@ -1190,6 +1213,33 @@ test "reports match a plain model, and change nothing that's said of a source" (
       })
 
     expect as_json.exit_code == exit_code and as_text.exit_code == exit_code
+
+    // --since only takes reports away, and leaves the problems and what's left out.
+    since = first_remaining.number * 3600
+    remaining = reports
+      .filter(report => options.settings(since).keeps(report.start + report.hours * model.hour))
+      .map(report => model.report_answer(report, takes.seconds * model.second, sources))
+    has_work = remaining.any(report => listed.has(report))
+    later = run_command("{line} --json --since {time.Timestamp.of(Moment.from_seconds(since))}")
+    expect json.decode<model.ReportsAnswer>(later.stdout).reports == remaining
+    expect later.exit_code == if is_incomplete { 3 } else if has_work { 1 } else { 0 }
+    expect later.stderr == as_json.stderr
+    for key in ["left_out", "problems"] {
+      expect json.parse(later.stdout).at(key).json() == json.parse(as_json.stdout).at(key).json()
+    }
+
+    expect json.parse(later.stdout).at("sources").json()
+      == json.parse(run_command("{options.command_line(since)} --json").stdout).at("sources").json()
+
+    // The first reports are of this hour, and no source begins before it.
+    first = "1970-01-01T23:00:00Z"
+    expect run_command("{line} --since {first}")
+      == CommandResult { ..as_text, stdout: "Since {first}.\n\n" + as_text.stdout }
+    with_first = run_command("{line} --json --since {first}")
+    expect CommandResult {
+      ..with_first,
+      stdout: with_first.stdout.replace("\"since\":\"{first}\",", ""),
+    } == as_json
   })
 }
 

@@ -14,6 +14,7 @@ pub data Settings {
   reload_after: Int = day,
   reload_gap: Int = hour / 2,
   reload_hours: Int = 3,
+  since: Int? = none,
 }
 
 // `files` are those that can be measured.
@@ -126,6 +127,11 @@ fn bulk_time(folder: Folder, settings: Settings) -> Int? {
   if delay >= hour or delay >= settings.reload_after { folder.end + delay } else { none }
 }
 
+// Whether --since leaves in the hour that ends then.
+pub fn Settings.keeps(self, end: Int) -> Bool {
+  if @since is some(since) { end - hour >= since } else { true }
+}
+
 fn reload_with(folder: Folder, all: [Folder], settings: Settings) -> ReloadAnswer? {
   var times: List<Int> = [try bulk_time(folder, settings)]
   var burst = List<Folder>()
@@ -142,6 +148,8 @@ fn reload_with(folder: Folder, all: [Folder], settings: Settings) -> ReloadAnswe
       and time - member.end >= settings.reload_after
   )
   if old_hours < settings.reload_hours { return none }
+  burst.retain(member => settings.keeps(member.end))
+  times = burst.filter_map(member => bulk_time(member, settings))
   ReloadAnswer {
     first: Timestamp.of(Moment.from_seconds(try times.min() / second)),
     last: Timestamp.of(Moment.from_seconds(try times.max() / second)),
@@ -184,9 +192,11 @@ fn verdict(folder: Folder) -> Text {
   if folder.marker is none { "unmarked" } else { "whole" }
 }
 
-// Takes one source's folders, in order of time.
-pub fn answer(name: Str, folders: [Folder], settings: Settings) -> SourceAnswer {
-  aged = folders.filter(
+// Takes one source's folders, in order of time. Returns none if the source isn't shown.
+pub fn answer(name: Str, all: [Folder], settings: Settings) -> SourceAnswer? {
+  folders = all.filter(folder => settings.keeps(folder.end))
+  if folders.is_empty() { return none }
+  aged = all.filter(
     folder => not folder.is_partly_read
       and settings.now - folder.end >= (settings.settle else day)
       and folder.files.all(item => item.time < settings.now)
@@ -195,7 +205,7 @@ pub fn answer(name: Str, folders: [Folder], settings: Settings) -> SourceAnswer 
   reloads.sort_by(reload => reload.first)
   reloads.dedup()
   reloaded = reloads.flat_map(reload => reload.folders)
-  ordinary = aged.filter(folder => not reloaded.has(folder.name))
+  ordinary = aged.filter(folder => folders.has(folder) and not reloaded.has(folder.name))
   slowest_first = ordinary.map(folder => latest(possible_waits([folder]))).sorted().reversed()
   learned = max(slowest_first.get(2) else 0, day / second)
   settle = settings.settle else (learned * second)
