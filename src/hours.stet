@@ -74,6 +74,10 @@ pub spec fn remains(start: Int, since: Second?) -> Bool {
   if since is some(time) { time <= start } else { true }
 }
 
+pub spec fn remaining_of(hours: [Hour], since: Second?) -> [Hour] {
+  hours.filter(hour => remains(hour.start, since))
+}
+
 pub fn is_earlier(start: Int, since: Second?) -> Bool {
   claim result == not remains(start, since)
 

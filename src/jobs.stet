@@ -1,5 +1,5 @@
 // The reports that --reports checks. The code calls them jobs, since a Report is the survey's own.
-import ./hours { File, Second, Split, Stamp, Timing, is_earlier, nanos_since_1970 }
+import ./hours { File, Second, Split, Stamp, Timing, is_earlier, nanos_since_1970, remains }
 import ./waits { Wait }
 
 pub type HoursCovered = Int where it == 1 or it == 24
@@ -17,7 +17,17 @@ pub spec fn is_late(file: File, job: Job) -> Bool {
   nanos_since_1970(file.arrived) > nanos_since_1970(job.marker)
 }
 
+pub spec fn remaining_of(jobs: [Job], since: Second?) -> [Job] {
+  jobs.filter(job => covers_remaining(job, since))
+}
+
+pub spec fn covers_remaining(job: Job, since: Second?) -> Bool {
+  any number in 0..job.hours { remains(job.start + number * 3600, since) }
+}
+
 pub fn Job.covers_only_earlier(self, since: Second?) -> Bool {
+  claim result == not covers_remaining(self, since)
+
   is_earlier(@start + (@hours - 1) * 3600, since)
 }
 

@@ -4,7 +4,8 @@ import io
 import system
 import time
 import ./checks
-import ./hours { Second, is_earlier, is_stale }
+import ./hours { Second, is_earlier, is_stale, remains }
+import ./jobs
 import ./json_report
 import ./reloads
 import ./report { Report }
@@ -66,17 +67,23 @@ table Outcome   | exit_code: u8 {
   incomplete    | 3
 }
 
-spec fn exit_code_for(tree: scan.Tree, job_tree: scan.JobTree?, plan: checks.Plan) -> Int {
+spec fn exit_code_for(
+  tree: scan.Tree,
+  job_tree: scan.JobTree?,
+  plan: checks.Plan,
+  since: Second?,
+) -> Int {
   if tree.problems.size > 0 { return 3 }
   if job_tree is some(found) {
     if found.problems.size > 0 { return 3 }
     return Int(any job in found.jobs {
-      checks.verdict_for(job, tree, plan) is :late | :doubtful | :partial
+      jobs.covers_remaining(job, since)
+        and checks.verdict_for(job, tree, plan) is :late | :doubtful | :partial
     })
   }
 
   if any _, hours in tree.sources {
-    any hour in hours { is_stale(hour) }
+    any hour in hours { remains(hour.start, since) and is_stale(hour) }
   } {
     1
   } else {
@@ -95,6 +102,9 @@ fn outcome_of(report: Report) -> Outcome {
 }
 
 fn Options.rules(self, now: Second) -> survey.Rules {
+  // So without --since, the claims about what remains are about everything.
+  claim (result.since is none) == (@since is none)
+
   survey.Rules {
     now,
     since: @since.map(moment => moment.seconds()),
@@ -171,14 +181,27 @@ fn main() -> u8 {
   claim every Options.read_jobs(_, _) returned job_tree {
     every scan.read_tree(_, _) returned tree {
       every Options.plan(_, _, _) returned plan {
-        result == if io.with_stdout returned _ { exit_code_for(tree, job_tree, plan) } else { 2 }
+        every Options.rules(_, _) returned rules {
+          result
+            == if io.with_stdout returned _ {
+              exit_code_for(tree, job_tree, plan, rules.since)
+            } else {
+              2
+            }
+        }
       }
     }
   }
 
-  // Once ROOT has been read, only a lack of hours or a wrong --reads holds the report back.
+  // Once ROOT has been read, only a lack of remaining hours or a wrong --reads holds the report
+  // back.
   claim every scan.read_tree(_, _) returned tree {
-    (Options.plan called) == (tree.sources.size > 0 or tree.has_linked_day)
+    every Options.rules(_, _) returned rules {
+      (Options.plan called)
+        == (tree.has_linked_day or any _, hours in tree.sources {
+          any hour in hours { remains(hour.start, rules.since) }
+        })
+    }
   }
 
   claim (io.with_stdout called) == (Options.plan returned _)
@@ -189,6 +212,9 @@ fn main() -> u8 {
 
   // The jobs are read first, so that the survey sees all that came before their markers.
   claim before scan.read_tree(_, _) { Options.read_jobs returned _ }
+
+  // The claims above don't hold just for want of rules.
+  claim before scan.read_tree(_, _) { Options.rules returned _ }
 
   options = cli.read<Options>("stragglers") catch e { return cli.report(e) }
 

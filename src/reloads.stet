@@ -1,6 +1,6 @@
 // Tells deliberate bulk reloads from stragglers. Stragglers add a little to an hour, each in its
 // own time. A reload writes much of several old hours, one after another.
-import ./hours { Hour, Second, is_earlier }
+import ./hours { Hour, Second, is_earlier, remaining_of, remains }
 import ./waits { Share, Wait }
 
 part proofs/reloads
@@ -88,9 +88,11 @@ pub spec fn is_reloaded(hour: Hour, hours: [Hour], pattern: Pattern) -> Bool {
   }
 }
 
-pub spec fn names_reloaded(folder: Str, hours: [Hour], pattern: Pattern) -> Bool {
+pub spec fn names_reloaded(folder: Str, hours: [Hour], pattern: Pattern, since: Second?) -> Bool {
   opaque
-  any hour in hours { hour.folder == folder and is_reloaded(hour, hours, pattern) }
+  any hour in hours {
+    hour.folder == folder and remains(hour.start, since) and is_reloaded(hour, hours, pattern)
+  }
 }
 
 spec fn sums_up(reload: Reload, written: [Hour]) -> Bool {
@@ -98,10 +100,25 @@ spec fn sums_up(reload: Reload, written: [Hour]) -> Bool {
     and reload.bytes == waits.all_bytes(written)
 }
 
-// It's a reload, and has the folders and bytes of just the hours that were written in it.
-pub spec fn is_true_of(reload: Reload, hours: [Hour], pattern: Pattern) -> Bool {
-  is_reload(span_of(reload), hours, pattern)
-    and sums_up(reload, written_in(span_of(reload), hours, pattern))
+// It has the folders and bytes of just the remaining hours that were written in the span. Only
+// `since` can make it shorter than that.
+spec fn is_rest_of(
+  reload: Reload,
+  span: Span,
+  hours: [Hour],
+  pattern: Pattern,
+  since: Second?,
+) -> Bool {
+  sums_up(reload, remaining_of(written_in(span, hours, pattern), since))
+    and span.first <= span_of(reload).first
+    and span_of(reload).last <= span.last
+    and if since is none { span_of(reload) == span } else { true }
+}
+
+pub spec fn is_true_of(reload: Reload, hours: [Hour], pattern: Pattern, since: Second?) -> Bool {
+  any span: Span {
+    is_reload(span, hours, pattern) and is_rest_of(reload, span, hours, pattern, since)
+  }
 }
 
 data Delayed { hour: read Hour, bulk_second: Int }
@@ -112,17 +129,18 @@ fn Delayed.delay(self) -> Int { @bulk_second - waits.end_of(@hour) }
 // a reload, the newer hours that it wrote are part of it too. Hours from before `since` help
 // to make a reload one, but are left out of what's returned.
 pub fn find(hours: [Hour], pattern: Pattern, since: Second? = none) -> List<Reload> {
-  claim every reload in result { is_true_of(reload, hours, pattern) }
+  claim every reload in result { is_true_of(reload, hours, pattern, since) }
 
   // None is missed or cut short.
   claim every hour in hours {
-    if is_reloaded(hour, hours, pattern) {
+    if remains(hour.start, since) and is_reloaded(hour, hours, pattern) {
       any reload in result { is_written_in(hour, span_of(reload), pattern) }
     }
   }
 
   claim every folder: Text {
-    (any reload in result { reload.folders.has(folder) }) == names_reloaded(folder, hours, pattern)
+    (any reload in result { reload.folders.has(folder) })
+      == names_reloaded(folder, hours, pattern, since)
   }
 
   // Nor is one split in two.
@@ -137,9 +155,9 @@ pub fn find(hours: [Hour], pattern: Pattern, since: Second? = none) -> List<Relo
     invariant 0 <= burst_start <= at and (at < delayed.size or burst_start == at)
     invariant is_cut(delayed, burst_start, pattern)
     invariant every i in burst_start + 1..=at { not is_cut(delayed, i, pattern) }
-    invariant every reload in reloads { is_true_of(reload, hours, pattern) }
+    invariant every reload in reloads { is_true_of(reload, hours, pattern, since) }
     invariant every i in 0..burst_start {
-      if is_reloaded(delayed[i].hour, hours, pattern) {
+      if remains(delayed[i].hour.start, since) and is_reloaded(delayed[i].hour, hours, pattern) {
         any reload in reloads { is_written_in(delayed[i].hour, span_of(reload), pattern) }
       }
     }
@@ -158,9 +176,10 @@ pub fn find(hours: [Hour], pattern: Pattern, since: Second? = none) -> List<Relo
     burst = delayed[burst_start..=at]
     if burst.count(member => member.delay() >= pattern.after) >= pattern.min_hours {
       remaining = burst.filter(member => not is_earlier(member.hour.start, since))
+      proof rest_is_in_order(burst, remaining, since)
       if not remaining.is_empty() {
         reload = reload_of(remaining)
-        proof full_burst_is_a_reload(delayed, burst_start, at + 1, reload, hours, pattern)
+        proof full_burst_is_a_reload(delayed, burst_start, at + 1, reload, hours, pattern, since)
         reloads.push(reload)
       }
     } else {
@@ -171,7 +190,7 @@ pub fn find(hours: [Hour], pattern: Pattern, since: Second? = none) -> List<Relo
   }
 
   proof no_hour_is_lost(delayed, hours, pattern)
-  proof folders_are_the_reloaded(reloads, hours, pattern)
+  proof folders_are_the_reloaded(reloads, hours, pattern, since)
   reloads
 }
 

@@ -1,6 +1,9 @@
 // All that a survey found, in the form that's printed.
 import ./checks { Check, Plan }
-import ./hours { Hour, Split, is_earlier, is_stale, late_bytes, on_time_bytes }
+import ./hours {
+  Hour, Second, Split, is_earlier, is_stale, late_bytes, on_time_bytes, remaining_of, remains,
+}
+import ./jobs
 import ./scan
 import ./survey { Findings, Rules }
 import ./waits
@@ -16,6 +19,13 @@ pub data Report {
   problems: List<scan.Problem>,
 }
 
+spec fn shown_of(
+  sources: [MapEntry<Text, List<Hour>>],
+  since: Second?,
+) -> [MapEntry<Text, List<Hour>>] {
+  sources.filter(source => any hour in source.value { remains(hour.start, since) })
+}
+
 pub fn Report.of(
   take tree: scan.Tree,
   rules: Rules,
@@ -24,28 +34,38 @@ pub fn Report.of(
 ) -> Report {
   proved require scan.is_sorted(tree)
 
-  // No source, hour or problem is lost, and each source is judged by its own hours alone, whatever
-  // the jobs are.
+  spec shown = shown_of((old tree).sources.entry_list(), rules.since)
+
+  // No problem is lost, nor any source or hour that remains. Each source is judged by its own hours
+  // alone, whatever the jobs are.
   claim result.rules == rules
   claim result.problems == (old tree).problems + (job_tree?.problems else [])
-  claim result.sources.size == (old tree).sources.size
-  claim every at, entry in (old tree).sources.entry_list() {
-    result.sources[at].name == entry.key and identical(result.sources[at].hours, entry.value)
+  claim identical(result.left_out, (old tree).left_out)
+  claim result.sources.size == shown.size
+  claim every at, entry in shown {
+    result.sources[at].name == entry.key
+      and identical(result.sources[at].hours, remaining_of(entry.value, rules.since))
+      and identical(result.sources[at].findings, survey.examine(entry.value, rules))
   }
 
-  claim every source in result.sources {
-    identical(source.findings, survey.examine(source.hours, rules))
-  }
+  claim (any source in result.sources {
+    any hour in source.hours { is_stale(hour) }
+  })
+    == any _, hours in (old tree).sources {
+      any hour in hours { remains(hour.start, rules.since) and is_stale(hour) }
+    }
 
   claim (result.checks is none) == (job_tree is none)
   claim if result.checks is some(checked) and job_tree is some(found) {
-    checked.size == found.jobs.size
-      and every at, job in found.jobs { identical(checked[at], checks.check(job, old tree, plan)) }
+    kept = jobs.remaining_of(found.jobs, rules.since)
+    checked.size == kept.size
+      and every at, job in kept { identical(checked[at], checks.check(job, old tree, plan)) }
   }
 
   claim if result.checks is some(checked) and job_tree is some(found) {
-    (any check in checked { check.verdict.is_listed })
-      == any job in found.jobs { checks.verdict_for(job, old tree, plan).is_listed }
+    (any check in checked { check.verdict.is_listed }) == any job in found.jobs {
+      jobs.covers_remaining(job, rules.since) and checks.verdict_for(job, old tree, plan).is_listed
+    }
   }
 
   // A job that remains is checked against all of its input, earlier hours included.
@@ -55,7 +75,16 @@ pub fn Report.of(
       .map(job => checks.check(job, tree, plan))
   )
   var sources = List<Source>()
+  spec var done = 0
   for name, hours in take tree.sources {
+    invariant sources.size == shown_of((old tree).sources.entry_list()[..done], rules.since).size
+    invariant every at, entry in shown_of((old tree).sources.entry_list()[..done], rules.since) {
+      sources[at].name == entry.key
+        and identical(sources[at].hours, remaining_of(entry.value, rules.since))
+        and identical(sources[at].findings, survey.examine(entry.value, rules))
+    }
+
+    spec done += 1
     findings = survey.examine(hours, rules)
     var remaining = hours
     remaining.retain(hour => not is_earlier(hour.start, rules.since))

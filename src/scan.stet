@@ -49,6 +49,10 @@ pub spec fn is_sorted(tree: Tree) -> Bool {
   every _, hours in tree.sources { is_in_order(hours) }
 }
 
+spec fn has_no_empty_source(tree: Tree) -> Bool {
+  every _, hours in tree.sources { hours.size > 0 }
+}
+
 // What's below the folder that --reports names.
 pub data JobTree { jobs: List<Job> = [], problems: List<Problem> = [] }
 
@@ -59,10 +63,13 @@ const unfollowed = "it's a link, which isn't followed"
 // Fails only if `root` itself can't be read. Each source's hours come back in order of time.
 pub fn read_tree(root: Path, convention: Convention) -> Tree {
   claim if succeeds { is_sorted(result) }
+  claim if succeeds { has_no_empty_source(result) }
 
   top = io.Folder.open_to_read(root)
   var tree = Tree {}
   misses = walk.below(top, (entry, kind, path) => {
+    invariant has_no_empty_source(tree)
+
     match (kind, layout.place_of(path)) {
       _ if is_hidden(entry.name) => tree.leave_out(path, :hidden)
       (:folder, none) => return :enter
@@ -83,6 +90,8 @@ pub fn read_tree(root: Path, convention: Convention) -> Tree {
   })
 
   for miss in misses {
+    invariant has_no_empty_source(tree)
+
     if may_be_input(miss) { tree.add_unread_folder(miss.path, describe(miss.reason)) }
   }
 

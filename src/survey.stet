@@ -1,5 +1,5 @@
 // Decides which of a source's hours count as evidence, and recommends a wait from them.
-import ./hours { ByteCount, Hour, Second, is_earlier }
+import ./hours { ByteCount, Hour, Second, is_earlier, remains }
 import ./reloads { Reload }
 import ./waits { Share, Wait }
 
@@ -127,7 +127,7 @@ pub fn examine(hours: [Hour], rules: Rules) -> Findings {
   // Each hour that's left out has its reason, and every other hour counts.
   claim every hour in hours {
     match result.basis.standing(hour) {
-      :earlier => is_earlier(hour.start, rules.since)
+      :earlier => not remains(hour.start, rules.since)
       :partly_read => not hour.is_fully_read
       :reloaded => is_in_any(result.basis.reloads, hour.folder)
       :recent => not is_old_enough(hour, rules.now, result.basis.settle)
@@ -144,9 +144,11 @@ pub fn examine(hours: [Hour], rules: Rules) -> Findings {
       and every shorter in 86_400..result.basis.settle { slower_than(shorter, evidence) > 2 }
   }
 
-  // No counted hour is too young, partly read or part of a reload that's reported.
+  // No counted hour is earlier, too young, partly read or part of a reload that's reported.
   claim every hour in evidence {
-    age_of(hour, rules.now) >= (rules.settle else 86_400) and hour.is_fully_read
+    remains(hour.start, rules.since)
+      and age_of(hour, rules.now) >= (rules.settle else 86_400)
+      and hour.is_fully_read
   }
 
   claim every hour in evidence {
@@ -155,11 +157,12 @@ pub fn examine(hours: [Hour], rules: Rules) -> Findings {
 
   // What's shown as a reload is one, and no hour of a reload passes for anything else.
   claim every reload in result.basis.reloads {
-    reloads.is_true_of(reload, aged(hours, rules), rules.reload)
+    reloads.is_true_of(reload, aged(hours, rules), rules.reload, rules.since)
   }
 
   claim every hour in aged(hours, rules) {
-    if reloads.is_reloaded(hour, aged(hours, rules), rules.reload) {
+    if remains(hour.start, rules.since)
+        and reloads.is_reloaded(hour, aged(hours, rules), rules.reload) {
       result.basis.standing(hour) is :reloaded
     }
   }
@@ -180,8 +183,8 @@ pub fn examine(hours: [Hour], rules: Rules) -> Findings {
   Findings { basis, profile: profile_of(basis.counted(hours), rules.share) }
 }
 
-spec fn not_reloaded(hours: [Hour], reloaded: Set<Text>) -> [Hour] {
-  hours.filter(hour => not reloaded.has(hour.folder))
+spec fn ordinary(hours: [Hour], reloaded: Set<Text>, since: Second?) -> [Hour] {
+  hours.filter(hour => remains(hour.start, since) and not reloaded.has(hour.folder))
 }
 
 // It's the shortest wait from a day up that captures every file of all but two of the hours.
@@ -192,15 +195,17 @@ spec fn is_learned_from(settle: Int, hours: [Hour]) -> Bool {
 }
 
 // The reloaded hours are set apart, and unless the user gives the settling time, it's learned from
-// the rest.
+// the others that remain.
 spec fn is_basis_of(basis: Basis, candidates: [Hour], rules: Rules) -> Bool {
   basis.now == rules.now
+    and basis.since == rules.since
     and (every folder: Text {
-      basis.reloaded.has(folder) == reloads.names_reloaded(folder, candidates, rules.reload)
+      basis.reloaded.has(folder)
+        == reloads.names_reloaded(folder, candidates, rules.reload, rules.since)
     })
     and match rules.settle {
       some(chosen) => basis.settle == chosen
-      none => is_learned_from(basis.settle, not_reloaded(candidates, basis.reloaded))
+      none => is_learned_from(basis.settle, ordinary(candidates, basis.reloaded, rules.since))
     }
 }
 
@@ -210,7 +215,9 @@ fn basis_of(candidates: [Hour], rules: Rules) -> Basis {
     result.reloaded.has(folder) == is_in_any(result.reloads, folder)
   }
 
-  claim every reload in result.reloads { reloads.is_true_of(reload, candidates, rules.reload) }
+  claim every reload in result.reloads {
+    reloads.is_true_of(reload, candidates, rules.reload, rules.since)
+  }
 
   found = reloads.find(candidates, rules.reload, rules.since)
   var reloaded = Set<Text>()
@@ -225,14 +232,14 @@ fn basis_of(candidates: [Hour], rules: Rules) -> Basis {
 // The third longest of the hours' longest waits, so that one or two freak hours don't make all the
 // others recent.
 fn learned_settle(candidates: [Hour], reloaded: Set<Text>, since: Second?) -> Wait {
-  claim is_learned_from(result, not_reloaded(candidates, reloaded))
+  claim is_learned_from(result, ordinary(candidates, reloaded, since))
 
   var first: Wait = min_learned_settle, second = first, third = first
   for at, hour in candidates {
     invariant first >= second >= third >= 86_400
     invariant every wait: Wait {
       if wait >= 86_400 {
-        min(slower_than(wait, not_reloaded(candidates[..at], reloaded)), 3)
+        min(slower_than(wait, ordinary(candidates[..at], reloaded, since)), 3)
           == Int(wait < first) + Int(wait < second) + Int(wait < third)
       }
     }
@@ -271,11 +278,14 @@ fn step_at(counted: [Hour], wait: Wait) -> Step {
 // An hour is at least as old as the wait that its files needed. So the slow hours that the settling
 // time is learned from are all old enough to count.
 proof fn slow_hours_count(hours: [Hour], basis: Basis, rules: Rules, wait: Int) {
-  require basis.now == rules.now, rules.settle is none, basis.settle >= 86_400
+  require basis.now == rules.now,
+    basis.since == rules.since,
+    rules.settle is none,
+    basis.settle >= 86_400
   require wait >= basis.settle - 1
 
   claim slower_than(wait, hours.filter(hour => basis.standing(hour) is :counted))
-    == slower_than(wait, not_reloaded(aged(hours, rules), basis.reloaded))
+    == slower_than(wait, ordinary(aged(hours, rules), basis.reloaded, rules.since))
 
   if hours.size > 0 {
     slow_hours_count(hours[..hours.size - 1], basis, rules, wait)
@@ -287,6 +297,49 @@ proof fn longer_waits_miss_no_more(hours: [Hour]) {
     every longer: Int {
       if wait <= longer { slower_than(longer, hours) <= slower_than(wait, hours) }
     }
+  }
+}
+
+// A time that's at or before the start of every hour changes nothing.
+pub proof fn early_since_is_ignored(hours: [Hour], rules: Rules) {
+  spec plain = Rules { ..rules, since: none }
+
+  require every hour in hours { remains(hour.start, rules.since) }
+
+  claim if examine(hours, rules) returns one and examine(hours, plain) returns other {
+    one.profile == other.profile
+      and one.basis.settle == other.basis.settle
+      and every hour in hours { one.basis.standing(hour) == other.basis.standing(hour) }
+  }
+
+  if examine(hours, rules) returns one and examine(hours, plain) returns other {
+    candidates = aged(hours, rules)
+    prove identical(aged(hours, plain), candidates)
+    prove is_basis_of(one.basis, candidates, rules)
+    prove is_basis_of(other.basis, candidates, plain)
+    prove every folder: Text {
+      one.basis.reloaded.has(folder) == other.basis.reloaded.has(folder)
+    }
+
+    rest = ordinary(candidates, other.basis.reloaded, none)
+    same_hours_are_ordinary(candidates, one.basis.reloaded, other.basis.reloaded, rules.since)
+    longer_waits_miss_no_more(rest)
+    prove one.basis.settle == other.basis.settle
+    prove every hour in hours { one.basis.standing(hour) == other.basis.standing(hour) }
+    prove identical(one.basis.counted(hours), other.basis.counted(hours))
+    prove identical(one.profile, other.profile)
+  }
+}
+
+proof fn same_hours_are_ordinary(hours: [Hour], one: Set<Text>, other: Set<Text>, since: Second?) {
+  require every hour in hours {
+    remains(hour.start, since) and one.has(hour.folder) == other.has(hour.folder)
+  }
+
+  claim identical(ordinary(hours, one, since), ordinary(hours, other, none))
+
+  if hours.size > 0 {
+    same_hours_are_ordinary(hours[..hours.size - 1], one, other, since)
   }
 }
 
@@ -360,18 +413,18 @@ proof fn recent_hour_leaves_basis(
 ) {
   require is_basis_of(one, earlier + [recent] + later, rules),
     is_basis_of(other, earlier + later, rules)
-  require not one.reloaded.has(recent.folder)
+  require remains(recent.start, rules.since), not one.reloaded.has(recent.folder)
   require is_old_enough(recent, rules.now, 0), age_of(recent, rules.now) < one.settle
 
   claim every folder: Text { one.reloaded.has(folder) == other.reloaded.has(folder) }
   claim one.settle == other.settle
 
-  reloads.bystander_is_ignored(earlier, recent, later, rules.reload)
+  reloads.bystander_is_ignored(earlier, recent, later, rules.reload, rules.since)
 
   // Its files all came within its age, so they aren't what set the settling time.
   prove is_all_in_after(recent, one.settle - 1)
-  rest = not_reloaded(earlier + later, other.reloaded)
-  prove identical(not_reloaded(earlier + later, one.reloaded), rest)
+  rest = ordinary(earlier + later, other.reloaded, rules.since)
+  prove identical(ordinary(earlier + later, one.reloaded, rules.since), rest)
   prove if rules.settle is none { is_learned_from(one.settle, rest) }
   longer_waits_miss_no_more(rest)
 }

@@ -77,6 +77,12 @@ proof fn order_is_ignored(span: Span, hours: [Hour], others: [Hour], pattern: Pa
   claim is_permutation(written_in(span, hours, pattern), written_in(span, others, pattern))
 }
 
+proof fn order_is_ignored_by_since(hours: [Hour], others: [Hour], since: Second?) {
+  require is_permutation(hours, others)
+
+  claim is_permutation(remaining_of(hours, since), remaining_of(others, since))
+}
+
 proof fn only_delayed_hours_are_written(span: Span, hours: [Hour], pattern: Pattern) {
   claim identical(
     written_in(span, hours.filter(hour => is_delayed(hour, pattern)), pattern),
@@ -226,6 +232,24 @@ proof fn thin_burst_is_in_no_reload(
   }
 }
 
+// The first and last of a burst's remaining hours span all the others that remain.
+proof fn rest_is_in_order(burst: [Delayed], rest: [Delayed], since: Second?) {
+  require is_in_order(burst), identical(rest, burst.filter(each => remains(each.hour.start, since)))
+
+  claim every each in burst {
+    if remains(each.hour.start, since) {
+      rest.size > 0 and rest[0].bulk_second <= each.bulk_second <= rest[rest.size - 1].bulk_second
+    }
+  }
+
+  claim if rest.size > 0 {
+    burst[0].bulk_second <= rest[0].bulk_second
+      and rest[rest.size - 1].bulk_second <= burst[burst.size - 1].bulk_second
+  }
+
+  claim identical(rest.map(each => each.hour), remaining_of(burst.map(each => each.hour), since))
+}
+
 proof fn full_burst_is_a_reload(
   delayed: [Delayed],
   from: Int,
@@ -233,63 +257,77 @@ proof fn full_burst_is_a_reload(
   reload: Reload,
   hours: [Hour],
   pattern: Pattern,
+  since: Second?,
 ) {
   require are_the_delayed(delayed, hours, pattern),
     is_in_order(delayed),
     is_burst(delayed, from, to, pattern)
   require delayed[from..to].count(each => bulk_delay(each.hour) >= pattern.after)
     >= pattern.min_hours
-  require span_of(reload).first == delayed[from].bulk_second,
-    span_of(reload).last == delayed[to - 1].bulk_second
-  require sums_up(reload, delayed[from..to].map(each => each.hour))
 
-  claim is_true_of(reload, hours, pattern)
+  spec span = Span { first: delayed[from].bulk_second, last: delayed[to - 1].bulk_second }
+
+  require span.first <= span_of(reload).first, span_of(reload).last <= span.last
+  require since is not none or span_of(reload) == span
+  require sums_up(reload, remaining_of(delayed[from..to].map(each => each.hour), since))
+
+  claim is_true_of(reload, hours, pattern, since)
 
   burst_fills_span(delayed, from, to, hours, pattern)
   burst_has_its_old_hours(delayed, from, to, hours, pattern)
   burst_never_pauses(delayed, from, to, hours, pattern)
   burst = delayed[from..to].map(each => each.hour)
-  permutation_map(burst, written_in(span_of(reload), hours, pattern), hour => hour.folder)
+  order_is_ignored_by_since(burst, written_in(span, hours, pattern), since)
+  rest = remaining_of(burst, since)
+  written = remaining_of(written_in(span, hours, pattern), since)
+  permutation_map(rest, written, hour => hour.folder)
   permutation_transitive(
     reload.folders,
-    burst.map(hour => hour.folder),
-    written_in(span_of(reload), hours, pattern).map(hour => hour.folder),
+    rest.map(hour => hour.folder),
+    written.map(hour => hour.folder),
   )
-  permutation_sum(
-    burst,
-    written_in(span_of(reload), hours, pattern),
-    hour => hour.files.sum(file => file.size),
-  )
+  permutation_sum(rest, written, hour => hour.files.sum(file => file.size))
+  prove is_reload(span, hours, pattern) and is_rest_of(reload, span, hours, pattern, since)
 }
 
-proof fn folders_are_the_written(reload: Reload, hours: [Hour], pattern: Pattern) {
-  require is_true_of(reload, hours, pattern)
+proof fn folders_are_the_written(reload: Reload, hours: [Hour], pattern: Pattern, since: Second?) {
+  require is_true_of(reload, hours, pattern, since)
 
-  claim every folder in reload.folders { names_reloaded(folder, hours, pattern) }
+  claim every folder in reload.folders { names_reloaded(folder, hours, pattern, since) }
   claim every hour in hours {
-    if is_written_in(hour, span_of(reload), pattern) { reload.folders.has(hour.folder) }
+    if remains(hour.start, since) and is_written_in(hour, span_of(reload), pattern) {
+      reload.folders.has(hour.folder)
+    }
   }
 }
 
-proof fn folders_are_the_reloaded(found: [Reload], hours: [Hour], pattern: Pattern) {
-  require every reload in found { is_true_of(reload, hours, pattern) }
+proof fn folders_are_the_reloaded(
+  found: [Reload],
+  hours: [Hour],
+  pattern: Pattern,
+  since: Second?,
+) {
+  require every reload in found { is_true_of(reload, hours, pattern, since) }
   require every hour in hours {
-    if is_reloaded(hour, hours, pattern) {
+    if remains(hour.start, since) and is_reloaded(hour, hours, pattern) {
       any reload in found { is_written_in(hour, span_of(reload), pattern) }
     }
   }
 
   claim every folder: Text {
-    (any reload in found { reload.folders.has(folder) }) == names_reloaded(folder, hours, pattern)
+    (any reload in found { reload.folders.has(folder) })
+      == names_reloaded(folder, hours, pattern, since)
   }
 
   prove every reload in found {
-    every folder in reload.folders { names_reloaded(folder, hours, pattern) }
+    every folder in reload.folders { names_reloaded(folder, hours, pattern, since) }
       and every hour in hours {
-        if is_written_in(hour, span_of(reload), pattern) { reload.folders.has(hour.folder) }
+        if remains(hour.start, since) and is_written_in(hour, span_of(reload), pattern) {
+          reload.folders.has(hour.folder)
+        }
       }
   } by {
-    folders_are_the_written(reload, hours, pattern)
+    folders_are_the_written(reload, hours, pattern, since)
   }
 }
 
@@ -299,13 +337,15 @@ pub proof fn bystander_is_ignored(
   bystander: Hour,
   later: [Hour],
   pattern: Pattern,
+  since: Second?,
 ) {
   spec all = earlier + [bystander] + later
 
   require not is_reloaded(bystander, all, pattern)
 
   claim every folder: Text {
-    names_reloaded(folder, all, pattern) == names_reloaded(folder, earlier + later, pattern)
+    names_reloaded(folder, all, pattern, since)
+      == names_reloaded(folder, earlier + later, pattern, since)
   }
 
   prove every span: Span {
