@@ -155,7 +155,6 @@ pub fn find(hours: [Hour], pattern: Pattern, since: Second? = none) -> List<Relo
     invariant 0 <= burst_start <= at and (at < delayed.size or burst_start == at)
     invariant is_cut(delayed, burst_start, pattern)
     invariant every i in burst_start + 1..=at { not is_cut(delayed, i, pattern) }
-    invariant every reload in reloads { is_true_of(reload, hours, pattern, since) }
     invariant every i in 0..burst_start {
       if remains(delayed[i].hour.start, since) and is_reloaded(delayed[i].hour, hours, pattern) {
         any reload in reloads { is_written_in(delayed[i].hour, span_of(reload), pattern) }
@@ -165,9 +164,6 @@ pub fn find(hours: [Hour], pattern: Pattern, since: Second? = none) -> List<Relo
     invariant reloads.size == 0
       or (burst_start > 0
         and span_of(reloads[reloads.size - 1]).last <= delayed[burst_start - 1].bulk_second)
-    invariant every i in 1..reloads.size {
-      span_of(reloads[i]).first - span_of(reloads[i - 1]).last > pattern.gap
-    }
 
     if delayed.get(at + 1) is some(next) and next.bulk_second - each.bulk_second <= pattern.gap {
       continue

@@ -68,6 +68,7 @@ pub fn read_tree(root: Path, convention: Convention) -> Tree {
   top = io.Folder.open_to_read(root)
   var tree = Tree {}
   misses = walk.below(top, (entry, kind, path) => {
+    // A source is only added along with an hour, here and in the loop below.
     invariant has_no_empty_source(tree)
 
     match (kind, layout.place_of(path)) {
