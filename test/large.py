@@ -84,3 +84,14 @@ assert [found["verdict"] for found in hourly] == ["late"] * (DAYS * 24 - 4) + ["
 assert daily[0]["bytes"] == {"on_time": 24 * 25 * GIB, "late": 0, "undetermined": 0}
 assert [found["verdict"] for found in daily] == ["whole"] * 2 + ["late"] * 2 + ["whole"] * (DAYS - 5)
 assert "\x1b" not in survey("--all-hours", "--reports", "out")
+
+# --since leaves the last hour of the reload, which is too few to make one, and of its day's report.
+since = time.strftime("%Y-%m-%dT%H:%M:%SZ", time.gmtime(FIRST + RELOADED[-1] * HOUR))
+later = json.loads(survey("--json", "--share", "96", "--reports", "out", "--reads", ODD + b":" + ODD, "--since", since))
+assert later["since"] == since
+assert later["reports"] == hourly[RELOADED[-1]:] + daily[RELOADED[-1] // 24:]
+counted = DAYS * 24 - 24 - RELOADED.stop
+for found, whole in zip(later["sources"], report["sources"], strict=True):
+    assert found["hours"] == whole["hours"][RELOADED[-1]:]
+    assert found["recommended"] == {"wait_seconds": 1201, "captured_bytes": counted * 24 * GIB}
+    assert [reload["bytes"] for reload in found["reloads"]] == [25 * GIB]
