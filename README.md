@@ -65,11 +65,12 @@ Reports: 1 late, 1 partial, 1 whole.
 | `--settle TIME` | learned | How long an hour takes to get all its stragglers, such as `3d` |
 | `--reload-after TIME`, `--reload-hours N`, `--reload-gap TIME` | `24h`, 3, `30m` | What makes a bulk reload |
 | `--now TIME` | the clock | The present, such as `2027-01-08T00:00:00Z`, for a snapshot |
+| `--since TIME` | | Leave out the hours that start before TIME, which is written as for `--now` |
 | `--reports DIR` | | Check the reports below DIR against their input |
 | `--reads NAME:SOURCE` | every source | The reports with that name read that source. It's split at the first colon, and may be repeated |
 | `--report-takes TIME` | `0s` | How long before its report's marker a job began |
 | `--all-hours` | | List every hour and report, and not just those to reprocess |
-| `--json` | | Print JSON, with every hour, and with `--reports` every report. Each source's `reprocess` lists its stale folders |
+| `--json` | | Print JSON, with every hour and report that `--all-hours` would list. Each source's `reprocess` lists its stale folders |
 
 It exits with 0 if no hour needs reprocessing, 1 if some do, 2 if it couldn't run or found no hours,
 and 3 if it made a report but couldn't measure some entries, which it names on standard error.
@@ -142,8 +143,8 @@ be too short, and `settles_too_soon` is true in JSON. There are limits:
 **A report** is any folder below DIR that has a marker, and whose path ends in an hour, or in a day
 that an hour's folder could follow. It covers that hour or the day's 24, and its name is the path
 above, or `.`. Only its marker is measured. Hidden names are passed over, and nothing there is
-counted as left out. A link that's named as an hour or a day is a problem, and DIR's problems are
-named with DIR in front.
+counted as left out. A link that's named as an hour or a day is a problem, but no other link or
+special file is. DIR's problems are named with DIR in front.
 
 Its input is every folder of the hours that it covers, in the sources that it reads, whatever their
 standing. A file is late if it came after the report's marker, and on time if it came strictly before
@@ -170,8 +171,24 @@ The table lists the first three kinds, by name, start and folder. JSON's `report
   earlier ones `unknown`. `--reads` narrows that. A source behind a link isn't read at all.
 - A folder that's mounted in two places is only known for one if it's all of both DIR and ROOT.
 
+**With `--since TIME`,** an hour that starts before TIME is *earlier*. Any fraction of a second is
+dropped. Earlier hours are left out of their source's counts, bytes and lists, and don't cause exit 1.
+The wait, the profile and the learned settling time go by the hours that remain, and a source with
+none isn't shown. If no hour remains, it's as when ROOT has none. A report is left out if it covers
+only earlier hours. The text begins with a line such as "Since 2027-01-07T06:00:00Z.", and JSON gains
+`since`. Earlier hours are still read, and matter in three ways:
+- Problems, and what's counted as left out, are as without `--since`. So are the names that `--reads`
+  accepts.
+- Reloads are looked for among all hours, so what remains of one is still set apart. Only its
+  remaining hours are shown.
+- A report that remains is checked as without `--since`. So a day's report that straddles TIME can be
+  `late` for an earlier hour, and a source that isn't shown can be a gap.
+
+There's a limit: a short stretch may not yet show its slowest stragglers, so `--settle` may be needed.
+
 ## What's proved, and what's tested
-These are proved, for any files and times that the scan hands over:
+These are proved, for any files and times that the scan hands over. With `--since`, they're about
+the hours and reports that remain:
 - **Bytes.** Each hour's bytes, and each source's, divide exactly into on time, late and
   undetermined, as defined above. A tie is never on time.
 - **Reprocessing.** An hour is on the list exactly when it has a marker, and a file that isn't on
@@ -191,17 +208,21 @@ These are proved, for any files and times that the scan hands over:
   profile nor the settling time. The same goes for a partly read hour. It doesn't go for a young
   hour that's called reloaded, which may be the one that completes its reload.
 - **Reloads.** Each one that's reported meets the definition above, and has just its own hours and
-  their bytes. None is missed or split in two, among the hours that were read in full, are 24 hours
-  or `--settle` old, and have no file from the future. None of its hours is counted.
+  their bytes. None is missed, or without `--since` split in two, among the hours that were read in
+  full, are 24 hours or `--settle` old, and have no file from the future. None of its hours is counted.
 - **Reports.** Each has the verdict and the gaps that are defined above, and its input bytes divide
   exactly into on time, late and undetermined. It's whole only if every hour that it covers, in every
   source that it reads, is there, marked and fully read, and every file came before its job began.
   One with a file that isn't on time has a verdict that's listed. Each source's hours and findings
   are the same with or without `--reports`.
-- **The exit code.** The output is made from every source, hour, report and problem that the scan
-  found. Once it's written, the code is 3 if there's a problem, or else 1 if an hour needs
-  reprocessing, or with `--reports` if a report is late, doubtful or partial, or else 0. If a tree
-  couldn't be read or the output couldn't be written, it's 2.
+- **`--since`.** A source has just its hours that start at TIME or later, and no other hour's bytes
+  count toward its wait or totals. Just the reports that cover such an hour are given, and each is
+  checked against all its input. A TIME at or before a source's first hour changes neither its wait,
+  its profile, its settling time nor any hour's standing.
+- **The exit code.** The output is made from every problem that the scan found, and every source,
+  hour and report that remains. Once it's written, the code is 3 if there's a problem, or else 1 if
+  an hour needs reprocessing, or with `--reports` if a report is late, doubtful or partial, or
+  else 0. If a tree couldn't be read or the output couldn't be written, it's 2.
 
 The compiler also checks that the program only reads the file system. The proofs are about calls
 that return, so they don't rule out a panic. The ranges of options, sizes and times are checked at
@@ -218,10 +239,12 @@ The rest is only tested:
 - **Finding the reports** and the problems under DIR, on examples and with a fault at each call. So
   are telling whether a problem lies outside every hour, what `--reads` and `--report-takes` are
   taken to mean, the refusals, the order of reports and gaps, and that no gap is given twice.
+- **With `--since`:** reading TIME, the times that are shown for what remains of a reload, that it's
+  shown in one row, and that an early TIME leaves the rest of the output exactly as it was.
 - **Options and printing,** including which waits get a row, the warning about the settling time,
   and which verdict an hour gets if it isn't whole. The whole command is compared with a plain model
   on generated trees, with two sources, subfolders, partly read hours, reports and drawn options.
 
 Scripts run the built program on real change times, a month with very late files and a large tree.
-By hand, 1.3 million files in 52,560 folders took 2.7 seconds and 114 MB with a warm cache, and
-2.9 seconds and 124 MB with 18,249 reports.
+By hand, 1.3 million files in 52,560 folders took 3.1 seconds and 114 MB with a warm cache, and
+3.3 seconds and 124 MB with 18,249 reports. `--since` saves little, as earlier hours are still read.

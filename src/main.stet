@@ -32,7 +32,7 @@ data Options {
   reads: List<Reading>,         // the reports with this name read this source (default: all)
   report_takes: Span?,          // how long before its report's marker a job began (default: 0s)
   all_hours: Bool,              // list every hour and report, and not just those to reprocess
-  json: Bool,                   // print JSON, which always has every hour and report
+  json: Bool,                   // print JSON, which lists all that --all-hours does
 }
   where reports is not none or (reads.is_empty() and report_takes is none),
     "--reads and --report-takes need --reports"
