@@ -187,49 +187,51 @@ only earlier hours. The text begins with a line such as "Since 2027-01-07T06:00:
 There's a limit: a short stretch may not yet show its slowest stragglers, so `--settle` may be needed.
 
 ## What's proved, and what's tested
-These are proved, for any files and times that the scan hands over. With `--since`, they're about
-the hours and reports that remain:
+The rules below are proved for whatever the scan hands over. The *scan* is the part that reads the
+trees, and it's only tested, as are reading the options and printing. So "on time" and "whole" go by
+the files and times that it saw. The limits above say where those can hide late data, as after a
+chmod of a marker, or give a poor wait. REVIEWS.md has the known bugs.
+
+With `--since`, the rules are about the hours and reports that remain.
 - **Bytes.** Each hour's bytes, and each source's, divide exactly into on time, late and
   undetermined, as defined above. A tie is never on time.
 - **Reprocessing.** An hour is on the list exactly when it has a marker, and a file that isn't on
   time. It's called whole only if it was read in full and every file is on time.
-- **Subfolders.** If their times allow that a file was moved in after the marker, some file of that
-  hour isn't on time, so the hour is listed. If that may have been over 10 ms after, the file itself
-  isn't on time. No file is put in doubt unless it may have come after the marker, or dated by a
-  move unless the times of its folder and the one above allow one.
+- **Subfolders.** An hour is listed if its subfolders' times show that a file may have been moved in
+  after the marker. If that may have been over 10 ms after, the file itself isn't on time. A file is
+  only put in doubt, or dated by a move, if those times allow it. This doesn't cover a move of the
+  hour's own folder, or `--time modified`.
 - **The wait** captures the share of the counted hours' bytes, and no shorter one does. There's one
   whenever those hours hold any bytes. The bytes given for it, and for each row of the profile, are
   just those that would have been captured. The rows end at the first wait that captures them all.
 - **Which hours count.** An hour counts exactly when it isn't recent, reloaded or partly read. None
-  counts that's younger than 24 hours, or than `--settle`. A learned settling time is the shortest,
-  from 24 hours up, that captures every file of all but two of the counted hours, and no counted
-  hour is younger than that.
+  counts that's younger than the settling time. Unless `--settle` gives it, that's the shortest time,
+  from 24 hours up, that captures every file of all but two of the counted hours.
 - **Recent hours.** Taking away any hour that the report calls recent changes neither the wait, the
-  profile nor the settling time. The same goes for a partly read hour. It doesn't go for a young
-  hour that's called reloaded, which may be the one that completes its reload.
-- **Reloads.** Each one that's reported meets the definition above, and has just its own hours and
-  their bytes. None is missed, or without `--since` split in two, among the hours that were read in
-  full, are 24 hours or `--settle` old, and have no file from the future. None of its hours is counted.
+  profile nor the settling time. The same goes for a partly read hour, but not for a young hour
+  that's called reloaded, since that one may be what makes its burst a reload.
+- **Reloads** are looked for among the hours that were read in full, have no file from the future,
+  and are as old as `--settle`, or 24 hours without it. None is missed there. Each one that's reported
+  meets the definition above, and has just its own hours and their bytes. None of those hours is
+  counted. Without `--since`, no reload is split in two.
 - **Reports.** Each has the verdict and the gaps that are defined above, and its input bytes divide
   exactly into on time, late and undetermined. It's whole only if every hour that it covers, in every
   source that it reads, is there, marked and fully read, and every file came before its job began.
-  One with a file that isn't on time has a verdict that's listed. Each source's hours and findings
-  are the same with or without `--reports`.
-- **`--since`.** A source has just its hours that start at TIME or later, and no other hour's bytes
-  count toward its wait or totals. Just the reports that cover such an hour are given, and each is
-  checked against all its input. A TIME at or before a source's first hour changes neither its wait,
-  its profile, its settling time nor any hour's standing.
-- **The exit code.** The output is made from every problem that the scan found, and every source,
-  hour and report that remains. Once it's written, the code is 3 if there's a problem, or else 1 if
-  an hour needs reprocessing, or with `--reports` if a report is late, doubtful or partial, or
-  else 0. If a tree couldn't be read or the output couldn't be written, it's 2.
+  One with a file that isn't on time is late or doubtful. Each source's hours and findings are the
+  same with or without `--reports`.
+- **`--since`.** A source keeps just its hours that start at TIME or later, and no earlier hour's
+  bytes count toward its wait or totals. Earlier hours can still change the wait, since they can make
+  a burst a reload, which sets its later hours apart too. Just the reports that cover an hour from
+  TIME on are kept, and each is checked against all its input. A TIME at or before a source's first
+  hour changes neither its wait, its profile, its settling time nor which hours count.
+- **Gathering the results** for printing loses no problem, source, hour or report.
+- **The exit code** is 2 if ROOT couldn't be read or the output couldn't be written. Once the output
+  is written, it's 3 if there's a problem. Otherwise it's 1 if there's work to redo, and 0 if not.
+  Work to redo is an hour to reprocess, or with `--reports`, a late, doubtful or partial report.
 
-The compiler also checks that the program only reads the file system. The proofs are about calls
-that return, so they don't rule out a panic. The ranges of options, sizes and times are checked at
-run time, as they're read.
-
-The limits above say where these definitions can give a poor wait, as when a reload rewrites only a
-little of several hours.
+The compiler also checks that the program never writes a file. The proofs are about calls that
+return, so they don't rule out a panic. The ranges of options, sizes and times are checked at run
+time, as they're read.
 
 The rest is only tested:
 - **The scan:** recognizing hours and days in each spelling, reading their times, telling which
@@ -238,12 +240,14 @@ The rest is only tested:
   with a fault or a rename at each call to the file system in turn.
 - **Finding the reports** and the problems under DIR, on examples and with a fault at each call. So
   are telling whether a problem lies outside every hour, what `--reads` and `--report-takes` are
-  taken to mean, the refusals, the order of reports and gaps, and that no gap is given twice.
+  taken to mean, the refusals (such as exit 2 if DIR can't be read), the order of reports and gaps,
+  and that no gap is given twice.
 - **With `--since`:** reading TIME, the times that are shown for what remains of a reload, that it's
   shown in one row, and that an early TIME leaves the rest of the output exactly as it was.
-- **Options and printing,** including which waits get a row, the warning about the settling time,
-  and which verdict an hour gets if it isn't whole. The whole command is compared with a plain model
-  on generated trees, with two sources, subfolders, partly read hours, reports and drawn options.
+- **Options and printing,** including that the output shows all of the results, which waits get a
+  row, the warning about the settling time, and which verdict an hour gets if it isn't whole. The
+  whole command is compared with a plain model on generated trees, with two sources, subfolders,
+  partly read hours, reports and drawn options.
 
 Scripts run the built program on real change times, a month with very late files and a large tree.
 By hand, 1.3 million files in 52,560 folders took 3.1 seconds and 114 MB with a warm cache, and
