@@ -55,3 +55,55 @@ These follow README.md or NOTES.md, but could hurt. Each was seen.
 5. **Many short-lived sources make `--reports` large,** as each is a gap in every later report. 2,000
    sources of 4 hours each, with a year of hourly and daily reports, took 2 GB and 3 seconds. With
    `--json` it took 3 GB, and printed 1 GB.
+
+## 2027-01-09, at 5c44efb
+The same code, looked at where the review above didn't. One bug, of speed, that needs thousands of
+sources. The two above are still open.
+
+**Tried, with no fault.** Folders with the modes 000, 444 and 111 at each level of ROOT and DIR, with
+the modes enforced, and above them. Running out of open files. 2,000 random histories of writes,
+moves, swaps, `cp -a`, chmods and markers, on real change times on both ext4 and tmpfs, against when
+each file really came: no late byte was on time, for an hour or a report. During a survey: a rename
+in place, a day taken away, an hour swapped, a subfolder turned into a link, and a marker removed or
+rewritten. `..` after a link, names of 255 bytes, a nonblocking output, a full or closed standard
+error, and another time zone. Not tried: mounts and network file systems.
+
+### Bug 3: minutes to check reports that each read one of many sources
+- **Input:** ROOT has the sources `c0` to `c6999`, as for one per customer or channel. Each has 72
+  hours, with a marker and one file in each. DIR has a report `cN/2027/01/DD/HH` for each of those
+  hours. Run the release build with `--time modified --reports DIR`, and `--reads cN:cN` for each N.
+- **Right:** seconds. Each report's input is one folder with one file, and the survey without
+  `--reports` takes 6.5 seconds. Every report is `whole` and has no gap, so this isn't item 5 above.
+- **Got:** the right answer after 120 seconds, and 133 in a second try. The time grows nearly as the
+  square of the sources: 4 seconds for 1,000, 12 for 2,000 and 40 for 4,000.
+
+### For the owner to decide
+These follow README.md or NOTES.md, or neither rules them out, but could hurt. Each was seen. All but
+the third use `--time modified`.
+1. **Three bytes from a device with a wrong clock can make the wait 57 years.** Take the ticket's 720
+   hours, with every file 1 minute after its hour's end. The wait is 1m1s. Add a one-byte file to each
+   of `tv/1970/01/01/00`, `01` and `02`, from January 4, 5 and 6 of 2027. The settling time becomes
+   57 years, all 720 real hours are `recent`, and the wait is 20823d21h1s, from those three bytes.
+   The only warning is that it "may be too short". One such folder also turns a report of purged hours
+   from `unknown` to `partial`, with exit 1. `--since` mends the wait.
+2. **A report can be called `whole`, with exit 0, for the wrong period, or go unchecked without a
+   word.** In each case a file of the report's real input came after its marker.
+   - `weekly/2027-01-01` is checked against that one day, and misses a late file of January 5.
+   - `d/2027-01-01/2027010203`, a day's report in a folder named for when it ran, is checked as the
+     hour 03:00 of January 2.
+   - `monthly/2027-01/_SUCCESS` and `byregion/2027-01-05/region=eu/_SUCCESS` aren't reports. If DIR has
+     any other, nothing says that these markers were passed over.
+   - `--reports A --reports B` checks only B, though A has a `late` report.
+3. **A late file that's moved within its hour during the survey is lost, with no problem named.** An
+   hour has 5,000 files in `eu`, and `incoming/x` from after its marker and its report's. When the
+   survey opens `eu`, rename `incoming/x` to `x`. In all 3 tries, the hour and the report were `whole`,
+   with exit 0, and the next run said `late`. NOTES.md lets a file that's put in a listed folder wait
+   for the next run, but this one was in the hour all along, and rule 3 says that it's always listed.
+4. **A source whose folder is empty isn't missed.** With an empty `web` beside `tv`, as when its disk
+   isn't mounted, a report that reads every source is `whole`, with exit 0, and `web` is never named.
+   Naming it in `--reads` would get a refusal.
+5. **A marker from the future hides its hour's stragglers.** With one dated 2037, a file that came
+   over two days after the hour is on time, and the exit code is 0. Nothing remarks on the marker.
+6. **Ordinary housekeeping can keep the exit code from 0.** A purge that removes files and leaves their
+   folders makes those hours' reports `partial`. An unreadable `lost+found` at the top of ROOT, as a
+   disk of its own has for any user but root, gives exit 3 and turns every `whole` report `unknown`.
