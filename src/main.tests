@@ -1573,3 +1573,58 @@ test "a source that isn't shown is still read, and --reads takes its name" with 
     expect result.stdout.ends_with(" 24  radio 2027-01-07T00:00:00Z\n")
   })
 }
+
+// The tests from here on are of partition keys.
+test "a report under day=7 isn't one of seven o'clock" with scenarios {
+  files = markers_in(["data/tv/2020/01/07/07", "out/retention/dt=2020-01-07/day=7"])
+  expect_checks(files, "--reports out", CommandResult {
+    exit_code: 2,
+    stderr: "stragglers: out has no reports, such as NAME/2027-01-08/_SUCCESS\n",
+  })
+}
+
+test "a path with a key out of its place isn't an hour" with scenarios {
+  stderr = "stragglers: data has no hourly folders, such as SOURCE/2027/01/08/05\n"
+  files = [
+    ("tv/dt=2020-01-07/day=07/hour=05/a", 1),
+    ("web/year=2020/day=08/month=01/hour=05/a", 1),
+    ("radio/month=2020-01-01/05/a", 1),
+    ("app/hour=2020-01-07/5/a", 1),
+    ("ads/year=2020010705/a", 1),
+  ]
+  expect_survey(files, "--now 2020-02-01T00:00:00Z", CommandResult { exit_code: 2, stderr })
+}
+
+test "a key may give its part alone or within a longer spelling" with scenarios {
+  stdout = """
+    Source tv
+      No wait is recommended, since no hour that counts has any bytes.
+      Hours: 6 counted. An hour counts from 1d after its end.
+
+      Bytes in all hours: 0 on time, 0 late, 0 undetermined.
+
+      No hour was found to need reprocessing.
+
+      Every hour:
+        folder                                 standing  verdict  on time  late  undetermined
+        tv/year=2020/month=1/day=7/hr=5        counted   whole          0     0             0
+        tv/year=2020/month=01/date=07/hour=06  counted   whole          0     0             0
+        tv/day=2020-01-07/hour=7               counted   whole          0     0             0
+        tv/dt=2020010708                       counted   whole          0     0             0
+        tv/hour=2020-01-07-09                  counted   whole          0     0             0
+        tv/ds=20200107/10                      counted   whole          0     0             0
+
+    Left out as outside every hour's folder: 1, such as tv/dt=2020-01-07/month=11/a
+
+    """
+  hours: List<Text> = [
+    "data/tv/year=2020/month=1/day=7/hr=5",
+    "data/tv/year=2020/month=01/date=07/hour=06",
+    "data/tv/day=2020-01-07/hour=7",
+    "data/tv/dt=2020010708",
+    "data/tv/hour=2020-01-07-09",
+    "data/tv/ds=20200107/10",
+  ]
+  files = markers_in(hours) + [("data/tv/dt=2020-01-07/month=11/a", 1)]
+  expect_checks(files, "--all-hours", CommandResult { exit_code: 0, stdout })
+}
