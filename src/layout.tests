@@ -51,6 +51,53 @@ test "other paths aren't hours" {
   expect place_of(path) == none
 }
 
+// The keys that may name each part of 05:00 on 2027-01-08.
+fn keys_for(value: Str) -> List<Text> {
+  day: List<Text> = ["day", "date", "dt", "ds"]
+  hour: List<Text> = ["hour", "hr"]
+  match value {
+    "2027" => ["year"]
+    "01" | "1" => ["month"]
+    "08" | "8" | "2027-01-08" | "20270108" => day
+    "05" | "5" => hour
+    else => day + hour
+  }
+}
+
+test "with any key on any name, a path is its hour or day if the keys fit, and otherwise none" {
+  values = each(
+    "2027/01/08/05",
+    "2027/1/8/5",
+    "2027-01-08/05",
+    "20270108/5",
+    "2027-01-08T05",
+    "2027-01-08-05",
+    "2027010805",
+  )
+    .split('/')
+    .list()
+  var paths: List<(Text, Bool)> = [("tv", true)]
+  for value in values {
+    var longer = List<(Text, Bool)>()
+    for (path, fits) in paths {
+      if value is "05" | "5" {
+        expect day_of(path) == if fits { place("tv", "2027-01-08T00:00:00Z") } else { none }
+      }
+
+      longer.push(("{path}/{value}", fits))
+      for key in ["year", "month", "day", "date", "dt", "ds", "hour", "hr", "region", ""] {
+        longer.push(("{path}/{key}={value}", fits and keys_for(value).has(key)))
+      }
+    }
+
+    paths = longer
+  }
+
+  for (path, fits) in paths {
+    expect place_of(path) == if fits { place("tv", "2027-01-08T05:00:00Z") } else { none }
+  }
+}
+
 test "any hour reads back from its path" (date: time.Date, hour: time.Hour) {
   expect place_of("web/{date}/{hour.zero_pad(2)}")
     == Place { source: "web", start: date.start_of_day() + 1h * hour }
