@@ -62,7 +62,6 @@
 - An empty file can lengthen a learned settling time, but never raises the warning about it.
 - Two folders that spell the same hour are surveyed separately. An hour with no folder is only
   reported as a report's gap.
-- The partition keys are year, month, day, date, dt, ds, hour and hr.
 - Paths under ROOT are shown relative to it, and percentages are rounded down. In JSON, a byte of a
   name that isn't UTF-8 appears as the character U+10FE00 plus that byte.
 - A report's folder may hold other reports, so a subfolder of it that can't be read is a problem.

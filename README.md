@@ -84,9 +84,13 @@ that wasn't found. `--reads` and `--report-takes` are refused without `--reports
 ## How it decides
 **Hours and sources.** An hour's path ends in `2027/01/08/05`, `2027-01-08/05`, `20270108/05`,
 `2027-01-08T05`, `2027-01-08-05` or `2027010805`, in UTC. Partition names such as
-`dt=2027-01-08/hour=5` work too. A month, day or hour that's a folder's whole name may have one
-digit, as in `2027/1/8/5` or `2027-01-08/5`, but not `2027-1-8/05`. The path above that is the
-source, so `tv/eu/2027/01/08/05` belongs to `tv/eu`. A folder with such a name is part of a source's
+`dt=2027-01-08/hour=5` work too, if each key fits its place. `year=` must give just the year, and
+`month=` just the month. `hour=` and `hr=` must give the hour, and `day=`, `date=`, `dt=` and `ds=`
+the day, alone or within a longer spelling. So `dt=2027-01-08/day=7` is neither an hour nor a day.
+
+A month, day or hour that's a folder's whole name may have one digit, as in `2027/1/8/5` or
+`2027-01-08/5`, but not `2027-1-8/05`. The path above the hour's names is the source, so
+`tv/eu/2027/01/08/05` belongs to `tv/eu`. A folder that's named like an hour is part of a source's
 path if it has no marker, and holds an hour that has one. There are limits:
 - Sources that share one hour's folder aren't told apart.
 - A source that's named like an hour is taken for one if it has a marker of its own, or none of its

@@ -14,16 +14,27 @@ const patterns: List<Text> = [
   "YYYYMMDDHH",
 ]
 
-// Only these keys are dropped from a name, so that region=05 isn't taken for five o'clock.
-const time_keys: List<Text> = ["year", "month", "day", "date", "dt", "ds", "hour", "hr"]
+// Whether a partition's key may name this part of a pattern. So neither region=05 nor day=05 is
+// taken for five o'clock.
+fn fits(key: Str, part: Str) -> Bool {
+  match key {
+    "year" => part == "YYYY"
+    "month" => part == "MM"
+    "day" | "date" | "dt" | "ds" => part.contains("DD")
+    "hour" | "hr" => part.contains("HH")
+    else => false
+  }
+}
 
 // Returns none if `path`, which is relative to the top of the survey, doesn't end in an hour.
 pub fn place_of(path: Str) -> Place? {
   names = path.split('/').list()
   for pattern in patterns {
-    source_depth = names.size - pattern.split('/').count()
+    parts = pattern.split('/').list()
+    source_depth = names.size - parts.size
     if source_depth < 0 { continue }
-    spelling = names[source_depth..].map(name => value_of(name)).join("/")
+    spelling =
+      List.filled_by(parts.size, at => value_of(names[source_depth + at], parts[at])).join("/")
     start = read_hour(spelling, pattern) else continue
     source = if source_depth == 0 { "." } else { names[..source_depth].join("/") }
     return Place { source, start }
@@ -38,8 +49,8 @@ pub fn day_of(path: Str) -> Place? { place_of("{path}/00") }
 pub fn is_day(path: Str) -> Bool { day_of(path) is not none }
 
 // Turns 5, or a partition's name such as hour=5, into 05, and leaves other names alone.
-fn value_of(name: Str) -> Text {
-  value = if name.cut('=') is (key, some(keyed)) and time_keys.has(key) { keyed } else { name }
+fn value_of(name: Str, part: Str) -> Text {
+  value = if name.cut('=') is (key, some(keyed)) and fits(key, part) { keyed } else { name }
   if value.size == 1 { "0{value}" } else { value }
 }
 
