@@ -904,6 +904,26 @@ test "a DIR that overlaps ROOT is refused, however it's spelled" with scenarios 
   expect_refusal("--reports {dir}", "{dir} and data are one folder, or one is inside the other")
 }
 
+test "a second --reports is refused" with scenarios {
+  options =
+    each("--reports a --reports b", "--reports=b --json --reports=a", "--reports b --reports b")
+  scenarios.run(main, autostart: false, () => {
+    for folder in ["data/tv/2020/01/07/05", "a/hourly/2020-01-07T06", "b/hourly/2020-01-07T05"] {
+      put("08T00:00:00", "{folder}/_SUCCESS")
+    }
+
+    result = run_command("data --now 2020-02-01T00:00:00Z {options}")
+    expect result.exit_code == 2 and result.stdout == ""
+    expect result.stderr.contains("--reports")
+  })
+}
+
+test "any other option that's repeated has its last value" with scenarios {
+  with_sample(() => {
+    expect survey_with("--share 50 --share 95") == survey_with("--share 95")
+  })
+}
+
 test "--report-takes needs --reports, and whole seconds" with scenarios {
   for span in ["30m", "0s"] { expect_refusal("--report-takes {span}", "need --reports") }
   expect_refusal("--reports out --report-takes 1.5s", "has to be whole seconds")
