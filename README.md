@@ -79,7 +79,8 @@ A day that's a link gives a report and 3, even if no hour was found.
 With `--reports`, 1 means that a report is `late`, `doubtful` or `partial`, and hours to reprocess
 don't cause it. A problem in either tree gives 3. It refuses with 2 if DIR can't be read, has neither
 a report nor a problem, or is ROOT, inside it or around it, or if `--reads` names a report or a source
-that wasn't found. `--reads` and `--report-takes` are refused without `--reports`.
+that wasn't found. `--reads` and `--report-takes` are refused without `--reports`. A second
+`--reports` is refused too.
 
 ## How it decides
 **Hours and sources.** An hour's path ends in `2027/01/08/05`, `2027-01-08/05`, `20270108/05`,

@@ -170,6 +170,14 @@ fn overlap(one: Path, other: Path) -> Bool {
   io.is_same_file(one, other) or io.is_within(one, other) or io.is_within(other, one)
 }
 
+// cli.read keeps an option's last value, which would leave the first DIR unchecked. Only an operand
+// after `--` can look like an option without being one.
+fn repeats_reports() -> Bool {
+  words = Env.args()
+  end = words.find_where(word => word == "--") else words.size
+  words[..end].count(word => word.cut('=').0 == "--reports") > 1
+}
+
 fn complain(message: Str) -> u8 {
   io.report(Outcome.failed.exit_code, "stragglers: {system.unquoted_line(message)}")
 }
@@ -217,6 +225,7 @@ fn main() -> u8 {
   claim before scan.read_tree(_, _) { Options.rules returned _ }
 
   options = cli.read<Options>("stragglers") catch e { return cli.report(e) }
+  if repeats_reports() { return complain("--reports can only be given once") }
 
   // The clock is read first, so that no hour is taken to be older than it was when it was read.
   now = Second.of((options.now else Clock.now()).seconds())
