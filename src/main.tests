@@ -1648,3 +1648,61 @@ test "a key may give its part alone or within a longer spelling" with scenarios 
   files = markers_in(hours) + [("data/tv/dt=2020-01-07/month=11/a", 1)]
   expect_checks(files, "--all-hours", CommandResult { exit_code: 0, stdout })
 }
+
+// The tests from here on are of marked folders that aren't reports.
+test "marked folders that aren't reports are counted, after what else is left out" with scenarios {
+  stdout = """
+    Source tv
+      No wait is recommended, since no hour that counts has any bytes.
+      Hours: 1 counted. An hour counts from 1d after its end.
+
+      Bytes in all hours: 0 on time, 0 late, 0 undetermined.
+
+      No hour was found to need reprocessing.
+
+    Reports: 1 whole.
+
+    Left out as outside every hour's folder: 1, such as notes.txt
+    Left out as marked folders that aren't reports: 2, such as out/byregion/2020-01-07/region=eu
+
+    """
+  folders: List<Text> = [
+    "data/tv/2020/01/07/05",
+    "out/hourly/2020-01-07T05",
+    "out/monthly/2020-01",
+    "out/byregion/2020-01-07/region=eu",
+    "out/monthly/_temporary/0",
+  ]
+  files = markers_in(folders) + [("data/notes.txt", 1), ("out/monthly/2020-02/part-0", 0)]
+  expect_checks(files, "--reports {each("out", "out/")}", CommandResult { exit_code: 0, stdout })
+}
+
+test "their count ignores --since" with scenarios {
+  stdout = """
+    Since 2020-01-07T00:00:00Z.
+
+    Source tv
+      No wait is recommended, since no hour that counts has any bytes.
+      Hours: 1 counted. An hour counts from 1d after its end.
+
+      Bytes in all hours: 0 on time, 0 late, 0 undetermined.
+
+      No hour was found to need reprocessing.
+
+    Reports: 1 partial.
+      folder                   verdict  on time  late  undetermined  gaps  first gap
+      retention/dt=2020-01-07  partial        0     0             0    23  tv 2020-01-07T01:00:00Z
+
+    Left out as marked folders that aren't reports: 2, such as out/retention/dt=2020-01-06/day=7
+
+    """
+  files = markers_in([
+    "data/tv/2020/01/07/00",
+    "out/retention/dt=2020-01-06",
+    "out/retention/dt=2020-01-07",
+    "out/retention/dt=2020-01-06/day=7",
+    "out/retention/dt=2020-01-07/day=7",
+  ])
+  options = "--reports out --since 2020-01-07T00:00:00Z"
+  expect_checks(files, options, CommandResult { exit_code: 1, stdout })
+}
