@@ -1706,3 +1706,49 @@ test "their count ignores --since" with scenarios {
   options = "--reports out --since 2020-01-07T00:00:00Z"
   expect_checks(files, options, CommandResult { exit_code: 1, stdout })
 }
+
+// `/` sorts after `-`, and a marker after digits, so the walk isn't in order of name.
+table Name | text: Str {
+  plain    | "a"
+  dashed   | "a-b"
+  month    | "2027-01"
+  day      | "2027-01-07"
+  hour     | "05"
+  region   | "region=eu"
+  hidden   | "_temporary"
+}
+
+type DrawnFolder = List<Name> where it.size <= 3
+
+test "each marked folder below DIR is a report or is counted, unless it's hidden" (
+  drawn: [DrawnFolder; 6],
+  has_other_marker: Bool,
+) with scenarios {
+  marker = if has_other_marker { "DONE" } else { "_SUCCESS" }
+  var reports = Set<Text>.of(["2027010705"]), others = Set<Text>()
+  scenarios.run(main, autostart: false, () => {
+    for folder in ["data/tv/2027010705", "out/2027010705"] {
+      put("08T00:00:00", "{folder}/{marker}")
+    }
+
+    for names in drawn {
+      folder = names.map(name => "/{name.text}").join("")
+      put("08T00:00:00", "out{folder}/{marker}")
+      if names.is_empty() or names.has(:hidden) { continue }
+      if names is [.., :day] | [.., :day, :hour] {
+        reports.add(folder[1..])
+      } else {
+        others.add("out{folder}")
+      }
+    }
+
+    output = survey_with("--reports out --json --marker {marker}").stdout
+    checked = json.decode<model.ReportsAnswer>(output).reports
+    expect checked.map(report => report.folder).sorted() == reports.keys().sorted()
+    expect json.parse(output).at("left_out").json() == match others.keys().min() {
+      some(first) =>
+        "[\{\"reason\":\"not_reports\",\"count\":{others.size},\"example\":\"{first}\"}]"
+      none => "[]"
+    }
+  })
+}
