@@ -67,8 +67,9 @@
 - A report's folder may hold other reports, so a subfolder of it that can't be read is a problem.
 - A link or a special file inside a report's folder is no problem, unless it's a link that's named as
   an hour or a day.
-- A folder whose marker can't be measured is a problem, and isn't counted as a report. If DIR has
-  only problems, the block reads "Reports: none."
+- A report's marker that can't be measured is a problem, and its folder is counted neither as a report
+  nor as left out. If DIR has only problems, the block reads "Reports: none."
+- A marked subfolder of a report is counted as left out too, but a marker at the top of DIR isn't.
 - An hour is one gap however many unmarked folders spell it, and even if a marked one does too. A
   partly read folder makes no gap, but the hours behind a day that's a link or can't be read do.
 - `--reads` takes names exactly as they're shown, so `tv` doesn't stand for `tv/eu`.

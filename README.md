@@ -147,9 +147,13 @@ be too short, and `settles_too_soon` is true in JSON. There are limits:
 
 **A report** is any folder below DIR that has a marker, and whose path ends in an hour, or in a day
 that an hour's folder could follow. It covers that hour or the day's 24, and its name is the path
-above, or `.`. Only its marker is measured. Hidden names are passed over, and nothing there is
-counted as left out. A link that's named as an hour or a day is a problem, but no other link or
-special file is. DIR's problems are named with DIR in front.
+above, or `.`. Only its marker is measured. Hidden names are passed over. A link that's named as an
+hour or a day is a problem, but no other link or special file is. DIR's problems are named with DIR
+in front.
+
+Any other marked folder below DIR, such as `monthly/2027-01`, isn't checked. Those are counted in the
+last "Left out" line, which names the first by name, and in JSON's `left_out` as `not_reports`. The
+count ignores `--since`, and changes no verdict, refusal or exit code.
 
 Its input is every folder of the hours that it covers, in the sources that it reads, whatever their
 standing. A file is late if it came after the report's marker, and on time if it came strictly before

@@ -72,10 +72,10 @@ pub fn render(report: Report) -> Text {
     share_percent: report.rules.share,
     sources: report.sources.map(source => source_entry(source)),
     reports: report.checks.map(checked => checked.map(check => check_entry(check))),
-    left_out: report.left_out.map((reason, left_out) => LeftOutEntry {
-      reason,
-      count: left_out.count,
-      example: left_out.example,
+    left_out: report.left_out.map(entry => LeftOutEntry {
+      reason: entry.key,
+      count: entry.value.count,
+      example: entry.value.example,
     }),
     problems: report.problems,
   }

@@ -15,7 +15,7 @@ pub data Report {
   rules: Rules,
   sources: List<Source>,
   checks: List<Check>?,  // It's none without --reports.
-  left_out: Map<scan.Omission, scan.LeftOut>,
+  left_out: List<MapEntry<scan.Omission, scan.LeftOut>>,
   problems: List<scan.Problem>,
 }
 
@@ -40,7 +40,8 @@ pub fn Report.of(
   // alone, whatever the jobs are.
   claim result.rules == rules
   claim result.problems == (old tree).problems + (job_tree?.problems else [])
-  claim identical(result.left_out, (old tree).left_out)
+  claim result.left_out
+    == (old tree).left_out.entry_list() + (job_tree?.left_out.entry_list() else [])
   claim result.sources.size == shown.size
   claim every at, entry in shown {
     result.sources[at].name == entry.key
@@ -92,7 +93,8 @@ pub fn Report.of(
   }
 
   problems = tree.problems + (job_tree?.problems else [])
-  Report { rules, sources, checks: checked, left_out: take tree.left_out, problems }
+  left_out = tree.left_out.entry_list() + (job_tree?.left_out.entry_list() else [])
+  Report { rules, sources, checks: checked, left_out, problems }
 }
 
 // A recent or reloaded hour is listed like any other, since its report is just as stale.

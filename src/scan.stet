@@ -21,11 +21,12 @@ fn Convention.marks_an_hour(self, path: Str) -> Bool {
     and layout.place_of(folder) is not none
 }
 
-// Why an entry is no part of any hour's input.
+// Why an entry is no part of any hour's input, or a marked folder goes unchecked.
 pub table Omission | description: Str {
   hidden           | "as hidden by a leading . or _"
   outside_hours    | "as outside every hour's folder"
   link             | "as links"
+  not_reports      | "as marked folders that aren't reports"
 }
 
 pub data LeftOut { count: Int, example: Text }
@@ -54,7 +55,11 @@ spec fn has_no_empty_source(tree: Tree) -> Bool {
 }
 
 // What's below the folder that --reports names.
-pub data JobTree { jobs: List<Job> = [], problems: List<Problem> = [] }
+pub data JobTree {
+  jobs: List<Job> = [],
+  left_out: Map<Omission, LeftOut> = Map(),
+  problems: List<Problem> = [],
+}
 
 type Unmeasurable { reason: Text }
 
@@ -101,16 +106,13 @@ pub fn read_tree(root: Path, convention: Convention) -> Tree {
 }
 
 // Fails only if `dir` itself can't be read. The jobs come back by name, start and folder. Problems
-// are named with `dir_name` in front, to tell them from ROOT's.
+// and what's left out are named with `dir_name` in front, to tell them from ROOT's.
 pub fn read_jobs(dir: Path, dir_name: Str, convention: Convention) -> JobTree {
   prefix = dir_name.trim_suffix("/")
   var tree = JobTree {}
   misses = walk.below(io.Folder.open_to_read(dir), (entry, kind, path) => {
-    match kind {
-      _
-          if path.cut_last('/') is (folder, some(name))
-            and name == convention.marker
-            and period_of(folder) is some((place, hours)) => {
+    if path.cut_last('/') is (folder, some(name)) and name == convention.marker {
+      if period_of(folder) is some((place, hours)) {
         marker = convention.time.of(metadata_of(entry)) catch e {
           tree.problems.push(Problem { path: "{prefix}/{path}", reason: e.reason })
           return :skip
@@ -123,7 +125,14 @@ pub fn read_jobs(dir: Path, dir_name: Str, convention: Convention) -> JobTree {
           hours,
           marker,
         })
+
+        return :skip
       }
+
+      tree.leave_out("{prefix}/{folder}")
+    }
+
+    match kind {
       _ if is_hidden(entry.name) => {}
       :folder => return :enter  // Even a report's own folder may hold others.
       :link if period_of(path) is not none => {
@@ -143,6 +152,13 @@ pub fn read_jobs(dir: Path, dir_name: Str, convention: Convention) -> JobTree {
 
   tree.jobs.sort_by(job => (job.name[..], job.start, job.folder[..]))
   tree
+}
+
+// The example is the first by name, which the walk may not come to first.
+fn JobTree.leave_out(edit self, folder: Str) {
+  edit left_out = @left_out.get_or_insert(:not_reports, LeftOut { count: 0, example: folder })
+  left_out.count += 1
+  if folder < left_out.example { left_out.example = folder }
 }
 
 // The first hour that a report in this folder would cover, and how many it would.

@@ -166,7 +166,7 @@ fn reports_table(listed: [Check]) -> Text {
 
 fn remarks_on(report: Report) -> Text {
   var text = ""
-  for omission, left_out in report.left_out {
+  for MapEntry { key: omission, value: left_out } in report.left_out {
     example = printf.replace_control_chars(left_out.example)
     text.add("Left out {omission.description}: {left_out.count.with_commas()}, such as {example}\n")
   }
