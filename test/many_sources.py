@@ -1,0 +1,53 @@
+#!/usr/bin/env python3
+"""Checks the reports of many sources, which should cost about as much as surveying them.
+
+The arguments are the number of sources, and of hours in each.
+"""
+import json
+import os
+import resource
+import subprocess
+import sys
+import time
+
+SOURCES, HOURS = map(int, sys.argv[1:] or (8000, 2))
+HOUR = 3600
+FIRST = 1_767_225_600  # 2026-01-01
+NAMES = [f"c{number}" for number in range(SOURCES)]
+# DIR is no larger than ROOT, so this is ample for work that grows in step with the sources.
+MOST_SURVEYS = 6
+
+
+def write(folder, name, size, second):
+    os.makedirs(folder, exist_ok=True)
+    with open(f"{folder}/{name}", "wb") as file:
+        file.truncate(size)
+    os.utime(f"{folder}/{name}", (second, second))
+
+
+def run(*options):
+    """Returns the processor's time, which a busy machine changes little, and the output."""
+    before = sum(resource.getrusage(resource.RUSAGE_CHILDREN)[:2])
+    command = [os.environ["PROGRAM"], "data", "--time", "modified", "--json", *options]
+    result = subprocess.run(command, capture_output=True, check=False)
+    assert (result.returncode, result.stderr) == (0, b""), (result.returncode, result.stderr)
+    return sum(resource.getrusage(resource.RUSAGE_CHILDREN)[:2]) - before, json.loads(result.stdout)
+
+
+def expect_quick(folder, reads, count, size):
+    """DIR has `count` reports, and each should be whole, with `size` bytes."""
+    seconds, output = run("--reports", folder, *(f"--reads={name}:{source}" for name, source in reads))
+    found = [(report["verdict"], report["bytes"]["on_time"]) for report in output["reports"]]
+    assert found == [("whole", size)] * count
+    assert seconds <= MOST_SURVEYS * survey, f"{folder} took {seconds:.1f}s, and the survey {survey:.1f}s"
+
+
+for start in range(FIRST, FIRST + HOURS * HOUR, HOUR):
+    hour = time.strftime("%Y%m%d%H", time.gmtime(start))
+    for name in NAMES:
+        write(f"data/{name}/{hour}", "a", 1, start)
+        write(f"data/{name}/{hour}", "_SUCCESS", 0, start + HOUR)
+        write(f"each/{name}/{hour}", "_SUCCESS", 0, start + 2 * HOUR)
+
+survey, _ = run()
+expect_quick("each", zip(NAMES, NAMES), SOURCES * HOURS, 1)
