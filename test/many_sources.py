@@ -48,6 +48,14 @@ for start in range(FIRST, FIRST + HOURS * HOUR, HOUR):
         write(f"data/{name}/{hour}", "a", 1, start)
         write(f"data/{name}/{hour}", "_SUCCESS", 0, start + HOUR)
         write(f"each/{name}/{hour}", "_SUCCESS", 0, start + 2 * HOUR)
+    write(f"one/all/{hour}", "_SUCCESS", 0, start + 2 * HOUR)
 
 survey, _ = run()
-expect_quick("each", zip(NAMES, NAMES), SOURCES * HOURS, 1)
+
+# However names and sources are paired, a report should only cost as much as what it reads.
+own = list(zip(NAMES, NAMES))
+expect_quick("one", [], HOURS, SOURCES)
+expect_quick("one", [("all", source) for source in NAMES], HOURS, SOURCES)
+expect_quick("each", [(name, NAMES[0]) for name in NAMES], SOURCES * HOURS, 1)
+expect_quick("each", own + list(zip(NAMES, NAMES[1:] + NAMES[:1])), SOURCES * HOURS, 2)
+expect_quick("each", own, SOURCES * HOURS, 1)
