@@ -21,6 +21,9 @@ pub data Gap { source: Text, start: Second }
 // `gaps` are in order of start and source.
 pub data Check { job: Job, verdict: Verdict, bytes: Split, gaps: List<Gap> }
 
+// A source that a job reads.
+data Source { name: Str, hours: [Hour] }
+
 spec fn reads(job: Job, source: Text, plan: Plan) -> Bool {
   not plan.reads.has(job.name) or plan.reads[job.name].has(source)
 }
@@ -29,13 +32,31 @@ spec fn covers(job: Job, hour: Hour) -> Bool {
   job.start <= hour.start < job.start + job.hours * 3600
 }
 
-// Every file of the hours that it covers, in the sources that it reads.
-spec fn input_of(job: Job, sources: [MapEntry<Text, List<Hour>>], plan: Plan) -> [File] {
-  sources.flat_map(source => if reads(job, source.key, plan) {
-    source.value.filter(hour => covers(job, hour)).flat_map(hour => hour.files)
-  } else {
-    []
-  })
+// The sources that it reads, each once.
+spec fn names_read(job: Job, tree: Tree, plan: Plan) -> [Text] {
+  claim every name: Text {
+    result.has(name) == (tree.sources.has(name) and reads(job, name, plan))
+  }
+
+  chosen = plan.reads.get(job.name) else return tree.sources.keys()
+  chosen.keys().filter(name => tree.sources.has(name))
+}
+
+spec fn hours_of(name: Text, tree: Tree) -> [Hour] { tree.sources.get(name) else [] }
+
+// Every file of the hours that it covers, in one source.
+spec fn input_from(job: Job, hours: [Hour]) -> [File] {
+  claim every hour in hours {
+    every file in hour.files {
+      if covers(job, hour) { result.has(file) }
+    }
+  }
+
+  hours.filter(hour => covers(job, hour)).flat_map(hour => hour.files)
+}
+
+spec fn input_of(job: Job, tree: Tree, plan: Plan) -> [File] {
+  names_read(job, tree, plan).flat_map(name => input_from(job, hours_of(name, tree)))
 }
 
 spec fn is_before_all(start: Int, hours: [Hour]) -> Bool {
@@ -77,21 +98,41 @@ spec fn is_partly_unseen(job: Job, tree: Tree, plan: Plan) -> Bool {
 }
 
 pub spec fn verdict_for(job: Job, tree: Tree, plan: Plan) -> Verdict {
-  input = input_of(job, tree.sources.entry_list(), plan)
+  input = input_of(job, tree, plan)
   if any file in input { jobs.is_late(file, job) } { return :late }
   if any file in input { not jobs.is_on_time(file, job, plan.takes) } { return :doubtful }
   if has_gap(job, tree, plan) { return :partial }
   if is_partly_unseen(job, tree, plan) { :unknown } else { :whole }
 }
 
-fn Plan.is_read(self, job: Job, source: Str) -> Bool {
-  chosen = @reads.get(job.name) else return true
-  chosen.has(source)
+// Looks up the sources that --reads names, since there can be thousands of others.
+fn sources_of(job: Job, tree: Tree, plan: Plan) -> List<Source> {
+  spec names = names_read(job, tree, plan)
+  claim result.size == names.size
+  claim every at, name in names {
+    result[at].name == name and identical(result[at].hours, hours_of(name, tree))
+  }
+
+  chosen =
+    plan.reads.get(job.name) else return tree.sources.map((name, hours) => Source { name, hours })
+  var sources = List<Source>()
+  spec var done = 0
+  for name in chosen {
+    invariant sources.size == chosen.keys()[..done].filter(each => tree.sources.has(each)).size
+    invariant every at, found in chosen.keys()[..done].filter(each => tree.sources.has(each)) {
+      sources[at].name == found and identical(sources[at].hours, hours_of(found, tree))
+    }
+
+    spec done += 1
+    if tree.sources.get(name) is some(hours) { sources.push(Source { name, hours }) }
+  }
+
+  sources
 }
 
 pub fn check(job: Job, tree: Tree, plan: Plan) -> Check {
   proved require is_sorted(tree)
-  spec input = input_of(job, tree.sources.entry_list(), plan)
+  spec input = input_of(job, tree, plan)
 
   claim result.job == job and result.verdict == verdict_for(job, tree, plan)
 
@@ -130,6 +171,15 @@ pub fn check(job: Job, tree: Tree, plan: Plan) -> Check {
   }
 
   files = input_files(job, tree, plan)
+  prove every source, hours in tree.sources {
+    if reads(job, source, plan) {
+      every file in input_from(job, hours) { input.has(file) }
+    }
+  } by {
+    prove if reads(job, source, plan) { names_read(job, tree, plan).has(source) }
+    prove identical(hours, hours_of(source, tree))
+  }
+
   gaps = gaps_in(job, tree, plan)
 
   // This goes by files and not by bytes, since empty files count.
@@ -150,11 +200,11 @@ pub fn check(job: Job, tree: Tree, plan: Plan) -> Check {
 
 fn input_files(job: Job, tree: Tree, plan: Plan) -> List<File> {
   proved require is_sorted(tree)
-  claim identical(result, input_of(job, tree.sources.entry_list(), plan))
+  claim identical(result, input_of(job, tree, plan))
 
   var files = List<File>()
-  for source, hours in tree.sources {
-    if plan.is_read(job, source) { files += covered_by(job, hours).flat_map(hour => hour.files) }
+  for source in sources_of(job, tree, plan) {
+    files += covered_by(job, source.hours).flat_map(hour => hour.files)
   }
 
   files
@@ -165,13 +215,19 @@ fn gaps_in(job: Job, tree: Tree, plan: Plan) -> List<Gap> {
   claim result.is_empty() == not has_gap(job, tree, plan)
   claim every gap: Gap { result.has(gap) == is_gap_of(job, gap, tree, plan) }
 
+  spec names = names_read(job, tree, plan)
   var gaps = List<Gap>()
-  for source, hours in tree.sources {
+  for at, source in sources_of(job, tree, plan) {
     invariant every gap: Gap {
-      gaps.has(gap) == (not _rest.has(gap.source) and is_gap_of(job, gap, tree, plan))
+      gaps.has(gap) == (names[..at].has(gap.source) and is_gap_of(job, gap, tree, plan))
     }
 
-    if plan.is_read(job, source) { gaps += source_gaps(job, source, hours) }
+    invariant gaps.is_empty() == every name in names[..at] {
+      every number in 0..job.hours { not is_gap(job.start + number * 3600, hours_of(name, tree)) }
+    }
+
+    prove source.name == names[at] and names.has(names[at])
+    gaps += source_gaps(job, source.name, source.hours)
   }
 
   gaps.sort_by(gap => (gap.start, gap.source[..]))
@@ -183,10 +239,9 @@ fn has_unseen_input(job: Job, tree: Tree, plan: Plan) -> Bool {
   claim result == is_partly_unseen(job, tree, plan)
 
   tree.has_problem_outside_hours
-    or tree.sources.any(
-      (source, hours) => plan.is_read(job, source)
-        and (is_purged(hours, job.start)
-          or covered_by(job, hours).any(hour => not hour.is_fully_read))
+    or sources_of(job, tree, plan).any(
+      source => is_purged(source.hours, job.start)
+        or covered_by(job, source.hours).any(hour => not hour.is_fully_read)
     )
 }
 
@@ -198,7 +253,7 @@ fn covered_by(job: Job, hours: [Hour]) -> [Hour] {
   between(hours, job.start, job.start + job.hours * 3600)
 }
 
-fn source_gaps(job: Job, source: Text, hours: [Hour]) -> List<Gap> {
+fn source_gaps(job: Job, source: Str, hours: [Hour]) -> List<Gap> {
   proved require is_in_order(hours)
   claim result.is_empty()
     == every number in 0..job.hours { not is_gap(job.start + number * 3600, hours) }

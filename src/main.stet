@@ -125,9 +125,11 @@ fn Options.plan(self, job_tree: scan.JobTree?, tree: scan.Tree) -> checks.Plan {
   claim if @reads.is_empty() { succeeds }
 
   var plan = checks.Plan { takes: (@report_takes else 0s).seconds() }
+  var names = Set<Text>()
+  for job in job_tree?.jobs else [] { names.add(job.name) }
   for reading in @reads {
     (name, some(source)) = reading.cut(':') else panic("a Reading has a colon")
-    if not (job_tree is some(found) and found.jobs.any(job => job.name == name)) {
+    if not names.has(name) {
       fail Refusal { message: "--reads {reading}: no report named {name} was found" }
     }
 
