@@ -142,6 +142,23 @@ expect_exit 0 check_reports
 expect_row 'hourly/2027/01/07/05 whole 7 0 0 0 -'
 expect_row 'tv/2027/01/07/05 .* doubtful 0 0 7'
 
+# An hour that's built elsewhere is moved in after its report, and the next hour follows it.
+mkdir built made/hourly/2027/01/07/06
+printf 123 > built/a
+for step in "touch built/_SUCCESS" "touch made/hourly/2027/01/07/06/_SUCCESS" "mv built input/tv/2027/01/07/06"; do
+  tick
+  $step
+done
+expect_exit 1 check_reports
+expect_row 'hourly/2027/01/07/06 late 0 3 0 0 -'
+expect_row 'tv/2027/01/07/06 .* whole 3 0 0'
+tick
+mkdir input/tv/2027/01/07/07
+expect_exit 1 check_reports
+touch made/hourly/2027/01/07/06/_SUCCESS
+expect_exit 0 check_reports
+expect_row 'hourly/2027/01/07/06 whole 3 0 0 0 -'
+
 # DIR may be reached by a link, but no spelling lets it overlap ROOT.
 ln -s made to_made
 expect_exit 0 check_reports to_made
