@@ -1,5 +1,5 @@
 // Checks each job against the hours that it read.
-import ./hours { File, Hour, Second, Split, is_in_order }
+import ./hours { File, Hour, Second, Split, is_in_order, nanos_since_1970 }
 import ./jobs { Job }
 import ./scan { Tree, is_sorted }
 import ./waits { Wait }
@@ -154,6 +154,18 @@ pub fn check(job: Job, tree: Tree, plan: Plan) -> Check {
             and not jobs.is_on_time(file, job, plan.takes) {
           result.verdict.is_listed
         }
+      }
+    }
+  }
+
+  // Nor is one whose job began before one of its hours was there, even an hour with no files.
+  claim every source, hours in tree.sources {
+    every hour in hours {
+      if reads(job, source, plan)
+          and covers(job, hour)
+          and hour.moved_in is some(moved)
+          and nanos_since_1970(moved) >= nanos_since_1970(job.marker) - plan.takes * 1_000_000_000 {
+        result.verdict is :late | :doubtful
       }
     }
   }

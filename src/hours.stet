@@ -18,9 +18,12 @@ pub data File {
   may_be_late: Bool = false,
 }
 
+// `moved_in` is when the folder itself was moved into place, if its times date that. It only
+// matters to reports.
 pub data Hour {
   folder: Text,
   start: Second,
+  moved_in: Stamp? = none,
   marker: Stamp? = none,
   files: List<File> = [],
   is_fully_read: Bool = true,

@@ -527,7 +527,7 @@ type WholePercent = Int where 1 <= it <= 100
 data DrawnHour { marker: When?, first: (SmallSize, When), others: [(SmallSize, When)?; 2] }
 
 // What else may be the matter with an hour. A batch is a subfolder with all but one of its files.
-type Oddity = batch(moved: When?, touched: When?) | locked_file | locked_folder
+type Oddity = batch(moved: When?, touched: When?) | moved_in(When) | locked_file | locked_folder
 
 table Length  | seconds: Int {
   zero        | 0
@@ -617,6 +617,18 @@ fn changes_for(batch: model.Batch, hour: Str) -> List<(Int, Change)> {
   changes
 }
 
+// The same changes, for an hour that's built in a hidden folder until it's moved in.
+fn built_elsewhere(changes: [(Int, Change)], hour: Str, moved: Int) -> List<(Int, Change)> {
+  staging = "{hour.cut_last('/').0}/_staging"
+  var all: List<(Int, Change)> = [(moved, :move(staging, hour))]
+  for (nanos, change) in changes {
+    :write(path, size) = change else panic("it has no batch")
+    all.push((nanos, :write(if nanos < moved { path.replace(hour, staging) } else { path }, size)))
+  }
+
+  all
+}
+
 // Puts an hour on the disk, and returns what the model is told of it.
 fn write_hour(
   source: Str,
@@ -645,6 +657,10 @@ fn write_hour(
   for at, item in items { changes.push((item.time, :write("{name}/{at}", item.size))) }
   if marker is some(marked) { changes.push((marked, :write("{name}/_SUCCESS", 0))) }
   if oddity is some(:locked_file) { changes.push((1, :write("{name}/locked", 1))) }
+  if oddity is some(:moved_in(when)) {
+    changes = built_elsewhere(changes, name, when.nanos_for(end))
+  }
+
   make_changes(changes)
 
   var folder = model.Folder { name, end, marker, files: items, is_partly_read: false }
@@ -657,6 +673,10 @@ fn write_hour(
     some(:locked_folder) => {
       deny(name)
       model.Folder { ..folder, marker: none, files: [], is_partly_read: true }
+    }
+    some(:moved_in(when)) => {
+      if not options.goes_by_modified { folder.move_in(when.nanos_for(end)) }
+      folder
     }
     some(:batch(_, _)) | none => folder
   }
@@ -1134,7 +1154,7 @@ table Edge | number: Int {
   after    | 48
 }
 
-type OddHour = missing | drawn(DrawnHour, Oddity?)
+type OddHour = missing | drawn(DrawnHour, Oddity?) | punctual_but_moved(When)
 data DrawnInput { earliest: Edge, odd_hours: [(Edge, OddHour)?; 3] }
 
 // Two names of reports each have the day's, and one for each edge.
@@ -1146,11 +1166,18 @@ fn write_input(source: Str, drawn: DrawnInput, options: DrawnOptions) -> List<mo
     Map.of_pairs(drawn.odd_hours.filter_map(each => each).map(((edge, odd)) => (edge.number, odd)))
   var folders = List<model.Folder>()
   for number in drawn.earliest.number..=49 {
-    chosen = odd_hours.get(number) else OddHour.drawn(punctual, none)
-    :drawn(hour, oddity) = chosen else continue
+    (hour, oddity): (DrawnHour, Oddity?) = match odd_hours.get(number) {
+      none => (punctual, none)
+      some(:drawn(odd, oddity)) => (odd, oddity)
+      some(:punctual_but_moved(when)) => (punctual, Oddity.moved_in(when))
+      some(:missing) => continue
+    }
+
     folders.push(write_hour(source, number, hour, oddity, options))
   }
 
+  // The hours weren't written in order of time, but a real folder's times only advance.
+  write_at_nanos(216 * model.hour, "{source}/_ended", 0)
   folders
 }
 

@@ -17,8 +17,16 @@ pub data Settings {
   since: Int? = none,
 }
 
-// `files` are those that can be measured.
-pub data Folder { name: Text, end: Int, marker: Int?, files: List<Item>, is_partly_read: Bool }
+// `files` are those that can be measured. `moved` is when the folder itself was moved in, if that
+// can be seen.
+pub data Folder {
+  name: Text,
+  end: Int,
+  marker: Int?,
+  files: List<Item>,
+  is_partly_read: Bool,
+  moved: Int? = none,
+}
 
 // `folders_changed` is when its subfolder and its hour's folder last changed, if that matters.
 pub data Item {
@@ -79,6 +87,11 @@ pub fn Folder.add_batch(edit self, batch: Batch) {
     is_in_doubt: have_both_changed and item.time < marked,
     folders_changed: (batch_changed, hour_changed),
   })
+}
+
+// Any write from then on wipes out the date of a move.
+pub fn Folder.move_in(edit self, moved: Int) {
+  if latest(@files.map(item => item.time) + [@marker else 0]) < moved { @moved = moved }
 }
 
 fn latest(times: [Int]) -> Int { times.max() else panic("it isn't empty") }
@@ -267,7 +280,13 @@ pub fn report_answer(report: Report, takes: Int, sources: [(Text, List<Folder>)]
 
   began = report.marker - takes
   var late = List<Int>(), on_time = List<Int>(), undetermined = List<Int>()
-  for item in input.flat_map(folder => folder.files) {
+  moves = input.filter_map(folder => folder.moved)
+  items = input.flat_map(folder => folder.files.map(item => Item {
+    ..item,
+    time: max(item.time, folder.moved else item.time),
+  }))
+
+  for item in items {
     may_have_moved =
       item.folders_changed is some((own, parent)) and own >= began and parent >= began
     if item.time > report.marker {
@@ -280,8 +299,8 @@ pub fn report_answer(report: Report, takes: Int, sources: [(Text, List<Folder>)]
   }
 
   fitting = [
-    ("late", late.size > 0),
-    ("doubtful", undetermined.size > 0),
+    ("late", late.size > 0 or moves.any(moved => moved > report.marker)),
+    ("doubtful", undetermined.size > 0 or moves.any(moved => moved >= began)),
     ("partial", gaps.size > 0),
     ("unknown", is_any_purged or input.any(folder => folder.is_partly_read)),
   ]
