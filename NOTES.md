@@ -30,6 +30,7 @@
 12. No hour that starts before `--since` has its bytes count toward its source's wait or totals.
 13. If `--since` is at or before the start of every hour and report, only the text's opening lines
     and JSON's `since` differ.
+14. A report is never `whole` if change times date its hour's move after its job began.
 
 ## Other rules
 - Names that begin with `.` or `_` aren't input, as in Hadoop, apart from the marker. They, and
@@ -39,8 +40,8 @@
   marker again after reprocessing, and that hour or report leaves its list.
 - Files in an hour's subfolders belong to that hour. A subfolder's last change is taken for a move if
   it left the folder's two times apart, and neither of its parent's is over 10 ms earlier. Its
-  files then count as arriving no earlier than that. This doesn't apply to the hour's own folder.
-  With `--time modified`, moves are ignored and no hour is `doubtful`.
+  files then count as arriving no earlier than that. The hour's own folder is dated in the same way,
+  but only for reports. With `--time modified`, moves are ignored and no hour is `doubtful`.
 - No link below ROOT is followed. A link or a special file inside an hour, or a link named as an
   hour, makes that hour partly read. The marker may be any kind of entry.
 - A link named as a day is a problem whatever it points to. It adds no hour or source, and isn't

@@ -116,7 +116,7 @@ are undetermined, and the hour is listed, as `doubtful` if no file is late or ti
 - A harmless `eu/_SUCCESS` can make an hour `doubtful`, as it leaves the same times as a late move.
 - The wait and the search for reloads go by the earliest time that a file can have come. Where the
   date of a move was wiped out, the wait may be too short. The same goes for an hour whose own
-  folder was moved in, since that move is never dated.
+  folder was moved in, since that move is only dated for reports.
 - A chmod of a subfolder, or setting its times as `rsync -a` does, passes for a move once an entry
   is added to the folder above it. Its files then look later than they were.
 - Creating the marker changes the hour's folder too, so a change at its very time raises no doubt.
@@ -158,10 +158,15 @@ count ignores `--since`, and changes no verdict, refusal or exit code.
 Its input is every folder of the hours that it covers, in the sources that it reads, whatever their
 standing. A file is late if it came after the report's marker, and on time if it came strictly before
 the job began. Otherwise it's undetermined. So is an earlier file whose subfolder, and the folder
-holding that, both changed when or after the job began, except with `--time modified`. A *gap* is a
-covered hour that has no folder in one of those sources, or has an `unmarked` one. An hour before a
-source's earliest is taken to have been purged, and isn't a gap. The verdict is the first that fits,
-and empty files count:
+holding that, both changed when or after the job began, except with `--time modified`.
+
+For reports only, a move of an hour's own folder is dated as a subfolder's is, and its files came no
+earlier than that. The move itself counts as an empty file, so a report can be late for an hour that
+has none. No other change of that folder raises a doubt, and `--time modified` ignores the move.
+
+A *gap* is a covered hour that has no folder in one of those sources, or has an `unmarked` one. An
+hour before a source's earliest is taken to have been purged, and isn't a gap. The verdict is the
+first that fits, and empty files count:
 - `late`: a file is late.
 - `doubtful`: a file is undetermined.
 - `partial`: there's a gap.
@@ -174,8 +179,11 @@ The table lists the first three kinds, by name, start and folder. JSON's `report
 - Days are UTC, so a report of a local day is checked against the wrong hours.
 - The user supplies a job's length, and it's the same for every report. If it's too short, a file
   that came while the job ran passes for on time.
-- The limits on change times and subfolders apply here too. As the move of an hour's own folder is
-  never dated, a report that ran before a finished hour was moved in may be called whole.
+- The limits on change times and subfolders apply here too. So a chmod or an `rsync -a` of an hour's
+  folder passes for a move once the next hour is added, and can make its reports look late.
+- A later change in an hour's folder, such as writing its marker there, wipes out the date of its
+  move. A day's move isn't dated, nor that of any folder above it. In either case, a report that ran
+  before the move may be called whole.
 - A source that has ended is a gap in every later report that reads it, and one that's new makes the
   earlier ones `unknown`. `--reads` narrows that. A source behind a link isn't read at all.
 - A folder that's mounted in two places is only known for one if it's all of both DIR and ROOT.
@@ -226,7 +234,8 @@ With `--since`, the rules are about the hours and reports that remain.
 - **Reports.** Each has the verdict and the gaps that are defined above, and its input bytes divide
   exactly into on time, late and undetermined. It's whole only if every hour that it covers, in every
   source that it reads, is there, marked and fully read, and every file came before its job began.
-  One with a file that isn't on time is late or doubtful. Each source's hours and findings are the
+  One with a file that isn't on time is late or doubtful, and so is one whose job began before the
+  date that the scan gave to the move of one of its hours. Each source's hours and findings are the
   same with or without `--reports`.
 - **`--since`.** A source keeps just its hours that start at TIME or later, and no earlier hour's
   bytes count toward its wait or totals. Earlier hours can still change the wait, since they can make
@@ -244,7 +253,7 @@ time, as they're read.
 
 The rest is only tested:
 - **The scan:** recognizing hours and days in each spelling, reading their times, telling which
-  subfolders are above a file, and noticing links and what can't be read. It's checked on generated
+  subfolders are above a file, dating an hour's own move, and noticing links and what can't be read. It's checked on generated
   spellings, on generated histories of writes and moves, against when each file really came, and
   with a fault or a rename at each call to the file system in turn.
 - **Finding the reports** and the problems under DIR, on examples and with a fault at each call. So

@@ -47,12 +47,12 @@ spec fn hours_of(name: Text, tree: Tree) -> [Hour] { tree.sources.get(name) else
 // Every file of the hours that it covers, in one source.
 spec fn input_from(job: Job, hours: [Hour]) -> [File] {
   claim every hour in hours {
-    every file in hour.files {
+    every file in jobs.seen_in(hour) {
       if covers(job, hour) { result.has(file) }
     }
   }
 
-  hours.filter(hour => covers(job, hour)).flat_map(hour => hour.files)
+  hours.filter(hour => covers(job, hour)).flat_map(hour => jobs.seen_in(hour))
 }
 
 spec fn input_of(job: Job, tree: Tree, plan: Plan) -> [File] {
@@ -216,7 +216,7 @@ fn input_files(job: Job, tree: Tree, plan: Plan) -> List<File> {
 
   var files = List<File>()
   for source in sources_of(job, tree, plan) {
-    files += covered_by(job, source.hours).flat_map(hour => hour.files)
+    files += covered_by(job, source.hours).flat_map(hour => jobs.files_in(hour))
   }
 
   files

@@ -1,7 +1,9 @@
 // One hour's folder, and how its files stand against its marker.
 
 // Seconds since 1970, in the years 0 to 9999.
-pub type Second = Int where -62_167_219_200 <= it <= 253_402_300_799
+pub type Second = Int where first_second <= it <= last_second
+pub const first_second = -62_167_219_200
+pub const last_second = 253_402_300_799
 pub type Nanos = Int where 0 <= it < 1_000_000_000
 pub type ByteCount = Int where it >= 0
 

@@ -1,5 +1,5 @@
 // The reports that --reports checks. The code calls them jobs, since a Report is the survey's own.
-import ./hours { File, Second, Split, Stamp, Timing, is_earlier, nanos_since_1970, remains }
+import ./hours { File, Hour, Second, Split, Stamp, Timing, is_earlier, nanos_since_1970, remains }
 import ./waits { Wait }
 
 pub type HoursCovered = Int where it == 1 or it == 24
@@ -17,6 +17,15 @@ pub spec fn is_late(file: File, job: Job) -> Bool {
   nanos_since_1970(file.arrived) > nanos_since_1970(job.marker)
 }
 
+pub spec fn seen_in(hour: Hour) -> [File] {
+  moved = hour.moved_in else return hour.files
+  hour.files.map(file => if nanos_since_1970(file.arrived) < nanos_since_1970(moved) {
+    File { ..file, arrived: moved }
+  } else {
+    file
+  }) + [File { size: 0, arrived: moved }]
+}
+
 pub spec fn remaining_of(jobs: [Job], since: Second?) -> [Job] {
   jobs.filter(job => covers_remaining(job, since))
 }
@@ -29,6 +38,16 @@ pub fn Job.covers_only_earlier(self, since: Second?) -> Bool {
   claim result == not covers_remaining(self, since)
 
   is_earlier(@start + (@hours - 1) * 3600, since)
+}
+
+// An hour's files, as a job sees them: none came before its folder was moved in. The move counts as
+// an empty file, since a job can also miss an hour that has none.
+pub fn files_in(hour: Hour) -> List<File> {
+  claim identical(result, seen_in(hour))
+
+  moved = hour.moved_in else return hour.files
+  hour.files.map(file => File { ..file, arrived: max(file.arrived, moved) })
+    + [File { size: 0, arrived: moved }]
 }
 
 // The job began `takes` seconds before its marker.

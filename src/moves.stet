@@ -26,7 +26,7 @@ spec fn shows_move(folder: Subfolder) -> Bool {
 }
 
 // Whether its last change is taken for a move, which its change time then dates.
-fn Subfolder.was_just_moved(self) -> Bool {
+pub fn Subfolder.was_just_moved(self) -> Bool {
   claim result == shows_move(self)
 
   entries_changed = min(@parent.modified, @parent.changed)

@@ -1,10 +1,12 @@
 // Reads a tree's hours, or its reports, from the file system. It lists folders and asks for
 // metadata, but opens no file and follows no link.
+import arrays
+import file_details
 import file_trees
 import io
 import system { FileTime }
 import unix { Metadata }
-import ./hours { ByteCount, File, Hour, Second, Stamp, is_in_order }
+import ./hours { ByteCount, File, Hour, Second, Stamp, first_second, is_in_order, last_second }
 import ./jobs { HoursCovered, Job }
 import ./layout
 import ./moves { Arrival, FolderTimes, Subfolder }
@@ -72,7 +74,7 @@ pub fn read_tree(root: Path, convention: Convention) -> Tree {
 
   top = io.Folder.open_to_read(root)
   var tree = Tree {}
-  misses = walk.below(top, (entry, kind, path) => {
+  misses = walk.below(top, (entry, kind, path, holder) => {
     // A source is only added along with an hour, here and in the loop below.
     invariant has_no_empty_source(tree)
 
@@ -80,7 +82,7 @@ pub fn read_tree(root: Path, convention: Convention) -> Tree {
       _ if is_hidden(entry.name) => tree.leave_out(path, :hidden)
       (:folder, none) => return :enter
       (:folder, some(place)) => {
-        hour = tree.read_hour(top, entry, path, place.start, convention) else return :enter
+        hour = tree.read_hour(top, entry, holder, path, place.start, convention) else return :enter
         tree.sources.get_or_insert(place.source, []).push(hour)
       }
       (:link, some(_)) => tree.add_unread_folder(path, unfollowed)
@@ -110,7 +112,7 @@ pub fn read_tree(root: Path, convention: Convention) -> Tree {
 pub fn read_jobs(dir: Path, dir_name: Str, convention: Convention) -> JobTree {
   prefix = dir_name.trim_suffix("/")
   var tree = JobTree {}
-  misses = walk.below(io.Folder.open_to_read(dir), (entry, kind, path) => {
+  misses = walk.below(io.Folder.open_to_read(dir), (entry, kind, path, _) => {
     if path.cut_last('/') is (folder, some(name)) and name == convention.marker {
       if period_of(folder) is some((place, hours)) {
         marker = convention.time.of(metadata_of(entry)) catch e {
@@ -203,6 +205,7 @@ fn Tree.read_hour(
   edit self,
   top: io.Folder,
   hour_entry: file_trees.WalkEntry,
+  holder: io.Folder,
   folder: Str,
   start: Moment,
   convention: Convention,
@@ -213,7 +216,7 @@ fn Tree.read_hour(
   var has_marker = false, holds_marked_hour = false
   var hour = Hour { folder, start: start.seconds() }
   var arrivals = List<Arrival>(), above = List<Subfolder>()
-  misses = walk.below(top.subfolder(folder), (entry, kind, below) => {
+  misses = walk.below(top.subfolder(folder), (entry, kind, below, _) => {
     path = "{folder}/{below}"
     if below == convention.marker { has_marker = true }
     if convention.marks_an_hour(below) { holds_marked_hour = true }
@@ -255,9 +258,38 @@ fn Tree.read_hour(
     if may_be_input(miss) { @add_problem("{folder}/{miss.path}", describe(miss.reason)) }
   }
 
+  if convention.time is :changed {
+    hour.moved_in = date_of_move(hour_entry, holder) catch e {
+      @add_problem(folder, e.reason)
+      none
+    }
+  }
+
   hour.files = moves.files_of(arrivals, hour.marker)
   hour.is_fully_read = @problems.size == earlier_problems
   hour
+}
+
+// When an hour's own folder was moved in, if its last change is taken for that.
+fn date_of_move(hour: file_trees.WalkEntry, holder: io.Folder) -> Stamp? {
+  own = nearest_times(metadata_of(hour))
+  if own.changed == own.modified { return none }
+  parent = file_details.metadata_of(holder) catch e {
+    fail Unmeasurable { reason: describe(e.reason) }
+  }
+
+  if Subfolder { own, parent: nearest_times(parent) }.was_just_moved() { own.changed } else { none }
+}
+
+// Only reports go by these, so a time outside the years 0 to 9999 mustn't leave an hour partly
+// read. The nearest time in those years compares with others in the same way.
+fn nearest_times(folder: Metadata) -> FolderTimes {
+  [changed, modified] = arrays.map([folder.changed, folder.modified], time => Stamp {
+    second: time.seconds.clamp(first_second, last_second),
+    nanos: time.subsecond_nanos,
+  })
+
+  FolderTimes { changed, modified }
 }
 
 fn times_of(folder: file_trees.WalkEntry) -> FolderTimes {

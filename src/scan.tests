@@ -180,6 +180,25 @@ test "a straggler that's copied in with its folder's times doesn't make the file
   expect only_hour(read_tree("data", usual)).split() == Split { late: 2, undetermined: 5 }
 }
 
+test "an hour's own move is dated, whatever times it was given, until its entries change" {
+  write_at(10, "_built/a", 1)
+  odd = FileTime.from_seconds(each(1, -62_167_219_201, 253_402_300_800))
+  file_details.set_times("data/_built", odd, odd)
+  Fs.time = 50_000_000_000
+  io.rename("data/_built", "data/1970010100")
+  expect only_hour(read_tree("data", usual))
+    == Hour { folder: "1970010100", start: 0, moved_in: Stamp { second: 50 }, files: [file(1, 10)] }
+
+  write_at(60, "1970010100/_SUCCESS", 0)
+  expect only_hour(read_tree("data", usual)).moved_in == none
+}
+
+test "setting an hour's times isn't taken for a move, while the folder above it is as it was" {
+  write_at(10, "1970010100/a", 1)
+  backdate_at(50, "1970010100")
+  expect only_hour(read_tree("data", usual)).moved_in == none
+}
+
 test "what isn't input is counted as left out" {
   for path in ["1970010100/.a.crc", "1970010100/_temporary/a", ".snapshot/1970010100/a", "README"] {
     write_at(10, path, 1)
@@ -195,6 +214,9 @@ test "what isn't input is counted as left out" {
 
 test "a link where input could be is a problem" {
   write_at(10, "1970010100/a", 1)
+
+  // At a standstill, the fake disk would set the folder's two times apart.
+  Fs.time = 20_000_000_000
   file_details.make_symlink("a", "data/1970010100/b")
   file_details.make_symlink("1970010100", "data/1970010101")
   tree = read_tree("data", usual)

@@ -6,9 +6,12 @@ import system { FileKind, FsError }
 // An entry that couldn't be read, or with the reason :missing, that was gone by its turn.
 pub data Miss { path: Text, reason: FsError }
 
-// Calls `visit` with each entry, its kind and its path below `top`, depth first. Fails only if
-// `top` itself can't be read.
-pub fn below(top: io.Folder, visit: fn(WalkEntry, FileKind, Str) -> WalkAction) -> List<Miss> {
+// Calls `visit` with each entry, its kind, its path below `top` and the folder that holds it, depth
+// first. Fails only if `top` itself can't be read.
+pub fn below(
+  top: io.Folder,
+  visit: fn(WalkEntry, FileKind, Str, io.Folder) -> WalkAction,
+) -> List<Miss> {
   // The library's walk says nothing of a folder that's renamed or removed before its turn. So each
   // folder is listed beforehand, and its entries are ticked off.
   var awaited = Set.of(top.list_names()), misses = List<Miss>()
@@ -20,17 +23,11 @@ pub fn below(top: io.Folder, visit: fn(WalkEntry, FileKind, Str) -> WalkAction) 
     _ = awaited.swap_remove(path)
     if entry.event is :failed(reason) { misses.push(Miss { path, reason }) }
     :found(kind) = entry.event else return :skip
-    action = visit(entry, kind, path)
+    above.truncate(path.count("/"))
+    action = visit(entry, kind, path, above.last() else top)
     if action is :enter {
       {
-        above.truncate(path.count("/"))
-        name = system.decode_file_name(entry.name)
-        folder = if above.last() is some(parent) {
-          parent.subfolder(name)
-        } else {
-          top.subfolder(name)
-        }
-
+        folder = (above.last() else top).subfolder(system.decode_file_name(entry.name))
         for child in folder.list_names() { awaited.add("{path}/{child}") }
         above.push(folder)
       } catch e {
