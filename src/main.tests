@@ -1876,3 +1876,82 @@ test "nor is a straggler" with scenarios {
     expect_hourly("late 1000 5 0", exit_code: 1)
   })
 }
+
+// The tests from here on are of changes during the survey. Each has its own hour, of 7 bytes that
+// came before its marker and its report's, and an older batch outside ROOT.
+fn with_reported_hour(is_marked: Bool = true, scene: fn()) {
+  scenarios.run(main, autostart: false, () => {
+    put("01T00:10:00", "outside/batch/a", 1_000_000)
+    for (path, size) in [("a", 1), ("eu/b", 2), ("eu/de/c", 4), ("incoming/_begun", 0)] {
+      put("01T00:5{size}:00", "{first_hour}/{path}", size)
+    }
+
+    if is_marked { put("01T01:05:00", "{first_hour}/_SUCCESS") }
+    put("01T01:10:00", first_report)
+    scene()
+  })
+}
+
+// More than any of these surveys makes.
+const most_operations = 130
+
+// Makes the change just before the survey's nth file operation. Returns none if it ends sooner.
+fn survey_during(
+  operation: Int,
+  options: Str,
+  change: concurrent fn(io.Folder) fails io.Error,
+) -> CommandResult? {
+  (result, changed) = sim.pause_at_file_operation(
+    operation,
+    1m,
+    () => survey_with("--reports out --json {options}"),
+    _ => change_at("01T02:00:00", change),
+  )
+
+  if changed is none { return none }
+  expect operation < most_operations
+  result
+}
+
+fn hour_and_report(result: CommandResult) -> (model.HourAnswer, model.ReportAnswer) {
+  (
+    json.decode<model.Answer>(result.stdout).sources[0].hours[0],
+    json.decode<model.ReportsAnswer>(result.stdout).reports[0],
+  )
+}
+
+test "a batch that's moved in during the survey is never on time" with scenarios {
+  with_reported_hour(scene: () => {
+    result = survey_during(each(1..=most_operations), "", here => {
+      here.rename("outside/batch", "{first_hour}/eu/batch", durable: false)
+    }) else return
+
+    (hour, report) = hour_and_report(result)
+    expect hour.bytes.on_time <= 7 and report.bytes.on_time <= 7
+  })
+}
+
+test "a late file that's moved within its hour during the survey leaves nothing whole"
+    with scenarios {
+  with_reported_hour(scene: () => {
+    put("01T01:20:00", "{first_hour}/incoming/x", 100)
+    result = survey_during(each(1..=most_operations), "", here => {
+      here.rename("{first_hour}/incoming/x", "{first_hour}/x", durable: false)
+    }) else return
+
+    (hour, report) = hour_and_report(result)
+    expect hour.verdict == "late" and report.verdict == "late"
+      or result.exit_code == 3 and hour.verdict == "unknown" and report.verdict == "unknown"
+  })
+}
+
+test "a file that's added during the survey is no problem" with scenarios {
+  with_reported_hour(is_marked: each(false, true), () => {
+    path = "{first_hour}/{each("x", "eu/x", ".x.tmp")}"
+    result = survey_during(each(1..=most_operations), "", here => {
+      here.save(path, "new", durable: false)
+    }) else return
+
+    expect result.stderr == "" and result.exit_code != 3
+  })
+}
