@@ -1955,3 +1955,41 @@ test "a file that's added during the survey is no problem" with scenarios {
     expect result.stderr == "" and result.exit_code != 3
   })
 }
+
+// A path that begins with a slash is in the hour.
+fn place(path: Str) -> Text {
+  if path.starts_with("/") { "{first_hour}{path}" } else { path }
+}
+
+// The survey has to be true of the tree before the move or after it, or else name a problem.
+fn expect_true_despite_move(from: Str, to: Str, options: Str) {
+  put("01T01:20:00", "{first_hour}/incoming/late/x", 100)
+  put("01T01:21:00", "{first_hour}/y", 200)
+  before = survey_with("--reports out --json {options}")
+  result = survey_during(each(1..=most_operations), options, here => {
+    here.rename(place(from), place(to), durable: false)
+  }) else return
+
+  if result.exit_code != 3 {
+    expect result == before or result == survey_with("--reports out --json {options}")
+    return
+  }
+
+  (hour, report) = hour_and_report(result)
+  expect hour.standing == "partly_read" and report.verdict != "whole"
+  if options.is_empty() { expect hour.bytes.on_time <= 7 and report.bytes.on_time <= 7 }
+}
+
+test "whatever moves into or within an hour, at any moment, the survey is true or says not"
+    with scenarios {
+  from = each("outside/batch", "outside/batch/a", "/a", "/y", "/incoming/late", "/incoming/late/x")
+  to = each("/new", "/eu/new", "/eu/de/new", "/incoming/new")
+  with_reported_hour(scene: () => expect_true_despite_move(from, to, ""))
+}
+
+test "the same goes for an unmarked hour, by either time, and if the move replaces a file"
+    with scenarios {
+  with_reported_hour(is_marked: each(false, true), () => {
+    expect_true_despite_move("/incoming/late/x", each("/new", "/eu/b"), each("", "--time modified"))
+  })
+}

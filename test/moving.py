@@ -1,0 +1,88 @@
+#!/usr/bin/env python3
+"""Surveys a real hour many times, while another process keeps changing it."""
+import itertools
+import json
+import multiprocessing
+import os
+import shutil
+import subprocess
+import time
+
+HOUR = "data/tv/2027/01/01/00"
+FILES = 500
+SURVEYS = 100
+
+
+def write(path, size):
+    os.makedirs(os.path.dirname(path), exist_ok=True)
+    with open(path, "wb") as file:
+        file.truncate(size)
+
+
+def tick():
+    time.sleep(0.05)
+
+
+def build(is_marked):
+    """The hour's files are all on time, and an older batch waits outside."""
+    for folder in ["data", "out", "outside"]:
+        shutil.rmtree(folder, ignore_errors=True)
+    write("outside/batch/a", 1_000_000)
+    for number in range(FILES):
+        write(f"{HOUR}/eu/{number}", 1)
+    os.mkdir(f"{HOUR}/incoming")
+    tick()
+    if is_marked:
+        write(f"{HOUR}/_SUCCESS", 0)
+    tick()
+    write("out/hourly/2027010100/_SUCCESS", 0)
+    tick()
+
+
+def surveys_during(change):
+    """Yields the exit code, the hour and its report, while `change` is called over and over."""
+    def keep_changing():
+        deadline = time.monotonic() + 60
+        for number in itertools.takewhile(lambda _: time.monotonic() < deadline, itertools.count()):
+            change(number)
+            time.sleep(0.0002)
+
+    changer = multiprocessing.get_context("fork").Process(target=keep_changing)
+    changer.start()
+    try:
+        results = [subprocess.run([os.environ["PROGRAM"], "data", "--reports", "out", "--json"],
+                                  capture_output=True, check=False) for _ in range(SURVEYS)]
+    finally:
+        changer.terminate()
+        changer.join()
+    assert changer.exitcode != 1
+    for result in results:
+        output = json.loads(result.stdout)
+        yield result.returncode, output["sources"][0]["hours"][0], output["reports"][0]
+
+
+def to_and_fro(one, other):
+    return lambda number: os.rename(one, other) if number % 2 == 0 else os.rename(other, one)
+
+
+def add_file(number):
+    folder = HOUR + ["", "/eu", "/incoming"][number % 3]
+    write(f"{folder}/.{number}.tmp", 1)
+    os.rename(f"{folder}/.{number}.tmp", f"{folder}/new-{number}")
+
+
+for marked in [True, False]:
+    build(marked)
+    for code, hour, report in surveys_during(to_and_fro("outside/batch", f"{HOUR}/eu/batch")):
+        assert max(hour["bytes"]["on_time"], report["bytes"]["on_time"]) <= FILES, (hour, report)
+
+build(is_marked=True)
+write(f"{HOUR}/incoming/x", 100)
+for code, hour, report in surveys_during(to_and_fro(f"{HOUR}/incoming/x", f"{HOUR}/x")):
+    is_found = hour["bytes"]["late"] == report["bytes"]["late"] == 100
+    assert (code == 1 and is_found) or (code, hour["standing"]) == (3, "partly_read"), (hour, report)
+    assert "whole" not in (hour["verdict"], report["verdict"]), (hour, report)
+
+build(is_marked=False)
+for code, hour, report in surveys_during(add_file):
+    assert (code, hour["verdict"], report["bytes"]["on_time"]) == (1, "unmarked", FILES), (code, hour, report)
