@@ -31,6 +31,8 @@
 13. If `--since` is at or before the start of every hour and report, only the text's opening lines
     and JSON's `since` differ.
 14. A report is never `whole` if change times date its hour's move after its job began.
+15. A move during the survey never makes a late file look on time, or silently hides one that stayed
+    in its hour.
 
 ## Other rules
 - Names that begin with `.` or `_` aren't input, as in Hadoop, apart from the marker. They, and
@@ -49,7 +51,6 @@
 - An entry also can't be measured if its time is outside the years 0 to 9999, or it takes the tree's
   total past 8 EiB. Nor can a file or a folder that's renamed or removed between being listed and
   being read, though that's no problem if it's hidden.
-- The survey isn't a snapshot. What's put in a folder after that was listed waits for the next run.
 - A late or tied file lists its hour for reprocessing even if it's empty, and even if the hour is
   recent or reloaded.
 - An hour's verdict is `whole`, `late`, `tied`, `doubtful`, `unmarked`, or `unknown` if it's partly

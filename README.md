@@ -124,6 +124,17 @@ are undetermined, and the hour is listed, as `doubtful` if no file is late or ti
   its hour may be called whole. In an hour that's late or tied anyway, such a batch's bytes also
   look on time if it came in the 10 ms after the marker.
 
+**Changes during the survey.** If any of an hour's folders changes while the hour is read, it's read
+again, up to three times in all. If it changes every time, that's a problem, and the hour is partly
+read. An unmarked hour is expected to keep changing, so there it's only a problem if a file that was
+found earlier has gone. So is anything but a hidden entry that goes between being listed and being
+read. There are limits:
+- What's put in an hour after it was read waits for the next run, even if it comes from another hour.
+- In an unmarked hour, a file that's moved again during each of the three readings can be missed. The
+  hour's reports are then `partial` at best.
+- A folder's changes are told by its change time. Where the file system's clock is coarse, a second
+  change within one tick goes unnoticed.
+
 **The wait** is in whole seconds from the hour's end, and captures the files that came strictly
 before then. It and the lateness profile go by the *counted* hours, which are all but these:
 - *Recent* hours are younger than the settling time, below. An hour with a file from the future is
@@ -255,7 +266,8 @@ The rest is only tested:
 - **The scan:** recognizing hours and days in each spelling, reading their times, telling which
   subfolders are above a file, dating an hour's own move, and noticing links and what can't be read. It's checked on generated
   spellings, on generated histories of writes and moves, against when each file really came, and
-  with a fault or a rename at each call to the file system in turn.
+  with a fault, a rename or a move at each call to the file system in turn. So it's only tested that
+  a move during the survey neither makes a late file look on time nor hides one.
 - **Finding the reports** and the problems under DIR, on examples and with a fault at each call. So
   are telling whether a problem lies outside every hour, what `--reads` and `--report-takes` are
   taken to mean, the refusals (such as exit 2 if DIR can't be read), the order of reports and gaps,
@@ -267,6 +279,7 @@ The rest is only tested:
   whole command is compared with a plain model on generated trees, with two sources, subfolders,
   partly read hours, reports and drawn options.
 
-Scripts run the built program on real change times, a month with very late files and a large tree.
+Scripts run the built program on real change times, an hour that never stops changing, a month with
+very late files, a large tree and the reports of 8,000 sources.
 By hand, 1.3 million files in 52,560 folders took 3.1 seconds and 114 MB with a warm cache, and
 3.3 seconds and 124 MB with 18,249 reports. `--since` saves little, as earlier hours are still read.

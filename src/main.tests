@@ -4,7 +4,7 @@ import io
 import json
 import sim
 import time
-import server/scenarios { CommandResult, main_host, run_command }
+import server/scenarios { CommandResult, main_host, run_command, start_command }
 import ./model
 
 fn write_at_nanos(nanos: Int, path: Str, size: Size) {
@@ -1991,5 +1991,49 @@ test "the same goes for an unmarked hour, by either time, and if the move replac
     with scenarios {
   with_reported_hour(is_marked: each(false, true), () => {
     expect_true_despite_move("/incoming/late/x", each("/new", "/eu/b"), each("", "--time modified"))
+  })
+}
+
+// Adds an empty file to the hour every 300us for as long as the survey runs, and makes the move
+// along with one of them.
+fn survey_busy_hour(move: (Text, Text)? = none, step_of_move: Int = 0) -> CommandResult {
+  process = start_command("data --now 2027-01-08T00:30:00Z --reports out --json")
+  var step = 0
+  while process.wait_for_exit(300us) is none {
+    put("01T02:00:00", "{first_hour}/new-{step}")
+    if move is some((from, to)) and step == step_of_move {
+      change_at("01T02:00:00", here => here.rename(place(from), place(to), durable: false))
+    }
+
+    step += 1
+  }
+
+  expect step < most_steps
+  CommandResult {
+    exit_code: process.exit_code() else panic("it has ended"),
+    stdout: process.stdout(),
+    stderr: process.stderr(),
+  }
+}
+
+const most_steps = 100
+
+test "an hour that keeps changing is only a problem if it's marked" with scenarios {
+  is_marked = each(false, true)
+  with_reported_hour(is_marked, () => {
+    result = survey_busy_hour()
+    problem = "stragglers: tv/2027/01/01/00: it kept changing during the survey\n"
+    expect (result.exit_code, result.stderr) == if is_marked { (3, problem) } else { (1, "") }
+  })
+}
+
+test "even then, no move makes a batch on time or hides a late file" with scenarios {
+  with_reported_hour(is_marked: each(false, true), () => {
+    put("01T01:20:00", "{first_hour}/incoming/x", 100)
+    move: (Text, Text) = each(("outside/batch", "/eu/batch"), ("/incoming/x", "/x"))
+    result = survey_busy_hour(move, each(0..most_steps))
+    (hour, report) = hour_and_report(result)
+    expect hour.bytes.on_time <= 7 and report.bytes.on_time <= 7
+    expect report.bytes.late % 1_000_000 == 100 or hour.standing == "partly_read"
   })
 }

@@ -11,6 +11,7 @@ import ./jobs { HoursCovered, Job }
 import ./layout
 import ./moves { Arrival, FolderTimes, Subfolder }
 import ./walk { Miss }
+import ./watch { Watch }
 
 // Which of a file's times stands for its arrival.
 pub type TimeField = changed | modified
@@ -82,7 +83,7 @@ pub fn read_tree(root: Path, convention: Convention) -> Tree {
       _ if is_hidden(entry.name) => tree.leave_out(path, :hidden)
       (:folder, none) => return :enter
       (:folder, some(place)) => {
-        hour = tree.read_hour(top, entry, holder, path, place.start, convention) else return :enter
+        hour = tree.read_hour(top, holder, path, place.start, convention) else return :enter
         tree.sources.get_or_insert(place.source, []).push(hour)
       }
       (:link, some(_)) => tree.add_unread_folder(path, unfollowed)
@@ -199,86 +200,124 @@ fn Tree.add_unread_folder(edit self, folder: Str, reason: Str) {
   @sources.get_or_insert(place.source, []).push(hour)
 }
 
-// Returns none, and changes nothing, if the folder is only named like an hour, as a source's id can
-// be. That shows in its having no marker, while it holds an hour that has one.
+// One pass over an hour's folder.
+data Reading {
+  hour: Hour,
+  tally: Tree,  // It has the problems, what's left out and the bytes, but no sources.
+  inodes: List<Int> = [],
+  has_marker: Bool = false,
+  holds_marked_hour: Bool = false,
+  // A folder changed meanwhile, so a file may have been moved to one that was listed already.
+  is_outdated: Bool = false,
+}
+
+// Whether the folder is only named like an hour, as a source's id can be.
+fn Reading.is_of_source(self) -> Bool { @holds_marked_hour and not @has_marker }
+
+// Enough for a file to be written under a hidden name and renamed, without a problem.
+const most_readings = 3
+
+// Returns none, and changes nothing, if the folder is only named like an hour.
 fn Tree.read_hour(
   edit self,
   top: io.Folder,
-  hour_entry: file_trees.WalkEntry,
   holder: io.Folder,
   folder: Str,
   start: Moment,
   convention: Convention,
 ) -> Hour? {
-  earlier_problems = @problems.size
-  earlier_left_out = @left_out
-  earlier_bytes = @bytes
-  var has_marker = false, holds_marked_hour = false
-  var hour = Hour { folder, start: start.seconds() }
-  var arrivals = List<Arrival>(), above = List<Subfolder>()
-  misses = walk.below(top.subfolder(folder), (entry, kind, below, _) => {
-    path = "{folder}/{below}"
-    if below == convention.marker { has_marker = true }
-    if convention.marks_an_hour(below) { holds_marked_hour = true }
+  blank = Reading { hour: Hour { folder, start: start.seconds() }, tally: Tree { bytes: @bytes } }
+  var reading = copy blank, earlier_inodes = Set<Int>()
+  for number in 1..=most_readings {
+    reading.read(top, holder, convention) catch e {
+      reading.tally.add_problem(folder, describe(e.reason))
+    }
+
+    if reading.is_of_source() { return none }
+    if not reading.is_outdated or number == most_readings { break }
+    earlier_inodes.extend(reading.inodes)
+    reading = copy blank
+  }
+
+  // An unmarked hour is expected to keep changing, so there it takes a file that has gone missing.
+  if reading.is_outdated
+      and (reading.has_marker or not Set.of(reading.inodes).has_all(earlier_inodes)) {
+    reading.tally.add_problem(folder, "it kept changing during the survey")
+  }
+
+  @problems += reading.tally.problems
+  @bytes = reading.tally.bytes
+  for omission, found in reading.tally.left_out {
+    @left_out.get_or_insert(omission, LeftOut { ..found, count: 0 }).count += found.count
+  }
+
+  Hour { ..reading.hour, is_fully_read: reading.tally.problems.is_empty() }
+}
+
+// `holder` is the folder that the hour's is in. Fails only if the hour's own can't be read.
+fn Reading.read(edit self, top: io.Folder, holder: io.Folder, convention: Convention) {
+  opened = top.subfolder(@hour.folder)
+  own = file_details.metadata_of(opened)
+  if convention.time is :changed { @hour.moved_in = date_of_move(own, holder) }
+  var watch = Watch.new(own), arrivals = List<Arrival>(), above = List<Subfolder>()
+  misses = walk.below(opened, (entry, kind, below, parent) => {
+    path = "{@hour.folder}/{below}"
+    if below == convention.marker { @has_marker = true }
+    if convention.marks_an_hour(below) { @holds_marked_hour = true }
 
     // The walk is depth first, so this leaves the entry's folders.
     above.truncate(below.count("/"))
     {
       match kind {
-        _ if below == convention.marker => hour.marker = convention.time.of(metadata_of(entry))
-        _ if is_hidden(entry.name) => @leave_out(path, :hidden)
+        _ if below == convention.marker => @hour.marker = convention.time.of(metadata_of(entry))
+        _ if is_hidden(entry.name) => @tally.leave_out(path, :hidden)
         :folder => {
-          if convention.time is :changed {
-            parent = above.last()?.own else times_of(hour_entry)
-            above.push(Subfolder { own: times_of(entry), parent })
-          }
-
+          metadata = metadata_of(entry)
+          if convention.time is :changed { above.push(subfolder_of(metadata, parent)) }
+          watch.add(below, metadata)
           return :enter
         }
-        else => arrivals.push(Arrival.of(@measure(metadata_of(entry), convention.time), above))
+        else => {
+          metadata = metadata_of(entry)
+          arrivals.push(Arrival.of(@tally.measure(metadata, convention.time), above))
+          @inodes.push(metadata.inode)
+        }
       }
     } catch e {
-      @add_problem(path, e.reason)
+      @tally.add_problem(path, e.reason)
     }
 
     :skip
-  }) catch e {
-    @add_problem(folder, describe(e.reason))
-    []
-  }
-
-  if holds_marked_hour and not has_marker {
-    @problems.truncate(earlier_problems)
-    @left_out = earlier_left_out
-    @bytes = earlier_bytes
-    return none
-  }
+  })
 
   for miss in misses {
-    if may_be_input(miss) { @add_problem("{folder}/{miss.path}", describe(miss.reason)) }
-  }
-
-  if convention.time is :changed {
-    hour.moved_in = date_of_move(hour_entry, holder) catch e {
-      @add_problem(folder, e.reason)
-      none
+    if may_be_input(miss) {
+      @tally.add_problem("{@hour.folder}/{miss.path}", describe(miss.reason))
     }
   }
 
-  hour.files = moves.files_of(arrivals, hour.marker)
-  hour.is_fully_read = @problems.size == earlier_problems
-  hour
+  @hour.files = moves.files_of(arrivals, @hour.marker)
+
+  // What has disappeared is named already, and another reading would forget it.
+  @is_outdated = not @tally.problems.any(problem => problem.reason == describe(:missing))
+    and watch.has_changed(opened)
 }
 
-// When an hour's own folder was moved in, if its last change is taken for that.
-fn date_of_move(hour: file_trees.WalkEntry, holder: io.Folder) -> Stamp? {
-  own = nearest_times(metadata_of(hour))
-  if own.changed == own.modified { return none }
-  parent = file_details.metadata_of(holder) catch e {
+// The parent's times are read now, since the subfolder may have been moved in after it was opened.
+fn subfolder_of(own: Metadata, parent: io.Folder) -> Subfolder {
+  metadata = file_details.metadata_of(parent) catch e {
     fail Unmeasurable { reason: describe(e.reason) }
   }
 
-  if Subfolder { own, parent: nearest_times(parent) }.was_just_moved() { own.changed } else { none }
+  Subfolder { own: times_of(own), parent: times_of(metadata) }
+}
+
+// When an hour's own folder was moved in, if its last change is taken for that.
+fn date_of_move(hour: Metadata, holder: io.Folder) -> Stamp? {
+  own = nearest_times(hour)
+  if own.changed == own.modified { return none }
+  parent = nearest_times(file_details.metadata_of(holder))
+  if Subfolder { own, parent }.was_just_moved() { own.changed } else { none }
 }
 
 // Only reports go by these, so a time outside the years 0 to 9999 mustn't leave an hour partly
@@ -292,9 +331,8 @@ fn nearest_times(folder: Metadata) -> FolderTimes {
   FolderTimes { changed, modified }
 }
 
-fn times_of(folder: file_trees.WalkEntry) -> FolderTimes {
-  metadata = metadata_of(folder)
-  FolderTimes { changed: TimeField.changed.of(metadata), modified: TimeField.modified.of(metadata) }
+fn times_of(folder: Metadata) -> FolderTimes {
+  FolderTimes { changed: TimeField.changed.of(folder), modified: TimeField.modified.of(folder) }
 }
 
 fn Tree.measure(edit self, metadata: Metadata, time: TimeField) -> File {

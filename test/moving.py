@@ -85,4 +85,6 @@ for code, hour, report in surveys_during(to_and_fro(f"{HOUR}/incoming/x", f"{HOU
 
 build(is_marked=False)
 for code, hour, report in surveys_during(add_file):
-    assert (code, hour["verdict"], report["bytes"]["on_time"]) == (1, "unmarked", FILES), (code, hour, report)
+    # Once eu and the hour's folder have both changed, the earlier files in eu are in doubt.
+    earlier = report["bytes"]["on_time"] + report["bytes"]["undetermined"]
+    assert (code, hour["verdict"], earlier) == (1, "unmarked", FILES), (code, hour, report)
