@@ -2037,3 +2037,23 @@ test "even then, no move makes a batch on time or hides a late file" with scenar
     expect report.bytes.late % 1_000_000 == 100 or hour.standing == "partly_read"
   })
 }
+
+test "an hour that's moved to where the survey has been is found once, or named" with scenarios {
+  (from, to) = each(
+    ("data/tv/later/2027010101", "data/tv/2027010101"),
+    ("data/tv/later/2027010101", "data/tv/2027/01/01/01"),
+    ("data/tv/later", "data/tv/2027/later"),
+    (first_hour, "data/tv/2027/2027010100"),
+  )
+  with_reported_hour(scene: () => {
+    put("01T01:15:00", "data/tv/later/2027010101/_SUCCESS")
+    put("01T01:20:00", "data/tv/later/2027010101/x", 100)
+    result = survey_during(each(1..=most_operations), "", here => {
+      here.rename(from, to, durable: false)
+    }) else return
+
+    hours = json.decode<model.Answer>(result.stdout).sources.flat_map(source => source.hours)
+    expect hours.map(hour => (hour.bytes.on_time, hour.bytes.late)).sorted() == [(0, 100), (7, 0)]
+      or result.exit_code == 3
+  })
+}
