@@ -128,8 +128,11 @@ are undetermined, and the hour is listed, as `doubtful` if no file is late or ti
 again, up to three times in all. If it changes every time, that's a problem, and the hour is partly
 read. An unmarked hour is expected to keep changing, so there it's only a problem if a file that was
 found earlier has gone. So is anything but a hidden entry that goes between being listed and being
-read. There are limits:
+read. If a folder above the hours changes, ROOT is walked once more, for hours that weren't seen.
+There are limits:
 - What's put in an hour after it was read waits for the next run, even if it comes from another hour.
+- An hour whose folder is moved may be shown in its old place, or in both. If it's moved again during
+  the second walk, it can be missed.
 - In an unmarked hour, a file that's moved again during each of the three readings can be missed. The
   hour's reports are then `partial` at best.
 - A folder's changes are told by its change time. Where the file system's clock is coarse, a second

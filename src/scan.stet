@@ -74,17 +74,25 @@ pub fn read_tree(root: Path, convention: Convention) -> Tree {
   claim if succeeds { has_no_empty_source(result) }
 
   top = io.Folder.open_to_read(root)
-  var tree = Tree {}
+  var tree = Tree {}, watch = Watch.new(file_details.metadata_of(top)), surveyed = List<FolderId>()
   misses = walk.below(top, (entry, kind, path, holder) => {
-    // A source is only added along with an hour, here and in the loop below.
+    // A source is only added along with an hour, here and below.
     invariant has_no_empty_source(tree)
 
     match (kind, layout.place_of(path)) {
       _ if is_hidden(entry.name) => tree.leave_out(path, :hidden)
-      (:folder, none) => return :enter
-      (:folder, some(place)) => {
-        hour = tree.read_hour(top, holder, path, place.start, convention) else return :enter
-        tree.sources.get_or_insert(place.source, []).push(hour)
+      (:folder, place) => {
+        metadata = metadata_of(entry) catch e {
+          tree.add_unread_folder(path, e.reason)
+          return :skip
+        }
+
+        if not tree.add_hour(top, holder, path, place, convention) {
+          watch.add(path, metadata)
+          return :enter
+        }
+
+        surveyed.push(id_of(metadata))
       }
       (:link, some(_)) => tree.add_unread_folder(path, unfollowed)
       (:link, none) if layout.is_day(path) => {
@@ -104,8 +112,36 @@ pub fn read_tree(root: Path, convention: Convention) -> Tree {
     if may_be_input(miss) { tree.add_unread_folder(miss.path, describe(miss.reason)) }
   }
 
+  if watch.has_changed(top) { tree.add_missed_hours(top, Set.of(surveyed), convention) }
   for _, edit hours in tree.sources { hours.sort_by(hour => hour.start) }
   tree
+}
+
+// It stays the same when the folder is moved.
+data FolderId { device: Int, inode: Int }
+
+fn id_of(folder: Metadata) -> FolderId { FolderId { device: folder.device, inode: folder.inode } }
+
+// Walks the tree once more, for hours that were moved to where the first walk had been already.
+// That one has accounted for all else, including what can't be read.
+fn Tree.add_missed_hours(
+  edit self,
+  top: io.Folder,
+  surveyed: Set<FolderId>,
+  convention: Convention,
+) {
+  claim if has_no_empty_source(old self) { has_no_empty_source(self) }
+
+  var reported = Set<Text>()
+  for _, hours in @sources { reported.extend(hours.map(hour => hour.folder)) }
+  _ = walk.below(top, (entry, kind, path, holder) => {
+    invariant if has_no_empty_source(old self) { has_no_empty_source(self) }
+
+    if kind is not :folder or is_hidden(entry.name) or reported.has(path) { return :skip }
+    metadata = metadata_of(entry) catch _ { return :skip }
+    if surveyed.has(id_of(metadata)) { return :skip }
+    if @add_hour(top, holder, path, layout.place_of(path), convention) { :skip } else { :enter }
+  })
 }
 
 // Fails only if `dir` itself can't be read. The jobs come back by name, start and folder. Problems
@@ -217,23 +253,28 @@ fn Reading.is_of_source(self) -> Bool { @holds_marked_hour and not @has_marker }
 // Enough for a file to be written under a hidden name and renamed, without a problem.
 const most_readings = 3
 
-// Returns none, and changes nothing, if the folder is only named like an hour.
-fn Tree.read_hour(
+// Returns false, and changes nothing, if the folder isn't an hour's.
+fn Tree.add_hour(
   edit self,
   top: io.Folder,
   holder: io.Folder,
   folder: Str,
-  start: Moment,
+  named: layout.Place?,
   convention: Convention,
-) -> Hour? {
-  blank = Reading { hour: Hour { folder, start: start.seconds() }, tally: Tree { bytes: @bytes } }
+) -> Bool {
+  place = named else return false
+  blank = Reading {
+    hour: Hour { folder, start: place.start.seconds() },
+    tally: Tree { bytes: @bytes },
+  }
+
   var reading = copy blank, earlier_inodes = Set<Int>()
   for number in 1..=most_readings {
     reading.read(top, holder, convention) catch e {
       reading.tally.add_problem(folder, describe(e.reason))
     }
 
-    if reading.is_of_source() { return none }
+    if reading.is_of_source() { return false }
     if not reading.is_outdated or number == most_readings { break }
     earlier_inodes.extend(reading.inodes)
     reading = copy blank
@@ -251,7 +292,9 @@ fn Tree.read_hour(
     @left_out.get_or_insert(omission, LeftOut { ..found, count: 0 }).count += found.count
   }
 
-  Hour { ..reading.hour, is_fully_read: reading.tally.problems.is_empty() }
+  reading.hour.is_fully_read = reading.tally.problems.is_empty()
+  @sources.get_or_insert(place.source, []).push(take reading.hour)
+  true
 }
 
 // `holder` is the folder that the hour's is in. Fails only if the hour's own can't be read.
