@@ -1,11 +1,10 @@
 # Notes
 
 ## Open questions
-1. Should `--since` hide that a reload is one? The wait goes by "the hours that remain", but a reload
-   that straddles TIME may have only one or two of them, and rule 6 says that its bytes never count.
-   Today reloads are still looked for among all hours, so those one or two stay `reloaded`.
-2. Should a day's report that straddles TIME be checked against its earlier hours too? Today it is,
-   by rule 9, so an earlier hour can make it `late` and cause exit 1. A TIME at midnight avoids that.
+1. Which should give way in an unmarked hour that never stops changing: rule 15, or "adding files to
+   an unmarked hour is no problem"? A file that's moved again during each reading leaves the same
+   traces as files being added. Today there's no problem unless some reading saw it. Such an hour
+   isn't `whole`, and its reports are `partial` at best.
 
 ## Rules that must always hold
 1. Each hour's bytes divide exactly into on time, late and undetermined.

@@ -94,6 +94,10 @@ A month, day or hour that's a folder's whole name may have one digit, as in `202
 `tv/eu/2027/01/08/05` belongs to `tv/eu`. A folder that's named like an hour is part of a source's
 path if it has no marker, and holds an hour that has one. There are limits:
 - Sources that share one hour's folder aren't told apart.
+- Names that repeat the date are part of the source. So `tv/year=2027/month=01/dt=2027-01-01/hr=00`
+  makes each month a source with its own wait, and leaves reports `partial` or `unknown`.
+- A source whose folder is empty, as when its disk isn't mounted, isn't missed, and a report that
+  reads every source can be `whole` without it. Naming it in `--reads` gets a refusal.
 - A source that's named like an hour is taken for one if it has a marker of its own, or none of its
   hours has. An unmarked hour with a marked batch that's named like an hour is taken for a source.
 
@@ -108,6 +112,7 @@ file is listed for reprocessing. There are limits:
 - A chmod, a chown or a new hard link also sets a change time. That makes a data file look late. On
   a marker it looks like reprocessing, and hides the stragglers before it.
 - A file that's removed after the marker leaves nothing to see.
+- A marker from the future hides its hour's stragglers, and nothing remarks on it.
 
 **Subfolders.** Moving a folder in leaves its files' times alone, so they're dated by the folder's
 change time. A later change in that folder, such as `touch batch/_SUCCESS`, wipes out that date. So
@@ -158,6 +163,9 @@ be too short, and `settles_too_soon` is true in JSON. There are limits:
 - A rewrite of a quarter of an hour's bytes or less passes for stragglers. Three such hours lengthen
   the settling time, as any three slow hours do.
 - One or two slow hours still lengthen the wait if the share can't be met without their late bytes.
+- A device with a wrong clock can stretch the wait. Three tiny files that it puts in hours of 1970
+  make the settling time and the wait 57 years, and every real hour recent. `--since` mends that. So
+  does `--settle`, if the share can be met without their bytes.
 
 **A report** is any folder below DIR that has a marker, and whose path ends in an hour, or in a day
 that an hour's folder could follow. It covers that hour or the day's 24, and its name is the path
@@ -191,15 +199,25 @@ first that fits, and empty files count:
 The table lists the first three kinds, by name, start and folder. JSON's `reports` has each report's
 `folder`, `name`, `start`, `hours`, `marker`, `verdict`, `bytes` and `gaps`. There are limits:
 - Days are UTC, so a report of a local day is checked against the wrong hours.
+- Only its path says what a report covers. `weekly/2027-01-01` is checked against that one day, and
+  `daily/2027-01-01/2027010203`, which is named for when it ran, against that one hour. Either can be
+  called whole though it missed data.
 - The user supplies a job's length, and it's the same for every report. If it's too short, a file
   that came while the job ran passes for on time.
-- The limits on change times and subfolders apply here too. So a chmod or an `rsync -a` of an hour's
-  folder passes for a move once the next hour is added, and can make its reports look late.
+- The limits on change times and subfolders apply here too. So `chmod -R` on DIR makes every report
+  look as if it was just made, and a file that's removed after a report leaves it whole. A chmod or an
+  `rsync -a` of an hour's folder passes for a move once the next hour is added, and can make its
+  reports look late.
 - A later change in an hour's folder, such as writing its marker there, wipes out the date of its
   move. A day's move isn't dated, nor that of any folder above it. In either case, a report that ran
   before the move may be called whole.
 - A source that has ended is a gap in every later report that reads it, and one that's new makes the
   earlier ones `unknown`. `--reads` narrows that. A source behind a link isn't read at all.
+- Those gaps take memory. 2,000 short-lived sources with a year of reports took 2 GB, and printed 1 GB
+  of JSON.
+- Housekeeping can keep the exit code from 0. A purge that leaves the hours' folders makes their
+  reports `partial`, and so does one stray hour from long before. An unreadable `lost+found` at the
+  top of ROOT gives exit 3, and turns every `whole` report `unknown`.
 - A folder that's mounted in two places is only known for one if it's all of both DIR and ROOT.
 
 **With `--since TIME`,** an hour that starts before TIME is *earlier*. Any fraction of a second is
@@ -215,13 +233,18 @@ only earlier hours. The text begins with a line such as "Since 2027-01-07T06:00:
 - A report that remains is checked as without `--since`. So a day's report that straddles TIME can be
   `late` for an earlier hour, and a source that isn't shown can be a gap.
 
-There's a limit: a short stretch may not yet show its slowest stragglers, so `--settle` may be needed.
+There are limits:
+- A short stretch may not yet show its slowest stragglers, so `--settle` may be needed.
+- A reload of earlier hours can take in a remaining hour whose bytes came at the same time. That hour
+  is shown as a reload by itself, with no sign of why, and the wait may be shorter for it.
+- Earlier hours can still hold the exit code at 1, by way of a report that remains. `--reads` leaves
+  out a source that has ended, and a TIME at midnight leaves no day's report straddling it.
 
 ## What's proved, and what's tested
 The rules below are proved for whatever the scan hands over. The *scan* is the part that reads the
 trees, and it's only tested, as are reading the options and printing. So "on time" and "whole" go by
 the files and times that it saw. The limits above say where those can hide late data, as after a
-chmod of a marker, or give a poor wait. REVIEWS.md has the known bugs.
+chmod of a marker, or give a poor wait.
 
 With `--since`, the rules are about the hours and reports that remain.
 - **Bytes.** Each hour's bytes, and each source's, divide exactly into on time, late and
@@ -271,8 +294,8 @@ The rest is only tested:
   spellings, on generated histories of writes and moves, against when each file really came, and
   with a fault, a rename or a move at each call to the file system in turn. So it's only tested that
   a move during the survey neither makes a late file look on time nor hides one.
-- **Finding the reports** and the problems under DIR, on examples and with a fault at each call. So
-  are telling whether a problem lies outside every hour, what `--reads` and `--report-takes` are
+- **Finding the reports,** the other marked folders and the problems under DIR, on examples, on
+  generated trees and with a fault at each call. So are telling whether a problem lies outside every hour, what `--reads` and `--report-takes` are
   taken to mean, the refusals (such as exit 2 if DIR can't be read), the order of reports and gaps,
   and that no gap is given twice.
 - **With `--since`:** reading TIME, the times that are shown for what remains of a reload, that it's
@@ -285,4 +308,5 @@ The rest is only tested:
 Scripts run the built program on real change times, an hour that never stops changing, a month with
 very late files, a large tree and the reports of 8,000 sources.
 By hand, 1.3 million files in 52,560 folders took 3.1 seconds and 114 MB with a warm cache, and
-3.3 seconds and 124 MB with 18,249 reports. `--since` saves little, as earlier hours are still read.
+3.3 seconds and 125 MB with 18,249 reports. 4,000 sources of 72 hours, each with its own hourly
+reports and `--reads`, took 7 seconds, or twice their survey. `--since` saves little, as earlier hours are still read.

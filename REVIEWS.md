@@ -1,4 +1,7 @@
 # Reviews
+Bugs 1 to 3 below have been fixed. So have an hour's folder that's moved in after its report, marked
+folders that go unchecked without a word, a second `--reports`, and a late file that's moved during
+the survey. The owner has kept the other behaviors, and README.md gives them as limits.
 
 ## 2027-01-09, at 08e8d87
 Two bugs, both narrow, and neither in `--since`.
