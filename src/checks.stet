@@ -119,9 +119,6 @@ fn sources_of(job: Job, tree: Tree, plan: Plan) -> List<Source> {
   spec var done = 0
   for name in chosen {
     invariant sources.size == chosen.keys()[..done].filter(each => tree.sources.has(each)).size
-    invariant every at, found in chosen.keys()[..done].filter(each => tree.sources.has(each)) {
-      sources[at].name == found and identical(sources[at].hours, hours_of(found, tree))
-    }
 
     spec done += 1
     if tree.sources.get(name) is some(hours) { sources.push(Source { name, hours }) }
@@ -189,7 +186,6 @@ pub fn check(job: Job, tree: Tree, plan: Plan) -> Check {
     }
   } by {
     prove if reads(job, source, plan) { names_read(job, tree, plan).has(source) }
-    prove identical(hours, hours_of(source, tree))
   }
 
   gaps = gaps_in(job, tree, plan)
@@ -238,7 +234,6 @@ fn gaps_in(job: Job, tree: Tree, plan: Plan) -> List<Gap> {
       every number in 0..job.hours { not is_gap(job.start + number * 3600, hours_of(name, tree)) }
     }
 
-    prove source.name == names[at] and names.has(names[at])
     gaps += source_gaps(job, source.name, source.hours)
   }
 

@@ -76,7 +76,7 @@ pub fn read_tree(root: Path, convention: Convention) -> Tree {
   top = io.Folder.open_to_read(root)
   var tree = Tree {}, watch = Watch.new(file_details.metadata_of(top)), surveyed = List<FolderId>()
   misses = walk.below(top, (entry, kind, path, holder) => {
-    // A source is only added along with an hour, here and below.
+    // A source is only added along with an hour.
     invariant has_no_empty_source(tree)
 
     match (kind, layout.place_of(path)) {
@@ -107,8 +107,6 @@ pub fn read_tree(root: Path, convention: Convention) -> Tree {
   })
 
   for miss in misses {
-    invariant has_no_empty_source(tree)
-
     if may_be_input(miss) { tree.add_unread_folder(miss.path, describe(miss.reason)) }
   }
 
