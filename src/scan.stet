@@ -1,6 +1,5 @@
 // Reads a tree's hours, or its reports, from the file system. It lists folders and asks for
 // metadata, but opens no file and follows no link.
-import arrays
 import file_details
 import file_trees
 import io
@@ -364,12 +363,11 @@ fn date_of_move(hour: Metadata, holder: io.Folder) -> Stamp? {
 // Only reports go by these, so a time outside the years 0 to 9999 mustn't leave an hour partly
 // read. The nearest time in those years compares with others in the same way.
 fn nearest_times(folder: Metadata) -> FolderTimes {
-  [changed, modified] = arrays.map([folder.changed, folder.modified], time => Stamp {
-    second: time.seconds.clamp(first_second, last_second),
-    nanos: time.subsecond_nanos,
-  })
+  FolderTimes { changed: nearest_stamp(folder.changed), modified: nearest_stamp(folder.modified) }
+}
 
-  FolderTimes { changed, modified }
+fn nearest_stamp(time: FileTime) -> Stamp {
+  Stamp { second: time.seconds.clamp(first_second, last_second), nanos: time.subsecond_nanos }
 }
 
 fn times_of(folder: Metadata) -> FolderTimes {
