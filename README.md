@@ -132,9 +132,9 @@ are undetermined, and the hour is listed, as `doubtful` if no file is late or ti
 **Changes during the survey.** If any of an hour's folders changes while the hour is read, it's read
 again, up to three times in all. If it changes every time, that's a problem, and the hour is partly
 read. An unmarked hour is expected to keep changing, so there it's only a problem if a file that was
-found earlier has gone. So is anything but a hidden entry that goes between being listed and being
-read. If a folder above the hours changes, ROOT is walked once more, for hours that weren't seen.
-There are limits:
+found earlier has gone. In any hour, an entry that goes between being listed and being read is a
+problem, unless it's hidden. If a folder above the hours changes, ROOT is walked once more, for hours
+that weren't seen. There are limits:
 - What's put in an hour after it was read waits for the next run, even if it comes from another hour.
 - An hour whose folder is moved may be shown in its old place, or in both. If it's moved again during
   the second walk, it can be missed.
@@ -290,14 +290,15 @@ time, as they're read.
 
 The rest is only tested:
 - **The scan:** recognizing hours and days in each spelling, reading their times, telling which
-  subfolders are above a file, dating an hour's own move, and noticing links and what can't be read. It's checked on generated
-  spellings, on generated histories of writes and moves, against when each file really came, and
-  with a fault, a rename or a move at each call to the file system in turn. So it's only tested that
-  a move during the survey neither makes a late file look on time nor hides one.
+  subfolders are above a file, dating an hour's own move, and noticing links and what can't be read.
+  It's checked on generated spellings, on generated histories of writes and moves, against when each
+  file really came, and with a fault, a rename or a move at each call to the file system in turn. So
+  it's only tested that a move during the survey neither makes a late file look on time nor hides
+  one.
 - **Finding the reports,** the other marked folders and the problems under DIR, on examples, on
-  generated trees and with a fault at each call. So are telling whether a problem lies outside every hour, what `--reads` and `--report-takes` are
-  taken to mean, the refusals (such as exit 2 if DIR can't be read), the order of reports and gaps,
-  and that no gap is given twice.
+  generated trees and with a fault at each call. So are telling whether a problem lies outside every
+  hour, what `--reads` and `--report-takes` are taken to mean, the refusals (such as exit 2 if DIR
+  can't be read), the order of reports and gaps, and that no gap is given twice.
 - **With `--since`:** reading TIME, the times that are shown for what remains of a reload, that it's
   shown in one row, and that an early TIME leaves the rest of the output exactly as it was.
 - **Options and printing,** including that the output shows all of the results, which waits get a
@@ -306,7 +307,7 @@ The rest is only tested:
   partly read hours, reports and drawn options.
 
 Scripts run the built program on real change times, an hour that never stops changing, a month with
-very late files, a large tree and the reports of 8,000 sources.
-By hand, 1.3 million files in 52,560 folders took 3.1 seconds and 114 MB with a warm cache, and
-3.3 seconds and 125 MB with 18,249 reports. 4,000 sources of 72 hours, each with its own hourly
-reports and `--reads`, took 7 seconds, or twice their survey. `--since` saves little, as earlier hours are still read.
+very late files, a large tree and the reports of 8,000 sources. By hand, 1.3 million files in 52,560
+folders took 3.1 seconds and 114 MB with a warm cache, and 3.3 seconds and 125 MB with 18,249
+reports. 4,000 sources of 72 hours, each with its own hourly reports and `--reads`, took 7 seconds,
+or twice their survey. `--since` saves little, as earlier hours are still read.
