@@ -4,7 +4,8 @@
 1. Which should give way in an unmarked hour that never stops changing: rule 15, or "adding files to
    an unmarked hour is no problem"? A file that's moved again during each reading leaves the same
    traces as files being added. Today there's no problem unless some reading saw it. Such an hour
-   isn't `whole`, and its reports are `partial` at best.
+   isn't `whole`, and its reports are `partial` at best. Likewise, an hour's folder that's moved
+   during both walks of ROOT looks like hours being added, and can be missed.
 
 ## Rules that must always hold
 1. Each hour's bytes divide exactly into on time, late and undetermined.
