@@ -5,7 +5,7 @@ import time { Timestamp }
 import ./checks { Check }
 import ./hours { Hour, Split, Stamp, Verdict }
 import ./report { Report, Source }
-import ./scan { Omission }
+import ./scan/remarks { Omission }
 import ./survey { Standing, Step }
 import ./waits { Percent }
 
@@ -16,7 +16,7 @@ data Document is Json {
   sources: List<SourceEntry>,
   reports: List<CheckEntry>?,
   left_out: List<LeftOutEntry>,
-  problems: List<scan.Problem>,
+  problems: List<ProblemEntry>,
 }
 
 data SourceEntry {
@@ -37,6 +37,7 @@ SourceEntry is Json { writes_null = true }
 data StepEntry { wait_seconds: Int, captured_bytes: Int }
 data ReloadEntry { first: Timestamp, last: Timestamp, bytes: Int, folders: List<Text> }
 data LeftOutEntry { reason: Omission, count: Int, example: Text }
+data ProblemEntry { path: Text, reason: Text }
 
 data HourEntry {
   folder: Text,
@@ -77,7 +78,10 @@ pub fn render(report: Report) -> Text {
       count: entry.value.count,
       example: entry.value.example,
     }),
-    problems: report.problems,
+    problems: report.problems.map(problem => ProblemEntry {
+      path: problem.path,
+      reason: problem.cause.description(),
+    }),
   }
 
   json.encode(document) + "\n"

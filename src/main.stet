@@ -73,9 +73,9 @@ spec fn exit_code_for(
   plan: checks.Plan,
   since: Second?,
 ) -> Int {
-  if tree.problems.size > 0 { return 3 }
+  if tree.remarks.problems.size > 0 { return 3 }
   if job_tree is some(found) {
-    if found.problems.size > 0 { return 3 }
+    if found.remarks.problems.size > 0 { return 3 }
     return Int(any job in found.jobs {
       jobs.covers_remaining(job, since)
         and checks.verdict_for(job, tree, plan) is :late | :doubtful | :partial
@@ -160,7 +160,7 @@ fn Options.read_jobs(self, convention: scan.Convention) -> scan.JobTree? {
     fail Refusal { message: e.unquoted() }
   }
 
-  if found.jobs.is_empty() and found.problems.is_empty() {
+  if found.jobs.is_empty() and found.remarks.problems.is_empty() {
     fail Refusal { message: "{dir.text()} has no reports, such as NAME/2027-01-08/{@marker}" }
   }
 
@@ -236,8 +236,8 @@ fn main() -> u8 {
   convention = scan.Convention { marker: options.marker, time: options.time }
   job_tree = options.read_jobs(convention) catch e { return complain(e.message) }
   tree = scan.read_tree(options.root.path(), convention) catch e { return complain(e.unquoted()) }
-  for problem in tree.problems + (job_tree?.problems else []) {
-    _ = complain("{problem.path}: {problem.reason}")
+  for problem in tree.remarks.problems + (job_tree?.remarks.problems else []) {
+    _ = complain(problem.message())
   }
 
   has_hour =

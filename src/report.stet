@@ -5,6 +5,7 @@ import ./hours {
 }
 import ./jobs
 import ./scan
+import ./scan/remarks { LeftOut, Omission, Problem }
 import ./survey { Findings, Rules }
 import ./waits
 
@@ -15,8 +16,8 @@ pub data Report {
   rules: Rules,
   sources: List<Source>,
   checks: List<Check>?,  // It's none without --reports.
-  left_out: List<MapEntry<scan.Omission, scan.LeftOut>>,
-  problems: List<scan.Problem>,
+  left_out: List<MapEntry<Omission, LeftOut>>,
+  problems: List<Problem>,
 }
 
 spec fn shown_of(
@@ -39,9 +40,9 @@ pub fn Report.of(
   // No problem is lost, nor any source or hour that remains. Each source is judged by its own hours
   // alone, whatever the jobs are.
   claim result.rules == rules
-  claim result.problems == (old tree).problems + (job_tree?.problems else [])
+  claim result.problems == (old tree).remarks.problems + (job_tree?.remarks.problems else [])
   claim result.left_out
-    == (old tree).left_out.entry_list() + (job_tree?.left_out.entry_list() else [])
+    == (old tree).remarks.left_out.entry_list() + (job_tree?.remarks.left_out.entry_list() else [])
   claim result.sources.size == shown.size
   claim every at, entry in shown {
     result.sources[at].name == entry.key
@@ -92,8 +93,8 @@ pub fn Report.of(
     if not remaining.is_empty() { sources.push(Source { name, hours: remaining, findings }) }
   }
 
-  problems = tree.problems + (job_tree?.problems else [])
-  left_out = tree.left_out.entry_list() + (job_tree?.left_out.entry_list() else [])
+  problems = tree.remarks.problems + (job_tree?.remarks.problems else [])
+  left_out = tree.remarks.left_out.entry_list() + (job_tree?.remarks.left_out.entry_list() else [])
   Report { rules, sources, checks: checked, left_out, problems }
 }
 

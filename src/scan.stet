@@ -9,8 +9,9 @@ import ./hours { ByteCount, File, Hour, Second, Stamp, first_second, is_in_order
 import ./jobs { HoursCovered, Job }
 import ./layout
 import ./moves { Arrival, FolderTimes, Subfolder }
-import ./walk { Miss }
-import ./watch { Watch }
+import ./scan/remarks { Cause, Remarks, is_hidden, problems_among }
+import ./scan/walk
+import ./scan/watch { Watch }
 
 // Which of a file's times stands for its arrival.
 pub type TimeField = changed | modified
@@ -23,23 +24,9 @@ fn Convention.marks_an_hour(self, path: Str) -> Bool {
     and layout.place_of(folder) is not none
 }
 
-// Why an entry is no part of any hour's input, or a marked folder goes unchecked.
-pub table Omission | description: Str {
-  hidden           | "as hidden by a leading . or _"
-  outside_hours    | "as outside every hour's folder"
-  link             | "as links"
-  not_reports      | "as marked folders that aren't reports"
-}
-
-pub data LeftOut { count: Int, example: Text }
-
-// Something that may be input, but couldn't be measured.
-pub data Problem { path: Text, reason: Text }
-
 pub data Tree {
   sources: Map<Text, List<Hour>> = Map(),
-  left_out: Map<Omission, LeftOut> = Map(),
-  problems: List<Problem> = [],
+  remarks: Remarks = Remarks {},
   // A day that's a link may hide hours, so there's a report to make even if none was found.
   has_linked_day: Bool = false,
   // Such a problem may hide any source's hours.
@@ -57,15 +44,7 @@ spec fn has_no_empty_source(tree: Tree) -> Bool {
 }
 
 // What's below the folder that --reports names.
-pub data JobTree {
-  jobs: List<Job> = [],
-  left_out: Map<Omission, LeftOut> = Map(),
-  problems: List<Problem> = [],
-}
-
-type Unmeasurable { reason: Text }
-
-const unfollowed = "it's a link, which isn't followed"
+pub data JobTree { jobs: List<Job> = [], remarks: Remarks = Remarks {} }
 
 // Fails only if `root` itself can't be read. Each source's hours come back in order of time.
 pub fn read_tree(root: Path, convention: Convention) -> Tree {
@@ -79,10 +58,10 @@ pub fn read_tree(root: Path, convention: Convention) -> Tree {
     invariant has_no_empty_source(tree)
 
     match (kind, layout.place_of(path)) {
-      _ if is_hidden(entry.name) => tree.leave_out(path, :hidden)
+      _ if is_hidden(entry.name) => tree.remarks.leave_out(path, :hidden)
       (:folder, place) => {
         metadata = metadata_of(entry) catch e {
-          tree.add_unread_folder(path, e.reason)
+          tree.add_unread_folder(path, e)
           return :skip
         }
 
@@ -93,22 +72,19 @@ pub fn read_tree(root: Path, convention: Convention) -> Tree {
 
         surveyed.push(id_of(metadata))
       }
-      (:link, some(_)) => tree.add_unread_folder(path, unfollowed)
+      (:link, some(_)) => tree.add_unread_folder(path, :link)
       (:link, none) if layout.is_day(path) => {
-        tree.add_unread_folder(path, unfollowed)
+        tree.add_unread_folder(path, :link)
         tree.has_linked_day = true
       }
-      (:link, none) => tree.leave_out(path, :link)
-      else => tree.leave_out(path, :outside_hours)
+      (:link, none) => tree.remarks.leave_out(path, :link)
+      else => tree.remarks.leave_out(path, :outside_hours)
     }
 
     :skip
   })
 
-  for miss in misses {
-    if may_be_input(miss) { tree.add_unread_folder(miss.path, describe(miss.reason)) }
-  }
-
+  for problem in problems_among(misses) { tree.add_unread_folder(problem.path, problem.cause) }
   if watch.has_changed(top) { tree.add_missed_hours(top, Set.of(surveyed), convention) }
   for _, edit hours in tree.sources { hours.sort_by(hour => hour.start) }
   tree
@@ -144,13 +120,13 @@ fn Tree.add_missed_hours(
 // Fails only if `dir` itself can't be read. The jobs come back by name, start and folder. Problems
 // and what's left out are named with `dir_name` in front, to tell them from ROOT's.
 pub fn read_jobs(dir: Path, dir_name: Str, convention: Convention) -> JobTree {
-  prefix = dir_name.trim_suffix("/")
+  prefix = dir_name.trim_suffix("/") + "/"
   var tree = JobTree {}
   misses = walk.below(io.Folder.open_to_read(dir), (entry, kind, path, _) => {
     if path.cut_last('/') is (folder, some(name)) and name == convention.marker {
       if period_of(folder) is some((place, hours)) {
         marker = convention.time.of(metadata_of(entry)) catch e {
-          tree.problems.push(Problem { path: "{prefix}/{path}", reason: e.reason })
+          tree.remarks.add_problem(prefix + path, e)
           return :skip
         }
 
@@ -165,36 +141,22 @@ pub fn read_jobs(dir: Path, dir_name: Str, convention: Convention) -> JobTree {
         return :skip
       }
 
-      tree.leave_out("{prefix}/{folder}")
+      tree.remarks.leave_out(prefix + folder, :not_reports)
     }
 
     match kind {
       _ if is_hidden(entry.name) => {}
       :folder => return :enter  // Even a report's own folder may hold others.
-      :link if period_of(path) is not none => {
-        tree.problems.push(Problem { path: "{prefix}/{path}", reason: unfollowed })
-      }
+      :link if period_of(path) is not none => tree.remarks.add_problem(prefix + path, :link)
       else => {}
     }
 
     :skip
   })
 
-  for miss in misses {
-    if may_be_input(miss) {
-      tree.problems.push(Problem { path: "{prefix}/{miss.path}", reason: describe(miss.reason) })
-    }
-  }
-
+  tree.remarks.problems += problems_among(misses, prefix)
   tree.jobs.sort_by(job => (job.name[..], job.start, job.folder[..]))
   tree
-}
-
-// The example is the first by name, which the walk may not come to first.
-fn JobTree.leave_out(edit self, folder: Str) {
-  edit left_out = @left_out.get_or_insert(:not_reports, LeftOut { count: 0, example: folder })
-  left_out.count += 1
-  if folder < left_out.example { left_out.example = folder }
 }
 
 // The first hour that a report in this folder would cover, and how many it would.
@@ -203,27 +165,9 @@ fn period_of(folder: Str) -> (layout.Place, HoursCovered)? {
   (try layout.day_of(folder), 24)
 }
 
-// Hadoop and Spark don't read these, such as ._SUCCESS.crc and _temporary.
-fn is_hidden(name: [u8]) -> Bool { name.starts_with(".") or name.starts_with("_") }
-
-// Writers rename and remove their hidden files all the time.
-fn may_be_input(miss: Miss) -> Bool {
-  miss.reason is not :missing or not is_hidden(miss.path.cut_last('/').1 else miss.path)
-}
-
-fn describe(reason: system.FsError) -> Text {
-  if reason is :missing { "it disappeared during the survey" } else { "{reason}" }
-}
-
-fn Tree.leave_out(edit self, path: Str, omission: Omission) {
-  @left_out.get_or_insert(omission, LeftOut { count: 0, example: path }).count += 1
-}
-
-fn Tree.add_problem(edit self, path: Str, reason: Str) { @problems.push(Problem { path, reason }) }
-
 // If it's an hour's folder, the hour is still reported, with nothing known about it.
-fn Tree.add_unread_folder(edit self, folder: Str, reason: Str) {
-  @add_problem(folder, reason)
+fn Tree.add_unread_folder(edit self, folder: Str, cause: Cause) {
+  @remarks.add_problem(folder, cause)
   place = layout.place_of(folder) else {
     @has_problem_outside_hours = true
     return
@@ -236,7 +180,8 @@ fn Tree.add_unread_folder(edit self, folder: Str, reason: Str) {
 // One pass over an hour's folder.
 data Reading {
   hour: Hour,
-  tally: Tree,  // It has the problems, what's left out and the bytes, but no sources.
+  total_bytes: ByteCount,  // Those of the hours that were read earlier are included.
+  remarks: Remarks = Remarks {},
   inodes: List<Int> = [],
   has_marker: Bool = false,
   holds_marked_hour: Bool = false,
@@ -260,15 +205,12 @@ fn Tree.add_hour(
   convention: Convention,
 ) -> Bool {
   place = named else return false
-  blank = Reading {
-    hour: Hour { folder, start: place.start.seconds() },
-    tally: Tree { bytes: @bytes },
-  }
+  blank = Reading { hour: Hour { folder, start: place.start.seconds() }, total_bytes: @bytes }
 
   var reading = copy blank, earlier_inodes = Set<Int>()
   for number in 1..=most_readings {
     reading.read(top, holder, convention) catch e {
-      reading.tally.add_problem(folder, describe(e.reason))
+      reading.remarks.add_problem(folder, Cause.of(e.reason))
     }
 
     if reading.is_of_source() { return false }
@@ -280,16 +222,12 @@ fn Tree.add_hour(
   // An unmarked hour is expected to keep changing, so there it takes a file that has gone missing.
   if reading.is_outdated
       and (reading.has_marker or not Set.of(reading.inodes).has_all(earlier_inodes)) {
-    reading.tally.add_problem(folder, "it kept changing during the survey")
+    reading.remarks.add_problem(folder, :kept_changing)
   }
 
-  @problems += reading.tally.problems
-  @bytes = reading.tally.bytes
-  for omission, found in reading.tally.left_out {
-    @left_out.get_or_insert(omission, LeftOut { ..found, count: 0 }).count += found.count
-  }
-
-  reading.hour.is_fully_read = reading.tally.problems.is_empty()
+  @remarks.add_all(reading.remarks)
+  @bytes = reading.total_bytes
+  reading.hour.is_fully_read = reading.remarks.problems.is_empty()
   @sources.get_or_insert(place.source, []).push(take reading.hour)
   true
 }
@@ -310,7 +248,7 @@ fn Reading.read(edit self, top: io.Folder, holder: io.Folder, convention: Conven
     {
       match kind {
         _ if below == convention.marker => @hour.marker = convention.time.of(metadata_of(entry))
-        _ if is_hidden(entry.name) => @tally.leave_out(path, :hidden)
+        _ if is_hidden(entry.name) => @remarks.leave_out(path, :hidden)
         :folder => {
           metadata = metadata_of(entry)
           if convention.time is :changed { above.push(subfolder_of(metadata, parent)) }
@@ -319,36 +257,28 @@ fn Reading.read(edit self, top: io.Folder, holder: io.Folder, convention: Conven
         }
         else => {
           metadata = metadata_of(entry)
-          arrivals.push(Arrival.of(@tally.measure(metadata, convention.time), above))
+          arrivals.push(Arrival.of(@measure(metadata, convention.time), above))
           @inodes.push(metadata.inode)
         }
       }
     } catch e {
-      @tally.add_problem(path, e.reason)
+      @remarks.add_problem(path, e)
     }
 
     :skip
   })
 
-  for miss in misses {
-    if may_be_input(miss) {
-      @tally.add_problem("{@hour.folder}/{miss.path}", describe(miss.reason))
-    }
-  }
-
+  @remarks.problems += problems_among(misses, "{@hour.folder}/")
   @hour.files = moves.files_of(arrivals, @hour.marker)
 
   // What has disappeared is named already, and another reading would forget it.
-  @is_outdated = not @tally.problems.any(problem => problem.reason == describe(:missing))
+  @is_outdated = not @remarks.problems.any(problem => problem.cause is :disappeared)
     and watch.has_changed(opened)
 }
 
 // The parent's times are read now, since the subfolder may have been moved in after it was opened.
 fn subfolder_of(own: Metadata, parent: io.Folder) -> Subfolder {
-  metadata = file_details.metadata_of(parent) catch e {
-    fail Unmeasurable { reason: describe(e.reason) }
-  }
-
+  metadata = file_details.metadata_of(parent) catch e { fail Cause.of(e.reason) }
   Subfolder { own: times_of(own), parent: times_of(metadata) }
 }
 
@@ -374,18 +304,17 @@ fn times_of(folder: Metadata) -> FolderTimes {
   FolderTimes { changed: TimeField.changed.of(folder), modified: TimeField.modified.of(folder) }
 }
 
-fn Tree.measure(edit self, metadata: Metadata, time: TimeField) -> File {
-  if metadata.kind is not :file { fail Unmeasurable { reason: "it isn't a regular file" } }
+fn Reading.measure(edit self, metadata: Metadata, time: TimeField) -> File {
+  if metadata.kind is not :file { fail Cause.not_regular_file }
   arrived = time.of(metadata)
-  size = ByteCount.of(metadata.size) else fail Unmeasurable { reason: "its size is negative" }
-  @bytes = @bytes.checked_add(size)
-    else fail Unmeasurable { reason: "it takes the total past 8 EiB" }
+  size = ByteCount.of(metadata.size) else fail Cause.negative_size
+  @total_bytes = @total_bytes.checked_add(size) else fail Cause.total_too_large
   File { size, arrived }
 }
 
 fn metadata_of(entry: file_trees.WalkEntry) -> Metadata {
-  found = file_trees.metadata_of(entry) catch e { fail Unmeasurable { reason: describe(e.reason) } }
-  found else fail Unmeasurable { reason: describe(:missing) }
+  found = file_trees.metadata_of(entry) catch e { fail Cause.of(e.reason) }
+  found else fail Cause.disappeared
 }
 
 fn TimeField.of(self, metadata: Metadata) -> Stamp {
@@ -394,7 +323,6 @@ fn TimeField.of(self, metadata: Metadata) -> Stamp {
     :modified => metadata.modified
   }
 
-  second = Second.of(time.seconds)
-    else fail Unmeasurable { reason: "its time is outside the years 0 to 9999" }
+  second = Second.of(time.seconds) else fail Cause.time_out_of_range
   Stamp { second, nanos: time.subsecond_nanos }
 }

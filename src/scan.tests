@@ -2,6 +2,7 @@ import file_details
 import system { FakeDisk }
 import unix { FileControl, FileInfo }
 import ./hours { Split }
+import ./scan/remarks { LeftOut, Problem }
 
 with Fs, Disk, FileInfo, FileControl = FakeDisk.new()
 
@@ -15,6 +16,10 @@ fn write_at(second: Int, path: Str, size: Size) {
 fn path_of(text: Str) -> Path {
   here: Path = "."
   here.inside(text) else panic("it's inside")
+}
+
+fn messages_in(remarks: Remarks) -> List<Text> {
+  remarks.problems.map(problem => problem.message())
 }
 
 fn only_hour(tree: Tree) -> Hour {
@@ -206,10 +211,10 @@ test "what isn't input is counted as left out" {
 
   file_details.make_symlink("1970010100", "data/latest")
   tree = read_tree("data", usual)
-  expect only_hour(tree).files.is_empty() and tree.problems.is_empty()
-  expect tree.left_out.get(:hidden) == LeftOut { count: 3, example: ".snapshot" }
-  expect tree.left_out.get(:outside_hours) == LeftOut { count: 1, example: "README" }
-  expect tree.left_out.get(:link) == LeftOut { count: 1, example: "latest" }
+  expect only_hour(tree).files.is_empty() and tree.remarks.problems.is_empty()
+  expect tree.remarks.left_out.get(:hidden) == LeftOut { count: 3, example: ".snapshot" }
+  expect tree.remarks.left_out.get(:outside_hours) == LeftOut { count: 1, example: "README" }
+  expect tree.remarks.left_out.get(:link) == LeftOut { count: 1, example: "latest" }
 }
 
 test "a link where input could be is a problem" {
@@ -220,7 +225,7 @@ test "a link where input could be is a problem" {
   file_details.make_symlink("a", "data/1970010100/b")
   file_details.make_symlink("1970010100", "data/1970010101")
   tree = read_tree("data", usual)
-  expect tree.problems.map(problem => problem.path) == ["1970010100/b", "1970010101"]
+  expect tree.remarks.problems.map(problem => problem.path) == ["1970010100/b", "1970010101"]
   expect tree.sources.get(".") == [
     Hour { folder: "1970010100", start: 0, files: [file(1, 10)], is_fully_read: false },
     Hour { folder: "1970010101", start: 3600, is_fully_read: false },
@@ -231,8 +236,8 @@ test "a day's link is named once, even in a source that's named like an hour" {
   write_at(10, "4821031507/19700101/00/_SUCCESS", 0)
   file_details.make_symlink("19700101", "data/4821031507/19700102")
   tree = read_tree("data", usual)
-  expect tree.problems == [Problem { path: "4821031507/19700102", reason: unfollowed }]
-  expect only_hour(tree).verdict() == :whole and tree.left_out.is_empty()
+  expect messages_in(tree.remarks) == ["4821031507/19700102: it's a link, which isn't followed"]
+  expect only_hour(tree).verdict() == :whole and tree.remarks.left_out.is_empty()
   expect tree.has_problem_outside_hours
 }
 
@@ -241,7 +246,7 @@ test "a folder that can't be read leaves its hour partly read" {
   denied = each("1970010100", "1970010100/eu")
   file_details.set_metadata(io.Folder.open_to_edit("data"), denied, mode: 0)
   tree = read_tree("data", usual)
-  expect tree.problems == [Problem { path: denied, reason: "access is denied" }]
+  expect messages_in(tree.remarks) == ["{denied}: access is denied"]
   expect not only_hour(tree).is_fully_read and not tree.has_problem_outside_hours
 }
 
@@ -260,9 +265,9 @@ test "whichever call fails, an hour that was read only in part says so" {
     if not Fs.failing_calls.is_empty() { break }  // The scan ended before it came to the fault.
     found = tree.sources.get("tv") else []
     expect found.all(hour => complete.has(hour) or not hour.is_fully_read)
-    expect tree.problems.is_empty() == (found == complete)
+    expect tree.remarks.problems.is_empty() == (found == complete)
     expect found.size == complete.size or tree.has_problem_outside_hours
-    faults_reported += tree.problems.size
+    faults_reported += tree.remarks.problems.size
   }
 
   expect not Fs.failing_calls.is_empty() and faults_reported >= 10
@@ -274,7 +279,7 @@ test "a time outside the years 0 to 9999 leaves its hour partly read" {
   time = FileTime.from_seconds(each(-62_167_219_201, 253_402_300_800))
   file_details.set_times(path_of("data/{odd}"), time, time)
   tree = read_tree("data", Convention { ..usual, time: :modified })
-  expect tree.problems == [Problem { path: odd, reason: "its time is outside the years 0 to 9999" }]
+  expect messages_in(tree.remarks) == ["{odd}: its time is outside the years 0 to 9999"]
   expect only_hour(tree).verdict() == :unknown
 }
 
@@ -282,7 +287,7 @@ test "a file that disappears once it's listed isn't measured" {
   write_at(10, "a", 1)
   file_trees.walk_in(io.Folder.open_to_read("data"), entry => {
     io.remove("data/a")
-    expect metadata_of(entry) fails Unmeasurable { reason: "it disappeared during the survey" }
+    expect metadata_of(entry) fails Cause.disappeared
     :skip
   })
 }
@@ -290,11 +295,10 @@ test "a file that disappears once it's listed isn't measured" {
 test "a file that takes the total past 8 EiB isn't measured" {
   write_at(10, "a", 2)
   metadata = file_details.metadata("data/a", follow: false) else panic("it was just written")
-  var tree = Tree { bytes: Int.max_value() - 3 }
-  expect tree.measure(metadata, :changed) == file(2, 10)
-  expect tree.measure(metadata, :changed) fails Unmeasurable {
-    reason: "it takes the total past 8 EiB",
-  }
+  var reading = Reading { hour: Hour { folder: ".", start: 0 }, total_bytes: Int.max_value() - 3 }
+  expect reading.measure(metadata, :changed) == file(2, 10)
+  expect reading.measure(metadata, :changed) fails Cause.total_too_large
+  expect Cause.total_too_large.description() == "it takes the total past 8 EiB"
 }
 
 fn jobs_in_data(convention: Convention = usual) -> JobTree { read_jobs("data", "out", convention) }
@@ -310,7 +314,7 @@ test "a report is any marked folder that spells an hour or a day, even inside an
   }
 
   tree = jobs_in_data()
-  expect tree.problems.is_empty()
+  expect tree.remarks.problems.is_empty()
   expect tree.jobs.map(
     job => "{job.folder} {job.name} {job.start / 3600} {job.hours} {job.marker.second}"
   )
@@ -353,8 +357,8 @@ test "among reports, a link is a problem only if it's named as an hour or a day"
 
   tree = read_jobs("data", each("out", "out/"), usual)
   expect tree.jobs.map(job => job.folder) == ["19700101"]
-  expect tree.problems
-    == ["out/19700101/05", "out/19700102"].map(path => Problem { path, reason: unfollowed })
+  expect messages_in(tree.remarks)
+    == ["19700101/05", "19700102"].map(path => "out/{path}: it's a link, which isn't followed")
 }
 
 test "a report's marker that can't be measured is a problem, but its other files aren't measured" {
@@ -364,9 +368,9 @@ test "a report's marker that can't be measured is a problem, but its other files
     file_details.set_times(path_of("data/{path}"), time, time)
   }
 
-  reason = "its time is outside the years 0 to 9999"
+  problem = Problem { path: "out/19700101/_SUCCESS", cause: :time_out_of_range }
   expect jobs_in_data(Convention { ..usual, time: :modified })
-    == JobTree { problems: [Problem { path: "out/19700101/_SUCCESS", reason }] }
+    == JobTree { remarks: Remarks { problems: [problem] } }
 }
 
 test "whichever call fails, no report is lost without a problem" {
@@ -381,8 +385,8 @@ test "whichever call fails, no report is lost without a problem" {
     tree = jobs_in_data() catch _ { continue }
     if not Fs.failing_calls.is_empty() { break }
     expect tree.jobs.all(job => complete.has(job))
-    expect tree.problems.is_empty() == (tree.jobs == complete)
-    faults_reported += tree.problems.size
+    expect tree.remarks.problems.is_empty() == (tree.jobs == complete)
+    faults_reported += tree.remarks.problems.size
   }
 
   expect not Fs.failing_calls.is_empty() and faults_reported >= 10
