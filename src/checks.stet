@@ -1,7 +1,7 @@
 // Checks each job against the hours that it read.
 import ./hours { File, Hour, Second, Split, is_in_order, nanos_since_1970 }
 import ./jobs { Job }
-import ./scan { Tree, is_sorted }
+import ./scan/root { Tree, is_sorted }
 import ./waits { Wait }
 
 // What the user says of the jobs: the sources that some of their names read, and how long they

@@ -9,7 +9,9 @@ import ./jobs
 import ./json_report
 import ./reloads
 import ./report { Report }
-import ./scan
+import ./scan/dir { JobTree }
+import ./scan/entries { Convention, TimeField }
+import ./scan/root { Tree }
 import ./survey
 import ./text_report
 import ./waits { Share, Wait }
@@ -20,7 +22,7 @@ data Options {
   root: cli.File,
   share: Share = 99,                // the percentage of bytes that the wait should capture
   marker: MarkerName = "_SUCCESS",  // the file that says an hour is finished
-  time: scan.TimeField = :changed,  // which of a file's times is its arrival
+  time: TimeField = :changed,       // which of a file's times is its arrival
   // how long an hour takes to get all its stragglers (default: learned, at least 24h)
   settle: Span?,
   reload_after: Span = 24h,     // how old the hours of a bulk reload are
@@ -67,12 +69,7 @@ table Outcome   | exit_code: u8 {
   incomplete    | 3
 }
 
-spec fn exit_code_for(
-  tree: scan.Tree,
-  job_tree: scan.JobTree?,
-  plan: checks.Plan,
-  since: Second?,
-) -> Int {
+spec fn exit_code_for(tree: Tree, job_tree: JobTree?, plan: checks.Plan, since: Second?) -> Int {
   if tree.remarks.problems.size > 0 { return 3 }
   if job_tree is some(found) {
     if found.remarks.problems.size > 0 { return 3 }
@@ -121,7 +118,7 @@ fn Options.rules(self, now: Second) -> survey.Rules {
 type Refusal { message: Text }
 
 // A misspelled name would otherwise leave a report checked against the wrong input.
-fn Options.plan(self, job_tree: scan.JobTree?, tree: scan.Tree) -> checks.Plan {
+fn Options.plan(self, job_tree: JobTree?, tree: Tree) -> checks.Plan {
   claim if @reads.is_empty() { succeeds }
 
   var plan = checks.Plan { takes: (@report_takes else 0s).seconds() }
@@ -144,24 +141,24 @@ fn Options.plan(self, job_tree: scan.JobTree?, tree: scan.Tree) -> checks.Plan {
 }
 
 // Returns none without --reports.
-fn Options.read_jobs(self, convention: scan.Convention) -> scan.JobTree? {
+fn Options.read_jobs(self, convention: Convention) -> JobTree? {
   claim (succeeds and result is none) == (@reports is none)
 
-  dir = try @reports
+  folder = try @reports
   found = {
-    if overlap(dir.path(), @root.path()) {
+    if overlap(folder.path(), @root.path()) {
       fail Refusal {
-        message: "{dir.text()} and {@root.text()} are one folder, or one is inside the other",
+        message: "{folder.text()} and {@root.text()} are one folder, or one is inside the other",
       }
     }
 
-    scan.read_jobs(dir.path(), dir.text(), convention)
+    dir.read_jobs(folder.path(), folder.text(), convention)
   } catch io.Error(e) {
     fail Refusal { message: e.unquoted() }
   }
 
   if found.jobs.is_empty() and found.remarks.problems.is_empty() {
-    fail Refusal { message: "{dir.text()} has no reports, such as NAME/2027-01-08/{@marker}" }
+    fail Refusal { message: "{folder.text()} has no reports, such as NAME/2027-01-08/{@marker}" }
   }
 
   found
@@ -189,7 +186,7 @@ fn main() -> u8 {
 
   // The exit code says what was found in the trees if the report was written, and is 2 if not.
   claim every Options.read_jobs(_, _) returned job_tree {
-    every scan.read_tree(_, _) returned tree {
+    every root.read_tree(_, _) returned tree {
       every Options.plan(_, _, _) returned plan {
         every Options.rules(_, _) returned rules {
           result
@@ -205,7 +202,7 @@ fn main() -> u8 {
 
   // Once ROOT has been read, only a lack of remaining hours or a wrong --reads holds the report
   // back.
-  claim every scan.read_tree(_, _) returned tree {
+  claim every root.read_tree(_, _) returned tree {
     every Options.rules(_, _) returned rules {
       (Options.plan called)
         == (tree.has_linked_day or any _, hours in tree.sources {
@@ -217,14 +214,14 @@ fn main() -> u8 {
   claim (io.with_stdout called) == (Options.plan returned _)
 
   claim after cli.read<Options>(_, _, _, _, _) returned _ {
-    result == 2 or (scan.read_tree returned _ and Options.plan returned _)
+    result == 2 or (root.read_tree returned _ and Options.plan returned _)
   }
 
   // The jobs are read first, so that the survey sees all that came before their markers.
-  claim before scan.read_tree(_, _) { Options.read_jobs returned _ }
+  claim before root.read_tree(_, _) { Options.read_jobs returned _ }
 
   // The claims above don't hold just for want of rules.
-  claim before scan.read_tree(_, _) { Options.rules returned _ }
+  claim before root.read_tree(_, _) { Options.rules returned _ }
 
   options = cli.read<Options>("stragglers") catch e { return cli.report(e) }
   if repeats_reports() { return complain("--reports can only be given once") }
@@ -233,9 +230,9 @@ fn main() -> u8 {
   now = Second.of((options.now else Clock.now()).seconds())
     else return complain("the time is outside the years 0 to 9999")
   rules = options.rules(now)
-  convention = scan.Convention { marker: options.marker, time: options.time }
+  convention = Convention { marker: options.marker, time: options.time }
   job_tree = options.read_jobs(convention) catch e { return complain(e.message) }
-  tree = scan.read_tree(options.root.path(), convention) catch e { return complain(e.unquoted()) }
+  tree = root.read_tree(options.root.path(), convention) catch e { return complain(e.unquoted()) }
   for problem in tree.remarks.problems + (job_tree?.remarks.problems else []) {
     _ = complain(problem.message())
   }

@@ -4,8 +4,9 @@ import ./hours {
   Hour, Second, Split, is_earlier, is_stale, late_bytes, on_time_bytes, remaining_of, remains,
 }
 import ./jobs
-import ./scan
+import ./scan/dir { JobTree }
 import ./scan/remarks { LeftOut, Omission, Problem }
+import ./scan/root { Tree, is_sorted }
 import ./survey { Findings, Rules }
 import ./waits
 
@@ -27,13 +28,8 @@ spec fn shown_of(
   sources.filter(source => any hour in source.value { remains(hour.start, since) })
 }
 
-pub fn Report.of(
-  take tree: scan.Tree,
-  rules: Rules,
-  job_tree: scan.JobTree?,
-  plan: Plan,
-) -> Report {
-  proved require scan.is_sorted(tree)
+pub fn Report.of(take tree: Tree, rules: Rules, job_tree: JobTree?, plan: Plan) -> Report {
+  proved require is_sorted(tree)
 
   spec shown = shown_of((old tree).sources.entry_list(), rules.since)
 

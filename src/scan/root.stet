@@ -1,28 +1,15 @@
-// Reads a tree's hours, or its reports, from the file system. It lists folders and asks for
-// metadata, but opens no file and follows no link.
+// Walks ROOT, to find each source's hours.
 import file_details
-import file_trees
 import io
 import system { FileTime }
 import unix { Metadata }
-import ./hours { ByteCount, File, Hour, Second, Stamp, first_second, is_in_order, last_second }
-import ./jobs { HoursCovered, Job }
-import ./layout
-import ./moves { Arrival, FolderTimes, Subfolder }
-import ./scan/remarks { Cause, Remarks, is_hidden, problems_among }
-import ./scan/walk
-import ./scan/watch { Watch }
-
-// Which of a file's times stands for its arrival.
-pub type TimeField = changed | modified
-
-pub data Convention { marker: Text, time: TimeField }
-
-fn Convention.marks_an_hour(self, path: Str) -> Bool {
-  path.cut_last('/') is (folder, some(name))
-    and name == @marker
-    and layout.place_of(folder) is not none
-}
+import ../hours { ByteCount, File, Hour, Second, Stamp, first_second, is_in_order, last_second }
+import ../layout
+import ../moves { Arrival, FolderTimes, Subfolder }
+import ./entries { Convention, TimeField, metadata_of }
+import ./remarks { Cause, Remarks, is_hidden, problems_among }
+import ./walk
+import ./watch { Watch }
 
 pub data Tree {
   sources: Map<Text, List<Hour>> = Map(),
@@ -42,9 +29,6 @@ pub spec fn is_sorted(tree: Tree) -> Bool {
 spec fn has_no_empty_source(tree: Tree) -> Bool {
   every _, hours in tree.sources { hours.size > 0 }
 }
-
-// What's below the folder that --reports names.
-pub data JobTree { jobs: List<Job> = [], remarks: Remarks = Remarks {} }
 
 // Fails only if `root` itself can't be read. Each source's hours come back in order of time.
 pub fn read_tree(root: Path, convention: Convention) -> Tree {
@@ -115,54 +99,6 @@ fn Tree.add_missed_hours(
     if surveyed.has(id_of(metadata)) { return :skip }
     if @add_hour(top, holder, path, layout.place_of(path), convention) { :skip } else { :enter }
   })
-}
-
-// Fails only if `dir` itself can't be read. The jobs come back by name, start and folder. Problems
-// and what's left out are named with `dir_name` in front, to tell them from ROOT's.
-pub fn read_jobs(dir: Path, dir_name: Str, convention: Convention) -> JobTree {
-  prefix = dir_name.trim_suffix("/") + "/"
-  var tree = JobTree {}
-  misses = walk.below(io.Folder.open_to_read(dir), (entry, kind, path, _) => {
-    if path.cut_last('/') is (folder, some(name)) and name == convention.marker {
-      if period_of(folder) is some((place, hours)) {
-        marker = convention.time.of(metadata_of(entry)) catch e {
-          tree.remarks.add_problem(prefix + path, e)
-          return :skip
-        }
-
-        tree.jobs.push(Job {
-          folder,
-          name: place.source,
-          start: place.start.seconds(),
-          hours,
-          marker,
-        })
-
-        return :skip
-      }
-
-      tree.remarks.leave_out(prefix + folder, :not_reports)
-    }
-
-    match kind {
-      _ if is_hidden(entry.name) => {}
-      :folder => return :enter  // Even a report's own folder may hold others.
-      :link if period_of(path) is not none => tree.remarks.add_problem(prefix + path, :link)
-      else => {}
-    }
-
-    :skip
-  })
-
-  tree.remarks.problems += problems_among(misses, prefix)
-  tree.jobs.sort_by(job => (job.name[..], job.start, job.folder[..]))
-  tree
-}
-
-// The first hour that a report in this folder would cover, and how many it would.
-fn period_of(folder: Str) -> (layout.Place, HoursCovered)? {
-  if layout.place_of(folder) is some(hour) { return (hour, 1) }
-  (try layout.day_of(folder), 24)
 }
 
 // If it's an hour's folder, the hour is still reported, with nothing known about it.
@@ -310,19 +246,4 @@ fn Reading.measure(edit self, metadata: Metadata, time: TimeField) -> File {
   size = ByteCount.of(metadata.size) else fail Cause.negative_size
   @total_bytes = @total_bytes.checked_add(size) else fail Cause.total_too_large
   File { size, arrived }
-}
-
-fn metadata_of(entry: file_trees.WalkEntry) -> Metadata {
-  found = file_trees.metadata_of(entry) catch e { fail Cause.of(e.reason) }
-  found else fail Cause.disappeared
-}
-
-fn TimeField.of(self, metadata: Metadata) -> Stamp {
-  time: FileTime = match self {
-    :changed => metadata.changed
-    :modified => metadata.modified
-  }
-
-  second = Second.of(time.seconds) else fail Cause.time_out_of_range
-  Stamp { second, nanos: time.subsecond_nanos }
 }

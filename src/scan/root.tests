@@ -1,26 +1,12 @@
 import file_details
+import file_trees
 import system { FakeDisk }
 import unix { FileControl, FileInfo }
-import ./hours { Split }
-import ./scan/remarks { LeftOut, Problem }
+import ../hours { Split }
+import ./helpers { backdate_at, messages_in, path_of, usual, write_at }
+import ./remarks { LeftOut }
 
 with Fs, Disk, FileInfo, FileControl = FakeDisk.new()
-
-const usual = Convention { marker: "_SUCCESS", time: :changed }
-
-fn write_at(second: Int, path: Str, size: Size) {
-  Fs.time = second * 1_000_000_000 - 1  // The fake disk adds a nanosecond for each write.
-  Fs.write_file("data/{path}", List.filled(size, u8(0)))
-}
-
-fn path_of(text: Str) -> Path {
-  here: Path = "."
-  here.inside(text) else panic("it's inside")
-}
-
-fn messages_in(remarks: Remarks) -> List<Text> {
-  remarks.problems.map(problem => problem.message())
-}
 
 fn only_hour(tree: Tree) -> Hour {
   [[hour]] = tree.sources.values() else panic("there should be one hour")
@@ -165,13 +151,6 @@ test "a straggler in a subfolder leaves the files beside it on time" {
   expect only_hour(read_tree("data", usual)).split() == Split { on_time: 5, late: 2 }
 }
 
-// As cp -a, rsync -a and tar do to each folder, once they've filled it.
-fn backdate_at(second: Int, folder: Str) {
-  Fs.time = second * 1_000_000_000
-  long_ago = FileTime.from_seconds(1)
-  file_details.set_times(path_of("data/{folder}"), long_ago, long_ago)
-}
-
 test "a straggler that's copied in with its folder's times doesn't make the files beside it late" {
   write_at(10, "1970010100/eu/a", 5)
   write_at(30, "1970010100/_SUCCESS", 0)
@@ -299,97 +278,6 @@ test "a file that takes the total past 8 EiB isn't measured" {
   expect reading.measure(metadata, :changed) == file(2, 10)
   expect reading.measure(metadata, :changed) fails Cause.total_too_large
   expect Cause.total_too_large.description() == "it takes the total past 8 EiB"
-}
-
-fn jobs_in_data(convention: Convention = usual) -> JobTree { read_jobs("data", "out", convention) }
-
-test "a report is any marked folder that spells an hour or a day, even inside another" {
-  for at, folder in ["tv/1970/1/2", "tv/1970/1/2/3", "tv/1970/1/2/3/eu/19700103", "1970010104"] {
-    write_at(10 + at, "{folder}/_SUCCESS", 0)
-    write_at(50, "{folder}/part-0", 1)
-  }
-
-  for path in ["_SUCCESS", "tv/1970/1/_SUCCESS", "tv/1970/1/3/a", "_old/19700101/_SUCCESS"] {
-    write_at(10, path, 0)
-  }
-
-  tree = jobs_in_data()
-  expect tree.remarks.problems.is_empty()
-  expect tree.jobs.map(
-    job => "{job.folder} {job.name} {job.start / 3600} {job.hours} {job.marker.second}"
-  )
-    == [
-      "1970010104 . 4 1 13",
-      "tv/1970/1/2 tv 24 24 10",
-      "tv/1970/1/2/3 tv 27 1 11",
-      "tv/1970/1/2/3/eu/19700103 tv/1970/1/2/3/eu 48 24 12",
-    ]
-}
-
-test "reports are in order of name, start and folder" {
-  folders: List<Text> = [
-    "a/19700101",
-    "a/19700101/0",
-    "a/19700101/9",
-    "a/19700101/10",
-    "a/1970-01-02",
-    "a-b/19700101",
-    "a/b/19700101",
-  ]
-  for folder in folders { write_at(10, "{folder}/_SUCCESS", 0) }
-  expect jobs_in_data().jobs.map(job => job.folder) == folders
-}
-
-test "a report's marker has the name and the time that are asked for, and may be of any kind" {
-  write_at(10, "19700101/_SUCCESS", 0)
-  write_at(10, each("19700102/DONE", "19700102/DONE/a"), 0)
-  backdate_at(50, "19700102/DONE")
-  (time, second) = each((TimeField.changed, 50), (TimeField.modified, 1))
-  [job] = jobs_in_data(Convention { marker: "DONE", time }).jobs else panic("there's one report")
-  expect job.folder == "19700102" and job.marker == Stamp { second }
-}
-
-test "among reports, a link is a problem only if it's named as an hour or a day" {
-  write_at(10, "19700101/a", 0)
-  for path in ["19700101/_SUCCESS", "19700101/05", "19700101/b", "19700102", "latest"] {
-    file_details.make_symlink("a", path_of("data/{path}"))
-  }
-
-  tree = read_jobs("data", each("out", "out/"), usual)
-  expect tree.jobs.map(job => job.folder) == ["19700101"]
-  expect messages_in(tree.remarks)
-    == ["19700101/05", "19700102"].map(path => "out/{path}: it's a link, which isn't followed")
-}
-
-test "a report's marker that can't be measured is a problem, but its other files aren't measured" {
-  time = FileTime.from_seconds(253_402_300_800)
-  for path in ["19700101/_SUCCESS", "19700101/a"] {
-    write_at(10, path, 1)
-    file_details.set_times(path_of("data/{path}"), time, time)
-  }
-
-  problem = Problem { path: "out/19700101/_SUCCESS", cause: :time_out_of_range }
-  expect jobs_in_data(Convention { ..usual, time: :modified })
-    == JobTree { remarks: Remarks { problems: [problem] } }
-}
-
-test "whichever call fails, no report is lost without a problem" {
-  for folder in ["a/19700101", "a/19700101/05", "b/1970010100"] {
-    write_at(10, "{folder}/_SUCCESS", 0)
-  }
-
-  complete = jobs_in_data().jobs
-  var faults_reported = 0
-  for calls_before_fault in 0..1000 {
-    Fs.failing_calls = [calls_before_fault]
-    tree = jobs_in_data() catch _ { continue }
-    if not Fs.failing_calls.is_empty() { break }
-    expect tree.jobs.all(job => complete.has(job))
-    expect tree.remarks.problems.is_empty() == (tree.jobs == complete)
-    faults_reported += tree.remarks.problems.size
-  }
-
-  expect not Fs.failing_calls.is_empty() and faults_reported >= 10
 }
 
 // Generated histories of one hour, checked against when each file really came into it.
