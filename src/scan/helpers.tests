@@ -2,6 +2,7 @@
 import file_details
 import system { FakeDisk, FileTime }
 import unix { FileControl, FileInfo }
+import ../hours { ByteCount, File, Second, Stamp }
 import ./entries { Convention }
 import ./remarks { Remarks }
 
@@ -29,3 +30,5 @@ pub fn backdate_at(second: Int, folder: Str) {
   long_ago = FileTime.from_seconds(1)
   file_details.set_times(path_of("data/{folder}"), long_ago, long_ago)
 }
+
+pub fn file(size: ByteCount, second: Second) -> File { File { size, arrived: Stamp { second } } }

@@ -1,12 +1,11 @@
 // Walks ROOT, to find each source's hours.
 import file_details
 import io
-import system { FileTime }
 import unix { Metadata }
-import ../hours { ByteCount, File, Hour, Second, Stamp, first_second, is_in_order, last_second }
+import ../hours { ByteCount, Hour, is_in_order }
 import ../layout
-import ../moves { Arrival, FolderTimes, Subfolder }
-import ./entries { Convention, TimeField, metadata_of }
+import ./entries { Convention, metadata_of }
+import ./one_hour { FoundHour }
 import ./remarks { Cause, Remarks, is_hidden, problems_among }
 import ./walk
 import ./watch { Watch }
@@ -41,27 +40,28 @@ pub fn read_tree(root: Path, convention: Convention) -> Tree {
     // A source is only added along with an hour.
     invariant has_no_empty_source(tree)
 
-    match (kind, layout.place_of(path)) {
+    match kind {
       _ if is_hidden(entry.name) => tree.remarks.leave_out(path, :hidden)
-      (:folder, place) => {
+      :folder => {
         metadata = metadata_of(entry) catch e {
           tree.add_unread_folder(path, e)
           return :skip
         }
 
-        if not tree.add_hour(top, holder, path, place, convention) {
+        found = one_hour.find(top, holder, path, tree.bytes, convention) else {
           watch.add(path, metadata)
           return :enter
         }
 
+        tree.add_hour(found)
         surveyed.push(id_of(metadata))
       }
-      (:link, some(_)) => tree.add_unread_folder(path, :link)
-      (:link, none) if layout.is_day(path) => {
+      :link if layout.place_of(path) is not none => tree.add_unread_folder(path, :link)
+      :link if layout.is_day(path) => {
         tree.add_unread_folder(path, :link)
         tree.has_linked_day = true
       }
-      (:link, none) => tree.remarks.leave_out(path, :link)
+      :link => tree.remarks.leave_out(path, :link)
       else => tree.remarks.leave_out(path, :outside_hours)
     }
 
@@ -97,8 +97,16 @@ fn Tree.add_missed_hours(
     if kind is not :folder or is_hidden(entry.name) or reported.has(path) { return :skip }
     metadata = metadata_of(entry) catch _ { return :skip }
     if surveyed.has(id_of(metadata)) { return :skip }
-    if @add_hour(top, holder, path, layout.place_of(path), convention) { :skip } else { :enter }
+    found = one_hour.find(top, holder, path, @bytes, convention) else return :enter
+    @add_hour(found)
+    :skip
   })
+}
+
+fn Tree.add_hour(edit self, take found: FoundHour) {
+  @remarks.add_all(found.remarks)
+  @bytes = found.total_bytes
+  @sources.get_or_insert(found.source, []).push(take found.hour)
 }
 
 // If it's an hour's folder, the hour is still reported, with nothing known about it.
@@ -111,139 +119,4 @@ fn Tree.add_unread_folder(edit self, folder: Str, cause: Cause) {
 
   hour = Hour { folder, start: place.start.seconds(), is_fully_read: false }
   @sources.get_or_insert(place.source, []).push(hour)
-}
-
-// One pass over an hour's folder.
-data Reading {
-  hour: Hour,
-  total_bytes: ByteCount,  // Those of the hours that were read earlier are included.
-  remarks: Remarks = Remarks {},
-  inodes: List<Int> = [],
-  has_marker: Bool = false,
-  holds_marked_hour: Bool = false,
-  // A folder changed meanwhile, so a file may have been moved to one that was listed already.
-  is_outdated: Bool = false,
-}
-
-// Whether the folder is only named like an hour, as a source's id can be.
-fn Reading.is_of_source(self) -> Bool { @holds_marked_hour and not @has_marker }
-
-// Enough for a file to be written under a hidden name and renamed, without a problem.
-const most_readings = 3
-
-// Returns false, and changes nothing, if the folder isn't an hour's.
-fn Tree.add_hour(
-  edit self,
-  top: io.Folder,
-  holder: io.Folder,
-  folder: Str,
-  named: layout.Place?,
-  convention: Convention,
-) -> Bool {
-  place = named else return false
-  blank = Reading { hour: Hour { folder, start: place.start.seconds() }, total_bytes: @bytes }
-
-  var reading = copy blank, earlier_inodes = Set<Int>()
-  for number in 1..=most_readings {
-    reading.read(top, holder, convention) catch e {
-      reading.remarks.add_problem(folder, Cause.of(e.reason))
-    }
-
-    if reading.is_of_source() { return false }
-    if not reading.is_outdated or number == most_readings { break }
-    earlier_inodes.extend(reading.inodes)
-    reading = copy blank
-  }
-
-  // An unmarked hour is expected to keep changing, so there it takes a file that has gone missing.
-  if reading.is_outdated
-      and (reading.has_marker or not Set.of(reading.inodes).has_all(earlier_inodes)) {
-    reading.remarks.add_problem(folder, :kept_changing)
-  }
-
-  @remarks.add_all(reading.remarks)
-  @bytes = reading.total_bytes
-  reading.hour.is_fully_read = reading.remarks.problems.is_empty()
-  @sources.get_or_insert(place.source, []).push(take reading.hour)
-  true
-}
-
-// `holder` is the folder that the hour's is in. Fails only if the hour's own can't be read.
-fn Reading.read(edit self, top: io.Folder, holder: io.Folder, convention: Convention) {
-  opened = top.subfolder(@hour.folder)
-  own = file_details.metadata_of(opened)
-  if convention.time is :changed { @hour.moved_in = date_of_move(own, holder) }
-  var watch = Watch.new(own), arrivals = List<Arrival>(), above = List<Subfolder>()
-  misses = walk.below(opened, (entry, kind, below, parent) => {
-    path = "{@hour.folder}/{below}"
-    if below == convention.marker { @has_marker = true }
-    if convention.marks_an_hour(below) { @holds_marked_hour = true }
-
-    // The walk is depth first, so this leaves the entry's folders.
-    above.truncate(below.count("/"))
-    {
-      match kind {
-        _ if below == convention.marker => @hour.marker = convention.time.of(metadata_of(entry))
-        _ if is_hidden(entry.name) => @remarks.leave_out(path, :hidden)
-        :folder => {
-          metadata = metadata_of(entry)
-          if convention.time is :changed { above.push(subfolder_of(metadata, parent)) }
-          watch.add(below, metadata)
-          return :enter
-        }
-        else => {
-          metadata = metadata_of(entry)
-          arrivals.push(Arrival.of(@measure(metadata, convention.time), above))
-          @inodes.push(metadata.inode)
-        }
-      }
-    } catch e {
-      @remarks.add_problem(path, e)
-    }
-
-    :skip
-  })
-
-  @remarks.problems += problems_among(misses, "{@hour.folder}/")
-  @hour.files = moves.files_of(arrivals, @hour.marker)
-
-  // What has disappeared is named already, and another reading would forget it.
-  @is_outdated = not @remarks.problems.any(problem => problem.cause is :disappeared)
-    and watch.has_changed(opened)
-}
-
-// The parent's times are read now, since the subfolder may have been moved in after it was opened.
-fn subfolder_of(own: Metadata, parent: io.Folder) -> Subfolder {
-  metadata = file_details.metadata_of(parent) catch e { fail Cause.of(e.reason) }
-  Subfolder { own: times_of(own), parent: times_of(metadata) }
-}
-
-// When an hour's own folder was moved in, if its last change is taken for that.
-fn date_of_move(hour: Metadata, holder: io.Folder) -> Stamp? {
-  own = nearest_times(hour)
-  if own.changed == own.modified { return none }
-  parent = nearest_times(file_details.metadata_of(holder))
-  if Subfolder { own, parent }.was_just_moved() { own.changed } else { none }
-}
-
-// Only reports go by these, so a time outside the years 0 to 9999 mustn't leave an hour partly
-// read. The nearest time in those years compares with others in the same way.
-fn nearest_times(folder: Metadata) -> FolderTimes {
-  FolderTimes { changed: nearest_stamp(folder.changed), modified: nearest_stamp(folder.modified) }
-}
-
-fn nearest_stamp(time: FileTime) -> Stamp {
-  Stamp { second: time.seconds.clamp(first_second, last_second), nanos: time.subsecond_nanos }
-}
-
-fn times_of(folder: Metadata) -> FolderTimes {
-  FolderTimes { changed: TimeField.changed.of(folder), modified: TimeField.modified.of(folder) }
-}
-
-fn Reading.measure(edit self, metadata: Metadata, time: TimeField) -> File {
-  if metadata.kind is not :file { fail Cause.not_regular_file }
-  arrived = time.of(metadata)
-  size = ByteCount.of(metadata.size) else fail Cause.negative_size
-  @total_bytes = @total_bytes.checked_add(size) else fail Cause.total_too_large
-  File { size, arrived }
 }

@@ -1,9 +1,9 @@
 import file_details
 import file_trees
-import system { FakeDisk }
+import system { FakeDisk, FileTime }
 import unix { FileControl, FileInfo }
-import ../hours { Split }
-import ./helpers { backdate_at, messages_in, path_of, usual, write_at }
+import ../hours { File, Second, Split, Stamp }
+import ./helpers { backdate_at, file, messages_in, path_of, usual, write_at }
 import ./remarks { LeftOut }
 
 with Fs, Disk, FileInfo, FileControl = FakeDisk.new()
@@ -12,8 +12,6 @@ fn only_hour(tree: Tree) -> Hour {
   [[hour]] = tree.sources.values() else panic("there should be one hour")
   hour
 }
-
-fn file(size: ByteCount, second: Second) -> File { File { size, arrived: Stamp { second } } }
 
 // A file whose subfolder, and the folder that holds it, were both still changing at second `by`.
 fn movable(size: ByteCount, second: Second, by: Second) -> File {
@@ -269,15 +267,6 @@ test "a file that disappears once it's listed isn't measured" {
     expect metadata_of(entry) fails Cause.disappeared
     :skip
   })
-}
-
-test "a file that takes the total past 8 EiB isn't measured" {
-  write_at(10, "a", 2)
-  metadata = file_details.metadata("data/a", follow: false) else panic("it was just written")
-  var reading = Reading { hour: Hour { folder: ".", start: 0 }, total_bytes: Int.max_value() - 3 }
-  expect reading.measure(metadata, :changed) == file(2, 10)
-  expect reading.measure(metadata, :changed) fails Cause.total_too_large
-  expect Cause.total_too_large.description() == "it takes the total past 8 EiB"
 }
 
 // Generated histories of one hour, checked against when each file really came into it.
