@@ -2,9 +2,10 @@
 import file_details
 import system { FakeDisk, FileTime }
 import unix { FileControl, FileInfo }
-import ../hours { ByteCount, File, Second, Stamp }
+import ../hours { ByteCount, File, Hour, Second, Stamp }
 import ./entries { Convention }
 import ./remarks { Remarks }
+import ./root { Tree }
 
 with Fs, Disk, FileInfo, FileControl = FakeDisk.new()
 
@@ -32,3 +33,8 @@ pub fn backdate_at(second: Int, folder: Str) {
 }
 
 pub fn file(size: ByteCount, second: Second) -> File { File { size, arrived: Stamp { second } } }
+
+pub fn only_hour(tree: Tree) -> Hour {
+  [[hour]] = tree.sources.values() else panic("there should be one hour")
+  hour
+}
