@@ -5,37 +5,69 @@ import json
 import sim
 import time
 import server/scenarios { CommandResult, main_host, run_command, start_command }
+import ./fake_disk { clock_before_write }
 import ./model
 
-fn write_at_nanos(nanos: Int, path: Str, size: Size) {
+// Paths begin above both trees, which are data for ROOT and out for DIR. A time such as
+// "08T00:30:00" is in January 2027.
+fn nanos_at(at: Str) -> Int {
+  moment = time.parse("2027-01-{at}Z") else panic("that's a time")
+  moment.micros() * 1000
+}
+
+fn put_at_nanos(nanos: Int, path: Str, size: Size = 0) {
   main_host().edit_disk(disk => {
-    disk.time = nanos - 1  // The fake disk adds a nanosecond for each write.
-    disk.write_file("data/{path}", List.filled(size, u8(0)))
+    disk.time = clock_before_write(nanos)
+    disk.write_file(path, List.filled(size, u8(0)))
   })
 }
 
-fn write_at(at: Str, path: Str, size: Size) {
-  moment = time.parse("2027-01-{at}Z") else panic("that's a time")
-  write_at_nanos(moment.micros() * 1000, path, size)
+fn put(at: Str, path: Str, size: Size = 0, nanos: Int = 0) {
+  put_at_nanos(nanos_at(at) + nanos, path, size)
+}
+
+fn put_link(path: Str, target: Path) {
+  here: Path = "."
+  link = here.inside(path) else panic("it's inside")
+  main_host().run_function(() => {
+    if path.cut_last('/') is (folder, some(_)) {
+      io.Folder.open_to_edit(here).make_folders(folder, durable: false)
+    }
+
+    file_details.make_symlink(target, link)
+  })
+}
+
+fn deny(path: Str) { main_host().edit_disk(disk => disk.denied.push(path)) }
+
+// The change shouldn't be durable. A sync would advance the simulated clock, which the fake disk
+// adds to later files' times.
+fn change_at(nanos: Int, change: fn(io.Folder) fails io.Error) {
+  main_host().edit_disk(disk => disk.time = nanos)
+  main_host().run_function(() => change(io.Folder.open_to_edit(".")))
+}
+
+fn move_at(nanos: Int, from: Str, to: Str) {
+  change_at(nanos, here => here.rename(from, to, durable: false))
 }
 
 // One source with a whole hour, a late one, a reload and a recent hour, and one that's just begun.
 fn with_sample(scene: fn()) {
   scenarios.run(main, autostart: false, () => {
-    write_at("01T00:30:00", "tv/2027-01-01T00/a", 1000)
-    write_at("01T01:05:00", "tv/2027-01-01T00/_SUCCESS", 0)
-    write_at("01T01:30:00", "tv/2027-01-01T01/a", 900)
-    write_at("01T02:05:00", "tv/2027-01-01T01/_SUCCESS", 0)
-    write_at("01T02:10:00", "tv/2027-01-01T01/b", 90)
-    write_at("01T04:00:00", "tv/2027-01-01T01/c", 10)
+    put("01T00:30:00", "data/tv/2027-01-01T00/a", 1000)
+    put("01T01:05:00", "data/tv/2027-01-01T00/_SUCCESS")
+    put("01T01:30:00", "data/tv/2027-01-01T01/a", 900)
+    put("01T02:05:00", "data/tv/2027-01-01T01/_SUCCESS")
+    put("01T02:10:00", "data/tv/2027-01-01T01/b", 90)
+    put("01T04:00:00", "data/tv/2027-01-01T01/c", 10)
     for n in 2..=4 {
-      write_at("01T0{n + 1}:05:00", "tv/2027-01-01T0{n}/_SUCCESS", 0)
-      write_at("05T12:0{n}:00", "tv/2027-01-01T0{n}/a", 5000)
+      put("01T0{n + 1}:05:00", "data/tv/2027-01-01T0{n}/_SUCCESS")
+      put("05T12:0{n}:00", "data/tv/2027-01-01T0{n}/a", 5000)
     }
 
-    write_at("08T00:10:00", "tv/2027-01-08T00/a", 7000)
-    write_at("08T00:20:00", "web/2027/01/08/00/a", 5)
-    write_at("08T00:20:01", "web/2027/01/08/00/.a.crc", 1)
+    put("08T00:10:00", "data/tv/2027-01-08T00/a", 7000)
+    put("08T00:20:00", "data/web/2027/01/08/00/a", 5)
+    put("08T00:20:01", "data/web/2027/01/08/00/.a.crc", 1)
     scene()
   })
 }
@@ -130,7 +162,7 @@ test "each option has its effect" with scenarios {
 test "without --now, an hour's age goes by the clock" with scenarios {
   // A test's clock starts just after 09:00 on 2027-03-01.
   scenarios.run(main, autostart: false, () => {
-    for folder in ["2027-02-28T08", "2027-02-28T09"] { write_at("01T00:00:00", "{folder}/a", 1) }
+    for folder in ["2027-02-28T08", "2027-02-28T09"] { put("01T00:00:00", "data/{folder}/a", 1) }
     hours = json.decode<model.Answer>(run_command("data --json").stdout).sources[0].hours
     expect hours.map(hour => hour.standing) == ["counted", "recent"]
   })
@@ -150,7 +182,7 @@ test "a value out of range is refused" with scenarios {
 
 test "what can't be read is named, and the rest is still reported" with scenarios {
   with_sample(() => {
-    main_host().edit_disk(disk => disk.denied = ["data/tv/2027-01-01T01"])
+    deny("data/tv/2027-01-01T01")
     result = survey_with("")
     expect result.exit_code == 3
     expect result.stderr == "stragglers: tv/2027-01-01T01: access is denied\n"
@@ -177,8 +209,8 @@ fn survey_during_rename(from: Str, to: Str, operation: Int) -> CommandResult? {
 
 test "a late batch that's renamed during the survey doesn't leave its hour whole" with scenarios {
   scenarios.run(main, autostart: false, () => {
-    write_at("01T01:05:00", "2027010100/_SUCCESS", 0)
-    write_at("01T01:10:00", "2027010100/batch.tmp/a", 7)
+    put("01T01:05:00", "data/2027010100/_SUCCESS")
+    put("01T01:10:00", "data/2027010100/batch.tmp/a", 7)
     operation = each(1..=30)
     result = survey_during_rename("2027010100/batch.tmp", "2027010100/batch", operation) else return
     expect operation < 30  // So no operation was left out.
@@ -200,10 +232,10 @@ test "a late batch that's renamed during the survey doesn't leave its hour whole
 test "whatever is renamed during the survey, every byte is measured or the report says not"
     with scenarios {
   scenarios.run(main, autostart: false, () => {
-    write_at("01T00:30:00", "tv/20270101/00/a", 1)
-    write_at("01T00:30:00", "tv/20270101/00/eu/de/b", 2)
-    write_at("01T01:05:00", "tv/20270101/00/_SUCCESS", 0)
-    write_at("01T01:05:00", "web/2027010100/c", 3)
+    put("01T00:30:00", "data/tv/20270101/00/a", 1)
+    put("01T00:30:00", "data/tv/20270101/00/eu/de/b", 2)
+    put("01T01:05:00", "data/tv/20270101/00/_SUCCESS")
+    put("01T01:05:00", "data/web/2027010100/c", 3)
     (from, to) = each(
       ("tv", "video"),
       ("tv/20270101", "tv/20270102"),
@@ -227,7 +259,7 @@ test "whatever is renamed during the survey, every byte is measured or the repor
 
 test "a hidden folder that goes away during the survey is no problem" with scenarios {
   scenarios.run(main, autostart: false, () => {
-    for path in ["_temporary/a", "2027010100/_temporary/a"] { write_at("01T00:30:00", path, 1) }
+    for folder in ["data", "data/2027010100"] { put("01T00:30:00", "{folder}/_temporary/a", 1) }
     hidden = each("_temporary", "2027010100/_temporary")
     operation = each(1..=30)
     result = survey_during_rename(hidden, "_done", operation) else return
@@ -237,8 +269,8 @@ test "a hidden folder that goes away during the survey is no problem" with scena
 
 test "a late file is listed in an hour whose folder has one digit" with scenarios {
   scenarios.run(main, autostart: false, () => {
-    for hour in [5, 9, 10] { write_at("07T11:05:00", "tv/2027/01/07/{hour}/_SUCCESS", 0) }
-    write_at("07T12:00:00", "tv/2027/01/07/5/a", 7)
+    for hour in [5, 9, 10] { put("07T11:05:00", "data/tv/2027/01/07/{hour}/_SUCCESS") }
+    put("07T12:00:00", "data/tv/2027/01/07/5/a", 7)
     result = survey_with("--json")
     expect result.exit_code == 1
     [tv] = json.decode<model.Answer>(result.stdout).sources else panic("there's one source")
@@ -274,8 +306,8 @@ test "an hour with a late file is listed, however it's spelled" (
   ]
   scenarios.run(main, autostart: false, () => {
     for folder in folders {
-      write_at("07T11:05:00", "{folder}/_SUCCESS", 0)
-      write_at("07T12:00:00", "{folder}/a", 7)
+      put("07T11:05:00", "data/{folder}/_SUCCESS")
+      put("07T12:00:00", "data/{folder}/a", 7)
     }
 
     result = survey_with("--json")
@@ -289,7 +321,7 @@ test "an hour with a late file is listed, however it's spelled" (
 // Surveys a tree of these files and sizes, which were all written in 2027.
 fn expect_survey(files: [(Str, Int)], options: Str, expected: CommandResult) {
   scenarios.run(main, autostart: false, () => {
-    for (path, size) in files { write_at("08T00:00:00", path, size) }
+    for (path, size) in files { put("08T00:00:00", "data/{path}", size) }
     expect run_command("data {options}") == expected
   })
 }
@@ -426,20 +458,13 @@ test "with no slow hours, an hour counts from exactly a day after its end" with 
   expect_survey(files, "--now 8000-01-03T00:00:00Z", CommandResult { exit_code: 0, stdout })
 }
 
-// Makes a link to data's sibling, archive.
-fn link_to_archive(path: Str) {
-  main_host().run_function(() => {
-    here: Path = "."
-    folder = here.inside("data/{path}".cut_last('/').0) else panic("it's inside")
-    io.make_folders(folder, durable: false)
-    file_details.make_symlink("/here/archive", here.inside("data/{path}") else panic("it's inside"))
-  })
-}
-
 test "a day that's a link is a problem" with scenarios {
   scenarios.run(main, autostart: false, files: [("archive/05/a", "unseen")], () => {
-    write_at("07T06:05:00", "tv/2027/01/07/05/_SUCCESS", 0)
-    for path in ["tv/2027/01/06", "web/dt=2027-01-06", "tv/latest"] { link_to_archive(path) }
+    put("07T06:05:00", "data/tv/2027/01/07/05/_SUCCESS")
+    for path in ["tv/2027/01/06", "web/dt=2027-01-06", "tv/latest"] {
+      put_link("data/{path}", "/here/archive")
+    }
+
     result = survey_with("--json")
     expect result.exit_code == 3
     reason = "it's a link, which isn't followed"
@@ -473,8 +498,8 @@ test "a link in place of an hour or its day is named, and one further up is left
   is_day = depth == names.size - 1 and spelling.has('/')
   has_other_hour = each(true, false)
   scenarios.run(main, autostart: false, files: [("archive/05/a", "unseen")], () => {
-    if has_other_hour { write_at("07T06:05:00", "web/2027010705/_SUCCESS", 0) }
-    link_to_archive(link)
+    if has_other_hour { put("07T06:05:00", "data/web/2027010705/_SUCCESS") }
+    put_link("data/{link}", "/here/archive")
     result = survey_with("--json")
     if is_hour or is_day {
       expect result.exit_code == 3
@@ -586,13 +611,8 @@ type Change = move(from: Text, to: Text) | write(path: Text, size: Size)
 fn make_changes(changes: [(Int, Change)]) {
   for (nanos, change) in changes.sorted_by(each => each.0) {
     match change {
-      :write(path, size) => write_at_nanos(nanos, path, size)
-      :move(from, to) => {
-        // A sync would advance the simulated clock, which the fake disk adds to later files' times.
-        main_host().edit_disk(disk => disk.time = nanos)
-        main_host()
-          .run_function(() => io.Folder.open_to_edit("data").rename(from, to, durable: false))
-      }
+      :write(path, size) => put_at_nanos(nanos, "data/{path}", size)
+      :move(from, to) => move_at(nanos, "data/{from}", "data/{to}")
     }
   }
 }
@@ -667,11 +687,11 @@ fn write_hour(
   if options.goes_by_modified { folder.files += batch.files } else { folder.add_batch(batch) }
   match oddity {
     some(:locked_file) => {
-      deny("{name}/locked")
+      deny("data/{name}/locked")
       model.Folder { ..folder, is_partly_read: true }
     }
     some(:locked_folder) => {
-      deny(name)
+      deny("data/{name}")
       model.Folder { ..folder, marker: none, files: [], is_partly_read: true }
     }
     some(:moved_in(when)) => {
@@ -680,10 +700,6 @@ fn write_hour(
     }
     some(:batch(_, _)) | none => folder
   }
-}
-
-fn deny(path: Str) {
-  main_host().edit_disk(disk => disk.denied.push("data/{path}"))
 }
 
 // The lines of the text report that someone acts on, with single spaces.
@@ -772,21 +788,7 @@ test "matches it with two sources, odd hours and any options" (
   })
 }
 
-// The tests from here on are of --reports. Their paths begin above both trees, data and out.
-fn put(at: Str, path: Str, size: Size = 0, nanos: Int = 0) {
-  moment = time.parse("2027-01-{at}Z") else panic("that's a time")
-  main_host().edit_disk(disk => {
-    disk.time = moment.micros() * 1000 + nanos - 1
-    disk.write_file(path, List.filled(size, u8(0)))
-  })
-}
-
-fn put_link(path: Str, target: Path) {
-  here: Path = "."
-  link = here.inside(path) else panic("it's inside")
-  main_host().run_function(() => file_details.make_symlink(target, link))
-}
-
+// The tests from here on are of --reports.
 // Checks the reports in a tree of these files and sizes, which were written in this order.
 fn expect_checks(files: [(Text, Int)], options: Str, expected: CommandResult) {
   scenarios.run(main, autostart: false, () => {
@@ -1135,7 +1137,7 @@ test "a link under DIR is a problem, and leaves the other reports as they were" 
 
 test "a DIR that has only a problem isn't refused" with scenarios {
   with_daily_report(scene: () => {
-    main_host().edit_disk(disk => disk.denied = ["out/daily"])
+    deny("out/daily")
     as_text = survey_day("--reports out")
     expect as_text.exit_code == 3 and as_text.stdout.contains("\nReports: none.\n")
     document = json.parse(survey_day("--reports out --json").stdout)
@@ -1177,7 +1179,7 @@ fn write_input(source: Str, drawn: DrawnInput, options: DrawnOptions) -> List<mo
   }
 
   // The hours weren't written in order of time, but a real folder's times only advance.
-  write_at_nanos(216 * model.hour, "{source}/_ended", 0)
+  put_at_nanos(216 * model.hour, "data/{source}/_ended")
   folders
 }
 
@@ -1192,11 +1194,7 @@ fn write_reports(name: Str, drawn: DrawnName, reads: [Text]) -> List<model.Repor
   var reports = List<model.Report>()
   for (folder, first, hours, when) in periods.sorted_by(period => period.1) {
     marker = when.nanos_for((first + hours) * model.hour)
-    main_host().edit_disk(disk => {
-      disk.time = marker - 1
-      disk.write_file("out/{name}/{folder}/_SUCCESS", [])
-    })
-
+    put_at_nanos(marker, "out/{name}/{folder}/_SUCCESS")
     reports.push(model.Report {
       folder: "{name}/{folder}",
       start: first * model.hour,
@@ -1404,9 +1402,9 @@ test "a fraction of a second is dropped from --since" with scenarios {
 
 // Writes a file in the nth hour of 2027, `delay` after that hour's end.
 fn put_in_month(number: Int, name: Str, size: Size, delay: Duration) {
-  folder = "tv/2027/01/{(number / 24 + 1).zero_pad(2)}/{(number % 24).zero_pad(2)}"
-  new_year = time.parse("2027-01-01T00:00:00Z") else panic("that's a time")
-  write_at_nanos((new_year + 1h * (number + 1) + delay).micros() * 1000, "{folder}/{name}", size)
+  folder = "data/tv/2027/01/{(number / 24 + 1).zero_pad(2)}/{(number % 24).zero_pad(2)}"
+  since_new_year = 1h * (number + 1) + delay
+  put_at_nanos(nanos_at("01T00:00:00") + since_new_year.micros() * 1000, "{folder}/{name}", size)
 }
 
 // 30 days of tv, whose files missed their markers in the first 20.
@@ -1784,21 +1782,15 @@ test "each marked folder below DIR is a report or is counted, unless it's hidden
 const first_hour = "data/tv/2027/01/01/00"
 const first_report = "out/hourly/2027010100/_SUCCESS"
 
-fn change_at(at: Str, change: fn(io.Folder) fails io.Error) {
-  moment = time.parse("2027-01-{at}Z") else panic("that's a time")
-  main_host().edit_disk(disk => disk.time = moment.micros() * 1000)
-  main_host().run_function(() => change(io.Folder.open_to_edit(".")))
-}
-
 fn move_hour_in(at: Str, to: Str = first_hour) {
-  change_at(at, here => {
+  change_at(nanos_at(at), here => {
     here.make_folders(to.cut_last('/').0, durable: false)
     here.rename("built", to, durable: false)
   })
 }
 
 fn add_next_hour(at: Str) {
-  change_at(at, here => here.make_folders("data/tv/2027/01/01/01", durable: false))
+  change_at(nanos_at(at), here => here.make_folders("data/tv/2027/01/01/01", durable: false))
 }
 
 fn with_hour_in(folder: Str, scene: fn()) {
@@ -1861,7 +1853,7 @@ test "an hour that's moved in late counts even if it has no files, or is at the 
 test "marking an hour again isn't taken for a move" with scenarios {
   with_hour_in(first_hour, () => {
     put("01T01:10:00", first_report)
-    change_at("01T01:20:00", here => here.remove("{first_hour}/_SUCCESS", durable: false))
+    change_at(nanos_at("01T01:20:00"), here => here.remove("{first_hour}/_SUCCESS", durable: false))
     put("01T01:30:00", "{first_hour}/_SUCCESS")
     add_next_hour("01T02:20:00")
     expect_hourly("whole 1000 0 0", exit_code: 0)
@@ -1905,7 +1897,7 @@ fn survey_during(
     operation,
     1m,
     () => survey_with("--reports out --json {options}"),
-    _ => change_at("01T02:00:00", change),
+    _ => change_at(nanos_at("01T02:00:00"), change),
   )
 
   if changed is none { return none }
@@ -2002,7 +1994,7 @@ fn survey_busy_hour(move: (Text, Text)? = none, step_of_move: Int = 0) -> Comman
   while process.wait_for_exit(300us) is none {
     put("01T02:00:00", "{first_hour}/new-{step}")
     if move is some((from, to)) and step == step_of_move {
-      change_at("01T02:00:00", here => here.rename(place(from), place(to), durable: false))
+      move_at(nanos_at("01T02:00:00"), place(from), place(to))
     }
 
     step += 1

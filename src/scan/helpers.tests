@@ -2,6 +2,7 @@
 import file_details
 import system { FakeDisk, FileTime }
 import unix { FileControl, FileInfo }
+import ../fake_disk { clock_before_write }
 import ../hours { ByteCount, File, Hour, Second, Stamp }
 import ./entries { Convention }
 import ./remarks { Remarks }
@@ -12,7 +13,7 @@ with Fs, Disk, FileInfo, FileControl = FakeDisk.new()
 pub const usual = Convention { marker: "_SUCCESS", time: :changed }
 
 pub fn write_at(second: Int, path: Str, size: Size) {
-  Fs.time = second * 1_000_000_000 - 1  // The fake disk adds a nanosecond for each write.
+  Fs.time = clock_before_write(second * 1_000_000_000)
   Fs.write_file("data/{path}", List.filled(size, u8(0)))
 }
 
