@@ -8,6 +8,9 @@ import server/scenarios { CommandResult, main_host, run_command, start_command }
 import ./fake_disk { clock_before_write }
 import ./model
 
+// Runs the scene on a simulated machine that has the command.
+fn on_machine(scene: fn()) { scenarios.run(main, autostart: false, scene) }
+
 // Paths begin above both trees, which are data for ROOT and out for DIR. A time such as
 // "08T00:30:00" is in January 2027.
 fn nanos_at(at: Str) -> Int {
@@ -51,9 +54,22 @@ fn move_at(nanos: Int, from: Str, to: Str) {
   change_at(nanos, here => here.rename(from, to, durable: false))
 }
 
+// Surveys a tree of these files and sizes, which were written in this order in 2027. Unless the
+// options have their own --now, that's still in the future.
+fn expect_output(files: [(Text, Int)], options: Str, expected: CommandResult) {
+  on_machine(() => {
+    for at, (path, size) in files { put("08T00:00:00", path, size, nanos: at) }
+    expect run_command("data --now 2020-02-01T00:00:00Z {options}") == expected
+  })
+}
+
+fn markers_in(folders: [Text]) -> List<(Text, Int)> {
+  folders.map(folder => ("{folder}/_SUCCESS", 0))
+}
+
 // One source with a whole hour, a late one, a reload and a recent hour, and one that's just begun.
 fn with_sample(scene: fn()) {
-  scenarios.run(main, autostart: false, () => {
+  on_machine(() => {
     put("01T00:30:00", "data/tv/2027-01-01T00/a", 1000)
     put("01T01:05:00", "data/tv/2027-01-01T00/_SUCCESS")
     put("01T01:30:00", "data/tv/2027-01-01T01/a", 900)
@@ -161,7 +177,7 @@ test "each option has its effect" with scenarios {
 
 test "without --now, an hour's age goes by the clock" with scenarios {
   // A test's clock starts just after 09:00 on 2027-03-01.
-  scenarios.run(main, autostart: false, () => {
+  on_machine(() => {
     for folder in ["2027-02-28T08", "2027-02-28T09"] { put("01T00:00:00", "data/{folder}/a", 1) }
     hours = json.decode<model.Answer>(run_command("data --json").stdout).sources[0].hours
     expect hours.map(hour => hour.standing) == ["counted", "recent"]
@@ -194,26 +210,11 @@ test "what can't be read is named, and the rest is still reported" with scenario
   })
 }
 
-// Surveys the tree, and renames one of its entries just before the survey's nth file operation.
-// Returns none if the survey ends sooner.
-fn survey_during_rename(from: Str, to: Str, operation: Int) -> CommandResult? {
-  (result, renamed) = sim.pause_at_file_operation(
-    operation,
-    1m,
-    () => survey_with("--json"),
-    _ => main_host().run_function(() => io.Folder.open_to_edit("data").rename(from, to)),
-  )
-
-  if renamed is none { none } else { result }
-}
-
 test "a late batch that's renamed during the survey doesn't leave its hour whole" with scenarios {
-  scenarios.run(main, autostart: false, () => {
+  on_machine(() => {
     put("01T01:05:00", "data/2027010100/_SUCCESS")
     put("01T01:10:00", "data/2027010100/batch.tmp/a", 7)
-    operation = each(1..=30)
-    result = survey_during_rename("2027010100/batch.tmp", "2027010100/batch", operation) else return
-    expect operation < 30  // So no operation was left out.
+    result = survey_during_move("data/2027010100/batch.tmp", "data/2027010100/batch") else return
     verdict = json.decode<model.Answer>(result.stdout).sources[0].hours[0].verdict
     if result.exit_code != 3 {
       expect verdict == "late" and result.exit_code == 1
@@ -231,7 +232,7 @@ test "a late batch that's renamed during the survey doesn't leave its hour whole
 
 test "whatever is renamed during the survey, every byte is measured or the report says not"
     with scenarios {
-  scenarios.run(main, autostart: false, () => {
+  on_machine(() => {
     put("01T00:30:00", "data/tv/20270101/00/a", 1)
     put("01T00:30:00", "data/tv/20270101/00/eu/de/b", 2)
     put("01T01:05:00", "data/tv/20270101/00/_SUCCESS")
@@ -245,9 +246,7 @@ test "whatever is renamed during the survey, every byte is measured or the repor
       ("tv/20270101/00/eu/de", "tv/20270101/00/eu/at"),
       ("tv/20270101/00/eu/de/b", "tv/20270101/00/eu/de/a"),
     )
-    operation = each(1..=70)
-    result = survey_during_rename(from, to, operation) else return
-    expect operation < 70
+    result = survey_during_move("data/{from}", "data/{to}") else return
 
     // Each hour has 3 bytes.
     hours = json.decode<model.Answer>(result.stdout).sources.flat_map(source => source.hours)
@@ -258,17 +257,16 @@ test "whatever is renamed during the survey, every byte is measured or the repor
 }
 
 test "a hidden folder that goes away during the survey is no problem" with scenarios {
-  scenarios.run(main, autostart: false, () => {
+  on_machine(() => {
     for folder in ["data", "data/2027010100"] { put("01T00:30:00", "{folder}/_temporary/a", 1) }
-    hidden = each("_temporary", "2027010100/_temporary")
-    operation = each(1..=30)
-    result = survey_during_rename(hidden, "_done", operation) else return
-    expect operation < 30 and result.exit_code == 0
+    hidden = each("data/_temporary", "data/2027010100/_temporary")
+    result = survey_during_move(hidden, "data/_done") else return
+    expect result.exit_code == 0
   })
 }
 
 test "a late file is listed in an hour whose folder has one digit" with scenarios {
-  scenarios.run(main, autostart: false, () => {
+  on_machine(() => {
     for hour in [5, 9, 10] { put("07T11:05:00", "data/tv/2027/01/07/{hour}/_SUCCESS") }
     put("07T12:00:00", "data/tv/2027/01/07/5/a", 7)
     result = survey_with("--json")
@@ -304,7 +302,7 @@ test "an hour with a late file is listed, however it's spelled" (
     "e/{date}-{hour.zero_pad(2)}",
     "f/{compact}{hour.zero_pad(2)}",
   ]
-  scenarios.run(main, autostart: false, () => {
+  on_machine(() => {
     for folder in folders {
       put("07T11:05:00", "data/{folder}/_SUCCESS")
       put("07T12:00:00", "data/{folder}/a", 7)
@@ -315,14 +313,6 @@ test "an hour with a late file is listed, however it's spelled" (
     expect sources.flat_map(source => source.reprocess) == folders and result.exit_code == 1
     start = time.Timestamp.of(date.start_of_day() + 1h * hour)
     expect result.stdout.count("\"start\":\"{start}\"") == folders.size
-  })
-}
-
-// Surveys a tree of these files and sizes, which were all written in 2027.
-fn expect_survey(files: [(Str, Int)], options: Str, expected: CommandResult) {
-  scenarios.run(main, autostart: false, () => {
-    for (path, size) in files { put("08T00:00:00", "data/{path}", size) }
-    expect run_command("data {options}") == expected
   })
 }
 
@@ -344,15 +334,12 @@ test "one-digit hours are shown in order of time" with scenarios {
         tv/2020/01/07/10  counted   whole           0     0             0
 
     """
-  files = [
-    ("tv/2020/01/07/5/_SUCCESS", 0),
-    ("tv/2020/01/07/9/a", 5),
-    ("tv/2020/01/07/10/_SUCCESS", 0),
+  files: List<(Text, Int)> = [
+    ("data/tv/2020/01/07/5/_SUCCESS", 0),
+    ("data/tv/2020/01/07/9/a", 5),
+    ("data/tv/2020/01/07/10/_SUCCESS", 0),
   ]
-  expect_survey(files, "--now 2020-02-01T00:00:00Z --all-hours", CommandResult {
-    exit_code: 0,
-    stdout,
-  })
+  expect_output(files, "--all-hours", CommandResult { exit_code: 0, stdout })
 }
 
 test "one-digit months and days are shown in order of time" with scenarios {
@@ -372,15 +359,12 @@ test "one-digit months and days are shown in order of time" with scenarios {
         tv/2020/1/31/5    recent    whole          0     0             0
 
     """
-  files = [
-    ("tv/2019/12/31/23/_SUCCESS", 0),
-    ("tv/2020/1/1/0/_SUCCESS", 0),
-    ("tv/2020/1/31/5/_SUCCESS", 0),
+  files: List<(Text, Int)> = [
+    ("data/tv/2019/12/31/23/_SUCCESS", 0),
+    ("data/tv/2020/1/1/0/_SUCCESS", 0),
+    ("data/tv/2020/1/31/5/_SUCCESS", 0),
   ]
-  expect_survey(files, "--now 2020-02-01T00:00:00Z --all-hours", CommandResult {
-    exit_code: 0,
-    stdout,
-  })
+  expect_output(files, "--all-hours", CommandResult { exit_code: 0, stdout })
 }
 
 test "a one-digit hour may follow either kind of date" with scenarios {
@@ -403,19 +387,19 @@ test "a one-digit hour may follow either kind of date" with scenarios {
       No hour was found to need reprocessing.
 
     """
-  files = [("tv/2020-01-07/5/_SUCCESS", 0), ("web/20200107/5/a", 3)]
-  expect_survey(files, "--now 2020-02-01T00:00:00Z", CommandResult { exit_code: 0, stdout })
+  files: List<(Text, Int)> = [("data/tv/2020-01-07/5/_SUCCESS", 0), ("data/web/20200107/5/a", 3)]
+  expect_output(files, "", CommandResult { exit_code: 0, stdout })
 }
 
 test "near misses aren't hours" with scenarios {
   stderr = "stragglers: data has no hourly folders, such as SOURCE/2027/01/08/05\n"
-  files = [
-    ("tv/2020-1-7/05/a", 1),
-    ("tv/2020/01/07/005/a", 1),
-    ("tv/2020/0/7/5/a", 1),
-    ("tv/2020-01-07T5/a", 1),
+  files: List<(Text, Int)> = [
+    ("data/tv/2020-1-7/05/a", 1),
+    ("data/tv/2020/01/07/005/a", 1),
+    ("data/tv/2020/0/7/5/a", 1),
+    ("data/tv/2020-01-07T5/a", 1),
   ]
-  expect_survey(files, "--now 2020-02-01T00:00:00Z", CommandResult { exit_code: 2, stderr })
+  expect_output(files, "", CommandResult { exit_code: 2, stderr })
 }
 
 test "05 and 5 are surveyed separately" with scenarios {
@@ -429,8 +413,11 @@ test "05 and 5 are surveyed separately" with scenarios {
       No hour was found to need reprocessing.
 
     """
-  files = [("tv/2020/01/07/05/_SUCCESS", 0), ("tv/2020/01/07/5/_SUCCESS", 0)]
-  expect_survey(files, "--now 2020-02-01T00:00:00Z", CommandResult { exit_code: 0, stdout })
+  files: List<(Text, Int)> = [
+    ("data/tv/2020/01/07/05/_SUCCESS", 0),
+    ("data/tv/2020/01/07/5/_SUCCESS", 0),
+  ]
+  expect_output(files, "", CommandResult { exit_code: 0, stdout })
 }
 
 test "with no slow hours, an hour counts from exactly a day after its end" with scenarios {
@@ -449,17 +436,18 @@ test "with no slow hours, an hour counts from exactly a day after its end" with 
       No hour was found to need reprocessing.
 
     """
-  files = [
-    ("tv/2020/01/07/05/empty", 0),
-    ("tv/2020/01/07/06/empty", 0),
-    ("tv/8000/01/01/23/a", 5),
-    ("tv/8000/01/02/00/a", 3),
+  files: List<(Text, Int)> = [
+    ("data/tv/2020/01/07/05/empty", 0),
+    ("data/tv/2020/01/07/06/empty", 0),
+    ("data/tv/8000/01/01/23/a", 5),
+    ("data/tv/8000/01/02/00/a", 3),
   ]
-  expect_survey(files, "--now 8000-01-03T00:00:00Z", CommandResult { exit_code: 0, stdout })
+  expect_output(files, "--now 8000-01-03T00:00:00Z", CommandResult { exit_code: 0, stdout })
 }
 
 test "a day that's a link is a problem" with scenarios {
-  scenarios.run(main, autostart: false, files: [("archive/05/a", "unseen")], () => {
+  on_machine(() => {
+    put("01T00:00:00", "archive/05/a", 6)
     put("07T06:05:00", "data/tv/2027/01/07/05/_SUCCESS")
     for path in ["tv/2027/01/06", "web/dt=2027-01-06", "tv/latest"] {
       put_link("data/{path}", "/here/archive")
@@ -497,7 +485,8 @@ test "a link in place of an hour or its day is named, and one further up is left
   is_hour = depth == names.size
   is_day = depth == names.size - 1 and spelling.has('/')
   has_other_hour = each(true, false)
-  scenarios.run(main, autostart: false, files: [("archive/05/a", "unseen")], () => {
+  on_machine(() => {
+    put("01T00:00:00", "archive/05/a", 6)
     if has_other_hour { put("07T06:05:00", "data/web/2027010705/_SUCCESS") }
     put_link("data/{link}", "/here/archive")
     result = survey_with("--json")
@@ -519,7 +508,8 @@ test "a link in place of an hour or its day is named, and one further up is left
 }
 
 test "a root that's missing or has no hours is refused" with scenarios {
-  scenarios.run(main, autostart: false, files: [("data/README", "")], () => {
+  on_machine(() => {
+    put("01T00:00:00", "data/README")
     expect run_command("nowhere")
       == CommandResult { exit_code: 2, stderr: "stragglers: nowhere: no such file or folder\n" }
     expect run_command("data") == CommandResult {
@@ -728,7 +718,11 @@ fn advice_of(source: model.SourceAnswer, options: DrawnOptions) -> List<Text> {
   lines
 }
 
-fn expect_report(options: DrawnOptions, sources: [(Text, List<model.Folder>)], since: Int? = none) {
+fn expect_sources_as_modeled(
+  options: DrawnOptions,
+  sources: [(Text, List<model.Folder>)],
+  since: Int? = none,
+) {
   expected =
     sources.filter_map(((name, folders)) => model.answer(name, folders, options.settings(since)))
   is_incomplete = sources.any(((_, folders)) => folders.any(folder => folder.is_partly_read))
@@ -750,15 +744,15 @@ fn expect_report(options: DrawnOptions, sources: [(Text, List<model.Folder>)], s
 
 test "matches a plain model" (drawn: [DrawnHour; 10], share: WholePercent) with scenarios {
   options = DrawnOptions { share }
-  scenarios.run(main, autostart: false, () => {
+  on_machine(() => {
     var folders = List<model.Folder>()
     for at, number in hour_numbers {
       folders.push(write_hour("tv", number, drawn[at], none, options))
     }
 
-    expect_report(options, [("tv", folders)])
+    expect_sources_as_modeled(options, [("tv", folders)])
     for number in hour_numbers {
-      expect_report(options, [("tv", folders)], since: number * 3600)
+      expect_sources_as_modeled(options, [("tv", folders)], since: number * 3600)
     }
   })
 }
@@ -771,7 +765,7 @@ test "matches it with two sources, odd hours and any options" (
   options: DrawnOptions,
   last_earlier: HourIndex,
 ) with scenarios {
-  scenarios.run(main, autostart: false, () => {
+  on_machine(() => {
     var sources = List<(Text, List<model.Folder>)>()
     for index, name in ["tv", "web/eu"] {
       oddities = Map.of_pairs(drawn[index].oddities.filter_map(each => each))
@@ -783,24 +777,12 @@ test "matches it with two sources, odd hours and any options" (
       sources.push((name, folders))
     }
 
-    expect_report(options, sources)
-    expect_report(options, sources, since: hour_numbers[last_earlier] * 3600 + 1)
+    expect_sources_as_modeled(options, sources)
+    expect_sources_as_modeled(options, sources, since: hour_numbers[last_earlier] * 3600 + 1)
   })
 }
 
 // The tests from here on are of --reports.
-// Checks the reports in a tree of these files and sizes, which were written in this order.
-fn expect_checks(files: [(Text, Int)], options: Str, expected: CommandResult) {
-  scenarios.run(main, autostart: false, () => {
-    for at, (path, size) in files { put("08T00:00:00", path, size, nanos: at) }
-    expect run_command("data --now 2020-02-01T00:00:00Z {options}") == expected
-  })
-}
-
-fn markers_in(folders: [Text]) -> List<(Text, Int)> {
-  folders.map(folder => ("{folder}/_SUCCESS", 0))
-}
-
 fn day_of_tv() -> List<Text> {
   List.filled_by(24, hour => "data/tv/2020/01/07/{hour.zero_pad(2)}")
 }
@@ -826,7 +808,7 @@ test "hidden and unmarked folders aren't reports, and one of purged hours is unk
     "out/daily/_temporary/2020-01-08",
   ]
   files = markers_in(day_of_tv() + reports) + [("out/daily/2020-01-08/part-0", 1)]
-  expect_checks(files, "--reports out", CommandResult { exit_code: 0, stdout })
+  expect_output(files, "--reports out", CommandResult { exit_code: 0, stdout })
 }
 
 test "--all-hours lists every report, with a day's beside its hours'" with scenarios {
@@ -862,7 +844,7 @@ test "--all-hours lists every report, with a day's beside its hours'" with scena
     + [("data/tv/2020/01/07/6/empty", 0), ("data/notes.txt", 1)]
     + markers_in(["", "/04", "/05", "/06", "/08"].map(hour => "out/2020-01-07{hour}"))
   options = "--reports out --report-takes 1h --all-hours"
-  expect_checks(files, options, CommandResult { exit_code: 1, stdout })
+  expect_output(files, options, CommandResult { exit_code: 1, stdout })
 }
 
 test "--marker names the reports' markers too" with scenarios {
@@ -900,11 +882,11 @@ test "--marker names the reports' markers too" with scenarios {
     ("out/hourly/2020-01-07T07/_SUCCESS", 0),
   ]
   options = "--reports out --report-takes 1h --marker DONE"
-  expect_checks(files, options, CommandResult { exit_code: 1, stdout })
+  expect_output(files, options, CommandResult { exit_code: 1, stdout })
 }
 
 fn expect_refusal(options: Str, reason: Str) {
-  scenarios.run(main, autostart: false, () => {
+  on_machine(() => {
     put("07T00:00:00", "data/tv/2020/01/07/05/_SUCCESS")
     put("08T00:00:00", "out/hourly/2020/01/07/05/_SUCCESS")
     put("08T00:00:00", "other/monthly/2020-01/_SUCCESS")
@@ -929,7 +911,7 @@ test "a DIR that overlaps ROOT is refused, however it's spelled" with scenarios 
 test "a second --reports is refused" with scenarios {
   options =
     each("--reports a --reports b", "--reports=b --json --reports=a", "--reports b --reports b")
-  scenarios.run(main, autostart: false, () => {
+  on_machine(() => {
     for folder in ["data/tv/2020/01/07/05", "a/hourly/2020-01-07T06", "b/hourly/2020-01-07T05"] {
       put("08T00:00:00", "{folder}/_SUCCESS")
     }
@@ -983,14 +965,14 @@ test "--reads chooses a name's sources, and other names read them all" with scen
 
   folders += ["out/all/2020/01/07", "out/billing/20200107", "out/team=ads/2020-01-07"]
   reads = "--reads billing:tv --reads team=ads:web --reads team=ads:web --reads team=ads:tv"
-  expect_checks(markers_in(folders), "--reports out {reads}", CommandResult {
+  expect_output(markers_in(folders), "--reports out {reads}", CommandResult {
     exit_code: 1,
     stdout,
   })
 }
 
 test "--reads is split at its first colon, and a duplicate adds no bytes" with scenarios {
-  scenarios.run(main, autostart: false, () => {
+  on_machine(() => {
     for (source, size) in [("tv:eu", 1), (".", 20), ("web", 300)] {
       hour = "data/{source}/2027010705".replace("/./", "/")
       put("07T05:50:00", "{hour}/a", size)
@@ -1012,7 +994,7 @@ test "--reads needs --reports, a colon, and names that were found" with scenario
 
 // A punctual day of tv, and its daily report.
 fn with_daily_report(without_hour: Int? = none, scene: fn()) {
-  scenarios.run(main, autostart: false, () => {
+  on_machine(() => {
     for hour in 0..24 {
       if hour == without_hour { continue }
       folder = "data/tv/2027/01/07/{hour.zero_pad(2)}"
@@ -1216,7 +1198,7 @@ test "reports match a plain model, and change nothing that's said of a source" (
 ) with scenarios {
   options = DrawnOptions { share: 99, goes_by_modified }
   source_names: List<Text> = ["tv", "web/eu"]
-  scenarios.run(main, autostart: false, () => {
+  on_machine(() => {
     var sources = List<(Text, List<model.Folder>)>()
     for at, source in source_names {
       sources.push((source, write_input(source, inputs[at], options)))
@@ -1318,7 +1300,7 @@ test "earlier hours are left out, even late or unmarked ones" with scenarios {
     ("data/tv/2020/01/07/08/a", 2),
   ]
   options = "--since 2020-01-07T06:00:00Z --all-hours"
-  expect_checks(files, options, CommandResult { exit_code: 0, stdout })
+  expect_output(files, options, CommandResult { exit_code: 0, stdout })
 }
 
 test "a source with only earlier hours isn't shown, and TIME is shown in UTC" with scenarios {
@@ -1360,19 +1342,19 @@ test "a source with only earlier hours isn't shown, and TIME is shown in UTC" wi
     ("data/web/dt=2020-01-07/hour=7/_SUCCESS", 0),
   ]
   options = "--since 2020-01-07T07:00:01+01:00 --all-hours"
-  expect_checks(files, options, CommandResult { exit_code: 0, stdout })
+  expect_output(files, options, CommandResult { exit_code: 0, stdout })
 }
 
 test "if no hour remains, it's as when ROOT has none" with scenarios {
   stderr = "stragglers: data has no hourly folders, such as SOURCE/2027/01/08/05"
   options = "--since 2020-01-07T06:00:00Z"
   files = markers_in(["data/tv/2020/01/07/04", "data/tv/2020/01/07/05"])
-  expect_checks(files, options, CommandResult {
+  expect_output(files, options, CommandResult {
     exit_code: 2,
     stderr: "{stderr}, since 2020-01-07T06:00:00Z\n",
   })
 
-  expect_checks([("data/README", 0)], options, CommandResult { exit_code: 2, stderr: "{stderr}\n" })
+  expect_output([("data/README", 0)], options, CommandResult { exit_code: 2, stderr: "{stderr}\n" })
 }
 
 test "so an earlier day that's a link still gives a report" with scenarios {
@@ -1393,7 +1375,7 @@ test "--since has to be a time, in the years 0 to 9999" with scenarios {
 
 test "a fraction of a second is dropped from --since" with scenarios {
   second = each("2020-01-07T06:00:00", "1969-12-31T23:00:00")
-  scenarios.run(main, autostart: false, () => {
+  on_machine(() => {
     put("07T00:00:00", "data/{second[..13]}/_SUCCESS")
     expect survey_with("--since {second}.999999999Z").stdout
       .starts_with("Since {second}Z.\n\nSource .\n")
@@ -1409,7 +1391,7 @@ fn put_in_month(number: Int, name: Str, size: Size, delay: Duration) {
 
 // 30 days of tv, whose files missed their markers in the first 20.
 fn with_month(scene: fn()) {
-  scenarios.run(main, autostart: false, () => {
+  on_machine(() => {
     for number in 0..720 {
       put_in_month(number, "_SUCCESS", 0, 5m)
       put_in_month(number, "a", 1000, if number < 480 { 40m } else { 1m })
@@ -1529,7 +1511,7 @@ test "a report of only earlier hours is left out" with scenarios {
     ("out/hourly/2020-01-07T07/_SUCCESS", 0),
   ]
   options = "--since 2020-01-07T06:00:00Z --reports out --all-hours"
-  expect_checks(files, options, CommandResult { exit_code: 0, stdout })
+  expect_output(files, options, CommandResult { exit_code: 0, stdout })
 }
 
 test "--reads still takes the name of reports that are left out" with scenarios {
@@ -1558,7 +1540,7 @@ test "--reads still takes the name of reports that are left out" with scenarios 
     ("out/hourly/2020-01-07T07/_SUCCESS", 0),
   ]
   options = "--since 2020-01-07T06:00:00Z --reports out --reads old:tv"
-  expect_checks(files, options, CommandResult { exit_code: 1, stdout })
+  expect_output(files, options, CommandResult { exit_code: 1, stdout })
 }
 
 test "--since may leave no report" with scenarios {
@@ -1582,7 +1564,7 @@ test "--since may leave no report" with scenarios {
     ("data/tv/2020/01/07/06/_SUCCESS", 0),
   ]
   options = "--since 2020-01-07T06:00:00Z --reports out"
-  expect_checks(files, options, CommandResult { exit_code: 0, stdout })
+  expect_output(files, options, CommandResult { exit_code: 0, stdout })
 }
 
 test "an earlier report that's late doesn't cause exit 1" with scenarios {
@@ -1622,7 +1604,7 @@ test "a source that isn't shown is still read, and --reads takes its name" with 
 // The tests from here on are of partition keys.
 test "a report under day=7 isn't one of seven o'clock" with scenarios {
   files = markers_in(["data/tv/2020/01/07/07", "out/retention/dt=2020-01-07/day=7"])
-  expect_checks(files, "--reports out", CommandResult {
+  expect_output(files, "--reports out", CommandResult {
     exit_code: 2,
     stderr: "stragglers: out has no reports, such as NAME/2027-01-08/_SUCCESS\n",
   })
@@ -1630,14 +1612,14 @@ test "a report under day=7 isn't one of seven o'clock" with scenarios {
 
 test "a path with a key out of its place isn't an hour" with scenarios {
   stderr = "stragglers: data has no hourly folders, such as SOURCE/2027/01/08/05\n"
-  files = [
-    ("tv/dt=2020-01-07/day=07/hour=05/a", 1),
-    ("web/year=2020/day=08/month=01/hour=05/a", 1),
-    ("radio/month=2020-01-01/05/a", 1),
-    ("app/hour=2020-01-07/5/a", 1),
-    ("ads/year=2020010705/a", 1),
+  files: List<(Text, Int)> = [
+    ("data/tv/dt=2020-01-07/day=07/hour=05/a", 1),
+    ("data/web/year=2020/day=08/month=01/hour=05/a", 1),
+    ("data/radio/month=2020-01-01/05/a", 1),
+    ("data/app/hour=2020-01-07/5/a", 1),
+    ("data/ads/year=2020010705/a", 1),
   ]
-  expect_survey(files, "--now 2020-02-01T00:00:00Z", CommandResult { exit_code: 2, stderr })
+  expect_output(files, "", CommandResult { exit_code: 2, stderr })
 }
 
 test "a key may give its part alone or within a longer spelling" with scenarios {
@@ -1671,7 +1653,7 @@ test "a key may give its part alone or within a longer spelling" with scenarios 
     "data/tv/ds=20200107/10",
   ]
   files = markers_in(hours) + [("data/tv/dt=2020-01-07/month=11/a", 1)]
-  expect_checks(files, "--all-hours", CommandResult { exit_code: 0, stdout })
+  expect_output(files, "--all-hours", CommandResult { exit_code: 0, stdout })
 }
 
 // The tests from here on are of marked folders that aren't reports.
@@ -1699,7 +1681,7 @@ test "marked folders that aren't reports are counted, after what else is left ou
     "out/monthly/_temporary/0",
   ]
   files = markers_in(folders) + [("data/notes.txt", 1), ("out/monthly/2020-02/part-0", 0)]
-  expect_checks(files, "--reports {each("out", "out/")}", CommandResult { exit_code: 0, stdout })
+  expect_output(files, "--reports {each("out", "out/")}", CommandResult { exit_code: 0, stdout })
 }
 
 test "their count ignores --since" with scenarios {
@@ -1729,7 +1711,7 @@ test "their count ignores --since" with scenarios {
     "out/retention/dt=2020-01-07/day=7",
   ])
   options = "--reports out --since 2020-01-07T00:00:00Z"
-  expect_checks(files, options, CommandResult { exit_code: 1, stdout })
+  expect_output(files, options, CommandResult { exit_code: 1, stdout })
 }
 
 // `/` sorts after `-`, and a marker after digits, so the walk isn't in order of name.
@@ -1751,7 +1733,7 @@ test "each marked folder below DIR is a report or is counted, unless it's hidden
 ) with scenarios {
   marker = if has_other_marker { "DONE" } else { "_SUCCESS" }
   var reports = Set<Text>.of(["2027010705"]), others = Set<Text>()
-  scenarios.run(main, autostart: false, () => {
+  on_machine(() => {
     for folder in ["data/tv/2027010705", "out/2027010705"] {
       put("08T00:00:00", "{folder}/{marker}")
     }
@@ -1794,7 +1776,7 @@ fn add_next_hour(at: Str) {
 }
 
 fn with_hour_in(folder: Str, scene: fn()) {
-  scenarios.run(main, autostart: false, () => {
+  on_machine(() => {
     put("01T00:50:00", "{folder}/a", 1000)
     put("01T01:05:00", "{folder}/_SUCCESS")
     scene()
@@ -1842,7 +1824,7 @@ test "an hour that was moved in before the report's marker only counts if the jo
 
 test "an hour that's moved in late counts even if it has no files, or is at the top of ROOT"
     with scenarios {
-  scenarios.run(main, autostart: false, () => {
+  on_machine(() => {
     put("01T01:05:00", "built/_SUCCESS")
     put("01T01:10:00", first_report)
     move_hour_in("01T01:20:00", to: each(first_hour, "data/2027010100"))
@@ -1872,7 +1854,7 @@ test "nor is a straggler" with scenarios {
 // The tests from here on are of changes during the survey. Each has its own hour, of 7 bytes that
 // came before its marker and its report's, and an older batch outside ROOT.
 fn with_reported_hour(is_marked: Bool = true, scene: fn()) {
-  scenarios.run(main, autostart: false, () => {
+  on_machine(() => {
     put("01T00:10:00", "outside/batch/a", 1_000_000)
     for (path, size) in [("a", 1), ("eu/b", 2), ("eu/de/c", 4), ("incoming/_begun", 0)] {
       put("01T00:5{size}:00", "{first_hour}/{path}", size)
@@ -1887,22 +1869,24 @@ fn with_reported_hour(is_marked: Bool = true, scene: fn()) {
 // More than any of these surveys makes.
 const most_operations = 130
 
-// Makes the change just before the survey's nth file operation. Returns none if it ends sooner.
-fn survey_during(
-  operation: Int,
-  options: Str,
-  change: concurrent fn(io.Folder) fails io.Error,
-) -> CommandResult? {
+// Makes the change just before one of the survey's file operations, and has the test run again for
+// each of the others. Returns none if the survey ends sooner.
+fn survey_during(options: Str, change: concurrent fn(io.Folder) fails io.Error) -> CommandResult? {
+  operation = each(1..=most_operations)
   (result, changed) = sim.pause_at_file_operation(
     operation,
     1m,
-    () => survey_with("--reports out --json {options}"),
+    () => survey_with("--json {options}"),
     _ => change_at(nanos_at("01T02:00:00"), change),
   )
 
   if changed is none { return none }
-  expect operation < most_operations
+  expect operation < most_operations  // So no operation was left out.
   result
+}
+
+fn survey_during_move(from: Str, to: Str, options: Str = "") -> CommandResult? {
+  survey_during(options, here => here.rename(from, to, durable: false))
 }
 
 fn hour_and_report(result: CommandResult) -> (model.HourAnswer, model.ReportAnswer) {
@@ -1914,10 +1898,8 @@ fn hour_and_report(result: CommandResult) -> (model.HourAnswer, model.ReportAnsw
 
 test "a batch that's moved in during the survey is never on time" with scenarios {
   with_reported_hour(scene: () => {
-    result = survey_during(each(1..=most_operations), "", here => {
-      here.rename("outside/batch", "{first_hour}/eu/batch", durable: false)
-    }) else return
-
+    result =
+      survey_during_move("outside/batch", "{first_hour}/eu/batch", "--reports out") else return
     (hour, report) = hour_and_report(result)
     expect hour.bytes.on_time <= 7 and report.bytes.on_time <= 7
   })
@@ -1927,10 +1909,8 @@ test "a late file that's moved within its hour during the survey leaves nothing 
     with scenarios {
   with_reported_hour(scene: () => {
     put("01T01:20:00", "{first_hour}/incoming/x", 100)
-    result = survey_during(each(1..=most_operations), "", here => {
-      here.rename("{first_hour}/incoming/x", "{first_hour}/x", durable: false)
-    }) else return
-
+    result =
+      survey_during_move("{first_hour}/incoming/x", "{first_hour}/x", "--reports out") else return
     (hour, report) = hour_and_report(result)
     expect hour.verdict == "late" and report.verdict == "late"
       or result.exit_code == 3 and hour.verdict == "unknown" and report.verdict == "unknown"
@@ -1940,10 +1920,8 @@ test "a late file that's moved within its hour during the survey leaves nothing 
 test "a file that's added during the survey is no problem" with scenarios {
   with_reported_hour(is_marked: each(false, true), () => {
     path = "{first_hour}/{each("x", "eu/x", ".x.tmp")}"
-    result = survey_during(each(1..=most_operations), "", here => {
-      here.save(path, "new", durable: false)
-    }) else return
-
+    result =
+      survey_during("--reports out", here => here.save(path, "new", durable: false)) else return
     expect result.stderr == "" and result.exit_code != 3
   })
 }
@@ -1958,10 +1936,7 @@ fn expect_true_despite_move(from: Str, to: Str, options: Str) {
   put("01T01:20:00", "{first_hour}/incoming/late/x", 100)
   put("01T01:21:00", "{first_hour}/y", 200)
   before = survey_with("--reports out --json {options}")
-  result = survey_during(each(1..=most_operations), options, here => {
-    here.rename(place(from), place(to), durable: false)
-  }) else return
-
+  result = survey_during_move(place(from), place(to), "--reports out {options}") else return
   if result.exit_code != 3 {
     expect result == before or result == survey_with("--reports out --json {options}")
     return
@@ -2040,10 +2015,7 @@ test "an hour that's moved to where the survey has been is found once, or named"
   with_reported_hour(scene: () => {
     put("01T01:15:00", "data/tv/later/2027010101/_SUCCESS")
     put("01T01:20:00", "data/tv/later/2027010101/x", 100)
-    result = survey_during(each(1..=most_operations), "", here => {
-      here.rename(from, to, durable: false)
-    }) else return
-
+    result = survey_during_move(from, to, "--reports out") else return
     hours = json.decode<model.Answer>(result.stdout).sources.flat_map(source => source.hours)
     expect hours.map(hour => (hour.bytes.on_time, hour.bytes.late)).sorted() == [(0, 100), (7, 0)]
       or result.exit_code == 3
