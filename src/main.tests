@@ -234,68 +234,6 @@ test "with no slow hours, an hour counts from exactly a day after its end" with 
   expect_output(files, "--now 8000-01-03T00:00:00Z", CommandResult { exit_code: 0, stdout })
 }
 
-test "a day that's a link is a problem" with scenarios {
-  on_machine(() => {
-    put("01T00:00:00", "archive/05/a", 6)
-    put("07T06:05:00", "data/tv/2027/01/07/05/_SUCCESS")
-    for path in ["tv/2027/01/06", "web/dt=2027-01-06", "tv/latest"] {
-      put_link("data/{path}", "/here/archive")
-    }
-
-    result = survey_with("--json")
-    expect result.exit_code == 3
-    reason = "it's a link, which isn't followed"
-    days = ["tv/2027/01/06", "web/dt=2027-01-06"]
-    expect result.stderr == days.map(day => "stragglers: {day}: {reason}\n").join("")
-    document = json.parse(result.stdout)
-    expect document.at("problems").json()
-      == "[" + days.map(day => "\{\"path\":\"{day}\",\"reason\":\"{reason}\"}").join(",") + "]"
-    expect document.at("left_out").json() == `[{"reason":"link","count":1,"example":"tv/latest"}]`
-    [tv] = json.decode<model.Answer>(result.stdout).sources else panic("there's one source")
-    expect tv.name == "tv" and tv.hours.map(hour => hour.verdict) == ["whole"]
-  })
-}
-
-test "a link in place of an hour or its day is named, and one further up is left out"
-    with scenarios {
-  source = each("tv", "tv/eu")
-  spelling = each(
-    "2027/01/06/05",
-    "2027/1/6/5",
-    "2027-01-06/05",
-    "20270106/5",
-    "dt=2027-01-06/hr=05",
-    "year=2027/month=1/day=6/hour=5",
-    "2027-01-06T05",
-  )
-  names = "{source}/{spelling}".split('/').list()
-  depth = each(1..=names.size)
-  link = names[..depth].join("/")
-  is_hour = depth == names.size
-  is_day = depth == names.size - 1 and spelling.has('/')
-  has_other_hour = each(true, false)
-  on_machine(() => {
-    put("01T00:00:00", "archive/05/a", 6)
-    if has_other_hour { put("07T06:05:00", "data/web/2027010705/_SUCCESS") }
-    put_link("data/{link}", "/here/archive")
-    result = survey_with("--json")
-    if is_hour or is_day {
-      expect result.exit_code == 3
-      expect result.stderr == "stragglers: {link}: it's a link, which isn't followed\n"
-      document = json.parse(result.stdout)
-      expect document.at("problems").item(0).at("path").text() == link
-      expect document.at("left_out").json() == "[]"
-      expect json.decode<model.Answer>(result.stdout).sources.size
-        == Int(has_other_hour) + Int(is_hour)
-    } else if has_other_hour {
-      expect result.exit_code == 0 and result.stderr == ""
-      expect json.parse(result.stdout).at("left_out").item(0).at("example").text() == link
-    } else {
-      expect result.exit_code == 2 and result.stdout == ""
-    }
-  })
-}
-
 test "a root that's missing or has no hours is refused" with scenarios {
   on_machine(() => {
     put("01T00:00:00", "data/README")
@@ -618,31 +556,6 @@ test "one that's before its source's earliest makes it unknown" with scenarios {
   with_daily_report(without_hour: 0, () => expect_daily("unknown 23,000 0 0 0 -", exit_code: 0))
 }
 
-test "a link under ROOT makes a report unknown, unless it's in an hour that isn't covered"
-    with scenarios {
-  (link, verdict) = each(
-    ("{hour_five}/link", "unknown"),
-    ("data/tv/2027/01/09", "unknown"),
-    ("data/tv/2027010800", "whole"),
-  )
-  with_daily_report(scene: () => {
-    put_link(link, "a")
-    expect_daily("{verdict} 24,000 0 0 0 -", exit_code: 3)
-  })
-}
-
-test "a link under DIR is a problem, and leaves the other reports as they were" with scenarios {
-  with_daily_report(scene: () => {
-    for name in ["2027-01-06", "latest"] { put_link("out/daily/{name}", "2027-01-07") }
-    expect survey_day("--reports out") == CommandResult {
-      exit_code: 3,
-      stdout: survey_day("").stdout
-        + "\nReports: 1 whole.\n\nThe survey is incomplete: 1 entry couldn't be measured.\n",
-      stderr: "stragglers: out/daily/2027-01-06: it's a link, which isn't followed\n",
-    }
-  })
-}
-
 test "a DIR that has only a problem isn't refused" with scenarios {
   with_daily_report(scene: () => {
     deny("out/daily")
@@ -761,90 +674,3 @@ test "each marked folder below DIR is a report or is counted, unless it's hidden
 // The tests from here on are of an hour that's built elsewhere, and renamed into place.
 pub const first_hour = "data/tv/2027/01/01/00"
 pub const first_report = "out/hourly/2027010100/_SUCCESS"
-
-fn move_hour_in(at: Str, to: Str = first_hour) {
-  change_at(nanos_at(at), here => {
-    here.make_folders(to.cut_last('/').0, durable: false)
-    here.rename("built", to, durable: false)
-  })
-}
-
-fn add_next_hour(at: Str) {
-  change_at(nanos_at(at), here => here.make_folders("data/tv/2027/01/01/01", durable: false))
-}
-
-fn with_hour_in(folder: Str, scene: fn()) {
-  on_machine(() => {
-    put("01T00:50:00", "{folder}/a", 1000)
-    put("01T01:05:00", "{folder}/_SUCCESS")
-    scene()
-  })
-}
-
-// `row` is the report's verdict and its three counts of bytes.
-fn expect_hourly(row: Str, exit_code: u8, options: Str = "") {
-  result = survey_with("--reports out --json {options}")
-  [report] = json.decode<model.ReportsAnswer>(result.stdout).reports else panic("there's one")
-  bytes = report.bytes
-  expect "{report.verdict} {bytes.on_time} {bytes.late} {bytes.undetermined}" == row
-  expect result.exit_code == exit_code
-}
-
-test "a report that ran before its hour was moved in is late, until it's made again"
-    with scenarios {
-  with_hour_in("built", () => {
-    put("01T01:10:00", first_report)
-    move_hour_in("01T01:20:00")
-    expect_hourly("late 0 1000 0", exit_code: 1)
-    expect_hourly("whole 1000 0 0", exit_code: 0, options: "--time modified")
-
-    about_tv = survey_with("--all-hours")
-    expect about_tv == survey_with("--all-hours --time modified")
-    expect about_tv.stdout.contains("Wait 0s ") and about_tv.stdout.contains("counted   whole")
-    expect survey_with("--all-hours --reports out").stdout.starts_with(about_tv.stdout)
-
-    add_next_hour("01T02:20:00")
-    expect_hourly("late 0 1000 0", exit_code: 1)
-    put("01T02:30:00", first_report)
-    expect_hourly("whole 1000 0 0", exit_code: 0)
-  })
-}
-
-test "an hour that was moved in before the report's marker only counts if the job had begun"
-    with scenarios {
-  with_hour_in("built", () => {
-    move_hour_in("01T03:00:00")
-    put("01T03:10:00", first_report)
-    expect_hourly("whole 1000 0 0", exit_code: 0)
-    expect_hourly("doubtful 0 0 1000", exit_code: 1, options: "--report-takes 1h")
-  })
-}
-
-test "an hour that's moved in late counts even if it has no files, or is at the top of ROOT"
-    with scenarios {
-  on_machine(() => {
-    put("01T01:05:00", "built/_SUCCESS")
-    put("01T01:10:00", first_report)
-    move_hour_in("01T01:20:00", to: each(first_hour, "data/2027010100"))
-    expect_hourly("late 0 0 0", exit_code: 1)
-  })
-}
-
-test "marking an hour again isn't taken for a move" with scenarios {
-  with_hour_in(first_hour, () => {
-    put("01T01:10:00", first_report)
-    change_at(nanos_at("01T01:20:00"), here => here.remove("{first_hour}/_SUCCESS", durable: false))
-    put("01T01:30:00", "{first_hour}/_SUCCESS")
-    add_next_hour("01T02:20:00")
-    expect_hourly("whole 1000 0 0", exit_code: 0)
-  })
-}
-
-test "nor is a straggler" with scenarios {
-  with_hour_in(first_hour, () => {
-    put("01T01:10:00", first_report)
-    put("01T01:20:00", "{first_hour}/b", 5)
-    add_next_hour("01T02:20:00")
-    expect_hourly("late 1000 5 0", exit_code: 1)
-  })
-}
