@@ -1,4 +1,4 @@
-// These tests run the real main on a simulated machine.
+// What the tests in end_to_end/ share. They run the real main on a simulated machine.
 import file_details
 import io
 import time
@@ -131,6 +131,6 @@ pub fn expect_daily(row: Str, exit_code: u8, options: Str = "") {
   expect rows.has("daily/2027-01-07 {row}") and result.exit_code == exit_code
 }
 
-// The tests from here on are of an hour that's built elsewhere, and renamed into place.
+// The first hour of 2027, and the marker of its report.
 pub const first_hour = "data/tv/2027/01/01/00"
 pub const first_report = "out/hourly/2027010100/_SUCCESS"
