@@ -108,3 +108,103 @@ test "each marked folder below DIR is a report or is counted, unless it's hidden
     }
   })
 }
+
+test "what a source that's named like an hour leaves out is counted once" {
+  stdout = """
+    Source 4821031507
+      No wait is recommended, since no hour that counts has any bytes.
+      Hours: 1 counted. An hour counts from 1d after its end.
+
+      Bytes in all hours: 0 on time, 0 late, 0 undetermined.
+
+      No hour was found to need reprocessing.
+
+      Every hour:
+        folder                    standing  verdict  on time  late  undetermined
+        4821031507/2020/01/07/05  counted   whole          0     0             0
+
+    Source tv
+      No wait is recommended, since no hour that counts has any bytes.
+      Hours: 1 recent. An hour counts from 1d after its end.
+
+      Bytes in all hours: 0 on time, 0 late, 2 undetermined.
+      No marker in 1 hour.
+
+      No hour was found to need reprocessing.
+
+      Every hour:
+        folder         standing  verdict   on time  late  undetermined
+        tv/2020010705  recent    unmarked        0     0             2
+
+    Left out as hidden by a leading . or _: 2, such as 4821031507/.lock
+    Left out as outside every hour's folder: 1, such as 4821031507/notes.txt
+
+    """
+  files: List<(Text, Int)> = [
+    ("data/4821031507/2020/01/07/05/_SUCCESS", 0),
+    ("data/4821031507/.lock", 1),
+    ("data/4821031507/notes.txt", 3),
+    ("data/4821031507/2020/01/07/05/_logs/a", 1),
+    ("data/tv/2020010705/2020010706/a", 2),
+  ]
+  expect_output(files, "--all-hours", CommandResult { exit_code: 0, stdout })
+}
+
+test "each kind is counted across hours and sources, in the order that they're found" {
+  stdout = """
+    Source tv
+      No wait is recommended, since no hour that counts has any bytes.
+      Hours: 2 counted. An hour counts from 1d after its end.
+
+      Bytes in all hours: 0 on time, 0 late, 0 undetermined.
+
+      No hour was found to need reprocessing.
+
+    Left out as outside every hour's folder: 2, such as README
+    Left out as hidden by a leading . or _: 3, such as tv/2020/01/07/05/._SUCCESS.crc
+
+    """
+  files: List<(Text, Int)> = [
+    ("data/README", 1),
+    ("data/tv/2020/01/07/05/_SUCCESS", 0),
+    ("data/tv/2020/01/07/06/_SUCCESS", 0),
+    ("data/tv/2020/01/07/05/._SUCCESS.crc", 1),
+    ("data/tv/2020/01/07/06/_temporary/0/a", 1),
+    ("data/tv/2020/01/07/06/_temporary/0/b", 1),
+    ("data/tv/2020/01/07/list.txt", 1),
+    ("data/web/.snapshot/2020010705/a", 1),
+  ]
+  expect_output(files, "", CommandResult { exit_code: 0, stdout })
+}
+
+test "a report's marked subfolder is counted, but not a marker at the top of DIR" {
+  stdout = """
+    Source tv
+      No wait is recommended, since no hour that counts has any bytes.
+      Hours: 1 counted. An hour counts from 1d after its end.
+
+      Bytes in all hours: 0 on time, 0 late, 0 undetermined.
+
+      No hour was found to need reprocessing.
+
+      Every hour:
+        folder            standing  verdict  on time  late  undetermined
+        tv/2020/01/07/05  counted   whole          0     0             0
+
+    Reports: 1 whole.
+      folder      verdict  on time  late  undetermined  gaps  first gap
+      2020010705  whole          0     0             0     0  -
+
+    Left out as marked folders that aren't reports: 2, such as out/2020010705-old
+
+    """
+  files: List<(Text, Int)> = [
+    ("data/tv/2020/01/07/05/_SUCCESS", 0),
+    ("out/_SUCCESS", 0),
+    ("out/2020010705/_SUCCESS", 0),
+    ("out/2020010705/eu/_SUCCESS", 0),
+    ("out/2020010705-old/_SUCCESS", 0),
+    ("out/_old/2020010704/_SUCCESS", 0),
+  ]
+  expect_output(files, "--reports out/ --all-hours", CommandResult { exit_code: 0, stdout })
+}

@@ -142,3 +142,34 @@ test "what can't be read is named, and the rest is still reported" {
       == `[{"path":"tv/2027-01-01T01","reason":"access is denied"}]`
   })
 }
+
+test "the last --settle decides which hours count" {
+  stdout = """
+    Source .
+      Wait 0s after each hour ends to capture 75% of the bytes. That would have captured 100%.
+      Hours: 2 counted, 1 recent. An hour counts from 1h30m after its end.
+
+      Lateness in the counted hours:
+        wait  bytes missed   captured
+          0s             0  100.0000%  ##############################
+
+      Bytes in all hours: 0 on time, 0 late, 10 undetermined.
+      No marker in 3 hours.
+
+      No hour was found to need reprocessing.
+
+      Every hour:
+        folder         standing  verdict   on time  late  undetermined
+        8000-01-01-22  counted   unmarked        0     0             2
+        8000-01-01-23  counted   unmarked        0     0             5
+        8000-01-02-00  recent    unmarked        0     0             3
+
+    """
+  files: List<(Text, Int)> = [
+    ("data/8000-01-01-22/a", 2),
+    ("data/8000-01-01-23/a", 5),
+    ("data/8000-01-02-00/a", 3),
+  ]
+  options = "--settle 30d --settle 90m --share 75 --all-hours --now 8000-01-02T01:30:00Z"
+  expect_output(files, options, CommandResult { exit_code: 0, stdout })
+}

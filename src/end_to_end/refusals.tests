@@ -64,3 +64,12 @@ test "--reads needs --reports, a colon, and names that were found" {
   expect_refusal("--reports out --reads hourly:radio", "no source named radio")
   expect_refusal("--reports out --reads hourly:tv --reads daily:tv", "no report named daily")
 }
+
+test "a refusal names the ROOT or the option that's at fault" {
+  (arguments, named) = each(("nowhere", "nowhere"), ("data --share 0", "--share"))
+  on_machine(() => {
+    put("08T00:00:00", "data/tv/2020/01/07/05/_SUCCESS")
+    result = run_command("{arguments} --now 2020-02-01T00:00:00Z")
+    expect result.exit_code == 2 and result.stdout == "" and result.stderr.contains(named)
+  })
+}

@@ -241,3 +241,49 @@ test "a DIR that has only a problem isn't refused" {
     expect document.at("problems").json() == `[{"path":"out/daily","reason":"access is denied"}]`
   })
 }
+
+test "--reads may name . and a source with a colon, and leaves other reports alone" {
+  stdout = """
+    Source .
+      No wait is recommended, since no hour that counts has any bytes.
+      Hours: 1 recent. An hour counts from 1d after its end.
+
+      Bytes in all hours: 0 on time, 0 late, 1 undetermined.
+      No marker in 1 hour.
+
+      No hour was found to need reprocessing.
+
+    Source tv:eu
+      No wait is recommended, since no hour that counts has any bytes.
+      Hours: 1 recent. An hour counts from 1d after its end.
+
+      Bytes in all hours: 0 on time, 0 late, 20 undetermined.
+      No marker in 1 hour.
+
+      No hour was found to need reprocessing.
+
+    Source web
+      No wait is recommended, since no hour that counts has any bytes.
+      Hours: 1 recent. An hour counts from 1d after its end.
+
+      Bytes in all hours: 0 on time, 0 late, 300 undetermined.
+      No marker in 1 hour.
+
+      No hour was found to need reprocessing.
+
+    Reports: 2 doubtful.
+      folder          verdict   on time  late  undetermined  gaps  first gap
+      2020010705      doubtful        0     0            21     2  . 2020-01-07T05:00:00Z
+      all/2020010705  doubtful        0     0           321     3  . 2020-01-07T05:00:00Z
+
+    """
+  files: List<(Text, Int)> = [
+    ("data/2020010705/a", 1),
+    ("data/tv:eu/2020010705/a", 20),
+    ("data/web/2020010705/a", 300),
+    ("out/2020010705/_SUCCESS", 0),
+    ("out/all/2020010705/_SUCCESS", 0),
+  ]
+  options = "--reports out --reads .:tv:eu --reads .:. --report-takes 1h"
+  expect_output(files, options, CommandResult { exit_code: 1, stdout })
+}

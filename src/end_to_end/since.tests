@@ -338,3 +338,34 @@ test "a source that isn't shown is still read, and --reads takes its name" {
     expect result.stdout.ends_with(" 24  radio 2027-01-07T00:00:00Z\n")
   })
 }
+
+test "JSON has the time, and only the hours that remain" {
+  stdout = `{"now":"8000-01-03T00:00:00Z","since":"8000-01-01T22:00:00Z","share_percent":99.5000,`
+    + `"sources":[{"name":"tv","recommended":{"wait_seconds":0,"captured_bytes":7},`
+    + `"counted_bytes":7,"profile":[{"wait_seconds":0,"captured_bytes":7}],`
+    + `"settle_seconds":86400,"settles_too_soon":false,"bytes":{"on_time":0,"late":0,`
+    + `"undetermined":10},"reprocess":[],"reloads":[],"hours":[{"folder":"tv/8000/01/01/23",`
+    + `"start":"8000-01-01T23:00:00Z","marker":null,"standing":"counted","verdict":"unmarked",`
+    + `"bytes":{"on_time":0,"late":0,"undetermined":7},"files":{"on_time":0,"late":0,`
+    + `"undetermined":2}},{"folder":"tv/8000/01/02/00","start":"8000-01-02T00:00:00Z",`
+    + `"marker":null,"standing":"recent","verdict":"unmarked","bytes":{"on_time":0,"late":0,`
+    + `"undetermined":3},"files":{"on_time":0,"late":0,"undetermined":1}}]},{"name":"web",`
+    + `"recommended":null,"counted_bytes":0,"profile":[],"settle_seconds":86400,`
+    + `"settles_too_soon":false,"bytes":{"on_time":0,"late":0,"undetermined":4},"reprocess":[],`
+    + `"reloads":[],"hours":[{"folder":"web/8000-01-02T05","start":"8000-01-02T05:00:00Z",`
+    + `"marker":null,"standing":"recent","verdict":"unmarked","bytes":{"on_time":0,"late":0,`
+    + `"undetermined":4},"files":{"on_time":0,"late":0,"undetermined":1}}]}],`
+    + `"left_out":[{"reason":"hidden","count":1,"example":"tv/8000/01/01/23/.a.crc"}],`
+    + `"problems":[]}`
+    + "\n"
+  files: List<(Text, Int)> = [
+    ("data/radio/8000010121/a", 1),
+    ("data/tv/8000/01/01/23/a", 5),
+    ("data/tv/8000/01/01/23/eu/b", 2),
+    ("data/tv/8000/01/01/23/.a.crc", 1),
+    ("data/tv/8000/01/02/00/a", 3),
+    ("data/web/8000-01-02T05/a", 4),
+  ]
+  options = "--json --share 99.5 --since 8000-01-01T22:00:00Z --now 8000-01-03T00:00:00Z"
+  expect_output(files, options, CommandResult { exit_code: 0, stdout })
+}
