@@ -4,13 +4,12 @@
 It goes by modification times, since change times can't be set. The argument is the number of days.
 """
 import json
-import os
-import subprocess
 import sys
 import time
 
+from helpers import HOUR, output_of, write
+
 DAYS = int(sys.argv[1]) if len(sys.argv) > 1 else 30
-HOUR = 3600
 NOW = 1_767_225_600  # 2026-01-01
 FIRST = NOW - DAYS * 24 * HOUR
 RELOADED = range(48, 96)
@@ -19,19 +18,12 @@ GIB = 1 << 30
 SOURCES = [b"tv", b"web/eu", b"odd\xff\x1b[2J"]
 
 
-def write(path, size, second):
-    with open(path, "wb") as file:
-        file.truncate(size)
-    os.utime(path, (second, second))
-
-
 def build(source):
     """Each hour has 25 files, of which one is 20 minutes late and one 3 hours."""
     for number in range(DAYS * 24):
         start = FIRST + number * HOUR
         end = start + HOUR
         folder = b"data/" + source + time.strftime("/%Y/%m/%d/%H", time.gmtime(start)).encode()
-        os.makedirs(folder)
         write(folder + b"/_SUCCESS", 0, end + 300)
         times = [start + 60 * minute for minute in range(23)] + [end + 1200, end + 3 * HOUR]
         if number in RELOADED:
@@ -42,10 +34,7 @@ def build(source):
 
 
 def survey(*options):
-    command = [os.environ["PROGRAM"], "data", "--time", "modified", "--now", "2026-01-01T00:00:00Z"]
-    result = subprocess.run(command + list(options), capture_output=True, check=False)
-    assert (result.returncode, result.stderr) == (1, b""), (result.returncode, result.stderr)
-    return result.stdout.decode()
+    return output_of("--now", "2026-01-01T00:00:00Z", *options, exit_code=1)
 
 
 for name in SOURCES:
@@ -73,7 +62,6 @@ for number in range(DAYS * 24):
     if number % 24 == 0 and number < (DAYS - 1) * 24:
         markers[ODD + time.strftime("/%Y-%m-%d", time.gmtime(start)).encode()] = start + 28 * HOUR
     for folder, second in markers.items():
-        os.makedirs(b"out/" + folder)
         write(b"out/" + folder + b"/_SUCCESS", 0, second)
 
 checked = json.loads(survey("--json", "--share", "96", "--reports", "out", "--reads", ODD + b":" + ODD))

@@ -4,39 +4,29 @@
 The arguments are the number of sources, and of hours in each.
 """
 import json
-import os
 import resource
-import subprocess
 import sys
 import time
 
+from helpers import HOUR, output_of, write
+
 SOURCES, HOURS = map(int, sys.argv[1:] or (8000, 2))
-HOUR = 3600
 FIRST = 1_767_225_600  # 2026-01-01
 NAMES = [f"c{number}" for number in range(SOURCES)]
 # DIR is no larger than ROOT, so this is ample for work that grows in step with the sources.
 MOST_SURVEYS = 6
 
 
-def write(folder, name, size, second):
-    os.makedirs(folder, exist_ok=True)
-    with open(f"{folder}/{name}", "wb") as file:
-        file.truncate(size)
-    os.utime(f"{folder}/{name}", (second, second))
-
-
-def run(*options):
+def timed(*options):
     """Returns the processor's time, which a busy machine changes little, and the output."""
     before = sum(resource.getrusage(resource.RUSAGE_CHILDREN)[:2])
-    command = [os.environ["PROGRAM"], "data", "--time", "modified", "--json", *options]
-    result = subprocess.run(command, capture_output=True, check=False)
-    assert (result.returncode, result.stderr) == (0, b""), (result.returncode, result.stderr)
-    return sum(resource.getrusage(resource.RUSAGE_CHILDREN)[:2]) - before, json.loads(result.stdout)
+    output = output_of("--json", *options, exit_code=0)
+    return sum(resource.getrusage(resource.RUSAGE_CHILDREN)[:2]) - before, json.loads(output)
 
 
 def expect_quick(folder, reads, count, size):
     """DIR has `count` reports, and each should be whole, with `size` bytes."""
-    seconds, output = run("--reports", folder, *(f"--reads={name}:{source}" for name, source in reads))
+    seconds, output = timed("--reports", folder, *(f"--reads={name}:{source}" for name, source in reads))
     found = [(report["verdict"], report["bytes"]["on_time"]) for report in output["reports"]]
     assert found == [("whole", size)] * count
     assert seconds <= MOST_SURVEYS * survey, f"{folder} took {seconds:.1f}s, and the survey {survey:.1f}s"
@@ -45,12 +35,12 @@ def expect_quick(folder, reads, count, size):
 for start in range(FIRST, FIRST + HOURS * HOUR, HOUR):
     hour = time.strftime("%Y%m%d%H", time.gmtime(start))
     for name in NAMES:
-        write(f"data/{name}/{hour}", "a", 1, start)
-        write(f"data/{name}/{hour}", "_SUCCESS", 0, start + HOUR)
-        write(f"each/{name}/{hour}", "_SUCCESS", 0, start + 2 * HOUR)
-    write(f"one/all/{hour}", "_SUCCESS", 0, start + 2 * HOUR)
+        write(f"data/{name}/{hour}/a", 1, start)
+        write(f"data/{name}/{hour}/_SUCCESS", 0, start + HOUR)
+        write(f"each/{name}/{hour}/_SUCCESS", 0, start + 2 * HOUR)
+    write(f"one/all/{hour}/_SUCCESS", 0, start + 2 * HOUR)
 
-survey, _ = run()
+survey, _ = timed()
 
 # However names and sources are paired, a report should only cost as much as what it reads.
 own = list(zip(NAMES, NAMES))

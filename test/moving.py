@@ -5,18 +5,13 @@ import json
 import multiprocessing
 import os
 import shutil
-import subprocess
 import time
 
-HOUR = "data/tv/2027/01/01/00"
+from helpers import run, write
+
+FOLDER = "data/tv/2027/01/01/00"
 FILES = 500
 SURVEYS = 100
-
-
-def write(path, size):
-    os.makedirs(os.path.dirname(path), exist_ok=True)
-    with open(path, "wb") as file:
-        file.truncate(size)
 
 
 def tick():
@@ -29,11 +24,11 @@ def build(is_marked):
         shutil.rmtree(folder, ignore_errors=True)
     write("outside/batch/a", 1_000_000)
     for number in range(FILES):
-        write(f"{HOUR}/eu/{number}", 1)
-    os.mkdir(f"{HOUR}/incoming")
+        write(f"{FOLDER}/eu/{number}", 1)
+    os.mkdir(f"{FOLDER}/incoming")
     tick()
     if is_marked:
-        write(f"{HOUR}/_SUCCESS", 0)
+        write(f"{FOLDER}/_SUCCESS", 0)
     tick()
     write("out/hourly/2027010100/_SUCCESS", 0)
     tick()
@@ -50,8 +45,7 @@ def surveys_during(change):
     changer = multiprocessing.get_context("fork").Process(target=keep_changing)
     changer.start()
     try:
-        results = [subprocess.run([os.environ["PROGRAM"], "data", "--reports", "out", "--json"],
-                                  capture_output=True, check=False) for _ in range(SURVEYS)]
+        results = [run("--reports", "out", "--json") for _ in range(SURVEYS)]
     finally:
         changer.terminate()
         changer.join()
@@ -66,19 +60,19 @@ def to_and_fro(one, other):
 
 
 def add_file(number):
-    folder = HOUR + ["", "/eu", "/incoming"][number % 3]
+    folder = FOLDER + ["", "/eu", "/incoming"][number % 3]
     write(f"{folder}/.{number}.tmp", 1)
     os.rename(f"{folder}/.{number}.tmp", f"{folder}/new-{number}")
 
 
 for marked in [True, False]:
     build(marked)
-    for code, hour, report in surveys_during(to_and_fro("outside/batch", f"{HOUR}/eu/batch")):
+    for code, hour, report in surveys_during(to_and_fro("outside/batch", f"{FOLDER}/eu/batch")):
         assert max(hour["bytes"]["on_time"], report["bytes"]["on_time"]) <= FILES, (hour, report)
 
 build(is_marked=True)
-write(f"{HOUR}/incoming/x", 100)
-for code, hour, report in surveys_during(to_and_fro(f"{HOUR}/incoming/x", f"{HOUR}/x")):
+write(f"{FOLDER}/incoming/x", 100)
+for code, hour, report in surveys_during(to_and_fro(f"{FOLDER}/incoming/x", f"{FOLDER}/x")):
     is_found = hour["bytes"]["late"] == report["bytes"]["late"] == 100
     assert (code == 1 and is_found) or (code, hour["standing"]) == (3, "partly_read"), (hour, report)
     assert "whole" not in (hour["verdict"], report["verdict"]), (hour, report)

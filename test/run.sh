@@ -14,9 +14,9 @@ expect_exit() {
   fi
 }
 
-# Checks an hour's verdict and its bytes on time, late and undetermined.
-expect_hour() {
-  tr -s ' ' < out | grep -q -- "01/09 .* $1\$" || { echo "expected '$1', but got: $(cat out)"; exit 1; }
+# Checks that a row of the output ends in this pattern, once its spaces are squeezed.
+expect_row() {
+  tr -s ' ' < out | grep -q -- "$1\$" || { echo "expected '$1', but got: $(cat out)"; exit 1; }
 }
 
 # Lets the clock that stamps files move on.
@@ -24,6 +24,7 @@ tick() { sleep 0.05; }
 
 survey() { "$PROGRAM" data --all-hours; }
 
+# An hour's row ends in its verdict, and its bytes on time, late and undetermined.
 hour=data/tv/2024/05/01/09
 mkdir -p $hour batch
 printf 1234567 > batch/d
@@ -31,7 +32,7 @@ printf 12345 > $hour/a
 tick
 printf ok > $hour/_SUCCESS
 expect_exit 0 survey
-expect_hour 'whole 5 0 0'
+expect_row '05/01/09 .* whole 5 0 0'
 
 # A report that can't be written isn't taken for an all-clear.
 expect_exit 2 sh -c '"$PROGRAM" data > /dev/full'
@@ -39,14 +40,14 @@ expect_exit 2 sh -c '"$PROGRAM" data > /dev/full'
 # A hard link shares the marker's inode, so their times tie exactly.
 ln $hour/_SUCCESS $hour/b
 expect_exit 1 survey
-expect_hour 'tied 5 0 2'
+expect_row '05/01/09 .* tied 5 0 2'
 
 # A straggler can bring an old modification time with it, but not an old change time.
 tick
 printf 123 > $hour/c
 touch -d 2024-05-01T09:30:00Z $hour/c
 expect_exit 1 survey
-expect_hour 'late 5 3 2'
+expect_row '05/01/09 .* late 5 3 2'
 
 # After reprocessing, a new marker takes the hour off the list.
 tick
@@ -54,19 +55,19 @@ rm $hour/_SUCCESS
 tick
 touch $hour/_SUCCESS
 expect_exit 0 survey
-expect_hour 'whole 10 0 0'
+expect_row '05/01/09 .* whole 10 0 0'
 
 # Moving a folder in doesn't change the times of its files, but they're late all the same.
 tick
 mv batch $hour/
 expect_exit 1 survey
-expect_hour 'late 10 7 0'
+expect_row '05/01/09 .* late 10 7 0'
 
 # A later change in that folder hides when it was moved, but its files still aren't on time.
 tick
 touch $hour/batch/_SUCCESS
 expect_exit 1 survey
-expect_hour 'doubtful 10 0 7'
+expect_row '05/01/09 .* doubtful 10 0 7'
 
 # Creating a marker changes the hour's folder too, but a straggler doesn't make that look like a move.
 rm $hour/_SUCCESS
@@ -75,7 +76,7 @@ touch $hour/_SUCCESS
 tick
 printf 1 > $hour/batch/e
 expect_exit 1 survey
-expect_hour 'late 17 1 0'
+expect_row '05/01/09 .* late 17 1 0'
 
 # Nor does one that's copied in along with its folder's times.
 mkdir batch
@@ -83,19 +84,19 @@ printf 12 > batch/f
 tick
 cp -a batch $hour/
 expect_exit 1 survey
-expect_hour 'late 17 3 0'
+expect_row '05/01/09 .* late 17 3 0'
 rm -r $hour/batch
 
 # A named pipe is reported, and never opened.
 mkfifo $hour/pipe
 expect_exit 3 survey
-expect_hour 'unknown 10 0 0'
+expect_row '05/01/09 .* unknown 10 0 0'
 rm $hour/pipe
 
 # A tree whose paths are far longer than PATH_MAX is read in full, and in seconds.
 mkdir -p $hour/deep/$(printf '%0100d/' $(seq 800))
 expect_exit 0 timeout 20 "$PROGRAM" data --all-hours
-expect_hour 'whole 10 0 0'
+expect_row '05/01/09 .* whole 10 0 0'
 rm -r $hour/deep
 
 # An hour's folder may have one digit.
@@ -105,7 +106,7 @@ touch $short/_SUCCESS
 tick
 printf 123 > $short/a
 expect_exit 1 survey
-tr -s ' ' < out | grep -q 'tv/2027/01/07/5 .* late 0 3 0$'
+expect_row 'tv/2027/01/07/5 .* late 0 3 0'
 rm -r $short
 
 # A day that's a link is named, and isn't followed.
@@ -117,7 +118,6 @@ expect_exit 3 survey
 
 # From here on, reports are checked against a tree of their own.
 check_reports() { "$PROGRAM" input --all-hours --reports "${1:-made}"; }
-expect_row() { tr -s ' ' < out | grep -q -- "$1\$" || { echo "expected '$1', but got: $(cat out)"; exit 1; }; }
 
 # A batch is moved in after the report's marker, and a later change hides when.
 hour=input/tv/2027/01/07/05

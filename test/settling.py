@@ -1,12 +1,11 @@
 #!/usr/bin/env python3
 """Surveys a month of punctual hours, of which a few old ones also got very late files."""
 import json
-import os
 import shutil
-import subprocess
 import time
 
-HOUR = 3600
+from helpers import HOUR, output_of, write
+
 DAY = 24 * HOUR
 NOW = 1_799_366_400  # 2027-01-08
 JUST_NOW = NOW - 1800
@@ -18,12 +17,9 @@ def end_of(number):
     return NOW - (720 - number) * HOUR
 
 
-def write(number, name, size, second):
+def write_in_hour(number, name, size, second):
     folder = time.strftime("data/tv/%Y/%m/%d/%H", time.gmtime(end_of(number) - HOUR))
-    os.makedirs(folder, exist_ok=True)
-    with open(f"{folder}/{name}", "wb") as file:
-        file.truncate(size)
-    os.utime(f"{folder}/{name}", (second, second))
+    write(f"{folder}/{name}", size, second)
 
 
 def straggler(number, days):
@@ -31,19 +27,16 @@ def straggler(number, days):
 
 
 def survey(*options):
-    command = [os.environ["PROGRAM"], "data", "--time", "modified", "--now", "2027-01-08T00:00:00Z"]
-    result = subprocess.run(command + list(options), capture_output=True, check=False)
-    assert (result.returncode, result.stderr) == (1, b""), (result.returncode, result.stderr)
-    return result.stdout.decode()
+    return output_of("--now", "2027-01-08T00:00:00Z", *options, exit_code=1)
 
 
 def check(late_writes, tally, settle, counted_bytes):
     for number in range(720):
-        write(number, "most", 950_000, end_of(number) - 600)
-        write(number, "rest", 50_000, end_of(number) + 599)
-        write(number, "_SUCCESS", 0, end_of(number) + 900)
+        write_in_hour(number, "most", 950_000, end_of(number) - 600)
+        write_in_hour(number, "rest", 50_000, end_of(number) + 599)
+        write_in_hour(number, "_SUCCESS", 0, end_of(number) + 900)
     for each in late_writes:
-        write(*each)
+        write_in_hour(*each)
 
     lines = [line.strip() for line in survey().splitlines()[1:4]]
     assert lines[0].startswith("Wait 10m after"), lines
