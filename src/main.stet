@@ -1,4 +1,4 @@
-// The command: reads its options, surveys the tree, and prints the report.
+// The command: reads its options, surveys the tree, and prints the results.
 import cli
 import io
 import system
@@ -6,14 +6,14 @@ import time
 import ./checks
 import ./hours { Second, is_earlier, is_stale, remains }
 import ./jobs
-import ./json_report
+import ./json_output
 import ./reloads
-import ./report { Report }
+import ./results { Results }
 import ./scan/dir { JobTree }
 import ./scan/entries { Convention, TimeField }
 import ./scan/root { Tree }
 import ./survey
-import ./text_report
+import ./text_output
 import ./waits { Share, Wait }
 
 // Measures how late files arrive in hourly folders, lists the hours to reprocess, and recommends
@@ -88,11 +88,11 @@ spec fn exit_code_for(tree: Tree, job_tree: JobTree?, plan: checks.Plan, since: 
   }
 }
 
-fn outcome_of(report: Report) -> Outcome {
-  if not report.problems.is_empty() { return :incomplete }
-  has_work = match report.checks {
+fn outcome_of(results: Results) -> Outcome {
+  if not results.problems.is_empty() { return :incomplete }
+  has_work = match results.checks {
     some(checked) => checked.any(check => check.verdict.is_listed)
-    none => report.sources.any(source => not source.to_reprocess().is_empty())
+    none => results.sources.any(source => not source.to_reprocess().is_empty())
   }
 
   if has_work { :reprocess } else { :nothing_to_do }
@@ -184,7 +184,7 @@ fn complain(message: Str) -> u8 {
 fn main() -> u8 {
   claim never uses files except [files.read]
 
-  // The exit code says what was found in the trees if the report was written, and is 2 if not.
+  // The exit code says what was found in the trees if the output was written, and is 2 if not.
   claim every Options.read_jobs(_, _) returned job_tree {
     every root.read_tree(_, _) returned tree {
       every Options.plan(_, _, _) returned plan {
@@ -200,7 +200,7 @@ fn main() -> u8 {
     }
   }
 
-  // Once ROOT has been read, only a lack of remaining hours or a wrong --reads holds the report
+  // Once ROOT has been read, only a lack of remaining hours or a wrong --reads holds the output
   // back.
   claim every root.read_tree(_, _) returned tree {
     every Options.rules(_, _) returned rules {
@@ -249,13 +249,13 @@ fn main() -> u8 {
   }
 
   plan = options.plan(job_tree, tree) catch e { return complain(e.message) }
-  report = Report.of(tree, rules, job_tree, plan)
+  results = Results.of(tree, rules, job_tree, plan)
   output = if options.json {
-    json_report.render(report)
+    json_output.render(results)
   } else {
-    text_report.render(report, options.all_hours)
+    text_output.render(results, options.all_hours)
   }
 
   io.with_stdout(add => add(output)) catch e { return complain("the report is incomplete: {e}") }
-  outcome_of(report).exit_code
+  outcome_of(results).exit_code
 }

@@ -40,7 +40,7 @@ pub data Item {
 // when a hidden file was added to it.
 pub data Batch { files: List<Item>, moved: Int?, touched: Int? }
 
-// The parts of the JSON report that the model works out.
+// The parts of the JSON output that the model works out.
 pub data Answer is Json { sources: List<SourceAnswer> }
 
 pub data SourceAnswer {

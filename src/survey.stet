@@ -144,7 +144,7 @@ pub fn examine(hours: [Hour], rules: Rules) -> Findings {
       and every shorter in 86_400..result.basis.settle { slower_than(shorter, evidence) > 2 }
   }
 
-  // No counted hour is earlier, too young, partly read or part of a reload that's reported.
+  // No counted hour is earlier, too young, partly read or part of a reload that's shown.
   claim every hour in evidence {
     remains(hour.start, rules.since)
       and age_of(hour, rules.now) >= (rules.settle else 86_400)
@@ -364,7 +364,7 @@ pub proof fn young_hours_are_ignored(hours: [Hour], at: Int, others: [Hour], rul
   }
 }
 
-// Nor does any other hour that the report calls recent. One that's only younger than the learned
+// Nor does any other hour that's shown as recent. One that's only younger than the learned
 // settling time does take part in the search for reloads, and in the learning.
 pub proof fn recent_hours_are_ignored(hours: [Hour], at: Int, others: [Hour], rules: Rules) {
   require 0 <= at < hours.size and identical(others, hours.without(at))

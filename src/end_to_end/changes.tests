@@ -53,7 +53,7 @@ test "a late batch that's renamed during the survey doesn't leave its hour whole
   })
 }
 
-test "whatever is renamed during the survey, every byte is measured or the report says not" {
+test "whatever is renamed during the survey, every byte is measured or the output says not" {
   on_machine(() => {
     put("01T00:30:00", "data/tv/20270101/00/a", 1)
     put("01T00:30:00", "data/tv/20270101/00/eu/de/b", 2)

@@ -180,9 +180,9 @@ fn write_hour(
   }
 }
 
-// The lines of the text report that someone acts on, with single spaces.
-fn advice_in(report: Str) -> List<Text> {
-  report.lines().filter_map(line => match line.words().list() {
+// The lines of the text output that someone acts on, with single spaces.
+fn advice_in(output: Str) -> List<Text> {
+  output.lines().filter_map(line => match line.words().list() {
     ["Source", name] => "source {name}"
     ["Wait", wait, ..] => "wait {time.parse_duration(wait)?.seconds() else -1}"
     ["Warning:", _, _, _, _, "than", limit, ..] => "later than {limit}"

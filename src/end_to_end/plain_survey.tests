@@ -6,7 +6,7 @@ import ../model
 
 with scenarios
 
-test "the report on a small tree" {
+test "the output for a small tree" {
   expected = """
     Source tv
       Wait 10m1s after each hour ends to capture 99% of the bytes. That would have captured 99.5%.
@@ -52,7 +52,7 @@ test "the report on a small tree" {
   })
 }
 
-test "the same report as JSON" {
+test "the same output as JSON" {
   with_sample(() => {
     result = survey_with("--json")
     expect result.exit_code == 1
@@ -129,7 +129,7 @@ test "with no slow hours, an hour counts from exactly a day after its end" {
   expect_output(files, "--now 8000-01-03T00:00:00Z", CommandResult { exit_code: 0, stdout })
 }
 
-test "what can't be read is named, and the rest is still reported" {
+test "what can't be read is named, and the rest is still shown" {
   with_sample(() => {
     deny("data/tv/2027-01-01T01")
     result = survey_with("")

@@ -95,7 +95,7 @@ test "if no hour remains, it's as when ROOT has none" {
   expect_output([("data/README", 0)], options, CommandResult { exit_code: 2, stderr: "{stderr}\n" })
 }
 
-test "so an earlier day that's a link still gives a report" {
+test "so an earlier day that's a link still gives output" {
   with_daily_report(scene: () => {
     put_link("data/tv/2027/01/06", "07")
     expect survey_day("--since 2027-01-08T00:00:00Z") == CommandResult {

@@ -13,7 +13,7 @@ import ./watch { Watch }
 pub data Tree {
   sources: Map<Text, List<Hour>> = Map(),
   remarks: Remarks = Remarks {},
-  // A day that's a link may hide hours, so there's a report to make even if none was found.
+  // A day that's a link may hide hours, so there are results to show even if none was found.
   has_linked_day: Bool = false,
   // Such a problem may hide any source's hours.
   has_problem_outside_hours: Bool = false,
@@ -89,12 +89,12 @@ fn Tree.add_missed_hours(
 ) {
   claim if has_no_empty_source(old self) { has_no_empty_source(self) }
 
-  var reported = Set<Text>()
-  for _, hours in @sources { reported.extend(hours.map(hour => hour.folder)) }
+  var known = Set<Text>()
+  for _, hours in @sources { known.extend(hours.map(hour => hour.folder)) }
   _ = walk.below(top, (entry, kind, path, holder) => {
     invariant if has_no_empty_source(old self) { has_no_empty_source(self) }
 
-    if kind is not :folder or is_hidden(entry.name) or reported.has(path) { return :skip }
+    if kind is not :folder or is_hidden(entry.name) or known.has(path) { return :skip }
     metadata = metadata_of(entry) catch _ { return :skip }
     if surveyed.has(id_of(metadata)) { return :skip }
     found = one_hour.find(top, holder, path, @bytes, convention) else return :enter
@@ -109,7 +109,7 @@ fn Tree.add_hour(edit self, take found: FoundHour) {
   @sources.get_or_insert(found.source, []).push(take found.hour)
 }
 
-// If it's an hour's folder, the hour is still reported, with nothing known about it.
+// If it's an hour's folder, the hour is still shown, with nothing known about it.
 fn Tree.add_unread_folder(edit self, folder: Str, cause: Cause) {
   @remarks.add_problem(folder, cause)
   place = layout.place_of(folder) else {

@@ -1,21 +1,21 @@
-// The report that people read.
+// The output that people read.
 import printf
 import time
 import unicode
 import ./checks { Check }
 import ./hours { Hour }
-import ./report { Report, Source }
+import ./results { Results, SourceResults }
 import ./survey { Profile, Rules, Standing }
 import ./waits { Percent }
 
-pub fn render(report: Report, shows_every_hour: Bool) -> Text {
+pub fn render(results: Results, shows_every_hour: Bool) -> Text {
   var blocks = List<Text>()
-  if report.rules.since is some(since) {
+  if results.rules.since is some(since) {
     blocks.push("Since {time.Timestamp.of(Moment.from_seconds(since))}.\n")
   }
 
-  for source in report.sources {
-    var parts: List<Text> = [recommendation(source, report.rules)]
+  for source in results.sources {
+    var parts: List<Text> = [recommendation(source, results.rules)]
     if source.findings.profile is some(profile) { parts.push(profile_table(profile)) }
     parts.push(against_markers(source))
     if not source.findings.basis.reloads.is_empty() { parts.push(reloads_table(source)) }
@@ -28,13 +28,13 @@ pub fn render(report: Report, shows_every_hour: Bool) -> Text {
     blocks.push("Source {name}\n" + indented(parts.join("\n")))
   }
 
-  if report.checks is some(checked) { blocks.push(reports_block(checked, shows_every_hour)) }
-  remarks = remarks_on(report)
+  if results.checks is some(checked) { blocks.push(reports_block(checked, shows_every_hour)) }
+  remarks = remarks_on(results)
   if not remarks.is_empty() { blocks.push(remarks) }
   blocks.join("\n")
 }
 
-fn recommendation(source: Source, rules: Rules) -> Text {
+fn recommendation(source: SourceResults, rules: Rules) -> Text {
   basis = source.findings.basis
   var text = match source.findings.profile {
     some(profile) => {
@@ -76,7 +76,7 @@ fn profile_table(profile: Profile) -> Text {
     + indented(unicode.format_table(rows, [:right, :right, :right]))
 }
 
-fn against_markers(source: Source) -> Text {
+fn against_markers(source: SourceResults) -> Text {
   split = source.split()
   unmarked = source.hours.count(hour => hour.verdict() is :unmarked)
   var text =
@@ -89,7 +89,7 @@ fn against_markers(source: Source) -> Text {
   text
 }
 
-fn reloads_table(source: Source) -> Text {
+fn reloads_table(source: SourceResults) -> Text {
   var rows: List<List<Text>> = [["ran from", "to", "hours", "bytes", "oldest", "newest"]]
   for reload in source.findings.basis.reloads {
     rows.push([
@@ -106,13 +106,13 @@ fn reloads_table(source: Source) -> Text {
     + indented(unicode.format_table(rows, [:left, :left, :right, :right]))
 }
 
-fn reprocess_table(source: Source) -> Text {
+fn reprocess_table(source: SourceResults) -> Text {
   stale = source.to_reprocess()
   if stale.is_empty() { return "No hour was found to need reprocessing.\n" }
   "Reprocess {stale.size.with_noun("hour", "hours")}:\n" + hours_table(source, stale)
 }
 
-fn hours_table(source: Source, hours: [Hour]) -> Text {
+fn hours_table(source: SourceResults, hours: [Hour]) -> Text {
   var rows: List<List<Text>> = [
     ["folder", "standing", "verdict", "on time", "late", "undetermined"],
   ]
@@ -164,15 +164,15 @@ fn reports_table(listed: [Check]) -> Text {
   indented(unicode.format_table(rows, [:left, :left, :right, :right, :right, :right]))
 }
 
-fn remarks_on(report: Report) -> Text {
+fn remarks_on(results: Results) -> Text {
   var text = ""
-  for MapEntry { key: omission, value: left_out } in report.left_out {
+  for MapEntry { key: omission, value: left_out } in results.left_out {
     example = printf.replace_control_chars(left_out.example)
     text.add("Left out {omission.description}: {left_out.count.with_commas()}, such as {example}\n")
   }
 
-  if not report.problems.is_empty() {
-    entries = report.problems.size.with_noun("entry", "entries")
+  if not results.problems.is_empty() {
+    entries = results.problems.size.with_noun("entry", "entries")
     text.add("The survey is incomplete: {entries} couldn't be measured.\n")
   }
 

@@ -11,11 +11,11 @@ import ./survey { Findings, Rules }
 import ./waits
 
 // `hours` are those that --since leaves, and there's at least one.
-pub data Source { name: Text, hours: List<Hour>, findings: Findings }
+pub data SourceResults { name: Text, hours: List<Hour>, findings: Findings }
 
-pub data Report {
+pub data Results {
   rules: Rules,
-  sources: List<Source>,
+  sources: List<SourceResults>,
   checks: List<Check>?,  // It's none without --reports.
   left_out: List<MapEntry<Omission, LeftOut>>,
   problems: List<Problem>,
@@ -28,7 +28,7 @@ spec fn shown_of(
   sources.filter(source => any hour in source.value { remains(hour.start, since) })
 }
 
-pub fn Report.of(take tree: Tree, rules: Rules, job_tree: JobTree?, plan: Plan) -> Report {
+pub fn Results.of(take tree: Tree, rules: Rules, job_tree: JobTree?, plan: Plan) -> Results {
   proved require is_sorted(tree)
 
   spec shown = shown_of((old tree).sources.entry_list(), rules.since)
@@ -72,7 +72,7 @@ pub fn Report.of(take tree: Tree, rules: Rules, job_tree: JobTree?, plan: Plan) 
       .filter(job => not job.covers_only_earlier(rules.since))
       .map(job => checks.check(job, tree, plan))
   )
-  var sources = List<Source>()
+  var sources = List<SourceResults>()
   spec var done = 0
   for name, hours in take tree.sources {
     invariant sources.size == shown_of((old tree).sources.entry_list()[..done], rules.since).size
@@ -86,22 +86,24 @@ pub fn Report.of(take tree: Tree, rules: Rules, job_tree: JobTree?, plan: Plan) 
     findings = survey.examine(hours, rules)
     var remaining = hours
     remaining.retain(hour => not is_earlier(hour.start, rules.since))
-    if not remaining.is_empty() { sources.push(Source { name, hours: remaining, findings }) }
+    if not remaining.is_empty() {
+      sources.push(SourceResults { name, hours: remaining, findings })
+    }
   }
 
   problems = tree.remarks.problems + (job_tree?.remarks.problems else [])
   left_out = tree.remarks.left_out.entry_list() + (job_tree?.remarks.left_out.entry_list() else [])
-  Report { rules, sources, checks: checked, left_out, problems }
+  Results { rules, sources, checks: checked, left_out, problems }
 }
 
-// A recent or reloaded hour is listed like any other, since its report is just as stale.
-pub fn Source.to_reprocess(self) -> List<Hour> {
+// A recent or reloaded hour is listed like any other, since what was made from it is just as stale.
+pub fn SourceResults.to_reprocess(self) -> List<Hour> {
   claim result == @hours.filter(hour => is_stale(hour))
 
   @hours.filter(hour => hour.verdict().needs_reprocessing)
 }
 
-pub fn Source.split(self) -> Split {
+pub fn SourceResults.split(self) -> Split {
   claim result.on_time + result.late + result.undetermined == waits.all_bytes(@hours)
   claim result.on_time == @hours.sum(hour => on_time_bytes(hour))
   claim result.late == @hours.sum(hour => late_bytes(hour))
@@ -115,6 +117,6 @@ pub fn Source.split(self) -> Split {
 }
 
 // Whether counted bytes came later than the settling time, be it the user's or a learned one.
-pub fn Source.settles_too_soon(self) -> Bool {
+pub fn SourceResults.settles_too_soon(self) -> Bool {
   @findings.profile?.steps.last() is some(slowest) and slowest.wait > @findings.basis.settle
 }

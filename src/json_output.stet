@@ -1,10 +1,10 @@
-// The report that programs read. It has every hour that --since leaves, and with --reports, every
+// The output that programs read. It has every hour that --since leaves, and with --reports, every
 // such job.
 import json { Json }
 import time { Timestamp }
 import ./checks { Check }
 import ./hours { Hour, Split, Stamp, Verdict }
-import ./report { Report, Source }
+import ./results { Results, SourceResults }
 import ./scan/remarks { Omission }
 import ./survey { Standing, Step }
 import ./waits { Percent }
@@ -66,19 +66,19 @@ data CheckEntry {
 
 data GapEntry { source: Text, start: Timestamp }
 
-pub fn render(report: Report) -> Text {
+pub fn render(results: Results) -> Text {
   document = Document {
-    now: timestamp(Stamp { second: report.rules.now }),
-    since: report.rules.since.map(second => timestamp(Stamp { second })),
-    share_percent: report.rules.share,
-    sources: report.sources.map(source => source_entry(source)),
-    reports: report.checks.map(checked => checked.map(check => check_entry(check))),
-    left_out: report.left_out.map(entry => LeftOutEntry {
+    now: timestamp(Stamp { second: results.rules.now }),
+    since: results.rules.since.map(second => timestamp(Stamp { second })),
+    share_percent: results.rules.share,
+    sources: results.sources.map(source => source_entry(source)),
+    reports: results.checks.map(checked => checked.map(check => check_entry(check))),
+    left_out: results.left_out.map(entry => LeftOutEntry {
       reason: entry.key,
       count: entry.value.count,
       example: entry.value.example,
     }),
-    problems: report.problems.map(problem => ProblemEntry {
+    problems: results.problems.map(problem => ProblemEntry {
       path: problem.path,
       reason: problem.cause.description(),
     }),
@@ -87,7 +87,7 @@ pub fn render(report: Report) -> Text {
   json.encode(document) + "\n"
 }
 
-fn source_entry(source: Source) -> SourceEntry {
+fn source_entry(source: SourceResults) -> SourceEntry {
   basis = source.findings.basis
   profile = source.findings.profile
   SourceEntry {
