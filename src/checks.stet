@@ -1,11 +1,11 @@
-// Checks each job against the hours that it read.
+// Checks each report against the hours that it read.
 import ./hours { File, Hour, Second, Split, is_in_order, nanos_since_1970 }
-import ./jobs { Job }
+import ./reports { Report }
 import ./scan/root { Tree, is_sorted }
 import ./waits { Wait }
 
-// What the user says of the jobs: the sources that some of their names read, and how long they
-// take.
+// What the user says of the reports: the sources that some of their names read, and how long their
+// jobs take.
 pub data Plan { reads: Map<Text, Set<Text>> = Map(), takes: Wait = 0 }
 
 pub table Verdict | is_listed: Bool {
@@ -19,44 +19,44 @@ pub table Verdict | is_listed: Bool {
 pub data Gap { source: Text, start: Second }
 
 // `gaps` are in order of start and source.
-pub data Check { job: Job, verdict: Verdict, bytes: Split, gaps: List<Gap> }
+pub data Check { report: Report, verdict: Verdict, bytes: Split, gaps: List<Gap> }
 
-// A source that a job reads.
+// A source that a report reads.
 data Source { name: Str, hours: [Hour] }
 
-spec fn reads(job: Job, source: Text, plan: Plan) -> Bool {
-  not plan.reads.has(job.name) or plan.reads[job.name].has(source)
+spec fn reads(report: Report, source: Text, plan: Plan) -> Bool {
+  not plan.reads.has(report.name) or plan.reads[report.name].has(source)
 }
 
-spec fn covers(job: Job, hour: Hour) -> Bool {
-  job.start <= hour.start < job.start + job.hours * 3600
+spec fn covers(report: Report, hour: Hour) -> Bool {
+  report.start <= hour.start < report.start + report.hours * 3600
 }
 
 // The sources that it reads, each once.
-spec fn names_read(job: Job, tree: Tree, plan: Plan) -> [Text] {
+spec fn names_read(report: Report, tree: Tree, plan: Plan) -> [Text] {
   claim every name: Text {
-    result.has(name) == (tree.sources.has(name) and reads(job, name, plan))
+    result.has(name) == (tree.sources.has(name) and reads(report, name, plan))
   }
 
-  chosen = plan.reads.get(job.name) else return tree.sources.keys()
+  chosen = plan.reads.get(report.name) else return tree.sources.keys()
   chosen.keys().filter(name => tree.sources.has(name))
 }
 
 spec fn hours_of(name: Text, tree: Tree) -> [Hour] { tree.sources.get(name) else [] }
 
 // Every file of the hours that it covers, in one source.
-spec fn input_from(job: Job, hours: [Hour]) -> [File] {
+spec fn input_from(report: Report, hours: [Hour]) -> [File] {
   claim every hour in hours {
-    every file in jobs.seen_in(hour) {
-      if covers(job, hour) { result.has(file) }
+    every file in reports.seen_in(hour) {
+      if covers(report, hour) { result.has(file) }
     }
   }
 
-  hours.filter(hour => covers(job, hour)).flat_map(hour => jobs.seen_in(hour))
+  hours.filter(hour => covers(report, hour)).flat_map(hour => reports.seen_in(hour))
 }
 
-spec fn input_of(job: Job, tree: Tree, plan: Plan) -> [File] {
-  names_read(job, tree, plan).flat_map(name => input_from(job, hours_of(name, tree)))
+spec fn input_of(report: Report, tree: Tree, plan: Plan) -> [File] {
+  names_read(report, tree, plan).flat_map(name => input_from(report, hours_of(name, tree)))
 }
 
 spec fn is_before_all(start: Int, hours: [Hour]) -> Bool {
@@ -75,46 +75,46 @@ spec fn is_among(start: Int, first: Int, count: Int) -> Bool {
   first <= start < first + count * 3600 and (start - first) % 3600 == 0
 }
 
-spec fn is_gap_of(job: Job, gap: Gap, tree: Tree, plan: Plan) -> Bool {
+spec fn is_gap_of(report: Report, gap: Gap, tree: Tree, plan: Plan) -> Bool {
   tree.sources.get(gap.source) is some(hours)
-    and reads(job, gap.source, plan)
-    and is_among(gap.start, job.start, job.hours)
+    and reads(report, gap.source, plan)
+    and is_among(gap.start, report.start, report.hours)
     and is_gap(gap.start, hours)
 }
 
-spec fn has_gap(job: Job, tree: Tree, plan: Plan) -> Bool {
+spec fn has_gap(report: Report, tree: Tree, plan: Plan) -> Bool {
   any source, hours in tree.sources {
-    reads(job, source, plan)
-      and any number in 0..job.hours { is_gap(job.start + number * 3600, hours) }
+    reads(report, source, plan)
+      and any number in 0..report.hours { is_gap(report.start + number * 3600, hours) }
   }
 }
 
-spec fn is_partly_unseen(job: Job, tree: Tree, plan: Plan) -> Bool {
+spec fn is_partly_unseen(report: Report, tree: Tree, plan: Plan) -> Bool {
   tree.has_problem_outside_hours or any source, hours in tree.sources {
-    reads(job, source, plan)
-      and (is_before_all(job.start, hours)
-        or any hour in hours { covers(job, hour) and not hour.is_fully_read })
+    reads(report, source, plan)
+      and (is_before_all(report.start, hours)
+        or any hour in hours { covers(report, hour) and not hour.is_fully_read })
   }
 }
 
-pub spec fn verdict_for(job: Job, tree: Tree, plan: Plan) -> Verdict {
-  input = input_of(job, tree, plan)
-  if any file in input { jobs.is_late(file, job) } { return :late }
-  if any file in input { not jobs.is_on_time(file, job, plan.takes) } { return :doubtful }
-  if has_gap(job, tree, plan) { return :partial }
-  if is_partly_unseen(job, tree, plan) { :unknown } else { :whole }
+pub spec fn verdict_for(report: Report, tree: Tree, plan: Plan) -> Verdict {
+  input = input_of(report, tree, plan)
+  if any file in input { reports.is_late(file, report) } { return :late }
+  if any file in input { not reports.is_on_time(file, report, plan.takes) } { return :doubtful }
+  if has_gap(report, tree, plan) { return :partial }
+  if is_partly_unseen(report, tree, plan) { :unknown } else { :whole }
 }
 
 // Looks up the sources that --reads names, since there can be thousands of others.
-fn sources_of(job: Job, tree: Tree, plan: Plan) -> List<Source> {
-  spec names = names_read(job, tree, plan)
+fn sources_of(report: Report, tree: Tree, plan: Plan) -> List<Source> {
+  spec names = names_read(report, tree, plan)
   claim result.size == names.size
   claim every at, name in names {
     result[at].name == name and identical(result[at].hours, hours_of(name, tree))
   }
 
-  chosen =
-    plan.reads.get(job.name) else return tree.sources.map((name, hours) => Source { name, hours })
+  chosen = plan.reads.get(report.name)
+    else return tree.sources.map((name, hours) => Source { name, hours })
   var sources = List<Source>()
   spec var done = 0
   for name in chosen {
@@ -127,28 +127,29 @@ fn sources_of(job: Job, tree: Tree, plan: Plan) -> List<Source> {
   sources
 }
 
-pub fn check(job: Job, tree: Tree, plan: Plan) -> Check {
+pub fn check(report: Report, tree: Tree, plan: Plan) -> Check {
   proved require is_sorted(tree)
-  spec input = input_of(job, tree, plan)
+  spec input = input_of(report, tree, plan)
 
-  claim result.job == job and result.verdict == verdict_for(job, tree, plan)
+  claim result.report == report and result.verdict == verdict_for(report, tree, plan)
 
-  claim every gap: Gap { result.gaps.has(gap) == is_gap_of(job, gap, tree, plan) }
+  claim every gap: Gap { result.gaps.has(gap) == is_gap_of(report, gap, tree, plan) }
 
   // Every byte of the input is in exactly one of the three parts.
   claim result.bytes.on_time + result.bytes.late + result.bytes.undetermined
     == input.sum(file => file.size)
   claim result.bytes.on_time
-    == input.sum(file => if jobs.is_on_time(file, job, plan.takes) { file.size } else { 0 })
-  claim result.bytes.late == input.sum(file => if jobs.is_late(file, job) { file.size } else { 0 })
+    == input.sum(file => if reports.is_on_time(file, report, plan.takes) { file.size } else { 0 })
+  claim result.bytes.late
+    == input.sum(file => if reports.is_late(file, report) { file.size } else { 0 })
 
   // A report that may have missed a file is never passed over.
   claim every source, hours in tree.sources {
     every hour in hours {
       every file in hour.files {
-        if reads(job, source, plan)
-            and covers(job, hour)
-            and not jobs.is_on_time(file, job, plan.takes) {
+        if reads(report, source, plan)
+            and covers(report, hour)
+            and not reports.is_on_time(file, report, plan.takes) {
           result.verdict.is_listed
         }
       }
@@ -158,10 +159,11 @@ pub fn check(job: Job, tree: Tree, plan: Plan) -> Check {
   // Nor is one whose job began before one of its hours was there, even an hour with no files.
   claim every source, hours in tree.sources {
     every hour in hours {
-      if reads(job, source, plan)
-          and covers(job, hour)
+      if reads(report, source, plan)
+          and covers(report, hour)
           and hour.moved_in is some(moved)
-          and nanos_since_1970(moved) >= nanos_since_1970(job.marker) - plan.takes * 1_000_000_000 {
+          and nanos_since_1970(moved)
+            >= nanos_since_1970(report.marker) - plan.takes * 1_000_000_000 {
         result.verdict is :late | :doubtful
       }
     }
@@ -169,9 +171,9 @@ pub fn check(job: Job, tree: Tree, plan: Plan) -> Check {
 
   // Nobody is told that a report is whole while one of its hours is missing, unmarked or unread.
   claim every source, hours in tree.sources {
-    every number in 0..job.hours {
-      start = job.start + number * 3600
-      if result.verdict is :whole and reads(job, source, plan) {
+    every number in 0..report.hours {
+      start = report.start + number * 3600
+      if result.verdict is :whole and reads(report, source, plan) {
         (any hour in hours { hour.start == start }) and every hour in hours {
           if hour.start == start { hour.marker is not none and hour.is_fully_read }
         }
@@ -179,101 +181,103 @@ pub fn check(job: Job, tree: Tree, plan: Plan) -> Check {
     }
   }
 
-  files = input_files(job, tree, plan)
+  files = input_files(report, tree, plan)
   prove every source, hours in tree.sources {
-    if reads(job, source, plan) {
-      every file in input_from(job, hours) { input.has(file) }
+    if reads(report, source, plan) {
+      every file in input_from(report, hours) { input.has(file) }
     }
   } by {
-    prove if reads(job, source, plan) { names_read(job, tree, plan).has(source) }
+    prove if reads(report, source, plan) { names_read(report, tree, plan).has(source) }
   }
 
-  gaps = gaps_in(job, tree, plan)
+  gaps = gaps_in(report, tree, plan)
 
   // This goes by files and not by bytes, since empty files count.
-  verdict: Verdict = if files.any(file => job.timing(file, plan.takes) is :late) {
+  verdict: Verdict = if files.any(file => report.timing(file, plan.takes) is :late) {
     :late
-  } else if files.any(file => job.timing(file, plan.takes) is :undetermined) {
+  } else if files.any(file => report.timing(file, plan.takes) is :undetermined) {
     :doubtful
   } else if not gaps.is_empty() {
     :partial
-  } else if has_unseen_input(job, tree, plan) {
+  } else if has_unseen_input(report, tree, plan) {
     :unknown
   } else {
     :whole
   }
 
-  Check { job, verdict, bytes: job.split(files, plan.takes), gaps }
+  Check { report, verdict, bytes: report.split(files, plan.takes), gaps }
 }
 
-fn input_files(job: Job, tree: Tree, plan: Plan) -> List<File> {
+fn input_files(report: Report, tree: Tree, plan: Plan) -> List<File> {
   proved require is_sorted(tree)
-  claim identical(result, input_of(job, tree, plan))
+  claim identical(result, input_of(report, tree, plan))
 
   var files = List<File>()
-  for source in sources_of(job, tree, plan) {
-    files += covered_by(job, source.hours).flat_map(hour => jobs.files_in(hour))
+  for source in sources_of(report, tree, plan) {
+    files += covered_by(report, source.hours).flat_map(hour => reports.files_in(hour))
   }
 
   files
 }
 
-fn gaps_in(job: Job, tree: Tree, plan: Plan) -> List<Gap> {
+fn gaps_in(report: Report, tree: Tree, plan: Plan) -> List<Gap> {
   proved require is_sorted(tree)
-  claim result.is_empty() == not has_gap(job, tree, plan)
-  claim every gap: Gap { result.has(gap) == is_gap_of(job, gap, tree, plan) }
+  claim result.is_empty() == not has_gap(report, tree, plan)
+  claim every gap: Gap { result.has(gap) == is_gap_of(report, gap, tree, plan) }
 
-  spec names = names_read(job, tree, plan)
+  spec names = names_read(report, tree, plan)
   var gaps = List<Gap>()
-  for at, source in sources_of(job, tree, plan) {
+  for at, source in sources_of(report, tree, plan) {
     invariant every gap: Gap {
-      gaps.has(gap) == (names[..at].has(gap.source) and is_gap_of(job, gap, tree, plan))
+      gaps.has(gap) == (names[..at].has(gap.source) and is_gap_of(report, gap, tree, plan))
     }
 
     invariant gaps.is_empty() == every name in names[..at] {
-      every number in 0..job.hours { not is_gap(job.start + number * 3600, hours_of(name, tree)) }
+      every number in 0..report.hours {
+        not is_gap(report.start + number * 3600, hours_of(name, tree))
+      }
     }
 
-    gaps += source_gaps(job, source.name, source.hours)
+    gaps += source_gaps(report, source.name, source.hours)
   }
 
   gaps.sort_by(gap => (gap.start, gap.source[..]))
   gaps
 }
 
-fn has_unseen_input(job: Job, tree: Tree, plan: Plan) -> Bool {
+fn has_unseen_input(report: Report, tree: Tree, plan: Plan) -> Bool {
   proved require is_sorted(tree)
-  claim result == is_partly_unseen(job, tree, plan)
+  claim result == is_partly_unseen(report, tree, plan)
 
   tree.has_problem_outside_hours
-    or sources_of(job, tree, plan).any(
-      source => is_purged(source.hours, job.start)
-        or covered_by(job, source.hours).any(hour => not hour.is_fully_read)
+    or sources_of(report, tree, plan).any(
+      source => is_purged(source.hours, report.start)
+        or covered_by(report, source.hours).any(hour => not hour.is_fully_read)
     )
 }
 
 // The rest take one source's hours, in order of time.
-fn covered_by(job: Job, hours: [Hour]) -> [Hour] {
+fn covered_by(report: Report, hours: [Hour]) -> [Hour] {
   proved require is_in_order(hours)
-  claim identical(result, hours.filter(hour => covers(job, hour)))
+  claim identical(result, hours.filter(hour => covers(report, hour)))
 
-  between(hours, job.start, job.start + job.hours * 3600)
+  between(hours, report.start, report.start + report.hours * 3600)
 }
 
-fn source_gaps(job: Job, source: Str, hours: [Hour]) -> List<Gap> {
+fn source_gaps(report: Report, source: Str, hours: [Hour]) -> List<Gap> {
   proved require is_in_order(hours)
   claim result.is_empty()
-    == every number in 0..job.hours { not is_gap(job.start + number * 3600, hours) }
+    == every number in 0..report.hours { not is_gap(report.start + number * 3600, hours) }
   claim every gap: Gap {
     result.has(gap)
       == (gap.source == source
-        and is_among(gap.start, job.start, job.hours)
+        and is_among(gap.start, report.start, report.hours)
         and is_gap(gap.start, hours))
   }
 
   var gaps = List<Gap>()
-  for number in 0..job.hours {
-    start = job.start + number * 3600
+  for number in 0..report.hours {
+    start = report.start + number * 3600
     if has_gap_at(hours, start) { gaps.push(Gap { source, start }) }
   }
 
@@ -297,7 +301,7 @@ fn is_purged(hours: [Hour], start: Int) -> Bool {
   start < earliest.start
 }
 
-// Searches by halves, since there can be a job for each hour of several years.
+// Searches by halves, since there can be a report for each hour of several years.
 fn between(hours: [Hour], from: Int, until: Int) -> [Hour] {
   proved require is_in_order(hours)
   claim identical(result, hours.filter(hour => from <= hour.start < until))

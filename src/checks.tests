@@ -1,6 +1,6 @@
 import ./hours { Stamp }
 
-const daily = Job {
+const daily = Report {
   folder: "d",
   name: "daily",
   start: 0,
@@ -29,13 +29,13 @@ fn hours_from(first: Int, but: [Int] = []) -> List<Hour> {
 
 fn tree_of(sources: [(Text, List<Hour>)]) -> Tree { Tree { sources: Map.of_pairs(sources) } }
 
-test "a job's input is the hours that it covers, in the sources that it reads" {
+test "a report's input is the hours that it covers, in the sources that it reads" {
   tree = tree_of([("tv", hours_from(-1)), ("web", hours_from(-1)), ("radio", hours_from(-1))])
-  hourly = Job { ..daily, name: "hourly", start: 3600, hours: 1 }
+  hourly = Report { ..daily, name: "hourly", start: 3600, hours: 1 }
   plan = Plan { reads: Map.of_pairs([("daily", Set<Text>.of(["tv", "radio"]))]) }
-  expect [daily, hourly].map(job => check(job, tree, plan)) == [
-    Check { job: daily, verdict: :whole, bytes: Split { on_time: 48 }, gaps: [] },
-    Check { job: hourly, verdict: :whole, bytes: Split { on_time: 3 }, gaps: [] },
+  expect [daily, hourly].map(report => check(report, tree, plan)) == [
+    Check { report: daily, verdict: :whole, bytes: Split { on_time: 48 }, gaps: [] },
+    Check { report: hourly, verdict: :whole, bytes: Split { on_time: 3 }, gaps: [] },
   ]
 }
 
@@ -64,7 +64,7 @@ test "an hour with several folders is one gap if any of them is unmarked" {
   expect found.gaps == [Gap { source: "tv", start: 0 }] and found.bytes == Split { on_time: 26 }
 }
 
-test "input that was purged or can't be read leaves a job unknown, and makes no gap" {
+test "input that was purged or can't be read leaves a report unknown, and makes no gap" {
   unread = Hour { folder: "0", start: 0, is_fully_read: false }
   tree = each(
     tree_of([("tv", hours_from(1))]),

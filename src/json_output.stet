@@ -1,5 +1,5 @@
 // The output that programs read. It has every hour that --since leaves, and with --reports, every
-// such job.
+// such report.
 import json { Json }
 import time { Timestamp }
 import ./checks { Check }
@@ -131,11 +131,11 @@ fn hour_entry(hour: Hour, standing: Standing) -> HourEntry {
 
 fn check_entry(check: Check) -> CheckEntry {
   CheckEntry {
-    folder: check.job.folder,
-    name: check.job.name,
-    start: timestamp(Stamp { second: check.job.start }),
-    hours: check.job.hours,
-    marker: timestamp(check.job.marker),
+    folder: check.report.folder,
+    name: check.report.name,
+    start: timestamp(Stamp { second: check.report.start }),
+    hours: check.report.hours,
+    marker: timestamp(check.report.marker),
     verdict: check.verdict,
     bytes: check.bytes,
     gaps: check.gaps.map(gap => GapEntry {

@@ -5,11 +5,11 @@ import system
 import time
 import ./checks
 import ./hours { Second, is_earlier, is_stale, remains }
-import ./jobs
+import ./reports
 import ./json_output
 import ./reloads
 import ./results { Results }
-import ./scan/dir { JobTree }
+import ./scan/dir { ReportTree }
 import ./scan/entries { Convention, TimeField }
 import ./scan/root { Tree }
 import ./survey
@@ -69,13 +69,18 @@ table Outcome   | exit_code: u8 {
   incomplete    | 3
 }
 
-spec fn exit_code_for(tree: Tree, job_tree: JobTree?, plan: checks.Plan, since: Second?) -> Int {
+spec fn exit_code_for(
+  tree: Tree,
+  report_tree: ReportTree?,
+  plan: checks.Plan,
+  since: Second?,
+) -> Int {
   if tree.remarks.problems.size > 0 { return 3 }
-  if job_tree is some(found) {
+  if report_tree is some(found) {
     if found.remarks.problems.size > 0 { return 3 }
-    return Int(any job in found.jobs {
-      jobs.covers_remaining(job, since)
-        and checks.verdict_for(job, tree, plan) is :late | :doubtful | :partial
+    return Int(any report in found.reports {
+      reports.covers_remaining(report, since)
+        and checks.verdict_for(report, tree, plan) is :late | :doubtful | :partial
     })
   }
 
@@ -118,12 +123,12 @@ fn Options.rules(self, now: Second) -> survey.Rules {
 type Refusal { message: Text }
 
 // A misspelled name would otherwise leave a report checked against the wrong input.
-fn Options.plan(self, job_tree: JobTree?, tree: Tree) -> checks.Plan {
+fn Options.plan(self, report_tree: ReportTree?, tree: Tree) -> checks.Plan {
   claim if @reads.is_empty() { succeeds }
 
   var plan = checks.Plan { takes: (@report_takes else 0s).seconds() }
   var names = Set<Text>()
-  for job in job_tree?.jobs else [] { names.add(job.name) }
+  for report in report_tree?.reports else [] { names.add(report.name) }
   for reading in @reads {
     (name, some(source)) = reading.cut(':') else panic("a Reading has a colon")
     if not names.has(name) {
@@ -141,7 +146,7 @@ fn Options.plan(self, job_tree: JobTree?, tree: Tree) -> checks.Plan {
 }
 
 // Returns none without --reports.
-fn Options.read_jobs(self, convention: Convention) -> JobTree? {
+fn Options.read_reports(self, convention: Convention) -> ReportTree? {
   claim (succeeds and result is none) == (@reports is none)
 
   folder = try @reports
@@ -152,12 +157,12 @@ fn Options.read_jobs(self, convention: Convention) -> JobTree? {
       }
     }
 
-    dir.read_jobs(folder.path(), folder.text(), convention)
+    dir.read_reports(folder.path(), folder.text(), convention)
   } catch io.Error(e) {
     fail Refusal { message: e.unquoted() }
   }
 
-  if found.jobs.is_empty() and found.remarks.problems.is_empty() {
+  if found.reports.is_empty() and found.remarks.problems.is_empty() {
     fail Refusal { message: "{folder.text()} has no reports, such as NAME/2027-01-08/{@marker}" }
   }
 
@@ -185,13 +190,13 @@ fn main() -> u8 {
   claim never uses files except [files.read]
 
   // The exit code says what was found in the trees if the output was written, and is 2 if not.
-  claim every Options.read_jobs(_, _) returned job_tree {
+  claim every Options.read_reports(_, _) returned report_tree {
     every root.read_tree(_, _) returned tree {
       every Options.plan(_, _, _) returned plan {
         every Options.rules(_, _) returned rules {
           result
             == if io.with_stdout returned _ {
-              exit_code_for(tree, job_tree, plan, rules.since)
+              exit_code_for(tree, report_tree, plan, rules.since)
             } else {
               2
             }
@@ -217,8 +222,8 @@ fn main() -> u8 {
     result == 2 or (root.read_tree returned _ and Options.plan returned _)
   }
 
-  // The jobs are read first, so that the survey sees all that came before their markers.
-  claim before root.read_tree(_, _) { Options.read_jobs returned _ }
+  // The reports are read first, so that the survey sees all that came before their markers.
+  claim before root.read_tree(_, _) { Options.read_reports returned _ }
 
   // The claims above don't hold just for want of rules.
   claim before root.read_tree(_, _) { Options.rules returned _ }
@@ -231,9 +236,9 @@ fn main() -> u8 {
     else return complain("the time is outside the years 0 to 9999")
   rules = options.rules(now)
   convention = Convention { marker: options.marker, time: options.time }
-  job_tree = options.read_jobs(convention) catch e { return complain(e.message) }
+  report_tree = options.read_reports(convention) catch e { return complain(e.message) }
   tree = root.read_tree(options.root.path(), convention) catch e { return complain(e.unquoted()) }
-  for problem in tree.remarks.problems + (job_tree?.remarks.problems else []) {
+  for problem in tree.remarks.problems + (report_tree?.remarks.problems else []) {
     _ = complain(problem.message())
   }
 
@@ -248,8 +253,8 @@ fn main() -> u8 {
     return complain(message)
   }
 
-  plan = options.plan(job_tree, tree) catch e { return complain(e.message) }
-  results = Results.of(tree, rules, job_tree, plan)
+  plan = options.plan(report_tree, tree) catch e { return complain(e.message) }
+  results = Results.of(tree, rules, report_tree, plan)
   output = if options.json {
     json_output.render(results)
   } else {

@@ -3,8 +3,8 @@ import ./checks { Check, Plan }
 import ./hours {
   Hour, Second, Split, is_earlier, is_stale, late_bytes, on_time_bytes, remaining_of, remains,
 }
-import ./jobs
-import ./scan/dir { JobTree }
+import ./reports
+import ./scan/dir { ReportTree }
 import ./scan/remarks { LeftOut, Omission, Problem }
 import ./scan/root { Tree, is_sorted }
 import ./survey { Findings, Rules }
@@ -28,17 +28,18 @@ spec fn shown_of(
   sources.filter(source => any hour in source.value { remains(hour.start, since) })
 }
 
-pub fn Results.of(take tree: Tree, rules: Rules, job_tree: JobTree?, plan: Plan) -> Results {
+pub fn Results.of(take tree: Tree, rules: Rules, report_tree: ReportTree?, plan: Plan) -> Results {
   proved require is_sorted(tree)
 
   spec shown = shown_of((old tree).sources.entry_list(), rules.since)
 
   // No problem is lost, nor any source or hour that remains. Each source is judged by its own hours
-  // alone, whatever the jobs are.
+  // alone, whatever the reports are.
   claim result.rules == rules
-  claim result.problems == (old tree).remarks.problems + (job_tree?.remarks.problems else [])
+  claim result.problems == (old tree).remarks.problems + (report_tree?.remarks.problems else [])
   claim result.left_out
-    == (old tree).remarks.left_out.entry_list() + (job_tree?.remarks.left_out.entry_list() else [])
+    == (old tree).remarks.left_out.entry_list()
+      + (report_tree?.remarks.left_out.entry_list() else [])
   claim result.sources.size == shown.size
   claim every at, entry in shown {
     result.sources[at].name == entry.key
@@ -53,24 +54,25 @@ pub fn Results.of(take tree: Tree, rules: Rules, job_tree: JobTree?, plan: Plan)
       any hour in hours { remains(hour.start, rules.since) and is_stale(hour) }
     }
 
-  claim (result.checks is none) == (job_tree is none)
-  claim if result.checks is some(checked) and job_tree is some(found) {
-    kept = jobs.remaining_of(found.jobs, rules.since)
+  claim (result.checks is none) == (report_tree is none)
+  claim if result.checks is some(checked) and report_tree is some(found) {
+    kept = reports.remaining_of(found.reports, rules.since)
     checked.size == kept.size
-      and every at, job in kept { identical(checked[at], checks.check(job, old tree, plan)) }
+      and every at, report in kept { identical(checked[at], checks.check(report, old tree, plan)) }
   }
 
-  claim if result.checks is some(checked) and job_tree is some(found) {
-    (any check in checked { check.verdict.is_listed }) == any job in found.jobs {
-      jobs.covers_remaining(job, rules.since) and checks.verdict_for(job, old tree, plan).is_listed
+  claim if result.checks is some(checked) and report_tree is some(found) {
+    (any check in checked { check.verdict.is_listed }) == any report in found.reports {
+      reports.covers_remaining(report, rules.since)
+        and checks.verdict_for(report, old tree, plan).is_listed
     }
   }
 
-  // A job that remains is checked against all of its input, earlier hours included.
-  checked = job_tree.map(
-    found => found.jobs
-      .filter(job => not job.covers_only_earlier(rules.since))
-      .map(job => checks.check(job, tree, plan))
+  // A report that remains is checked against all of its input, earlier hours included.
+  checked = report_tree.map(
+    found => found.reports
+      .filter(report => not report.covers_only_earlier(rules.since))
+      .map(report => checks.check(report, tree, plan))
   )
   var sources = List<SourceResults>()
   spec var done = 0
@@ -91,8 +93,9 @@ pub fn Results.of(take tree: Tree, rules: Rules, job_tree: JobTree?, plan: Plan)
     }
   }
 
-  problems = tree.remarks.problems + (job_tree?.remarks.problems else [])
-  left_out = tree.remarks.left_out.entry_list() + (job_tree?.remarks.left_out.entry_list() else [])
+  problems = tree.remarks.problems + (report_tree?.remarks.problems else [])
+  left_out =
+    tree.remarks.left_out.entry_list() + (report_tree?.remarks.left_out.entry_list() else [])
   Results { rules, sources, checks: checked, left_out, problems }
 }
 

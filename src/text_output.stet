@@ -148,7 +148,7 @@ fn reports_table(listed: [Check]) -> Text {
   ]
   for check in listed {
     rows.push([
-      check.job.folder,
+      check.report.folder,
       check.verdict.name,
       check.bytes.on_time.with_commas(),
       check.bytes.late.with_commas(),

@@ -1,18 +1,18 @@
 // Walks DIR, the folder that --reports names, to find the reports.
 import io
-import ../jobs { HoursCovered, Job }
+import ../reports { HoursCovered, Report }
 import ../layout
 import ./entries { Convention, metadata_of }
 import ./remarks { Remarks, is_hidden, problems_among }
 import ./walk
 
-pub data JobTree { jobs: List<Job> = [], remarks: Remarks = Remarks {} }
+pub data ReportTree { reports: List<Report> = [], remarks: Remarks = Remarks {} }
 
-// Fails only if `dir` itself can't be read. The jobs come back by name, start and folder. Problems
-// and what's left out are named with `dir_name` in front, to tell them from ROOT's.
-pub fn read_jobs(dir: Path, dir_name: Str, convention: Convention) -> JobTree {
+// Fails only if `dir` itself can't be read. The reports come back by name, start and folder.
+// Problems and what's left out are named with `dir_name` in front, to tell them from ROOT's.
+pub fn read_reports(dir: Path, dir_name: Str, convention: Convention) -> ReportTree {
   prefix = dir_name.trim_suffix("/") + "/"
-  var tree = JobTree {}
+  var tree = ReportTree {}
   misses = walk.below(io.Folder.open_to_read(dir), (entry, kind, path, _) => {
     if path.cut_last('/') is (folder, some(name)) and name == convention.marker {
       if period_of(folder) is some((place, hours)) {
@@ -21,7 +21,7 @@ pub fn read_jobs(dir: Path, dir_name: Str, convention: Convention) -> JobTree {
           return :skip
         }
 
-        tree.jobs.push(Job {
+        tree.reports.push(Report {
           folder,
           name: place.source,
           start: place.start.seconds(),
@@ -46,7 +46,7 @@ pub fn read_jobs(dir: Path, dir_name: Str, convention: Convention) -> JobTree {
   })
 
   tree.remarks.problems += problems_among(misses, prefix)
-  tree.jobs.sort_by(job => (job.name[..], job.start, job.folder[..]))
+  tree.reports.sort_by(report => (report.name[..], report.start, report.folder[..]))
   tree
 }
 

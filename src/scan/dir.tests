@@ -8,7 +8,9 @@ import ./remarks { Problem }
 
 with Fs, Disk, FileInfo, FileControl = FakeDisk.new()
 
-fn jobs_in_data(convention: Convention = usual) -> JobTree { read_jobs("data", "out", convention) }
+fn reports_in_data(convention: Convention = usual) -> ReportTree {
+  read_reports("data", "out", convention)
+}
 
 test "a report is any marked folder that spells an hour or a day, even inside another" {
   for at, folder in ["tv/1970/1/2", "tv/1970/1/2/3", "tv/1970/1/2/3/eu/19700103", "1970010104"] {
@@ -20,10 +22,10 @@ test "a report is any marked folder that spells an hour or a day, even inside an
     write_at(10, path, 0)
   }
 
-  tree = jobs_in_data()
+  tree = reports_in_data()
   expect tree.remarks.problems.is_empty()
-  expect tree.jobs.map(
-    job => "{job.folder} {job.name} {job.start / 3600} {job.hours} {job.marker.second}"
+  expect tree.reports.map(
+    report => "{report.folder} {report.name} {report.start / 3600} {report.hours} {report.marker.second}"
   )
     == [
       "1970010104 . 4 1 13",
@@ -44,7 +46,7 @@ test "reports are in order of name, start and folder" {
     "a/b/19700101",
   ]
   for folder in folders { write_at(10, "{folder}/_SUCCESS", 0) }
-  expect jobs_in_data().jobs.map(job => job.folder) == folders
+  expect reports_in_data().reports.map(report => report.folder) == folders
 }
 
 test "a report's marker has the name and the time that are asked for, and may be of any kind" {
@@ -52,8 +54,9 @@ test "a report's marker has the name and the time that are asked for, and may be
   write_at(10, each("19700102/DONE", "19700102/DONE/a"), 0)
   backdate_at(50, "19700102/DONE")
   (time, second) = each((TimeField.changed, 50), (TimeField.modified, 1))
-  [job] = jobs_in_data(Convention { marker: "DONE", time }).jobs else panic("there's one report")
-  expect job.folder == "19700102" and job.marker == Stamp { second }
+  [report] =
+    reports_in_data(Convention { marker: "DONE", time }).reports else panic("there's one report")
+  expect report.folder == "19700102" and report.marker == Stamp { second }
 }
 
 test "among reports, a link is a problem only if it's named as an hour or a day" {
@@ -62,8 +65,8 @@ test "among reports, a link is a problem only if it's named as an hour or a day"
     file_details.make_symlink("a", path_of("data/{path}"))
   }
 
-  tree = read_jobs("data", each("out", "out/"), usual)
-  expect tree.jobs.map(job => job.folder) == ["19700101"]
+  tree = read_reports("data", each("out", "out/"), usual)
+  expect tree.reports.map(report => report.folder) == ["19700101"]
   expect messages_in(tree.remarks)
     == ["19700101/05", "19700102"].map(path => "out/{path}: it's a link, which isn't followed")
 }
@@ -76,8 +79,8 @@ test "a report's marker that can't be measured is a problem, but its other files
   }
 
   problem = Problem { path: "out/19700101/_SUCCESS", cause: :time_out_of_range }
-  expect jobs_in_data(Convention { ..usual, time: :modified })
-    == JobTree { remarks: Remarks { problems: [problem] } }
+  expect reports_in_data(Convention { ..usual, time: :modified })
+    == ReportTree { remarks: Remarks { problems: [problem] } }
 }
 
 test "whichever call fails, no report is lost without a problem" {
@@ -85,14 +88,14 @@ test "whichever call fails, no report is lost without a problem" {
     write_at(10, "{folder}/_SUCCESS", 0)
   }
 
-  complete = jobs_in_data().jobs
+  complete = reports_in_data().reports
   var faults_reported = 0
   for calls_before_fault in 0..1000 {
     Fs.failing_calls = [calls_before_fault]
-    tree = jobs_in_data() catch _ { continue }
+    tree = reports_in_data() catch _ { continue }
     if not Fs.failing_calls.is_empty() { break }
-    expect tree.jobs.all(job => complete.has(job))
-    expect tree.remarks.problems.is_empty() == (tree.jobs == complete)
+    expect tree.reports.all(report => complete.has(report))
+    expect tree.remarks.problems.is_empty() == (tree.reports == complete)
     faults_reported += tree.remarks.problems.size
   }
 

@@ -1,20 +1,21 @@
-// The reports that --reports checks. The code calls them jobs, since a Report is the survey's own.
+// The reports that --reports checks, and how a file stands against one. A job is the run that made
+// a report, and ended by writing its marker.
 import ./hours { File, Hour, Second, Split, Stamp, Timing, is_earlier, nanos_since_1970, remains }
 import ./waits { Wait }
 
 pub type HoursCovered = Int where it == 1 or it == 24
 
-pub data Job { folder: Text, name: Text, start: Second, hours: HoursCovered, marker: Stamp }
+pub data Report { folder: Text, name: Text, start: Second, hours: HoursCovered, marker: Stamp }
 
 // However its subfolders were moved, the file was in its hour before the job began.
-pub spec fn is_on_time(file: File, job: Job, takes: Int) -> Bool {
-  began = nanos_since_1970(job.marker) - takes * 1_000_000_000
+pub spec fn is_on_time(file: File, report: Report, takes: Int) -> Bool {
+  began = nanos_since_1970(report.marker) - takes * 1_000_000_000
   nanos_since_1970(file.arrived) < began
     and if file.moved_by is some(moved) { nanos_since_1970(moved) < began } else { true }
 }
 
-pub spec fn is_late(file: File, job: Job) -> Bool {
-  nanos_since_1970(file.arrived) > nanos_since_1970(job.marker)
+pub spec fn is_late(file: File, report: Report) -> Bool {
+  nanos_since_1970(file.arrived) > nanos_since_1970(report.marker)
 }
 
 pub spec fn seen_in(hour: Hour) -> [File] {
@@ -26,22 +27,22 @@ pub spec fn seen_in(hour: Hour) -> [File] {
   }) + [File { size: 0, arrived: moved }]
 }
 
-pub spec fn remaining_of(jobs: [Job], since: Second?) -> [Job] {
-  jobs.filter(job => covers_remaining(job, since))
+pub spec fn remaining_of(reports: [Report], since: Second?) -> [Report] {
+  reports.filter(report => covers_remaining(report, since))
 }
 
-pub spec fn covers_remaining(job: Job, since: Second?) -> Bool {
-  any number in 0..job.hours { remains(job.start + number * 3600, since) }
+pub spec fn covers_remaining(report: Report, since: Second?) -> Bool {
+  any number in 0..report.hours { remains(report.start + number * 3600, since) }
 }
 
-pub fn Job.covers_only_earlier(self, since: Second?) -> Bool {
+pub fn Report.covers_only_earlier(self, since: Second?) -> Bool {
   claim result == not covers_remaining(self, since)
 
   is_earlier(@start + (@hours - 1) * 3600, since)
 }
 
-// An hour's files, as a job sees them: none came before its folder was moved in. The move counts as
-// an empty file, since a job can also miss an hour that has none.
+// An hour's files, as a report sees them: none came before its folder was moved in. The move counts
+// as an empty file, since a report can also miss an hour that has none.
 pub fn files_in(hour: Hour) -> List<File> {
   claim identical(result, seen_in(hour))
 
@@ -50,8 +51,8 @@ pub fn files_in(hour: Hour) -> List<File> {
     + [File { size: 0, arrived: moved }]
 }
 
-// The job began `takes` seconds before its marker.
-pub fn Job.timing(self, file: File, takes: Wait) -> Timing {
+// The job began `takes` seconds before the report's marker.
+pub fn Report.timing(self, file: File, takes: Wait) -> Timing {
   claim (result is :on_time) == is_on_time(file, self, takes)
   claim (result is :late) == is_late(file, self)
 
@@ -63,7 +64,7 @@ pub fn Job.timing(self, file: File, takes: Wait) -> Timing {
   if (Int(latest.second), latest.nanos) < began { :on_time } else { :undetermined }
 }
 
-pub fn Job.split(self, files: [File], takes: Wait) -> Split {
+pub fn Report.split(self, files: [File], takes: Wait) -> Split {
   claim result.on_time + result.late + result.undetermined == files.sum(file => file.size)
   claim result.on_time
     == files.sum(file => if is_on_time(file, self, takes) { file.size } else { 0 })

@@ -1,4 +1,4 @@
-const job = Job {
+const report = Report {
   folder: "daily/19700101",
   name: "daily",
   start: 0,
@@ -17,8 +17,8 @@ test "a file is undetermined from the job's start to its marker, to the nanoseco
     file(300, 90_000, 500),
     file(4000, 90_000, 501),
   ]
-  expect job.split(files, 1000) == Split { on_time: 1, late: 4000, undetermined: 320 }
-  expect job.split(files, 0) == Split { on_time: 21, late: 4000, undetermined: 300 }
+  expect report.split(files, 1000) == Split { on_time: 1, late: 4000, undetermined: 320 }
+  expect report.split(files, 0) == Split { on_time: 21, late: 4000, undetermined: 300 }
 }
 
 test "so is an earlier file that may have been moved in when or after the job began" {
@@ -27,14 +27,14 @@ test "so is an earlier file that may have been moved in when or after the job be
     (89_000, 500, Timing.undetermined),
     (99_000, 0, Timing.undetermined),
   )
-  expect job.timing(File { ..file(1, 10, 0), moved_by: Stamp { second, nanos } }, 1000) == timing
+  expect report.timing(File { ..file(1, 10, 0), moved_by: Stamp { second, nanos } }, 1000) == timing
 }
 
-test "a doubt about the hour's own marker isn't held against the job" {
+test "a doubt about the hour's own marker isn't held against the report" {
   doubted = File { ..file(1, 10, 0), moved_by: Stamp { second: 5000 }, may_be_late: true }
-  expect job.timing(doubted, 0) == :on_time
+  expect report.timing(doubted, 0) == :on_time
 }
 
 test "a job may have begun before the year 0" {
-  expect job.timing(file(1, -62_167_219_200, 0), 400_000_000_000) == :undetermined
+  expect report.timing(file(1, -62_167_219_200, 0), 400_000_000_000) == :undetermined
 }
