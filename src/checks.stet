@@ -22,7 +22,7 @@ pub data Gap { source: Text, start: Second }
 pub data Check { report: Report, verdict: Verdict, bytes: Split, gaps: List<Gap> }
 
 // A source that a report reads.
-data Source { name: Str, hours: [Hour] }
+data InputSource { name: Str, hours: [Hour] }
 
 spec fn reads(report: Report, source: Text, plan: Plan) -> Bool {
   not plan.reads.has(report.name) or plan.reads[report.name].has(source)
@@ -106,7 +106,7 @@ pub spec fn verdict_for(report: Report, tree: Tree, plan: Plan) -> Verdict {
 }
 
 // Looks up the sources that --reads names, since there can be thousands of others.
-fn sources_of(report: Report, tree: Tree, plan: Plan) -> List<Source> {
+fn sources_of(report: Report, tree: Tree, plan: Plan) -> List<InputSource> {
   spec names = names_read(report, tree, plan)
   claim result.size == names.size
   claim every at, name in names {
@@ -114,14 +114,14 @@ fn sources_of(report: Report, tree: Tree, plan: Plan) -> List<Source> {
   }
 
   chosen = plan.reads.get(report.name)
-    else return tree.sources.map((name, hours) => Source { name, hours })
-  var sources = List<Source>()
+    else return tree.sources.map((name, hours) => InputSource { name, hours })
+  var sources = List<InputSource>()
   spec var done = 0
   for name in chosen {
     invariant sources.size == chosen.keys()[..done].filter(each => tree.sources.has(each)).size
 
     spec done += 1
-    if tree.sources.get(name) is some(hours) { sources.push(Source { name, hours }) }
+    if tree.sources.get(name) is some(hours) { sources.push(InputSource { name, hours }) }
   }
 
   sources

@@ -40,7 +40,7 @@ pub table Verdict | needs_reprocessing: Bool {
   late            | true   // A file came after it.
   tied            | true   // None came after it, but one has the marker's very time.
   doubtful        | true   // No file is known to have missed it, but a subfolder may have.
-  unmarked        | false  // There's no marker, so no report was made.
+  unmarked        | false  // There's no marker to judge the files by, though a report may exist.
   unknown         | false  // Part of the folder couldn't be read, and the rest shows no fault.
 }
 

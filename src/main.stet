@@ -24,17 +24,19 @@ data Options {
   marker: MarkerName = "_SUCCESS",  // the file that says an hour is finished
   time: TimeField = :changed,       // which of a file's times is its arrival
   // how long an hour takes to get all its stragglers (default: learned, at least 24h)
-  settle: Span?,
-  reload_after: Span = 24h,     // how old the hours of a bulk reload are
-  reload_hours: HourCount = 3,  // how many such hours make one
-  reload_gap: Span = 30m,       // the longest pause within one
-  now: Moment?,                 // take this as the present, as for a snapshot
-  since: Since?,                // leave out the hours that start before this time
-  reports: cli.File?,           // check the reports below this folder against their input
-  reads: List<Reading>,         // the reports with this name read this source (default: all)
-  report_takes: Span?,          // how long before its report's marker a job began (default: 0s)
-  all_hours: Bool,              // list every hour and report, and not just those to reprocess
-  json: Bool,                   // print JSON, which lists all that --all-hours does
+  settle: WholeSeconds?,
+  reload_after: WholeSeconds = 24h,  // how old the hours of a bulk reload are
+  reload_hours: HourCount = 3,       // how many such hours make one
+  reload_gap: WholeSeconds = 30m,    // the longest pause within one
+  now: Moment?,                      // take this as the present, as for a snapshot
+  since: Since?,                     // leave out the hours that start before this time
+  reports: cli.File?,                // check the reports below this folder against their input
+  // the reports with this name read this source (default: all)
+  reads: List<NameAndSource>,
+  // how long before its report's marker a job began (default: 0s)
+  report_takes: WholeSeconds?,
+  all_hours: Bool,  // list every hour and report, and not just those to reprocess
+  json: Bool,       // print JSON, which lists all that --all-hours does
 }
   where reports is not none or (reads.is_empty() and report_takes is none),
     "--reads and --report-takes need --reports"
@@ -48,7 +50,7 @@ Options is cli.Cli {
   reads as "--reads NAME:SOURCE"
 }
 
-type Span = Duration
+type WholeSeconds = Duration
   where Wait.of(it.seconds()) is not none and it == it.seconds() * 1s,
     "has to be whole seconds, from 0 to 12,000 years"
 
@@ -56,7 +58,7 @@ type Since = Moment where Second.of(it.seconds()) is not none, "has to be in the
 
 type HourCount = Int where it >= 1
 
-type Reading = Text where it.has(':'), "has to be NAME:SOURCE"
+type NameAndSource = Text where it.has(':'), "has to be NAME:SOURCE"
 
 type MarkerName = Text
   where not it.is_empty() and not it.has('/') and it != "." and it != "..",
@@ -64,7 +66,7 @@ type MarkerName = Text
 
 table Outcome   | exit_code: u8 {
   nothing_to_do | 0
-  reprocess     | 1
+  work_to_redo  | 1
   failed        | 2
   incomplete    | 3
 }
@@ -100,7 +102,7 @@ fn outcome_of(results: Results) -> Outcome {
     none => results.sources.any(source => not source.to_reprocess().is_empty())
   }
 
-  if has_work { :reprocess } else { :nothing_to_do }
+  if has_work { :work_to_redo } else { :nothing_to_do }
 }
 
 fn Options.rules(self, now: Second) -> survey.Rules {
@@ -129,14 +131,14 @@ fn Options.plan(self, report_tree: ReportTree?, tree: Tree) -> checks.Plan {
   var plan = checks.Plan { takes: (@report_takes else 0s).seconds() }
   var names = Set<Text>()
   for report in report_tree?.reports else [] { names.add(report.name) }
-  for reading in @reads {
-    (name, some(source)) = reading.cut(':') else panic("a Reading has a colon")
+  for pair in @reads {
+    (name, some(source)) = pair.cut(':') else panic("a NameAndSource has a colon")
     if not names.has(name) {
-      fail Refusal { message: "--reads {reading}: no report named {name} was found" }
+      fail Refusal { message: "--reads {pair}: no report named {name} was found" }
     }
 
     if not tree.sources.has(source) {
-      fail Refusal { message: "--reads {reading}: no source named {source} was found" }
+      fail Refusal { message: "--reads {pair}: no source named {source} was found" }
     }
 
     plan.reads.get_or_insert(name, Set()).add(source)

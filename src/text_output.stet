@@ -39,7 +39,8 @@ fn recommendation(source: SourceResults, rules: Rules) -> Text {
   var text = match source.findings.profile {
     some(profile) => {
       captured = percent(profile.recommended.bytes, profile.bytes)
-      "Wait {span(profile.recommended.wait)} after each hour ends to capture {short(rules.share)} of the bytes."
+      wait = duration_text(profile.recommended.wait)
+      "Wait {wait} after each hour ends to capture {short(rules.share)} of the bytes."
         + " That would have captured {short(captured)}.\n"
     }
     none => "No wait is recommended, since no hour that counts has any bytes.\n"
@@ -49,7 +50,8 @@ fn recommendation(source: SourceResults, rules: Rules) -> Text {
   tallies = Standing.all
     .filter(kind => standings.has(kind))
     .map(kind => "{standings.count(each => each == kind)} {label(kind)}")
-  text.add("Hours: {tallies.join(", ")}. An hour counts from {span(basis.settle)} after its end.\n")
+  settle = duration_text(basis.settle)
+  text.add("Hours: {tallies.join(", ")}. An hour counts from {settle} after its end.\n")
   if source.settles_too_soon() {
     limit = if rules.settle is none { "that" } else { "--settle" }
     text.add("Warning: some files came later than {limit}, so this wait may be too short.\n")
@@ -65,7 +67,7 @@ fn profile_table(profile: Profile) -> Text {
   for step in profile.steps {
     captured = percent(step.bytes, profile.bytes)
     rows.push([
-      span(step.wait),
+      duration_text(step.wait),
       (profile.bytes - step.bytes).with_commas(),
       "{captured}%",
       "#".repeat((captured * bar_width).to_int(:down) / 100),
@@ -187,7 +189,7 @@ fn percent(part: Int, whole: Int) -> Percent { Percent.units(Int(i128(part) * 1_
 fn short(share: Percent) -> Text { "{share.text().without_trailing_zeros()}%" }
 
 // Writes seconds in the form that the options take, such as 1d2h5s.
-fn span(seconds: Int) -> Text {
+fn duration_text(seconds: Int) -> Text {
   if seconds == 0 { return "0s" }
   var text = "", left = seconds
   for (unit, size) in [("d", 86_400), ("h", 3600), ("m", 60), ("s", 1)] {
@@ -202,5 +204,5 @@ fn indented(text: Str) -> Text {
   text.lines().map(line => if line.is_empty() { "\n" } else { "  {line}\n" }).join("")
 }
 
-expect span(93_605) == "1d2h5s"
+expect duration_text(93_605) == "1d2h5s"
 expect percent(9_999_999, 10_000_000) == 99.9999

@@ -6,9 +6,9 @@ import system { FileTime }
 import unix { Metadata }
 
 // `depth` is how many folders are between it and the top.
-data Subfolder { name: Text, depth: Size, changed: FileTime }
+data WatchedFolder { name: Text, depth: Size, changed: FileTime }
 
-pub type Watch { top_changed: FileTime, subfolders: List<Subfolder> = [] }
+pub type Watch { top_changed: FileTime, subfolders: List<WatchedFolder> = [] }
 
 // Each folder's metadata has to be from before it's listed.
 pub fn Watch.new(top: Metadata) -> Watch { Watch { top_changed: top.changed } }
@@ -16,7 +16,7 @@ pub fn Watch.new(top: Metadata) -> Watch { Watch { top_changed: top.changed } }
 // Takes the folders below the top, depth first.
 pub fn Watch.add(edit self, path: Str, folder: Metadata) {
   name = path.cut_last('/').1 else path
-  @subfolders.push(Subfolder { name, depth: path.count("/"), changed: folder.changed })
+  @subfolders.push(WatchedFolder { name, depth: path.count("/"), changed: folder.changed })
 }
 
 // A folder that can't be looked at again counts as changed.
