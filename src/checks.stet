@@ -161,7 +161,7 @@ pub fn check(report: Report, tree: Tree, plan: Plan) -> Check {
     every hour in hours {
       if reads(report, source, plan)
           and covers(report, hour)
-          and hour.moved_in is some(moved)
+          and hour.moved_at_for_reports is some(moved)
           and nanos_since_1970(moved)
             >= nanos_since_1970(report.marker) - plan.takes * 1_000_000_000 {
         result.verdict is :late | :doubtful

@@ -1,4 +1,4 @@
-import ./hours { Stamp }
+import ./hours { Arrival, Stamp }
 
 const daily = Report {
   folder: "d",
@@ -14,7 +14,7 @@ fn hour(number: Int) -> Hour {
     folder: "{number}",
     start: number * 3600,
     marker: Stamp { second: 20 },
-    files: [File { size: 1, arrived: Stamp { second: 10 } }],
+    files: [File { size: 1, arrival: Arrival.at(Stamp { second: 10 }) }],
   }
 }
 
@@ -46,9 +46,9 @@ test "the verdict is the first that fits, and empty files count" {
   expect check(daily, tree_of([("tv", hours)]), Plan {}).verdict == :unknown
   hours[2].marker = none
   expect check(daily, tree_of([("tv", hours)]), Plan {}).verdict == :partial
-  hours[3].files.push(File { size: 0, arrived: daily.marker })
+  hours[3].files.push(File { size: 0, arrival: Arrival.at(daily.marker) })
   expect check(daily, tree_of([("tv", hours)]), Plan {}).verdict == :doubtful
-  hours[4].files.push(File { size: 0, arrived: Stamp { ..daily.marker, nanos: 1 } })
+  hours[4].files.push(File { size: 0, arrival: Arrival.at(Stamp { ..daily.marker, nanos: 1 }) })
   expect check(daily, tree_of([("tv", hours)]), Plan {}).verdict == :late
 }
 

@@ -11,21 +11,26 @@ pub type ByteCount = Int where it >= 0
 pub data Stamp { second: Second, nanos: Nanos = 0 }
 Stamp is Ordered
 
-// If its folder may have been moved in after `arrived`, `moved_by` is the latest time for that, and
-// `may_be_late` says whether it may have missed the hour's marker.
-pub data File {
-  size: ByteCount,
-  arrived: Stamp,
-  moved_by: Stamp? = none,
-  may_be_late: Bool = false,
+// A file came into its hour at some time from `earliest` to `latest`. They only differ if a
+// subfolder that holds it may have been moved in.
+pub data Arrival { earliest: Stamp, latest: Stamp } where earliest <= latest
+
+pub fn Arrival.at(time: Stamp) -> Arrival { Arrival { earliest: time, latest: time } }
+
+pub fn Arrival.no_earlier_than(self, time: Stamp) -> Arrival {
+  Arrival { earliest: max(@earliest, time), latest: max(@latest, time) }
 }
 
-// `moved_in` is when the folder itself was moved into place, if its times date that. It only
-// matters to reports.
+// `may_have_missed_hour_marker` is set by moves.with_doubts. A report has a marker of its own, so
+// it goes by `arrival` alone.
+pub data File { size: ByteCount, arrival: Arrival, may_have_missed_hour_marker: Bool = false }
+
+// `moved_at_for_reports` is exactly when the folder itself was moved into place, if its times date
+// that. The hour's own verdict and the wait ignore it.
 pub data Hour {
   folder: Text,
   start: Second,
-  moved_in: Stamp? = none,
+  moved_at_for_reports: Stamp? = none,
   marker: Stamp? = none,
   files: List<File> = [],
   is_fully_read: Bool = true,
@@ -48,12 +53,12 @@ pub spec fn nanos_since_1970(stamp: Stamp) -> Int { stamp.second * 1_000_000_000
 
 pub spec fn is_on_time(file: File, marker: Stamp?) -> Bool {
   marker is some(marked)
-    and nanos_since_1970(file.arrived) < nanos_since_1970(marked)
-    and not file.may_be_late
+    and nanos_since_1970(file.arrival.earliest) < nanos_since_1970(marked)
+    and not file.may_have_missed_hour_marker
 }
 
 spec fn is_late(file: File, marker: Stamp?) -> Bool {
-  marker is some(marked) and nanos_since_1970(file.arrived) > nanos_since_1970(marked)
+  marker is some(marked) and nanos_since_1970(file.arrival.earliest) > nanos_since_1970(marked)
 }
 
 pub spec fn is_stale(hour: Hour) -> Bool {
@@ -92,11 +97,11 @@ pub fn is_earlier(start: Int, since: Second?) -> Bool {
 pub fn File.timing(self, marker: Stamp?) -> Timing {
   claim (result is :on_time) == is_on_time(self, marker)
   claim (result is :late) == is_late(self, marker)
-  claim if marker == @arrived { result is :undetermined }
+  claim if marker == @arrival.earliest { result is :undetermined }
 
   marked = marker else return :undetermined
-  if @arrived < marked and not @may_be_late { return :on_time }
-  if @arrived > marked { :late } else { :undetermined }
+  if @arrival.earliest < marked and not @may_have_missed_hour_marker { return :on_time }
+  if @arrival.earliest > marked { :late } else { :undetermined }
 }
 
 pub fn Hour.bytes(self) -> ByteCount { @files.sum(file => file.size) }
@@ -133,7 +138,7 @@ pub fn Hour.verdict(self) -> Verdict {
       and every file in @files { is_on_time(file, @marker) })
 
   if @count(:late) > 0 { return :late }
-  if @files.any(file => @marker == file.arrived) { return :tied }
+  if @files.any(file => @marker == file.arrival.earliest) { return :tied }
   if @marker is not none and @count(:undetermined) > 0 { return :doubtful }
   if not @is_fully_read { return :unknown }
   if @marker is none { :unmarked } else { :whole }

@@ -1,7 +1,7 @@
 const marked = Stamp { second: 4000, nanos: 500 }
 
 fn file(size: ByteCount, second: Second, nanos: Nanos) -> File {
-  File { size, arrived: Stamp { second, nanos } }
+  File { size, arrival: Arrival.at(Stamp { second, nanos }) }
 }
 
 fn hour(files: List<File>) -> Hour { Hour { folder: "h", start: 0, marker: marked, files } }

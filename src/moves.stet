@@ -1,6 +1,6 @@
 // Works out when an hour's files came, allowing for the subfolders that were moved in with them.
 // Renaming a folder leaves its files' times alone, so a late batch would otherwise look on time.
-import ./hours { ByteCount, File, Stamp, is_on_time, nanos_since_1970 }
+import ./hours { Arrival, File, Stamp, is_on_time, nanos_since_1970 }
 
 // Adding or removing an entry sets both of a folder's times. Renaming the folder sets only
 // `changed`, as a chmod does, and setting its times leaves them apart too.
@@ -9,9 +9,6 @@ pub data FolderTimes { changed: Stamp, modified: Stamp }
 // Moving a subfolder in sets its change time and its parent's, and later changes only advance them.
 // So once another change has hidden the date of the move, those two still bound it.
 pub data Subfolder { own: FolderTimes, parent: FolderTimes }
-
-// A file that came into its hour at some time from `earliest` to `latest`.
-pub data Arrival { size: ByteCount, earliest: Stamp, latest: Stamp }
 
 // The longest tick of Linux's clock for files. The kernel may stamp the files and folders that one
 // call changes this far apart.
@@ -33,9 +30,9 @@ pub fn Subfolder.was_just_moved(self) -> Bool {
   @own.changed != @own.modified and nanos_between(entries_changed, @own.changed) <= tick_nanos
 }
 
-// `above` is the subfolders between the hour's folder and the file.
-pub fn Arrival.of(file: File, above: [Subfolder]) -> Arrival {
-  claim result.size == file.size and file.arrived <= result.earliest <= result.latest
+// `dated` is the file's own time, and `above` is the subfolders between the hour's folder and it.
+pub fn arrival_of(dated: Stamp, above: [Subfolder]) -> Arrival {
+  claim dated <= result.earliest <= result.latest
 
   // It covers every time at which one of those folders can have been moved in.
   claim every folder in above {
@@ -44,70 +41,64 @@ pub fn Arrival.of(file: File, above: [Subfolder]) -> Arrival {
   }
 
   // And it's no later than the evidence.
-  claim result.earliest == file.arrived
+  claim result.earliest == dated
     or any folder in above { shows_move(folder) and folder.own.changed == result.earliest }
   claim result.latest == result.earliest or any folder in above {
     result.latest <= folder.own.changed and result.latest <= folder.parent.changed
   }
 
   // A move changes the folder that it's into, so no file is dated long after that last changed.
-  claim result.earliest == file.arrived or any folder in above {
+  claim result.earliest == dated or any folder in above {
     nanos_since_1970(result.earliest) <= nanos_since_1970(folder.parent.changed) + 10_000_000
   }
 
-  var earliest = file.arrived, latest = file.arrived
+  var earliest = dated, latest = dated
   for folder in above {
     if folder.was_just_moved() { earliest = max(earliest, folder.own.changed) }
     latest = max(latest, min(folder.own.changed, folder.parent.changed))
   }
 
-  Arrival { size: file.size, earliest, latest: max(earliest, latest) }
+  Arrival { earliest, latest: max(earliest, latest) }
 }
 
-// Returns one hour's files, with those marked that may have missed the marker.
-pub fn files_of(arrivals: [Arrival], marker: Stamp?) -> List<File> {
-  claim result.size == arrivals.size
-  claim every at, arrival in arrivals {
-    result[at].size == arrival.size and result[at].arrived == arrival.earliest
-  }
-
-  // A report has a marker of its own, so the latest time is kept whatever the hour's marker says.
-  claim every at, arrival in arrivals {
-    (result[at].moved_by else result[at].arrived) == max(arrival.earliest, arrival.latest)
+// Returns one hour's files, with a doubt on those that may have missed its marker.
+pub fn with_doubts(files: [File], marker: Stamp?) -> List<File> {
+  // A report has a marker of its own, so the times are kept whatever the hour's marker says.
+  claim result.size == files.size
+  claim every at, file in files {
+    result[at].size == file.size and result[at].arrival == file.arrival
   }
 
   // If anything may have come after the marker, some file isn't on time, so the hour is listed.
-  claim if marker is some(marked) and any arrival in arrivals { arrival.latest > marked } {
+  claim if marker is some(marked) and any file in files { file.arrival.latest > marked } {
     any file in result { not is_on_time(file, marker) }
   }
 
   // A file that may have missed it by over 10 ms is never on time.
-  claim every at, arrival in arrivals {
+  claim every at, file in files {
     if marker is some(marked)
-        and nanos_since_1970(arrival.latest) > nanos_since_1970(marked) + 10_000_000 {
+        and nanos_since_1970(file.arrival.latest) > nanos_since_1970(marked) + 10_000_000 {
       not is_on_time(result[at], marker)
     }
   }
 
   // No file is doubted without cause.
-  claim every at, arrival in arrivals {
-    if result[at].may_be_late {
-      marker is some(marked) and arrival.earliest < marked < arrival.latest
+  claim every at, file in files {
+    if result[at].may_have_missed_hour_marker {
+      marker is some(marked) and file.arrival.earliest < marked < file.arrival.latest
     }
   }
 
   // Creating the marker changes the hour's folder too, so a change at its very time is no sign of a
   // move. Where the hour is listed anyway, nor is one within a tick, or a straggler could put the
   // rest of its subfolder in doubt.
-  is_listed = marker is some(marked) and arrivals.any(arrival => arrival.earliest >= marked)
+  is_listed = marker is some(marked) and files.any(file => file.arrival.earliest >= marked)
   allowance = if is_listed { tick_nanos } else { 0 }
-  arrivals.map(arrival => File {
-    size: arrival.size,
-    arrived: arrival.earliest,
-    moved_by: if arrival.latest > arrival.earliest { arrival.latest } else { none },
-    may_be_late: marker is some(marked)
-      and arrival.earliest < marked
-      and nanos_between(marked, arrival.latest) > allowance,
+  files.map(file => File {
+    ..file,
+    may_have_missed_hour_marker: marker is some(marked)
+      and file.arrival.earliest < marked
+      and nanos_between(marked, file.arrival.latest) > allowance,
   })
 }
 

@@ -1,4 +1,4 @@
-import ./hours { File, Stamp }
+import ./hours { Arrival, File, Stamp }
 
 const pattern = Pattern { after: 86_400, gap: 1800, min_hours: 3 }
 const week = 604_800
@@ -9,8 +9,8 @@ fn hour(n: Int, kept: Int, added: Int, second: Int) -> Hour {
     folder: "{n}",
     start: n * 3600,
     files: [
-      File { size: kept, arrived: Stamp { second: n * 3600 + 10 } },
-      File { size: added, arrived: Stamp { second } },
+      File { size: kept, arrival: Arrival.at(Stamp { second: n * 3600 + 10 }) },
+      File { size: added, arrival: Arrival.at(Stamp { second }) },
     ],
   }
 }

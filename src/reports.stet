@@ -1,6 +1,8 @@
 // The reports that --reports checks, and how a file stands against one. A job is the run that made
 // a report, and ended by writing its marker.
-import ./hours { File, Hour, Second, Split, Stamp, Timing, is_earlier, nanos_since_1970, remains }
+import ./hours {
+  Arrival, File, Hour, Second, Split, Stamp, Timing, is_earlier, nanos_since_1970, remains,
+}
 import ./waits { Wait }
 
 pub type HoursCovered = Int where it == 1 or it == 24
@@ -9,22 +11,26 @@ pub data Report { folder: Text, name: Text, start: Second, hours: HoursCovered, 
 
 // However its subfolders were moved, the file was in its hour before the job began.
 pub spec fn is_on_time(file: File, report: Report, takes: Int) -> Bool {
-  began = nanos_since_1970(report.marker) - takes * 1_000_000_000
-  nanos_since_1970(file.arrived) < began
-    and if file.moved_by is some(moved) { nanos_since_1970(moved) < began } else { true }
+  nanos_since_1970(file.arrival.latest) < nanos_since_1970(report.marker) - takes * 1_000_000_000
 }
 
 pub spec fn is_late(file: File, report: Report) -> Bool {
-  nanos_since_1970(file.arrived) > nanos_since_1970(report.marker)
+  nanos_since_1970(file.arrival.earliest) > nanos_since_1970(report.marker)
+}
+
+spec fn later_of(one: Stamp, other: Stamp) -> Stamp {
+  if nanos_since_1970(one) < nanos_since_1970(other) { other } else { one }
 }
 
 pub spec fn seen_in(hour: Hour) -> [File] {
-  moved = hour.moved_in else return hour.files
-  hour.files.map(file => if nanos_since_1970(file.arrived) < nanos_since_1970(moved) {
-    File { ..file, arrived: moved }
-  } else {
-    file
-  }) + [File { size: 0, arrived: moved }]
+  moved = hour.moved_at_for_reports else return hour.files
+  hour.files.map(file => File {
+    ..file,
+    arrival: Arrival {
+      earliest: later_of(file.arrival.earliest, moved),
+      latest: later_of(file.arrival.latest, moved),
+    },
+  }) + [File { size: 0, arrival: Arrival { earliest: moved, latest: moved } }]
 }
 
 pub spec fn remaining_of(reports: [Report], since: Second?) -> [Report] {
@@ -46,9 +52,9 @@ pub fn Report.covers_only_earlier(self, since: Second?) -> Bool {
 pub fn files_in(hour: Hour) -> List<File> {
   claim identical(result, seen_in(hour))
 
-  moved = hour.moved_in else return hour.files
-  hour.files.map(file => File { ..file, arrived: max(file.arrived, moved) })
-    + [File { size: 0, arrived: moved }]
+  moved = hour.moved_at_for_reports else return hour.files
+  hour.files.map(file => File { ..file, arrival: file.arrival.no_earlier_than(moved) })
+    + [File { size: 0, arrival: Arrival.at(moved) }]
 }
 
 // The job began `takes` seconds before the report's marker.
@@ -56,11 +62,11 @@ pub fn Report.timing(self, file: File, takes: Wait) -> Timing {
   claim (result is :on_time) == is_on_time(file, self, takes)
   claim (result is :late) == is_late(file, self)
 
-  if file.arrived > @marker { return :late }
-  latest = max(file.arrived, file.moved_by else file.arrived)
+  if file.arrival.earliest > @marker { return :late }
 
   // This isn't a Stamp, since a long job may have begun before the year 0.
   began = (@marker.second - takes, @marker.nanos)
+  latest = file.arrival.latest
   if (Int(latest.second), latest.nanos) < began { :on_time } else { :undetermined }
 }
 

@@ -7,7 +7,12 @@ const report = Report {
 }
 
 fn file(size: Size, second: Second, nanos: hours.Nanos) -> File {
-  File { size, arrived: Stamp { second, nanos } }
+  File { size, arrival: Arrival.at(Stamp { second, nanos }) }
+}
+
+// An early file, whose subfolder may have been moved in as late as `by`.
+fn movable(by: Stamp) -> File {
+  File { size: 1, arrival: Arrival { earliest: Stamp { second: 10 }, latest: by } }
 }
 
 test "a file is undetermined from the job's start to its marker, to the nanosecond" {
@@ -27,11 +32,11 @@ test "so is an earlier file that may have been moved in when or after the job be
     (89_000, 500, Timing.undetermined),
     (99_000, 0, Timing.undetermined),
   )
-  expect report.timing(File { ..file(1, 10, 0), moved_by: Stamp { second, nanos } }, 1000) == timing
+  expect report.timing(movable(by: Stamp { second, nanos }), 1000) == timing
 }
 
 test "a doubt about the hour's own marker isn't held against the report" {
-  doubted = File { ..file(1, 10, 0), moved_by: Stamp { second: 5000 }, may_be_late: true }
+  doubted = File { ..movable(by: Stamp { second: 5000 }), may_have_missed_hour_marker: true }
   expect report.timing(doubted, 0) == :on_time
 }
 

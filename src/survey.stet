@@ -45,7 +45,7 @@ spec fn age_of(hour: Hour, now: Int) -> Int { now - (hour.start + 3600) }
 
 // It's at least `settle` old, and has no file dated `now` or later.
 spec fn is_old_enough(hour: Hour, now: Int, settle: Int) -> Bool {
-  age_of(hour, now) >= settle and every file in hour.files { file.arrived.second < now }
+  age_of(hour, now) >= settle and every file in hour.files { file.arrival.earliest.second < now }
 }
 
 spec fn is_all_in_after(hour: Hour, wait: Int) -> Bool {

@@ -1,4 +1,4 @@
-import ./hours { File, Stamp }
+import ./hours { Arrival, File, Stamp }
 
 const day = 86_400
 
@@ -15,7 +15,10 @@ fn hour(age: Int, files: [(Int, Int)]) -> Hour {
   Hour {
     folder: "{age}",
     start: end - 3600,
-    files: files.map(((size, delay)) => File { size, arrived: Stamp { second: end + delay } }),
+    files: files.map(((size, delay)) => File {
+      size,
+      arrival: Arrival.at(Stamp { second: end + delay }),
+    }),
   }
 }
 
@@ -142,7 +145,10 @@ test "whatever comes late to two hours, every hour that's a day old still counts
   var hours = List.filled_by(60, days => hour(days * day, [(95, -600), (5, -1)]))
   for each in slow {
     for (size, ago) in each.files {
-      hours[each.age_in_days].files.push(File { size, arrived: Stamp { second: rules.now - ago } })
+      hours[each.age_in_days].files.push(File {
+        size,
+        arrival: Arrival.at(Stamp { second: rules.now - ago }),
+      })
     }
   }
 

@@ -15,7 +15,7 @@ pub fn end_of(hour: Hour) -> Int { hour.start + 3600 }
 pub fn wait_for(file: File, hour: Hour) -> Wait {
   claim every wait: Wait { is_captured(file, hour, wait) == (wait >= result) }
 
-  max(file.arrived.second + 1 - end_of(hour), 0)
+  max(file.arrival.earliest.second + 1 - end_of(hour), 0)
 }
 
 pub fn longest_wait(hour: Hour) -> Wait {
@@ -28,7 +28,7 @@ pub fn longest_wait(hour: Hour) -> Wait {
 }
 
 pub spec fn is_captured(file: File, hour: Hour, wait: Int) -> Bool {
-  file.arrived.second * 1_000_000_000 + file.arrived.nanos
+  file.arrival.earliest.second * 1_000_000_000 + file.arrival.earliest.nanos
     < (hour.start + 3600 + wait) * 1_000_000_000
 }
 

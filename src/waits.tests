@@ -1,4 +1,4 @@
-import ./hours { Stamp }
+import ./hours { Arrival, Stamp }
 
 // Each pair is a file's size, and its time in seconds after the hour's end.
 fn hour(start: Int, files: [(Int, Int)]) -> Hour {
@@ -7,7 +7,7 @@ fn hour(start: Int, files: [(Int, Int)]) -> Hour {
     start,
     files: files.map(((size, delay)) => File {
       size,
-      arrived: Stamp { second: start + 3600 + delay },
+      arrival: Arrival.at(Stamp { second: start + 3600 + delay }),
     }),
   }
 }

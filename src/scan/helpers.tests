@@ -3,7 +3,7 @@ import file_details
 import system { FakeDisk, FileTime }
 import unix { FileControl, FileInfo }
 import ../fake_disk { clock_before_write }
-import ../hours { ByteCount, File, Hour, Second, Stamp }
+import ../hours { Arrival, ByteCount, File, Hour, Second, Stamp }
 import ./entries { Convention }
 import ./remarks { Remarks }
 import ./root { Tree }
@@ -33,7 +33,9 @@ pub fn backdate_at(second: Int, folder: Str) {
   file_details.set_times(path_of("data/{folder}"), long_ago, long_ago)
 }
 
-pub fn file(size: ByteCount, second: Second) -> File { File { size, arrived: Stamp { second } } }
+pub fn file(size: ByteCount, second: Second) -> File {
+  File { size, arrival: Arrival.at(Stamp { second }) }
+}
 
 pub fn only_hour(tree: Tree) -> Hour {
   [[hour]] = tree.sources.values() else panic("there should be one hour")

@@ -5,7 +5,7 @@ import system { FileTime }
 import unix { Metadata }
 import ../hours { ByteCount, File, Hour, Stamp, first_second, last_second }
 import ../layout
-import ../moves { Arrival, FolderTimes, Subfolder }
+import ../moves { FolderTimes, Subfolder }
 import ./entries { Convention, TimeField, metadata_of }
 import ./remarks { Cause, Remarks, is_hidden, problems_among }
 import ./walk
@@ -86,8 +86,8 @@ fn read_until_steady(
 fn Reading.read(edit self, top: io.Folder, holder: io.Folder, convention: Convention) {
   opened = top.subfolder(@hour.folder)
   own = file_details.metadata_of(opened)
-  if convention.time is :changed { @hour.moved_in = date_of_move(own, holder) }
-  var watch = Watch.new(own), arrivals = List<Arrival>(), above = List<Subfolder>()
+  if convention.time is :changed { @hour.moved_at_for_reports = date_of_move(own, holder) }
+  var watch = Watch.new(own), files = List<File>(), above = List<Subfolder>()
   misses = walk.below(opened, (entry, kind, below, parent) => {
     path = "{@hour.folder}/{below}"
     if below == convention.marker { @has_marker = true }
@@ -107,7 +107,7 @@ fn Reading.read(edit self, top: io.Folder, holder: io.Folder, convention: Conven
         }
         else => {
           metadata = metadata_of(entry)
-          arrivals.push(Arrival.of(@measure(metadata, convention.time), above))
+          files.push(@measure(metadata, convention.time, above))
           @inodes.push(metadata.inode)
         }
       }
@@ -119,7 +119,7 @@ fn Reading.read(edit self, top: io.Folder, holder: io.Folder, convention: Conven
   })
 
   @remarks.problems += problems_among(misses, "{@hour.folder}/")
-  @hour.files = moves.files_of(arrivals, @hour.marker)
+  @hour.files = moves.with_doubts(files, @hour.marker)
 
   // What has disappeared is named already, and another reading would forget it.
   @is_outdated = not @names_a_disappearance() and watch.has_changed(opened)
@@ -153,10 +153,10 @@ fn times_of(folder: Metadata) -> FolderTimes {
   FolderTimes { changed: TimeField.changed.of(folder), modified: TimeField.modified.of(folder) }
 }
 
-fn Reading.measure(edit self, metadata: Metadata, time: TimeField) -> File {
+fn Reading.measure(edit self, metadata: Metadata, time: TimeField, above: [Subfolder]) -> File {
   if metadata.kind is not :file { fail Cause.not_regular_file }
-  arrived = time.of(metadata)
+  arrival = moves.arrival_of(time.of(metadata), above)
   size = ByteCount.of(metadata.size) else fail Cause.negative_size
   @total_bytes = @total_bytes.checked_add(size) else fail Cause.total_too_large
-  File { size, arrived }
+  File { size, arrival }
 }

@@ -1,7 +1,7 @@
 import file_trees
 import system { FakeDisk }
 import unix { FileControl, FileInfo }
-import ../hours { Second, Split }
+import ../hours { Arrival, Second, Split }
 import ./helpers { backdate_at, file, messages_in, only_hour, path_of, usual, write_at }
 import ./root { read_tree }
 
@@ -9,7 +9,7 @@ with Fs, Disk, FileInfo, FileControl = FakeDisk.new()
 
 // A file whose subfolder, and the folder that holds it, were both still changing at second `by`.
 fn movable(size: ByteCount, second: Second, by: Second) -> File {
-  File { ..file(size, second), moved_by: Stamp { second: by } }
+  File { size, arrival: Arrival { earliest: Stamp { second }, latest: Stamp { second: by } } }
 }
 
 test "an hour has the files below it, and only the marker at its top" {
@@ -108,17 +108,21 @@ test "an hour's own move is dated, whatever times it was given, until its entrie
   file_details.set_times("data/_built", odd, odd)
   Fs.time = 50_000_000_000
   io.rename("data/_built", "data/1970010100")
-  expect only_hour(read_tree("data", usual))
-    == Hour { folder: "1970010100", start: 0, moved_in: Stamp { second: 50 }, files: [file(1, 10)] }
+  expect only_hour(read_tree("data", usual)) == Hour {
+    folder: "1970010100",
+    start: 0,
+    moved_at_for_reports: Stamp { second: 50 },
+    files: [file(1, 10)],
+  }
 
   write_at(60, "1970010100/_SUCCESS", 0)
-  expect only_hour(read_tree("data", usual)).moved_in == none
+  expect only_hour(read_tree("data", usual)).moved_at_for_reports == none
 }
 
 test "setting an hour's times isn't taken for a move, while the folder above it is as it was" {
   write_at(10, "1970010100/a", 1)
   backdate_at(50, "1970010100")
-  expect only_hour(read_tree("data", usual)).moved_in == none
+  expect only_hour(read_tree("data", usual)).moved_at_for_reports == none
 }
 
 test "a time outside the years 0 to 9999 leaves its hour partly read" {
@@ -144,8 +148,8 @@ test "a file that takes the total past 8 EiB isn't measured" {
   write_at(10, "a", 2)
   metadata = file_details.metadata("data/a", follow: false) else panic("it was just written")
   var reading = Reading { hour: Hour { folder: ".", start: 0 }, total_bytes: Int.max_value() - 3 }
-  expect reading.measure(metadata, :changed) == file(2, 10)
-  expect reading.measure(metadata, :changed) fails Cause.total_too_large
+  expect reading.measure(metadata, :changed, []) == file(2, 10)
+  expect reading.measure(metadata, :changed, []) fails Cause.total_too_large
   expect Cause.total_too_large.description() == "it takes the total past 8 EiB"
 }
 
@@ -255,7 +259,7 @@ test "setting a folder's times or mode dates no file later than before" (events:
     _ = carry_out(event, number, 10 + number)
     files = only_hour(read_tree("data", usual)).files
     if event is :backdate_folder(_) | :chmod_folder(_) {
-      for at, file in files { expect file.arrived <= earlier[at].arrived }
+      for at, file in files { expect file.arrival.earliest <= earlier[at].arrival.earliest }
     }
 
     earlier = files
