@@ -1,4 +1,5 @@
 // One hour's folder, and how its files stand against its marker.
+import time { Timestamp }
 
 // Seconds since 1970, in the years 0 to 9999.
 pub type Second = Int where first_second <= it <= last_second
@@ -11,14 +12,21 @@ pub type ByteCount = Int where it >= 0
 pub data Stamp { second: Second, nanos: Nanos = 0 }
 Stamp is Ordered
 
+// The form in which times are printed.
+pub fn Stamp.timestamp(self) -> Timestamp {
+  Timestamp.from_stand_in((@second, @nanos)) else panic("a Stamp has a Timestamp's range")
+}
+
+pub fn timestamp_of(second: Second) -> Timestamp { Stamp { second }.timestamp() }
+
 // A file came into its hour at some time from `earliest` to `latest`. They only differ if a
 // subfolder that holds it may have been moved in.
 pub data Arrival { earliest: Stamp, latest: Stamp } where earliest <= latest
 
-pub fn Arrival.at(time: Stamp) -> Arrival { Arrival { earliest: time, latest: time } }
+pub fn Arrival.at(stamp: Stamp) -> Arrival { Arrival { earliest: stamp, latest: stamp } }
 
-pub fn Arrival.no_earlier_than(self, time: Stamp) -> Arrival {
-  Arrival { earliest: max(@earliest, time), latest: max(@latest, time) }
+pub fn Arrival.no_earlier_than(self, stamp: Stamp) -> Arrival {
+  Arrival { earliest: max(@earliest, stamp), latest: max(@latest, stamp) }
 }
 
 // `may_have_missed_hour_marker` is set by moves.with_doubts. A report has a marker of its own, so

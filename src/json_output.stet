@@ -3,7 +3,7 @@
 import json { Json }
 import time { Timestamp }
 import ./checks { Check }
-import ./hours { Hour, Split, Stamp, Verdict }
+import ./hours { Hour, Split, Verdict, timestamp_of }
 import ./results { Results, SourceResults }
 import ./scan/remarks { Omission }
 import ./survey { Standing, Step }
@@ -68,8 +68,8 @@ data GapEntry { source: Text, start: Timestamp }
 
 pub fn render(results: Results) -> Text {
   document = Document {
-    now: timestamp(Stamp { second: results.rules.now }),
-    since: results.rules.since.map(second => timestamp(Stamp { second })),
+    now: timestamp_of(results.rules.now),
+    since: results.rules.since.map(second => timestamp_of(second)),
     share_percent: results.rules.share,
     sources: results.sources.map(source => source_entry(source)),
     reports: results.checks.map(checked => checked.map(check => check_entry(check))),
@@ -116,8 +116,8 @@ fn step_entry(step: Step) -> StepEntry {
 fn hour_entry(hour: Hour, standing: Standing) -> HourEntry {
   HourEntry {
     folder: hour.folder,
-    start: timestamp(Stamp { second: hour.start }),
-    marker: hour.marker.map(marked => timestamp(marked)),
+    start: timestamp_of(hour.start),
+    marker: hour.marker.map(marked => marked.timestamp()),
     standing,
     verdict: hour.verdict(),
     bytes: hour.split(),
@@ -133,18 +133,11 @@ fn check_entry(check: Check) -> CheckEntry {
   CheckEntry {
     folder: check.report.folder,
     name: check.report.name,
-    start: timestamp(Stamp { second: check.report.start }),
+    start: timestamp_of(check.report.start),
     hours: check.report.hours,
-    marker: timestamp(check.report.marker),
+    marker: check.report.marker.timestamp(),
     verdict: check.verdict,
     bytes: check.bytes,
-    gaps: check.gaps.map(gap => GapEntry {
-      source: gap.source,
-      start: timestamp(Stamp { second: gap.start }),
-    }),
+    gaps: check.gaps.map(gap => GapEntry { source: gap.source, start: timestamp_of(gap.start) }),
   }
-}
-
-fn timestamp(stamp: Stamp) -> Timestamp {
-  Timestamp.from_stand_in((stamp.second, stamp.nanos)) else panic("a Stamp has a Timestamp's range")
 }

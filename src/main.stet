@@ -2,9 +2,8 @@
 import cli
 import io
 import system
-import time
 import ./checks
-import ./hours { Second, is_earlier, is_stale, remains }
+import ./hours { Second, is_earlier, is_stale, remains, timestamp_of }
 import ./reports
 import ./json_output
 import ./reloads
@@ -249,7 +248,7 @@ fn main() -> u8 {
   if not has_hour and not tree.has_linked_day {
     var message = "{options.root.text()} has no hourly folders, such as SOURCE/2027/01/08/05"
     if rules.since is some(since) and not tree.sources.is_empty() {
-      message.add(", since {time.Timestamp.of(Moment.from_seconds(since))}")
+      message.add(", since {timestamp_of(since)}")
     }
 
     return complain(message)

@@ -3,16 +3,14 @@ import printf
 import time
 import unicode
 import ./checks { Check }
-import ./hours { Hour }
+import ./hours { Hour, timestamp_of }
 import ./results { Results, SourceResults }
 import ./survey { Profile, Rules, Standing }
 import ./waits { Percent }
 
 pub fn render(results: Results, shows_every_hour: Bool) -> Text {
   var blocks = List<Text>()
-  if results.rules.since is some(since) {
-    blocks.push("Since {time.Timestamp.of(Moment.from_seconds(since))}.\n")
-  }
+  if results.rules.since is some(since) { blocks.push("Since {timestamp_of(since)}.\n") }
 
   for source in results.sources {
     var parts: List<Text> = [recommendation(source, results.rules)]
@@ -157,7 +155,7 @@ fn reports_table(listed: [Check]) -> Text {
       check.bytes.undetermined.with_commas(),
       "{check.gaps.size}",
       match check.gaps.first() {
-        some(gap) => "{gap.source} {time.Timestamp.of(Moment.from_seconds(gap.start))}"
+        some(gap) => "{gap.source} {timestamp_of(gap.start)}"
         none => "-"
       },
     ])
