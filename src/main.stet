@@ -11,6 +11,7 @@ import ./results { Results }
 import ./scan/dir { ReportTree }
 import ./scan/entries { Convention, TimeField }
 import ./scan/root { Tree }
+import ./scan/trees { Trees }
 import ./survey
 import ./text_output
 import ./waits { Share, Wait }
@@ -112,7 +113,7 @@ fn Options.rules(self, now: Second) -> survey.Rules {
     now,
     since: @since.map(moment => moment.seconds()),
     share: @share,
-    settle: @settle.map(span => span.seconds()),
+    settle: @settle.map(length => length.seconds()),
     reload: reloads.Pattern {
       after: @reload_after.seconds(),
       gap: @reload_gap.seconds(),
@@ -121,22 +122,50 @@ fn Options.rules(self, now: Second) -> survey.Rules {
   }
 }
 
+// Why the command can't do what was asked, which makes it exit with 2.
 type Refusal { message: Text }
 
+// Names each problem on standard error, even if it then refuses.
+fn Options.run_survey(self) -> Results {
+  if repeats_reports() { fail Refusal { message: "--reports can only be given once" } }
+
+  // The clock is read first, so that no hour is taken to be older than it was when it was read.
+  now = Second.of((@now else Clock.now()).seconds())
+    else fail Refusal { message: "the time is outside the years 0 to 9999" }
+  rules = @rules(now)
+  trees = @read_trees()
+  for problem in trees.problems() { _ = complain(problem.message()) }
+  if @lack_of_hours(trees.root, rules.since) is some(refusal) { fail refusal }
+  plan = @plan(trees)
+  Results.of(trees, rules, plan)
+}
+
+// Returns none if there's something to show.
+fn Options.lack_of_hours(self, tree: Tree, since: Second?) -> Refusal? {
+  has_hour = tree.sources.any((_, hours) => hours.any(hour => not is_earlier(hour.start, since)))
+  if has_hour or tree.has_linked_day { return none }
+  var message = "{@root.text()} has no hourly folders, such as SOURCE/2027/01/08/05"
+  if since is some(second) and not tree.sources.is_empty() {
+    message.add(", since {timestamp_of(second)}")
+  }
+
+  Refusal { message }
+}
+
 // A misspelled name would otherwise leave a report checked against the wrong input.
-fn Options.plan(self, report_tree: ReportTree?, tree: Tree) -> checks.Plan {
+fn Options.plan(self, trees: Trees) -> checks.Plan {
   claim if @reads.is_empty() { succeeds }
 
   var plan = checks.Plan { takes: (@report_takes else 0s).seconds() }
   var names = Set<Text>()
-  for report in report_tree?.reports else [] { names.add(report.name) }
+  for report in trees.dir?.reports else [] { names.add(report.name) }
   for pair in @reads {
     (name, some(source)) = pair.cut(':') else panic("a NameAndSource has a colon")
     if not names.has(name) {
       fail Refusal { message: "--reads {pair}: no report named {name} was found" }
     }
 
-    if not tree.sources.has(source) {
+    if not trees.root.sources.has(source) {
       fail Refusal { message: "--reads {pair}: no source named {source} was found" }
     }
 
@@ -144,6 +173,13 @@ fn Options.plan(self, report_tree: ReportTree?, tree: Tree) -> checks.Plan {
   }
 
   plan
+}
+
+fn Options.read_trees(self) -> Trees {
+  convention = Convention { marker: @marker, time: @time }
+  report_tree = @read_reports(convention)
+  tree = root.read_tree(@root.path(), convention) catch e { fail Refusal { message: e.unquoted() } }
+  Trees { root: tree, dir: report_tree }
 }
 
 // Returns none without --reports.
@@ -193,7 +229,7 @@ fn main() -> u8 {
   // The exit code says what was found in the trees if the output was written, and is 2 if not.
   claim every Options.read_reports(_, _) returned report_tree {
     every root.read_tree(_, _) returned tree {
-      every Options.plan(_, _, _) returned plan {
+      every Options.plan(_, _) returned plan {
         every Options.rules(_, _) returned rules {
           result
             == if io.with_stdout returned _ {
@@ -230,32 +266,7 @@ fn main() -> u8 {
   claim before root.read_tree(_, _) { Options.rules returned _ }
 
   options = cli.read<Options>("stragglers") catch e { return cli.report(e) }
-  if repeats_reports() { return complain("--reports can only be given once") }
-
-  // The clock is read first, so that no hour is taken to be older than it was when it was read.
-  now = Second.of((options.now else Clock.now()).seconds())
-    else return complain("the time is outside the years 0 to 9999")
-  rules = options.rules(now)
-  convention = Convention { marker: options.marker, time: options.time }
-  report_tree = options.read_reports(convention) catch e { return complain(e.message) }
-  tree = root.read_tree(options.root.path(), convention) catch e { return complain(e.unquoted()) }
-  for problem in tree.remarks.problems + (report_tree?.remarks.problems else []) {
-    _ = complain(problem.message())
-  }
-
-  has_hour =
-    tree.sources.any((_, hours) => hours.any(hour => not is_earlier(hour.start, rules.since)))
-  if not has_hour and not tree.has_linked_day {
-    var message = "{options.root.text()} has no hourly folders, such as SOURCE/2027/01/08/05"
-    if rules.since is some(since) and not tree.sources.is_empty() {
-      message.add(", since {timestamp_of(since)}")
-    }
-
-    return complain(message)
-  }
-
-  plan = options.plan(report_tree, tree) catch e { return complain(e.message) }
-  results = Results.of(tree, rules, report_tree, plan)
+  results = options.run_survey() catch e { return complain(e.message) }
   output = if options.json {
     json_output.render(results)
   } else {

@@ -4,9 +4,9 @@ import ./hours {
   Hour, Second, Split, is_earlier, is_stale, late_bytes, on_time_bytes, remaining_of, remains,
 }
 import ./reports
-import ./scan/dir { ReportTree }
 import ./scan/remarks { LeftOut, Omission, Problem }
-import ./scan/root { Tree, is_sorted }
+import ./scan/root { is_sorted }
+import ./scan/trees { Trees }
 import ./survey { Findings, Rules }
 import ./waits
 
@@ -28,18 +28,19 @@ spec fn shown_of(
   sources.filter(source => any hour in source.value { remains(hour.start, since) })
 }
 
-pub fn Results.of(take tree: Tree, rules: Rules, report_tree: ReportTree?, plan: Plan) -> Results {
-  proved require is_sorted(tree)
+pub fn Results.of(take trees: Trees, rules: Rules, plan: Plan) -> Results {
+  proved require is_sorted(trees.root)
 
-  spec shown = shown_of((old tree).sources.entry_list(), rules.since)
+  spec tree = (old trees).root
+  spec report_tree = (old trees).dir
+  spec shown = shown_of(tree.sources.entry_list(), rules.since)
 
   // No problem is lost, nor any source or hour that remains. Each source is judged by its own hours
   // alone, whatever the reports are.
   claim result.rules == rules
-  claim result.problems == (old tree).remarks.problems + (report_tree?.remarks.problems else [])
+  claim result.problems == tree.remarks.problems + (report_tree?.remarks.problems else [])
   claim result.left_out
-    == (old tree).remarks.left_out.entry_list()
-      + (report_tree?.remarks.left_out.entry_list() else [])
+    == tree.remarks.left_out.entry_list() + (report_tree?.remarks.left_out.entry_list() else [])
   claim result.sources.size == shown.size
   claim every at, entry in shown {
     result.sources[at].name == entry.key
@@ -50,7 +51,7 @@ pub fn Results.of(take tree: Tree, rules: Rules, report_tree: ReportTree?, plan:
   claim (any source in result.sources {
     any hour in source.hours { is_stale(hour) }
   })
-    == any _, hours in (old tree).sources {
+    == any _, hours in tree.sources {
       any hour in hours { remains(hour.start, rules.since) and is_stale(hour) }
     }
 
@@ -58,27 +59,29 @@ pub fn Results.of(take tree: Tree, rules: Rules, report_tree: ReportTree?, plan:
   claim if result.checks is some(checked) and report_tree is some(found) {
     kept = reports.remaining_of(found.reports, rules.since)
     checked.size == kept.size
-      and every at, report in kept { identical(checked[at], checks.check(report, old tree, plan)) }
+      and every at, report in kept { identical(checked[at], checks.check(report, tree, plan)) }
   }
 
   claim if result.checks is some(checked) and report_tree is some(found) {
     (any check in checked { check.verdict.is_listed }) == any report in found.reports {
       reports.covers_remaining(report, rules.since)
-        and checks.verdict_for(report, old tree, plan).is_listed
+        and checks.verdict_for(report, tree, plan).is_listed
     }
   }
 
   // A report that remains is checked against all of its input, earlier hours included.
-  checked = report_tree.map(
+  checked = trees.dir.map(
     found => found.reports
       .filter(report => not report.covers_only_earlier(rules.since))
-      .map(report => checks.check(report, tree, plan))
+      .map(report => checks.check(report, trees.root, plan))
   )
+  problems = trees.problems()
+  left_out = trees.left_out()
   var sources = List<SourceResults>()
   spec var done = 0
-  for name, hours in take tree.sources {
-    invariant sources.size == shown_of((old tree).sources.entry_list()[..done], rules.since).size
-    invariant every at, entry in shown_of((old tree).sources.entry_list()[..done], rules.since) {
+  for name, hours in take trees.root.sources {
+    invariant sources.size == shown_of(tree.sources.entry_list()[..done], rules.since).size
+    invariant every at, entry in shown_of(tree.sources.entry_list()[..done], rules.since) {
       sources[at].name == entry.key
         and identical(sources[at].hours, remaining_of(entry.value, rules.since))
         and identical(sources[at].findings, survey.examine(entry.value, rules))
@@ -93,9 +96,6 @@ pub fn Results.of(take tree: Tree, rules: Rules, report_tree: ReportTree?, plan:
     }
   }
 
-  problems = tree.remarks.problems + (report_tree?.remarks.problems else [])
-  left_out =
-    tree.remarks.left_out.entry_list() + (report_tree?.remarks.left_out.entry_list() else [])
   Results { rules, sources, checks: checked, left_out, problems }
 }
 
