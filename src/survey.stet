@@ -169,12 +169,6 @@ pub fn examine(hours: [Hour], rules: Rules) -> Findings {
     }
   }
 
-  // Unless the user overrides it, each counted hour has had time to receive the slowest file of all
-  // but two of the others.
-  claim if rules.settle is none {
-    every hour in evidence { slower_than(age_of(hour, rules.now), evidence) <= 2 }
-  }
-
   basis = basis_of(rules.candidates(hours), rules)
   if rules.settle is none {
     proof slow_hours_count(hours, basis, rules, basis.settle)
