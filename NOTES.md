@@ -32,12 +32,10 @@
 
 ## Other rules
 What's read:
-- Names that begin with `.` or `_` aren't input, as in Hadoop, apart from the marker. They, and
-  whatever is outside every hour's folder, are counted as left out, which never changes the exit code.
+- What's left out never changes the exit code.
 - Files in an hour's subfolders belong to that hour. An hour's marker may be any kind of entry.
 - A folder's last change is taken for a move if it left the folder's two times apart, and neither of
-  its parent's is over 10 ms earlier. With `--time modified`, moves are ignored and no hour is
-  `doubtful`.
+  its parent's is over 10 ms earlier. With `--time modified`, no hour is `doubtful`.
 - A special file inside an hour is a problem, and so is an entry whose time is outside the years 0 to
   9999, or that takes the tree's total past 8 EiB.
 - A link that's named as an hour makes that hour partly read. One that's named as a day is a problem
@@ -46,14 +44,12 @@ What's read:
   as a report's gap.
 
 Hours:
-- An hour's verdict is `whole`, `late`, `tied`, `doubtful`, `unmarked`, or `unknown` if it's partly
-  read and shows no fault. An hour with no marker isn't listed, but its bytes count toward the wait.
+- An hour with no marker can still be counted, so that its bytes shape the wait.
 - A late or tied file lists its hour for reprocessing even if it's empty, and even if the hour is
   recent or reloaded. Write a marker again after reprocessing, and that hour or report leaves its list.
 - A file is from the future if it's dated at or after the survey's start, to the second.
-- An hour that a reload rewrote is `reloaded`, and not recent, even if it's younger than the learned
-  settling time. But hours under 24 hours old, or under `--settle` if it's given, take no part in a
-  reload, so its older hours count while too few of them are that old.
+- Hours that are too young to be searched for reloads don't help to make one. So a reload's older
+  hours count while too few of its hours are old enough.
 - With `--reload-after` under an hour, that's also the delay at which an hour can join a burst.
 - An empty file can lengthen a learned settling time, but never raises the warning about it.
 
