@@ -4,9 +4,9 @@ import io
 import system
 import ./checks
 import ./hours { Second, is_earlier, is_stale, remains, timestamp_of }
-import ./reports
 import ./json_output
 import ./reloads
+import ./reports
 import ./results { Results }
 import ./scan/dir { ReportTree }
 import ./scan/entries { Convention, TimeField }
